@@ -1,0 +1,45 @@
+// What a unit says about a span of time. A routine report and a piece of detail have the same form.
+import ./span { Minutes, Span, Tally }
+import ./truth { Truth }
+
+pub type Celsius = Decimal(2)
+
+// The temperatures from `low` to `high`, including both.
+pub data Range { low: Celsius, high: Celsius } where low <= high, "low is above high"
+
+pub fn Range.has(self, degrees: Celsius) -> Bool { @low <= degrees <= @high }
+
+// `extremes` has the lowest and the highest reading, and is none if every reading is missing.
+pub data Summary { span: Span, extremes: Range?, missing: Minutes }
+  where can_summarize(extremes, span.size() - missing)
+
+// Whether that many readings can have these extremes.
+pub fn can_summarize(extremes: Range?, readings: Int) -> Bool {
+  some(Range { low, high }) = extremes else return readings == 0
+  readings >= if low == high { 1 } else { 2 }
+}
+
+// Returns the least and the most minutes that can have been outside the safe range.
+pub fn Summary.minutes_out(self, safe: Range) -> Tally {
+  claim result.span == @span
+  claim every actual: Truth {
+    if actual.safe == safe and actual.is_described_by(self) { actual.fits(result) }
+  }
+
+  // However good the other readings are, each missing one may have been out of range.
+  claim result.most >= @missing
+
+  size = @span.size()
+  some(Range { low, high }) = @extremes else return Tally.unknown(@span)
+  (least, most) = if safe.has(low) and safe.has(high) {
+    (0, @missing)
+  } else if high < safe.low or low > safe.high {
+    (size - @missing, size)
+  } else if safe.has(low) or safe.has(high) {
+    (1, size - 1)
+  } else {
+    (2, size)  // It was too cold and too warm, and may have jumped from one to the other.
+  }
+
+  Tally { span: @span, least, most }
+}

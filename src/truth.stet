@@ -1,0 +1,54 @@
+// What really happened in a refrigerator. The program never knows it, and none of this is built.
+// Claims use it to say that an answer is right for every history that the summaries allow.
+import ./span { Tally }
+import ./summary { Celsius, Range, Summary }
+
+// A minute has a temperature whether or not the unit recorded it.
+pub data Sample { degrees: Celsius, is_recorded: Bool }
+
+// `samples` has an item for each minute since 1970, and `safe` is the customer's range.
+pub data Truth { samples: List<Sample>, safe: Range }
+
+pub spec fn Truth.is_out(self, minute: Int) -> Bool {
+  @samples.get(minute) is some(sample) and not (@safe.low <= sample.degrees <= @safe.high)
+}
+
+pub spec fn Truth.reading(self, minute: Int) -> Celsius? {
+  if @samples.get(minute) is some(sample) and sample.is_recorded { sample.degrees } else { none }
+}
+
+pub spec fn Truth.minutes_out(self, from: Int, to: Int) -> Int {
+  claim 0 <= result <= max(to - from, 0)
+  decreases to - from
+
+  if to <= from { 0 } else { @minutes_out(from, to - 1) + Int(@is_out(to - 1)) }
+}
+
+pub spec fn Truth.minutes_missing(self, from: Int, to: Int) -> Int {
+  claim 0 <= result <= max(to - from, 0)
+  decreases to - from
+
+  if to <= from {
+    0
+  } else {
+    @minutes_missing(from, to - 1) + Int(@reading(to - 1) is none)
+  }
+}
+
+// Whether the unit told the truth in this summary.
+pub spec fn Truth.is_described_by(self, told: Summary) -> Bool {
+  (from, to) = (told.span.from, told.span.to)
+  if told.missing != @minutes_missing(from, to) { return false }
+  some(extremes) = told.extremes else return true
+
+  (every minute in from..to {
+    if @reading(minute) is some(degrees) { extremes.low <= degrees <= extremes.high }
+  })
+    and (any minute in from..to { @reading(minute) == extremes.low })
+    and (any minute in from..to { @reading(minute) == extremes.high })
+}
+
+// Whether the minutes out of range are within the tally's bounds.
+pub spec fn Truth.fits(self, tally: Tally) -> Bool {
+  tally.least <= @minutes_out(tally.span.from, tally.span.to) <= tally.most
+}
