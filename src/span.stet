@@ -1,4 +1,5 @@
 // Time as the units keep it: in whole minutes, with one reading for each.
+import ./truth { Truth }
 
 // Minutes since 1970, up to the year 10000, where timestamps end.
 pub type Minute = Int where 0 <= it <= 4_223_371_680
@@ -36,7 +37,37 @@ pub fn Tally.unknown(span: Span) -> Tally { Tally { span, least: 0, most: span.s
 // Returns what follows for a part of the span. The counted minutes may be in the rest of it.
 pub fn Tally.clip(self, part: Span) -> Tally {
   require @span.contains(part)
+  claim result.span == part
+  claim every actual: Truth {
+    if actual.fits(self) { actual.fits(result) }
+  }
 
   rest = @span.size() - part.size()
   Tally { span: part, least: max(@least - rest, 0), most: min(@most, part.size()) }
+}
+
+// The points at which some spans begin or end, in order. They divide time into cells.
+pub type Cuts { points: List<Minute> }
+
+pub fn Cuts.of(spans: [Span]) -> Cuts {
+  var points = spans.map(span => span.from) + spans.map(span => span.to)
+  points.sort()
+  points.dedup()
+  Cuts { points }
+}
+
+// Returns the spans between neighboring cuts.
+pub fn Cuts.cells(self) -> List<Span> {
+  var cells = List<Span>()
+  for i in 1..@points.size { cells.push(Span { from: @points[i - 1], to: @points[i] }) }
+  cells
+}
+
+// Returns the positions in `cells()` of the first cell of one of the spans, and of the cell after
+// its last.
+pub fn Cuts.cells_of(self, span: Span) -> (Int, Int) {
+  (
+    @points.partition_point(point => point < span.from),
+    @points.partition_point(point => point < span.to),
+  )
 }

@@ -52,3 +52,18 @@ pub spec fn Truth.is_described_by(self, told: Summary) -> Bool {
 pub spec fn Truth.fits(self, tally: Tally) -> Bool {
   tally.least <= @minutes_out(tally.span.from, tally.span.to) <= tally.most
 }
+
+// The minutes in a row that were out of range just before `to`, not counting any before `from`.
+pub spec fn Truth.run_before(self, from: Int, to: Int) -> Int {
+  claim 0 <= result <= max(to - from, 0)
+  decreases to - from
+
+  if to <= from or not @is_out(to - 1) { 0 } else { @run_before(from, to - 1) + 1 }
+}
+
+pub spec fn Truth.longest_run(self, from: Int, to: Int) -> Int {
+  claim @run_before(from, to) <= result <= max(to - from, 0)
+  decreases to - from
+
+  if to <= from { 0 } else { max(@longest_run(from, to - 1), @run_before(from, to)) }
+}
