@@ -94,10 +94,7 @@ fn Prefix.followed_by(self, step: Tally) -> Prefix {
 // Combines what two chains say about the same minutes.
 fn Prefix.narrowed_by(self, other: Prefix) -> Prefix {
   Prefix {
-    total: Bounds {
-      least: max(@total.least, other.total.least),
-      most: min(@total.most, other.total.most),
-    },
+    total: @total.narrowed_by(other.total),
     longest_run: min(@longest_run, other.longest_run),
     open_run: min(@open_run, other.open_run),
   }

@@ -1,10 +1,4 @@
-import ./summary { Celsius }
-
-const fridge = Range { low: 2, high: 8 }
-
-fn told(from: Minute, to: Minute, low: Celsius, high: Celsius, missing: Minutes = 0) -> Summary {
-  Summary { span: Span { from, to }, extremes: Range { low, high }, missing }
-}
+import ./examples { Point, Weather, fridge, length, spans_of, summarize, told }
 
 // Returns the least and most in total, and then the least and most in a row.
 fn bounds(summaries: [Summary], from: Minute = 0, to: Minute = 120) -> (Int, Int, Int, Int) {
@@ -50,27 +44,6 @@ test "the longest window that timestamps allow doesn't overflow" {
 
 // ## Against every history of a short window
 
-const length = 9
-type Point = Int where 0 <= it <= length
-type Weather = cold | fine | warm | unrecorded
-
-fn summarize(history: [Weather], span: Span) -> Summary {
-  readings: List<Celsius> = history[span.from..span.to].filter_map(minute => match minute {
-    :cold => Celsius.units(0)
-    :fine => Celsius.units(500)
-    :warm => Celsius.units(1000)
-    :unrecorded => none
-  })
-
-  extremes = if readings.min() is some(low) and readings.max() is some(high) {
-    some(Range { low, high })
-  } else {
-    none
-  }
-
-  Summary { span, extremes, missing: span.size() - readings.size }
-}
-
 // Whether some temperatures give this summary, when just the minutes in `out` are out of range.
 fn is_possible(out: [Bool], piece: Summary) -> Bool {
   some(Range { low, high }) = piece.extremes else return true
@@ -100,10 +73,6 @@ fn bounds_by_search(summaries: [Summary], window: Span) -> (Int, Int, Int, Int) 
   }
 
   found
-}
-
-fn spans_of(ends: [(Point, Point)]) -> List<Span> {
-  ends.filter_map(((a, b)) => Span.between(min(a, b), max(a, b)))
 }
 
 test "the bounds are exact for periods and their pieces, with gaps" (

@@ -29,10 +29,18 @@ pub data Bounds { least: Minutes, most: Minutes }
 
 pub spec fn Bounds.allow(self, minutes: Int) -> Bool { @least <= minutes <= @most }
 
+pub fn Bounds.is_empty(self) -> Bool { @least > @most }
+
+pub fn Bounds.narrowed_by(self, other: Bounds) -> Bounds {
+  Bounds { least: max(@least, other.least), most: min(@most, other.most) }
+}
+
 // Says how many minutes of a span are of some kind, such as out of range.
 pub data Tally { span: Span, least: Minutes, most: Minutes } where least <= most <= span.size()
 
 pub fn Tally.unknown(span: Span) -> Tally { Tally { span, least: 0, most: span.size() } }
+
+pub fn Tally.bounds(self) -> Bounds { Bounds { least: @least, most: @most } }
 
 // Returns what follows for a part of the span. The counted minutes may be in the rest of it.
 pub fn Tally.clip(self, part: Span) -> Tally {

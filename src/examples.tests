@@ -1,0 +1,41 @@
+// Summaries and short histories that several modules' tests use.
+import ./span { Minute, Minutes, Span }
+import ./summary { Celsius, Range, Summary }
+
+pub const fridge = Range { low: 2, high: 8 }
+
+pub fn told(
+  from: Minute,
+  to: Minute,
+  low: Celsius,
+  high: Celsius,
+  missing: Minutes = 0,
+) -> Summary {
+  Summary { span: Span { from, to }, extremes: Range { low, high }, missing }
+}
+
+// A history of this many minutes is short enough to try every alternative to it.
+pub const length = 9
+pub type Point = Int where 0 <= it <= length
+pub type Weather = cold | fine | warm | unrecorded
+
+pub fn summarize(history: [Weather], span: Span) -> Summary {
+  readings: List<Celsius> = history[span.from..span.to].filter_map(minute => match minute {
+    :cold => Celsius.units(0)
+    :fine => Celsius.units(500)
+    :warm => Celsius.units(1000)
+    :unrecorded => none
+  })
+
+  extremes = if readings.min() is some(low) and readings.max() is some(high) {
+    some(Range { low, high })
+  } else {
+    none
+  }
+
+  Summary { span, extremes, missing: span.size() - readings.size }
+}
+
+pub fn spans_of(ends: [(Point, Point)]) -> List<Span> {
+  ends.filter_map(((a, b)) => Span.between(min(a, b), max(a, b)))
+}

@@ -1,0 +1,50 @@
+// Judges a unit's summaries against its customer's limits.
+import ./cell { Cell }
+import ./exposure { Exposure }
+import ./span { Minutes, Span }
+import ./summary { Range, Summary }
+import ./truth { Truth }
+
+// How many minutes a refrigerator may spend outside the safe range, in all and in a row.
+pub data Limits { safe: Range, total: Minutes, continuous: Minutes }
+
+pub type Verdict = within_limits | exceeded | unknown
+
+pub fn Limits.verdict(self, found: Exposure) -> Verdict {
+  if found.total.least > @total or found.continuous.least > @continuous {
+    :exceeded
+  } else if found.total.most <= @total and found.continuous.most <= @continuous {
+    :within_limits
+  } else {
+    :unknown
+  }
+}
+
+pub spec fn Limits.were_exceeded(self, actual: Truth, window: Span) -> Bool {
+  actual.minutes_out(window.from, window.to) > @total
+    or actual.longest_run(window.from, window.to) > @continuous
+}
+
+pub data Finding { verdict: Verdict, exposure: Exposure, is_contradictory: Bool }
+
+// Nothing that a unit says is believed once it has contradicted itself.
+pub fn judge(summaries: [Summary], limits: Limits, window: Span) -> Finding {
+  claim result.verdict == limits.verdict(result.exposure)
+
+  // Whatever really happened, the bounds hold it, no spoiled vaccine is passed, and no good vaccine
+  // is condemned.
+  claim every actual: Truth {
+    if actual.safe == limits.safe and summaries.all(told => actual.is_described_by(told)) {
+      result.exposure.allows(actual, window)
+        and (result.verdict is not :within_limits or not limits.were_exceeded(actual, window))
+        and (result.verdict is not :exceeded or limits.were_exceeded(actual, window))
+    }
+  }
+
+  var found = exposure.measure(summaries, limits.safe, window)
+  is_contradictory = found.total.is_empty()
+    or found.continuous.is_empty()
+    or cell.contradict(summaries, cell.divide(summaries, limits.safe, []))
+  if is_contradictory { found = exposure.measure([], limits.safe, window) }
+  Finding { verdict: limits.verdict(found), exposure: found, is_contradictory }
+}

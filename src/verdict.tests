@@ -1,0 +1,75 @@
+import ./examples { Point, Weather, fridge, length, spans_of, summarize, told }
+import ./span { Bounds }
+
+const limits = Limits { safe: fridge, total: 20, continuous: 10 }
+const window = Span { from: 0, to: 120 }
+
+// Returns summaries of a window that was too warm in just these spans.
+fn warm(spans: [(Int, Int)]) -> List<Summary> {
+  List.filled_by(120, minute => {
+    degrees = if spans.any(((from, to)) => from <= minute < to) { 9 } else { 5 }
+    told(
+      minute,
+      minute + 1,
+      summary.Celsius.units(100 * degrees),
+      summary.Celsius.units(100 * degrees),
+    )
+  })
+}
+
+fn verdict_of(summaries: [Summary]) -> Verdict { judge(summaries, limits, window).verdict }
+
+test "exposure that equals a limit is within it, and a minute more isn't" {
+  expect verdict_of(warm([(0, 10), (50, 60)])) == :within_limits
+  expect verdict_of(warm([(0, 11)])) == :exceeded
+  expect verdict_of(warm([(0, 10), (50, 60), (119, 120)])) == :exceeded
+}
+
+test "missing readings leave the verdict unknown unless the limits have room for them" {
+  expect verdict_of([]) == :unknown
+  expect verdict_of([told(0, 120, 4, 5, missing: 11)]) == :unknown
+  expect verdict_of([told(0, 120, 4, 5, missing: 10)]) == :within_limits
+}
+
+test "a limit of zero is exceeded by a coarse summary alone" {
+  strict = Limits { ..limits, total: 0 }
+  expect judge([told(0, 120, 4, 9)], strict, window).verdict == :exceeded
+}
+
+fn expect_distrusted(summaries: [Summary]) {
+  anything = Bounds { least: 0, most: 120 }
+  expect judge(summaries, limits, window) == Finding {
+    verdict: :unknown,
+    exposure: Exposure { total: anything, continuous: anything },
+    is_contradictory: true,
+  }
+}
+
+test "detail that loses its period's high isn't believed" {
+  expect_distrusted([told(0, 120, 4, 12), told(0, 60, 4, 5), told(60, 120, 4, 5)])
+  expect_distrusted([told(0, 120, 4, 12), told(0, 118, 4, 5), told(118, 120, 4, 9)])
+}
+
+test "detail that's outside its period's extremes isn't believed" {
+  expect_distrusted([told(0, 120, 4, 5), told(10, 12, 4, 9)])
+  expect_distrusted([told(0, 120, 4, 5), told(0, 120, 4, 6)])
+}
+
+test "summaries that disagree on what's missing aren't believed" {
+  expect_distrusted([told(0, 120, 4, 5), told(0, 60, 4, 5, missing: 30)])
+  expect_distrusted([told(0, 120, 4, 5, missing: 30), told(0, 60, 4, 5), told(60, 120, 4, 5)])
+}
+
+test "an honest unit is always believed" (history: [Weather; length], ends: List<(Point, Point)>) {
+  summaries = spans_of(ends).map(span => summarize(history, span))
+  expect not judge(summaries, limits, Span { from: 1, to: length }).is_contradictory
+}
+
+test "any summaries at all give bounds in order" (
+  stories: List<([Weather; length], Point, Point)>,
+) {
+  summaries =
+    stories.flat_map(((history, a, b)) => spans_of([(a, b)]).map(span => summarize(history, span)))
+  Exposure { total, continuous } = judge(summaries, limits, Span { from: 0, to: length }).exposure
+  expect total.least <= total.most <= length and continuous.least <= continuous.most <= length
+}
