@@ -1,0 +1,120 @@
+import ./examples { Point, Weather, fridge, length, spans_of, summarize, told }
+
+const window = Span { from: 0, to: 400 }
+const limits = Limits { safe: fridge, total: 60, continuous: 30 }
+const long_memory = Memory { now: 500, size: 1000 }
+
+fn next_span(
+  summaries: [Summary],
+  memory: Memory = long_memory,
+  allowed: Limits = limits,
+  exhausted: [Span] = [],
+) -> (Int, Int)? {
+  found = verdict.judge(summaries, allowed, window).exposure
+  doubts = find(summaries, fridge, window, exhausted, memory)
+  useful = worth_clearing(doubts, summaries, found, allowed, window)
+  most_pressing(useful, window, memory).map(span => (span.from, span.to))
+}
+
+test "it asks about the doubtful period, or the one with no summary" {
+  expect next_span([told(0, 100, 4, 5), told(100, 200, 4, 9), told(200, 400, 4, 5)]) == (100, 200)
+  expect next_span([told(0, 100, 4, 5), told(200, 400, 4, 5)]) == (100, 200)
+}
+
+test "the larger doubt comes first, unless the other will soon be overwritten" {
+  summaries = [told(0, 100, 4, 9), told(100, 200, 4, 5), told(200, 400, 4, 9)]
+  expect next_span(summaries) == (200, 400)
+  expect next_span(summaries, Memory { now: 500, size: 520 }) == (0, 100)
+}
+
+test "it asks only for what's still in memory" {
+  summaries = [told(0, 200, 4, 9), told(200, 400, 4, 5)]
+  expect next_span(summaries, Memory { now: 500, size: 400 }) == (102, 200)
+  expect next_span(summaries, Memory { now: 500, size: 300 }) is none
+}
+
+test "it doesn't ask again where the unit had nothing finer" {
+  summaries = [told(0, 200, 4, 9), told(200, 400, 4, 5)]
+  expect next_span(summaries, exhausted: [Span { from: 0, to: 50 }]) == (50, 200)
+  expect next_span(summaries, exhausted: [Span { from: 0, to: 200 }]) is none
+}
+
+test "if only the continuous limit is in doubt, it asks only where a long run may be" {
+  summaries = [
+    told(0, 30, 4, 9),
+    told(30, 300, 4, 5),
+    told(300, 320, 4, 9),
+    told(320, 340, 4, 9),
+    told(340, 400, 4, 5),
+  ]
+  expect next_span(summaries, allowed: Limits { ..limits, total: 100 }) == (300, 320)
+}
+
+test "it looks for missing readings only if it matters where they are" {
+  expect next_span([told(0, 400, 4, 5, missing: 40)]) == (0, 400)
+  expect next_span([told(0, 400, 4, 5, missing: 61)]) is none
+}
+
+test "it doesn't ask when no answer could settle the verdict" {
+  // The first 100 minutes are overwritten, and the rest is too little to exceed a limit.
+  summaries = [told(0, 100, 4, 9), told(100, 380, 4, 5), told(380, 400, 4, 9)]
+  memory = Memory { now: 500, size: 300 }
+  expect next_span(summaries, memory) is none
+  expect next_span(summaries, memory, Limits { ..limits, total: 110 }) is none
+  expect next_span(summaries, memory, Limits { ..limits, continuous: 10 }) == (380, 400)
+}
+
+test "overwritten summaries that overlap don't make it give up too soon" {
+  // Cell by cell, the first 60 minutes seem to allow a run of 50, but they only allow one of 40.
+  summaries = [
+    told(10, 30, 0, 0, missing: 10),
+    told(20, 60, 4, 5, missing: 20),
+    told(70, 400, 4, 5),
+  ]
+  allowed = Limits { safe: fridge, total: 45, continuous: 40 }
+  expect next_span(summaries, Memory { now: 500, size: 442 }, allowed) == (60, 70)
+}
+
+test "while the window is open, it waits until detail is halfway to being overwritten" {
+  summaries = [told(0, 100, 4, 9), told(100, 200, 4, 5)]
+  expect next_span(summaries, Memory { now: 200, size: 500 }) is none
+  expect next_span(summaries, Memory { now: 250, size: 500 }) == (0, 100)
+  expect next_span([], Memory { now: 250, size: 500 }) == (0, 250)
+}
+
+// What the planner leaves out must really be useless, so this compares it with asking for all.
+test "following the plan settles whatever every reading would" (
+  history: [Weather; length],
+  ends: List<(Point, Point)>,
+  total: Point,
+  continuous: Point,
+  first_kept: Point,
+) {
+  short = Span { from: 0, to: length }
+  allowed = Limits { safe: fridge, total, continuous }
+  memory = Memory { now: 100, size: 100 + delivery_minutes - first_kept }
+  var summaries = spans_of(ends).map(span => summarize(history, span))
+  var everything = copy summaries
+  for from in first_kept..length {
+    everything.push(summarize(history, Span { from, to: from + 1 }))
+  }
+
+  for _ in 0..2 * length {
+    finding = verdict.judge(summaries, allowed, short)
+    if finding.verdict is not :unknown { break }
+    doubts = find(summaries, fridge, short, [], memory)
+    useful = worth_clearing(doubts, summaries, finding.exposure, allowed, short)
+    Span { from, to } = most_pressing(useful, short, memory) else break
+    middle = (from + to) / 2
+    summaries += spans_of([(from, middle), (middle, to)]).map(span => summarize(history, span))
+  }
+
+  reached = verdict.judge(summaries, allowed, short).verdict
+  possible = verdict.judge(everything, allowed, short).verdict
+
+  // The bounds aren't exact in a partly overwritten period. There, a reading that's in no long run
+  // can still happen to expose one, and the planner doesn't look for such luck.
+  is_partly_overwritten = summaries.any(piece => piece.span.from < first_kept < piece.span.to)
+  expect reached == possible
+    or (is_partly_overwritten and reached is :unknown and possible is :exceeded)
+}
