@@ -7,6 +7,11 @@ pub type Minute = Int where 0 <= it <= 4_223_371_680
 // A number of minutes.
 pub type Minutes = Int where 0 <= it <= 4_223_371_680
 
+// Returns the minute that the clock is in.
+pub fn minute_of(now: Moment) -> Minute { now.seconds() / 60 }
+
+pub fn start_of(minute: Minute) -> Moment { Moment.from_seconds(minute * 60) }
+
 // The minutes from `from` up to, but not including, `to`.
 pub data Span { from: Minute, to: Minute } where from < to
 

@@ -1,0 +1,146 @@
+// One refrigerator: what it has said, what follows from that, and what to ask it next.
+import ./doubt { Doubt, Memory }
+import ./span { Minutes, Span }
+import ./summary { Summary }
+import ./verdict { Finding, Limits }
+
+// Two rounds of two pieces would cost as much as one of four, and a unit may not stay awake for
+// two.
+const pieces_per_request = 4
+
+// `memory` is how many of its latest minutes the unit keeps.
+pub data Terms { id: Text, customer: Text, limits: Limits, memory: Minutes }
+
+pub type Pieces = Int where 1 <= it <= pieces_per_request
+
+// Asks a unit to divide a span evenly, and to send a summary of each piece.
+pub data Request { unit: Text, span: Span, pieces: Pieces, at: Moment }
+
+// `reply_to` is the span that was asked about, or none in a routine report.
+pub data Message { unit: Text, summaries: List<Summary>, reply_to: Span? = none }
+
+// Why a request didn't reach the unit, and when to try again.
+pub data Delay { is_asleep: Bool, until: Moment }
+
+pub type State =
+  | settled
+  | contradictory
+  | collecting  // Routine summaries are still to come.
+  | awaiting_reply
+  | delayed(Delay, next: Span)
+  | ready(next: Span)
+  | out_of_detail  // Nothing that it can still send would settle the verdict.
+
+pub type Unit {
+  pub readonly terms: Terms,
+  pub readonly window: Span,
+  pub readonly summaries: List<Summary> = [],
+  pub readonly finding: Finding,
+  pub readonly pieces_spent: Size = 0,
+  pub readonly awaited: Request? = none,
+  pub readonly unanswered: Size = 0,  // the requests in a row that have had no reply
+  exhausted: List<Span> = [],
+  doubts: List<Doubt> = [],
+  delay: Delay? = none,
+}
+  // The finding is never out of date.
+  claim @finding == verdict.judge(@summaries, @terms.limits, @window)
+
+pub fn Unit.new(take terms: Terms, window: Span, now: Moment) -> Unit {
+  var unit = Unit { finding: verdict.judge([], terms.limits, window), terms, window }
+  unit.reconsider(now)
+  unit
+}
+
+pub fn Unit.memory(self, now: Moment) -> Memory {
+  Memory { now: span.minute_of(now), size: @terms.memory }
+}
+
+// A reply is used however late it is, and whether or not it's still awaited.
+pub fn Unit.hear(edit self, messages: [Message], now: Moment) {
+  for message in messages {
+    if message.reply_to is some(asked) { @note_reply(asked, message.summaries) }
+  }
+
+  news = messages.flat_map(message => message.summaries)
+  @summaries.append(news.filter(told => told.span.overlap(@window) is not none))
+  @finding = verdict.judge(@summaries, @terms.limits, @window)
+
+  // The unit is evidently awake and in touch.
+  @delay = none
+  @unanswered = min(@unanswered, 1)
+  @reconsider(now)
+}
+
+fn Unit.note_reply(edit self, asked: Span, pieces: [Summary]) {
+  if @awaited?.span == asked { (@awaited, @unanswered) = (none, 0) }
+  @exhausted.append(unrefined_parts(asked, pieces))
+}
+
+// Returns the parts of a span for which a reply has no smaller piece. The unit has overwritten them
+// or can't divide them, so asking again would buy the same reply.
+fn unrefined_parts(asked: Span, pieces: [Summary]) -> List<Span> {
+  finer = pieces.map(piece => piece.span).filter(piece => piece.size() < asked.size())
+  span.Cuts.of(finer + [asked]).cells().filter(part => {
+    asked.contains(part) and not finer.any(piece => piece.contains(part))
+  })
+}
+
+fn Unit.reconsider(edit self, now: Moment) {
+  @doubts = []
+  if @finding.verdict is not :unknown or @finding.is_contradictory { return }
+  all = doubt.find(@summaries, @terms.limits.safe, @window, @exhausted, @memory(now))
+  @doubts = doubt.worth_clearing(all, @summaries, @finding.exposure, @terms.limits, @window)
+}
+
+// A reply is overdue after `patience`. That doubles with each one that doesn't come, so a dead unit
+// costs little.
+fn Unit.expects_reply(self, now: Moment, patience: Duration) -> Bool {
+  request = @awaited else return false
+  var wait = patience
+  for _ in 1..@unanswered { wait = wait * 2 }
+  now < request.at + wait
+}
+
+pub fn Unit.state(self, now: Moment, patience: Duration) -> State {
+  if @finding.verdict is not :unknown { return :settled }
+  if @finding.is_contradictory { return :contradictory }
+  if @expects_reply(now, patience) { return :awaiting_reply }
+
+  memory = @memory(now)
+  if doubt.most_pressing(@doubts, @window, memory) is some(next) {
+    if @delay is some(delay) and now < delay.until { :delayed(delay, next) } else { :ready(next) }
+  } else if @awaited is not none {
+    :awaiting_reply
+  } else if doubt.is_fully_reported(@window, memory.now) {
+    :out_of_detail
+  } else {
+    :collecting
+  }
+}
+
+pub fn pieces_for(next: Span) -> Pieces { min(next.size(), pieces_per_request) }
+
+// Returns what to ask for now. It doesn't count as asked until it's passed to `charge`.
+pub fn Unit.next_request(edit self, now: Moment, patience: Duration) -> Request? {
+  claim @summaries == old @summaries and @terms == old @terms and @window == old @window
+  claim if result is some(request) { request.unit == @terms.id and @finding.verdict is :unknown }
+
+  @reconsider(now)  // Some of its memory may have been overwritten since it was last heard from.
+  :ready(next) = @state(now, patience) else return none
+  Request { unit: @terms.id, span: next, pieces: pieces_for(next), at: now }
+}
+
+pub fn Unit.charge(edit self, request: Request) {
+  @pieces_spent += request.pieces
+  @unanswered += 1
+  @awaited = request
+}
+
+// Takes back a request that was charged, but is known not to have reached the unit.
+pub fn Unit.refund(edit self, request: Request) {
+  @pieces_spent -= request.pieces
+  if @awaited == request { (@awaited, @unanswered) = (none, @unanswered - 1) }
+}
+
+pub fn Unit.put_off(edit self, delay: Delay) { @delay = delay }

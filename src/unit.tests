@@ -1,0 +1,89 @@
+import ./examples { fridge, told }
+
+const patience = 10m
+const whole = Span { from: 0, to: 400 }
+
+fn at(minute: Int) -> Moment { span.start_of(minute) }
+
+// Returns a unit whose one period may have been out of range for almost all of its 400 minutes.
+fn doubtful_unit() -> Unit {
+  limits = Limits { safe: fridge, total: 60, continuous: 30 }
+  var unit = Unit.new(Terms { id: "a", customer: "clinic", limits, memory: 10_000 }, whole, at(500))
+  unit.hear([Message { unit: "a", summaries: [told(0, 400, 4, 9)] }], at(500))
+  unit
+}
+
+fn Unit.ask(edit self, minute: Int) -> Request? {
+  request = try @next_request(at(minute), patience)
+  @charge(request)
+  request
+}
+
+fn Unit.reply(edit self, summaries: [Summary], minute: Int) {
+  @hear([Message { unit: "a", summaries, reply_to: whole }], at(minute))
+}
+
+test "a unit is asked one thing at a time, and again at longer and longer intervals" {
+  var unit = doubtful_unit()
+  var asked_at = List<Int>()
+  for minute in 500..700 {
+    if unit.ask(minute) is not none { asked_at.push(minute) }
+  }
+
+  expect asked_at == [500, 510, 530, 570, 650]
+  expect unit.pieces_spent == 20
+}
+
+test "a reply leads straight to the next request" {
+  var unit = doubtful_unit()
+  expect unit.ask(500) == Request { unit: "a", span: whole, pieces: 4, at: at(500) }
+  unit.reply([told(0, 100, 4, 9), told(100, 400, 4, 5)], 501)
+  expect unit.ask(501)?.span == Span { from: 0, to: 100 }
+}
+
+test "a late reply settles the verdict, and its twin changes nothing" {
+  var unit = doubtful_unit()
+  expect unit.ask(500) is not none and unit.ask(510) is not none
+  for minute in [515, 516] {
+    unit.reply([told(0, 100, 9, 9), told(100, 400, 4, 5)], minute)
+    expect unit.finding.exposure.total == span.Bounds { least: 100, most: 100 }
+    expect unit.state(at(minute), patience) == :settled
+  }
+
+  expect unit.ask(600) is none
+}
+
+test "a sleeping unit costs nothing, and is asked when it wakes" {
+  var unit = doubtful_unit()
+  unit.refund(unit.ask(500) else panic("it's in doubt"))
+  unit.put_off(Delay { is_asleep: true, until: at(560) })
+  expect unit.pieces_spent == 0 and unit.ask(559) is none and unit.ask(560) is not none
+}
+
+test "a unit that reports while it should be asleep is asked at once" {
+  var unit = doubtful_unit()
+  unit.put_off(Delay { is_asleep: true, until: at(560) })
+  unit.hear([Message { unit: "a", summaries: [told(400, 510, 4, 5)] }], at(510))
+  expect unit.ask(510) is not none
+}
+
+test "a reply with nothing finer isn't bought twice" {
+  var unit = doubtful_unit()
+  _ = unit.ask(500)
+  unit.reply(if each(true, false) { [] } else { [told(0, 400, 4, 9)] }, 501)
+  expect unit.state(at(501), patience) == :out_of_detail and unit.ask(600) is none
+}
+
+test "the pieces that a reply leaves out stay in doubt, and aren't asked for again" {
+  var unit = doubtful_unit()
+  _ = unit.ask(500)
+  unit.reply([told(100, 400, 4, 5)], 501)
+  expect unit.finding.exposure.total == span.Bounds { least: 1, most: 100 }
+  expect unit.state(at(501), patience) == :out_of_detail
+}
+
+test "a unit that has contradicted itself isn't asked again" {
+  var unit = doubtful_unit()
+  unit.reply([told(0, 200, 4, 5), told(200, 400, 4, 5)], 501)
+  expect unit.state(at(501), patience) == :contradictory and unit.ask(501) is none
+}
