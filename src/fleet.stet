@@ -1,0 +1,146 @@
+// Shares one allowance among the units, and decides whose turn it is.
+import ./span { Span }
+import ./unit { Delay, Message, Request, State, Terms, Unit }
+
+// About what it takes to settle one verdict. This much is kept for each unit that's under way, or a
+// thin allowance would buy a little of everyone's detail and settle nothing.
+const share_per_unit = 16
+
+pub data Plan {
+  window: Span,
+  allowance: Size,     // in pieces
+  patience: Duration,  // how long a reply may take before the unit is asked again
+  deadline: Moment,    // when the worker stops waiting
+}
+
+pub type Fleet {
+  pub readonly plan: Plan,
+  pub readonly units: Map<Text, Unit>,
+  pub readonly spent: Size = 0,
+  line: Deque<Text> = Deque(),  // the units that may be asked now, most urgent first
+}
+
+// `earlier` has the requests that earlier runs paid for, oldest first.
+pub fn Fleet.new(plan: Plan, terms: [Terms], earlier: [Request], now: Moment) -> Fleet {
+  claim result.plan == plan and result.spent == earlier.sum(request => request.pieces)
+
+  var units = Map.of(terms, each => (each.id, Unit.new(each, plan.window, now)))
+  for request in earlier {
+    if edit units.get(request.unit) is some(asked) { asked.charge(request) }
+  }
+
+  Fleet { plan, units, spent: earlier.sum(request => request.pieces) }
+}
+
+pub fn Fleet.can_afford(self, next: Span) -> Bool {
+  @spent + unit.pieces_for(next) <= @plan.allowance
+}
+
+// Returns the ids of the units whose verdicts have changed. The gateway may also relay for units
+// that aren't in this job, and those are ignored.
+pub fn Fleet.hear(edit self, messages: [Message], now: Moment) -> List<Text> {
+  claim @spent == old @spent
+
+  var changed = List<Text>()
+  for id, news in messages.group_by(message => message.unit) {
+    edit sender = @units.get(id) else continue
+    was = (sender.finding.verdict, sender.finding.is_contradictory)
+    sender.hear(news, now)
+    if (sender.finding.verdict, sender.finding.is_contradictory) != was { changed.push(id) }
+  }
+
+  changed
+}
+
+// Lines up the units that can be asked now, by how soon their detail will be overwritten. One that
+// has cost nothing yet has to wait while the allowance is needed by those that are under way.
+pub fn Fleet.line_up(edit self, now: Moment) {
+  claim @spent == old @spent
+
+  var candidates = List<Candidate>(), shares_kept = 0
+  for id, each in @units {
+    state = each.state(now, @plan.patience)
+    if @is_under_way(each, state, now) { shares_kept += 1 }
+    if state is :ready(next) and @can_afford(next) {
+      minutes_left = each.memory(now).minutes_left(next)
+      candidates.push(Candidate { id, minutes_left, is_new: each.pieces_spent == 0 })
+    }
+  }
+
+  candidates.sort_by_int(candidate => candidate.minutes_left)
+  @line.clear()
+  for Candidate { id, is_new, .. } in candidates {
+    if is_new {
+      has_room = @spent + (shares_kept + 1) * share_per_unit <= @plan.allowance
+      if shares_kept > 0 and not has_room { continue }
+      shares_kept += 1
+    }
+
+    @line.push_back(id)
+  }
+}
+
+data Candidate { id: Text, minutes_left: Int, is_new: Bool }
+
+// A unit loses its share once a reply is overdue, or if it will sleep past the deadline.
+fn Fleet.is_under_way(self, each: Unit, state: State, now: Moment) -> Bool {
+  if each.pieces_spent == 0 { return false }
+  match state {
+    :ready(_) => each.unanswered == 0
+    :delayed(delay, _) => each.unanswered == 0 and delay.is_asleep and delay.until < @plan.deadline
+    :awaiting_reply => {
+      each.unanswered <= 1 and each.awaited is some(request) and now < request.at + @plan.patience
+    }
+    :settled | :contradictory | :collecting | :out_of_detail => false
+  }
+}
+
+// Nobody is asked until the next `line_up`.
+pub fn Fleet.clear_line(edit self) { @line.clear() }
+
+// Takes the next request to send, and charges for it.
+pub fn Fleet.next_request(edit self, now: Moment) -> Request? {
+  claim @plan == old @plan
+  claim if result is some(request) {
+    @spent == old @spent + request.pieces and @spent <= @plan.allowance
+  } else {
+    @spent == old @spent
+  }
+
+  // Nothing is requested for a verdict that's already certain.
+  claim if result is some(request) {
+    any _, asked in @units {
+      asked.terms.id == request.unit and asked.finding.verdict is :unknown
+    }
+  }
+
+  while @line.pop_front() is some(id) {
+    edit next = @units.get(id) else panic("only the fleet's units are lined up")
+    request = next.next_request(now, @plan.patience) else continue
+    if @spent + request.pieces > @plan.allowance { continue }
+    next.charge(request)
+    @spent += request.pieces
+    return request
+  }
+
+  none
+}
+
+// Takes back a request that didn't reach its unit.
+pub fn Fleet.refund(edit self, request: Request, delay: Delay) {
+  claim @spent == old @spent - request.pieces
+
+  edit asked = @units.get(request.unit) else panic("requests are only made of the fleet's units")
+  asked.refund(request)
+  asked.put_off(delay)
+  @spent -= request.pieces
+}
+
+// Whether there's nothing left to wait for.
+pub fn Fleet.is_finished(self, now: Moment) -> Bool {
+  @units.all((_, each) => match each.state(now, @plan.patience) {
+    :settled | :contradictory | :out_of_detail => true
+    :collecting | :awaiting_reply => false
+    :ready(next) | :delayed(_, next) => not @can_afford(next) and each.awaited is none
+  })
+}

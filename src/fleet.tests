@@ -1,0 +1,86 @@
+import ./examples { fridge, told }
+import ./summary
+import ./verdict { Limits }
+
+const whole = Span { from: 0, to: 400 }
+
+fn at(minute: Int) -> Moment { span.start_of(minute) }
+
+// Returns doubtful units with these memories, lined up at minute 500. They're named a, b and so on.
+fn fleet_of(memories: [span.Minutes], allowance: Size, earlier: [Request] = []) -> Fleet {
+  limits = Limits { safe: fridge, total: 60, continuous: 30 }
+  terms = List.filled_by(memories.size, i => {
+    Terms { id: "abcd"[i..i + 1], customer: "clinic", limits, memory: memories[i] }
+  })
+
+  plan = Plan { window: whole, allowance, patience: 10m, deadline: at(900) }
+  var fleet = Fleet.new(plan, terms, earlier, at(500))
+  _ = fleet.hear(
+    terms.map(each => Message { unit: each.id, summaries: [told(0, 400, 4, 9)] }),
+    at(500),
+  )
+  fleet
+}
+
+// Returns the names of the units that are asked at this minute, in order.
+fn Fleet.ask_all(edit self, minute: Int) -> Text {
+  @line_up(at(minute))
+  var names = ""
+  while @next_request(at(minute)) is some(request) { names.add(request.unit) }
+  names
+}
+
+fn Fleet.reply(edit self, id: Str, summaries: [summary.Summary], minute: Int) -> List<Text> {
+  @hear([Message { unit: id, summaries, reply_to: whole }], at(minute))
+}
+
+const warm = [told(0, 100, 9, 9), told(100, 400, 4, 5)]
+const still_doubtful = [told(0, 100, 4, 9), told(100, 400, 4, 5)]
+
+test "the unit whose detail will be overwritten first is asked first" {
+  var fleet = fleet_of([3000, 1000, 2000], allowance: 100)
+  expect fleet.ask_all(500) == "bca" and fleet.spent == 12
+}
+
+test "a thin allowance finishes one unit before it starts the next" {
+  var fleet = fleet_of([1000, 2000], allowance: 20)
+  expect fleet.ask_all(500) == "a" and fleet.ask_all(501) == ""
+  expect fleet.reply("a", warm, 502) == ["a"]
+  expect fleet.ask_all(502) == "b"
+}
+
+test "a silent unit gives up its share" {
+  var fleet = fleet_of([1000, 2000], allowance: 20)
+  expect fleet.ask_all(500) == "a" and fleet.ask_all(510) == "ab"
+}
+
+test "a sleeping unit keeps its share only if it's under way and will wake in time" {
+  var fleet = fleet_of([1000, 2000], allowance: 20)
+  (is_under_way, wakes) = (each(true, false), each(600, 901))
+  if is_under_way {
+    expect fleet.ask_all(500) == "a" and fleet.reply("a", still_doubtful, 500) == []
+  }
+
+  fleet.line_up(at(501))
+  request = fleet.next_request(at(501)) else panic("a is in doubt")
+  fleet.refund(request, Delay { is_asleep: true, until: at(wakes) })
+  expect fleet.ask_all(502) == if is_under_way and wakes == 600 { "" } else { "b" }
+}
+
+test "a unit that's settled while it stands in line isn't asked" {
+  var fleet = fleet_of([1000], allowance: 100)
+  fleet.line_up(at(500))
+  _ = fleet.reply("a", warm, 500)
+  expect fleet.next_request(at(500)) is none and fleet.is_finished(at(500))
+}
+
+test "earlier runs' requests count against the allowance, and are still awaited" {
+  earlier = ["a", "gone"].map(id => Request { unit: id, span: whole, pieces: 4, at: at(499) })
+  var fleet = fleet_of([1000], allowance: each(0, 11), earlier)
+  expect fleet.spent == 8 and fleet.ask_all(500) == "" and fleet.ask_all(600) == ""
+
+  // What's been paid for may still come.
+  expect not fleet.is_finished(at(600))
+  _ = fleet.reply("a", still_doubtful, 600)
+  expect fleet.is_finished(at(600))
+}
