@@ -12,6 +12,10 @@ pub fn minute_of(now: Moment) -> Minute { now.seconds() / 60 }
 
 pub fn start_of(minute: Minute) -> Moment { Moment.from_seconds(minute * 60) }
 
+// A time in a file or a message.
+pub type Timestamp = Moment
+  where it >= Moment.epoch() and it.micros() % 60_000_000 == 0, "must be a whole minute since 1970"
+
 // The minutes from `from` up to, but not including, `to`.
 pub data Span { from: Minute, to: Minute } where from < to
 
@@ -19,6 +23,10 @@ pub data Span { from: Minute, to: Minute } where from < to
 pub fn Span.between(from: Int, to: Int) -> Span? {
   if from >= to { return none }
   Span { from: try Minute.of(from), to: try Minute.of(to) }
+}
+
+pub fn Span.of_times(from: Timestamp, to: Timestamp) -> Span? {
+  Span.between(minute_of(from), minute_of(to))
 }
 
 pub fn Span.size(self) -> Minutes { @to - @from }
