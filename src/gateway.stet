@@ -1,0 +1,120 @@
+// The maker's gateway, which relays between this worker and the units. README.md has its protocol.
+import error
+import json { Json }
+import web
+import ./span { Minutes, Span, Timestamp }
+import ./summary { Celsius, Range, Summary }
+import ./unit { Message, Request }
+
+// How far a unit's clock may be ahead of ours.
+const clock_slack = 5m
+
+pub type Gateway { api: web.Client }
+
+// The client never retries, since a request that's sent twice is paid for twice.
+pub fn at(url: Url) -> Gateway {
+  Gateway { api: web.Client { site: web.site(url), timeout: 30s } }
+}
+
+// ## The feed of messages
+
+// `next` is the position to read on from.
+pub data Page { messages: List<Message>, next: Size, has_more: Bool }
+
+data WirePage { messages: List<json.RawJson>, next: Size, has_more: Bool }
+WirePage is Json
+
+data WireMessage { unit: Text, summaries: List<WireSummary>, reply_to: WireSpan? }
+WireMessage is Json
+
+data WireSpan { from: Timestamp, to: Timestamp }
+
+// `missing` has no default, because a unit that doesn't count its gaps can't vouch for any minute.
+data WireSummary { from: Timestamp, to: Timestamp, low: Celsius?, high: Celsius?, missing: Minutes }
+
+// A message that makes no sense is logged and left out, so its minutes stay in doubt and the rest
+// of the feed is still read.
+pub fn Gateway.read(self, window: Span, after: Size) -> Page {
+  (from, to) = (span.start_of(window.from), span.start_of(window.to))
+  page = @api.get_json<WirePage>("/messages?from={from}&to={to}&after={after}")
+  if page.has_more and page.next <= after { fail error.other("its feed doesn't move on") }
+
+  now = Clock.now()
+  messages = page.messages.filter_map(raw => {
+    decode(raw, now) catch e {
+      Log.line("ignoring a message: {e}: {raw.text().first_bytes(200)}")
+      none
+    }
+  })
+
+  Page { messages, next: page.next, has_more: page.has_more }
+}
+
+fn decode(raw: json.RawJson, now: Moment) -> Message {
+  sent = json.decode_strict<WireMessage>(raw.text(), ignores_unknown_names: true)
+  Message {
+    unit: sent.unit,
+    summaries: sent.summaries.map(each => each.checked(now)),
+    reply_to: sent.reply_to.map(asked => checked_span(asked.from, asked.to)),
+  }
+}
+
+fn checked_span(from: Timestamp, to: Timestamp) -> Span {
+  Span.of_times(from, to) else fail error.other("a span doesn't end after it begins")
+}
+
+fn WireSummary.checked(self, now: Moment) -> Summary {
+  covered = checked_span(@from, @to)
+  if @to > now + clock_slack {
+    fail error.other("a summary covers minutes that haven't happened")
+  }
+
+  extremes: Range? = match (@low, @high) {
+    (none, none) => none
+    (some(low), some(high)) if low <= high => Range { low, high }
+    else => fail error.other("a summary's low and high don't make a range")
+  }
+
+  if not summary.can_summarize(extremes, covered.size() - @missing) {
+    fail error.other("a summary's low and high don't fit its number of readings")
+  }
+
+  Summary { span: covered, extremes, missing: @missing }
+}
+
+// ## Requests for detail
+
+// What became of a request. After `asleep` or `declined`, it's known to have cost nothing.
+pub type Outcome = accepted | asleep(until: Moment) | declined(LogLine) | unconfirmed(LogLine)
+
+data WireRequest { unit: Text, from: Moment, to: Moment, pieces: Int }
+WireRequest is Json
+
+data Asleep { wakes_at: Moment }
+Asleep is Json
+
+// The reply comes later, in the feed.
+pub fn Gateway.ask(self, request: Request) -> Outcome {
+  body = json.encode(WireRequest {
+    unit: request.unit,
+    from: span.start_of(request.span.from),
+    to: span.start_of(request.span.to),
+    pieces: request.pieces,
+  })
+
+  sent = @api.send("/requests", web.Request { method: "POST", body: :json(body) })
+  :response(response) = sent else {
+    return if sent.shows_not_done() { :declined("{sent}") } else { :unconfirmed("{sent}") }
+  }
+
+  match response.status {
+    200..=299 => :accepted
+    409 if wake_time(response) is some(until) => :asleep(until)
+    400..=499 => :declined("the gateway responded with {response.status}")
+    else => :unconfirmed("the gateway responded with {response.status}")
+  }
+}
+
+fn wake_time(response: web.Response) -> Moment? {
+  json.try_decode<Asleep>(try response.body.utf8())?.wakes_at
+}
