@@ -1,6 +1,7 @@
 // Shares one allowance among the units, and decides whose turn it is.
 import ./span { Span }
 import ./unit { Delay, Message, Request, State, Terms, Unit }
+import ./verdict { Finding }
 
 // About what it takes to settle one verdict. This much is kept for each unit that's under way, or a
 // thin allowance would buy a little of everyone's detail and settle nothing.
@@ -36,17 +37,19 @@ pub fn Fleet.can_afford(self, next: Span) -> Bool {
   @spent + unit.pieces_for(next) <= @plan.allowance
 }
 
-// Returns the ids of the units whose verdicts have changed. The gateway may also relay for units
-// that aren't in this job, and those are ignored.
-pub fn Fleet.hear(edit self, messages: [Message], now: Moment) -> List<Text> {
+// Returns each unit whose verdict has changed, with its finding. The gateway may also relay for
+// units that aren't in this job, and those are ignored.
+pub fn Fleet.hear(edit self, messages: [Message], now: Moment) -> List<(Text, Finding)> {
   claim @spent == old @spent
 
-  var changed = List<Text>()
+  var changed = List<(Text, Finding)>()
   for id, news in messages.group_by(message => message.unit) {
     edit sender = @units.get(id) else continue
     was = (sender.finding.verdict, sender.finding.is_contradictory)
     sender.hear(news, now)
-    if (sender.finding.verdict, sender.finding.is_contradictory) != was { changed.push(id) }
+    if (sender.finding.verdict, sender.finding.is_contradictory) != was {
+      changed.push((id, sender.finding))
+    }
   }
 
   changed

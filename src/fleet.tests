@@ -32,6 +32,7 @@ fn Fleet.ask_all(edit self, minute: Int) -> Text {
 
 fn Fleet.reply(edit self, id: Str, summaries: [summary.Summary], minute: Int) -> List<Text> {
   @hear([Message { unit: id, summaries, reply_to: whole }], at(minute))
+    .map(((changed, _)) => changed)
 }
 
 const warm = [told(0, 100, 9, 9), told(100, 400, 4, 5)]

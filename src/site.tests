@@ -1,0 +1,97 @@
+// A fake gateway and its refrigerators. Times are in minutes from the start of the day that's
+// judged, and each test begins an hour after that day has ended.
+import json
+import time
+import server/scenarios { FakeResponse, PeerRequest, Peers }
+
+pub const day = 1440
+
+pub fn time_at(minute: Int) -> Moment {
+  (time.parse("2027-02-28T08:00:00Z") else panic("that's a time")) + 1m * minute
+}
+
+pub fn minute_at(moment: Moment) -> Int { (moment - time_at(0)).seconds() / 60 }
+
+fn times(from: Int, to: Int) -> Text { "\"from\":\"{time_at(from)}\",\"to\":\"{time_at(to)}\"" }
+
+// A refrigerator is at 5 degrees, except in the spans where it's at 11.
+pub data Fridge {
+  id: Text,
+  warm: List<(Int, Int)> = [],
+  unrecorded: List<(Int, Int)> = [],
+  memory: Int = 7 * day,
+}
+
+fn covered(spans: [(Int, Int)], minute: Int) -> Bool {
+  spans.any(((from, to)) => from <= minute < to)
+}
+
+fn Fridge.summary(self, from: Int, to: Int) -> Text {
+  var readings = List<Int>()
+  for minute in from..to {
+    if not covered(@unrecorded, minute) {
+      readings.push(if covered(@warm, minute) { 11 } else { 5 })
+    }
+  }
+
+  extremes = if readings.min() is some(low) and readings.max() is some(high) {
+    ",\"low\":{low},\"high\":{high}"
+  } else {
+    ""
+  }
+
+  "\{{times(from, to)}{extremes},\"missing\":{to - from - readings.size}}"
+}
+
+// Every customer allows 60 minutes in all, and 30 in a row.
+pub fn job_file(fridges: [Fridge], allowance: Int, window_end: Int) -> Text {
+  units = fridges.map(each => "\{\"id\":\"{each.id}\",\"memory_minutes\":{each.memory}}")
+  limits = `"safe_celsius":{"low":2,"high":8},"max_total_minutes":60,"max_continuous_minutes":30`
+  customer = "\{\"name\":\"clinic\",{limits},\"units\":[{units.join(",")}]}"
+  "\{{times(0, window_end)},\"allowance\":{allowance},\"customers\":[{customer}]}"
+}
+
+// A message, and when it reaches the gateway.
+data Sent { arrives: Moment, text: Text }
+
+pub shared type Site {
+  pub fridges: List<Fridge> = [],
+  under_way: List<Sent> = [],
+  feed: List<Text> = [],
+}
+
+pub fn Site.new() -> Site { Site {} }
+
+// Has each unit report twice a day, up to the end of the window.
+pub fn Site.install(edit self, fridges: [Fridge], window_end: Int) {
+  @fridges = copy fridges
+  for from in 0..window_end by day / 2 {
+    for each in fridges {
+      text = "\{\"unit\":\"{each.id}\",\"summaries\":[{each.summary(from, from + day / 2)}]}"
+      @under_way.push(Sent { arrives: time_at(from + day / 2), text })
+    }
+  }
+}
+
+// The feed comes three messages at a time.
+fn Site.page(edit self, call: PeerRequest) -> FakeResponse {
+  for sent in @under_way {
+    if sent.arrives <= call.at { @feed.push(sent.text) }
+  }
+
+  @under_way.retain(sent => sent.arrives > call.at)
+
+  after = call.query.get("after")?.to_int() else return FakeResponse { status: 400 }
+  next = min(after + 3, @feed.size)
+  page = json.object().raw_list("messages", @feed[after..next])
+  FakeResponse { body: page.put("next", next).put("has_more", next < @feed.size).finish() }
+}
+
+pub Site is Peers {
+  fn respond(edit self, call: PeerRequest) -> FakeResponse {
+    match call.route {
+      ["GET", "messages"] => @page(call)
+      else => FakeResponse { status: 404 }
+    }
+  }
+}
