@@ -1,0 +1,34 @@
+import system { FakeDisk }
+import ./span { Span }
+
+with Fs, Disk, FileInfo, FileControl = FakeDisk.new()
+
+fn request(id: Str) -> Request {
+  Request { unit: id, span: Span { from: 0, to: 60 }, pieces: 4, at: Moment.from_ms(3_600_123) }
+}
+
+fn line(entry: Entry) -> Text { "{json.encode(entry)}\n" }
+
+test "what was charged and not refunded is still paid for after a restart" {
+  io.make_folders("state")
+  (ledger, paid) = open("state")
+  expect paid == []
+  for id in ["a", "b", "c"] { ledger.record(:charged(request(id))) }
+  ledger.record(:refunded(request("b")))
+  expect open("state").1 == [request("a"), request("c")]
+}
+
+test "a torn last line is cut off, so that the next entry can be read" {
+  io.make_folders("state")
+  whole = line(:charged(request("a")))
+  torn = whole[..each(1, 30, whole.size - 2)] + each("", "\n")
+  io.save("state/ledger.jsonl", whole + torn)
+  open("state").0.record(:charged(request("b")))
+  expect open("state").1 == [request("a"), request("b")]
+}
+
+test "damage anywhere else is refused, so that it can't free some allowance" {
+  charge = line(:charged(request("a")))
+  expect replay(charge + "?\n" + charge) fails Damaged { line_number: 2 }
+  expect replay(charge + line(:refunded(request("b")))) fails Damaged { line_number: 2 }
+}
