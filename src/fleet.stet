@@ -1,4 +1,5 @@
 // Shares one allowance among the units, and decides whose turn it is.
+import ./report
 import ./span { Span }
 import ./unit { Delay, Message, Request, State, Terms, Unit }
 import ./verdict { Finding }
@@ -147,3 +148,5 @@ pub fn Fleet.is_finished(self, now: Moment) -> Bool {
     :ready(next) | :delayed(_, next) => not @can_afford(next) and each.awaited is none
   })
 }
+
+pub fn Fleet.report(self, now: Moment) -> report.Report { report.of(self, now) }

@@ -6,9 +6,9 @@ import json { Json }
 import ./unit { Request }
 
 // The file has one of these on each line.
-pub type Entry = charged(Request) | refunded(Request)
+type Entry = charged(Request) | refunded(Request)
 
-pub Entry is Json { is_saved = true }
+Entry is Json { is_saved = true }
 
 pub type Ledger { file: Path }
 
@@ -29,8 +29,14 @@ pub fn open(folder: Path) -> (Ledger, List<Request>) {
   (Ledger { file }, paid)
 }
 
-// The entry is on the disk when this returns.
-pub fn Ledger.record(self, entry: Entry) { io.append_lines(@file, "{json.encode(entry)}\n") }
+pub fn Ledger.charge(self, request: Request) { @record(:charged(request)) }
+
+pub fn Ledger.refund(self, request: Request) { @record(:refunded(request)) }
+
+// The entry is on the disk when this returns, even if the worker is stopping.
+fn Ledger.record(self, entry: Entry) {
+  as_cleanup(() => io.append_lines(@file, "{json.encode(entry)}\n"))
+}
 
 // Returns the requests that were charged and not refunded, and the size of the whole entries.
 //

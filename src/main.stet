@@ -1,4 +1,4 @@
-// fridge-detail JOB --gateway URL
+// fridge-detail JOB --gateway URL --state FOLDER
 //
 // Judges each refrigerator in the job file, and prints a report.
 import cli
@@ -8,6 +8,7 @@ import sockets
 import ./fleet { Fleet, Plan }
 import ./gateway
 import ./job
+import ./ledger
 import ./span
 import ./worker
 
@@ -16,12 +17,15 @@ import ./worker
 data Options {
   job: cli.File,
   gateway: cli.Setting,      // the address of the gateway that relays to the units
+  state: cli.File,           // the folder that records how much of the allowance is spent
   wait: Duration = 6h,       // how long to go on after the window ends, or from now if it has ended
   patience: Interval = 10m,  // how long a reply may take before the unit is asked again
   poll: Interval = 10s,      // how often to read the gateway's feed
 }
 
-Options is cli.Cli { job as "JOB", gateway as "--gateway URL" }
+Options is cli.Cli {
+  job as "JOB", gateway as "--gateway URL", state as "--state FOLDER"
+}
 
 type Interval = Duration where it > 0s, "must be more than 0s"
 
@@ -35,16 +39,24 @@ fn run(options: Options) -> u8 {
     return io.report(failed, "fridge-detail: {options.job}: {e}")
   }
 
+  // Two workers on one ledger would each spend all that's left.
+  state = options.state.path()
+  io.make_folders(state)
+  _lock = io.lock("{state}/", 0s) catch io.Error { reason: :busy, .. } {
+    return io.report(failed, "fridge-detail: another worker is using {options.state}")
+  }
+
+  (spending, earlier) = ledger.open(state)
   now = Clock.now()
   plan = Plan {
     window: given.window,
-    allowance: 0,
+    allowance: given.allowance,
     patience: options.patience,
     deadline: max(now, span.start_of(given.window.to)) + options.wait,
   }
 
-  setup = worker.Setup { gateway: gateway.at(url), poll: options.poll }
-  outcome = worker.run(Fleet.new(plan, given.units, [], now), setup)
+  setup = worker.Setup { gateway: gateway.at(url), ledger: spending, poll: options.poll }
+  outcome = worker.run(Fleet.new(plan, given.units, earlier, now), setup)
   as_cleanup(() => io.write_stdout(outcome.text))
   outcome.exit_code
 }

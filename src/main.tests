@@ -15,7 +15,7 @@ fn with_fleet(fridges: [Fridge], allowance: Int = 1000, window_end: Int = day, s
 }
 
 fn command(options: Str = "") -> Text {
-  "job.json --gateway {peer_address("gateway")} --poll 1m {options}".trim()
+  "job.json --gateway {peer_address("gateway")} --state state --poll 1m {options}".trim()
 }
 
 // Returns a report's verdicts, with the reason in place of each one that's unknown.
@@ -92,5 +92,95 @@ test "a run that can't start reports nothing, and exits with 2" {
 
     run = run_command(arguments)
     expect run.exit_code == 2 and run.stdout == "" and run.stderr.contains(complaint)
+  })
+}
+
+// ## Fetching detail
+
+const door = Fridge { id: "door", warm: [(100, 105)] }
+const outage = Fridge { id: "outage", warm: [(700, 745)] }
+
+test "detail is fetched only where there's doubt, and only until the verdict is certain" {
+  broken = Fridge { id: "broken", warm: [(700, 1440)] }
+  with_fleet([Fridge { id: "steady" }, broken, door], scene: () => {
+    run = run_command(command())
+    expect verdicts(run.stdout) == ["within_limits", "exceeded", "within_limits"]
+    expect Peers.asked == [("door", 0, 720), ("door", 0, 180), ("door", 90, 135)]
+    expect run.stdout.ends_with(`"pieces_spent":12}` + "\n")
+  })
+}
+
+test "a run that crosses two periods is found" {
+  with_fleet([outage], scene: () => {
+    run = run_command(command())
+    expect run.exit_code == 1 and verdicts(run.stdout) == ["exceeded"]
+  })
+}
+
+test "a gap in the readings is never passed as safe" {
+  gaps = [
+    Fridge { id: "short", unrecorded: [(100, 120), (300, 320)] },
+    Fridge { id: "long", unrecorded: [(100, 140)] },
+  ]
+  with_fleet(gaps, scene: () => {
+    expect verdicts(run_command(command()).stdout) == ["within_limits", "no_useful_detail"]
+  })
+}
+
+test "a sleeping, a silent and an unlisted unit don't hold up the rest" {
+  fridges = [
+    Fridge { ..door, id: "napping", asleep: [(day, day + 120)] },
+    Fridge { ..door, id: "hibernating", asleep: [(day, 9 * day)] },
+    Fridge { ..door, id: "silent", reply_delays: [1000h] },
+    Fridge { ..door, id: "unlisted" },
+    door,
+  ]
+  with_fleet(fridges, scene: () => {
+    Peers.fridges.retain(each => each.id != "unlisted")
+    worker = start_command(command("--wait 125m"))
+    wait(5m)
+    expect worker.stderr().contains(`"door": within_limits`)
+    expect worker.wait_for_exit(3h) == 3
+    expect verdicts(worker.stdout())
+      == ["within_limits", "asleep", "no_reply", "declined", "within_limits"]
+    expect Peers.pieces_sent == 12 + 16 + 12
+    expect worker.stdout().count(`"pieces_spent":0`) == 2
+  })
+}
+
+test "replies that come late, twice and out of order give the same verdict" {
+  slow = Fridge { ..door, reply_delays: [25m, 1m, 12m] }
+  with_fleet([slow], scene: () => {
+    run = run_command(command())
+    expect Peers.asked[..2] == [("door", 0, 720), ("door", 0, 720)]
+    expect verdicts(run.stdout) == ["within_limits"]
+    expect run.stdout.contains(`"total_minutes":{"least":2,"most":20}`)
+  })
+}
+
+test "nothing is spent on detail that's already overwritten" {
+  with_fleet([Fridge { ..door, memory: 600 }], scene: () => {
+    expect verdicts(run_command(command()).stdout) == ["no_useful_detail"] and Peers.asked == []
+  })
+}
+
+test "in a long window, detail is fetched before it's overwritten" {
+  with_fleet([Fridge { ..door, memory: 1800 }], window_end: 2 * day, scene: () => {
+    worker = start_command(command("--poll 15m"))
+    expect worker.wait_for_exit(30h) == 0
+  })
+}
+
+test "requests are sent side by side, and never for more than the allowance" {
+  fridges = List.filled_by(12, i => Fridge { ..outage, id: "unit{i}" })
+  allowance = each(3, 50, 200)
+  with_fleet(fridges, allowance, scene: () => {
+    worker = start_command(command())
+    set_peer("gateway", :slow(2s))
+    wait(25s)  // The feed's eight pages take 16s of this.
+    if allowance == 200 { expect Peers.asked.size == 12 }
+    expect worker.wait_for_exit(1h) is not none
+    expect allowance - 4 < Peers.pieces_sent <= allowance
+    expect verdicts(worker.stdout()).all(each => each == "exceeded" or each == "allowance_spent")
   })
 }

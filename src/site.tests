@@ -20,6 +20,8 @@ pub data Fridge {
   warm: List<(Int, Int)> = [],
   unrecorded: List<(Int, Int)> = [],
   memory: Int = 7 * day,
+  asleep: List<(Int, Int)> = [],
+  reply_delays: List<Duration> = [20s],  // These are used in turn, over and over.
 }
 
 fn covered(spans: [(Int, Int)], minute: Int) -> Bool {
@@ -58,6 +60,8 @@ pub shared type Site {
   pub fridges: List<Fridge> = [],
   under_way: List<Sent> = [],
   feed: List<Text> = [],
+  pub pieces_sent: Int = 0,
+  pub asked: List<(Text, Int, Int)> = [],  // each request that reached a unit, with its span
 }
 
 pub fn Site.new() -> Site { Site {} }
@@ -87,10 +91,38 @@ fn Site.page(edit self, call: PeerRequest) -> FakeResponse {
   FakeResponse { body: page.put("next", next).put("has_more", next < @feed.size).finish() }
 }
 
+fn Site.relay(edit self, call: PeerRequest) -> FakeResponse {
+  id = call.text_at("unit")
+  fridge = @fridges.first_where(each => each.id == id) else return FakeResponse { status: 404 }
+  now = minute_at(call.at)
+  if fridge.asleep.first_where(((from, to)) => from <= now < to) is some((_, wakes)) {
+    return FakeResponse { status: 409, body: "\{\"wakes_at\":\"{time_at(wakes)}\"}" }
+  }
+
+  from = minute_at(time.parse(call.text_at("from")) else panic("it has a start"))
+  to = minute_at(time.parse(call.text_at("to")) else panic("it has an end"))
+  count = call.int_at("pieces")
+  expect 1 <= count <= to - from and to <= now
+
+  var pieces = List<Text>()
+  for i in 0..count {
+    (start, end) = (from + (to - from) * i / count, from + (to - from) * (i + 1) / count)
+    if start >= now - fridge.memory { pieces.push(fridge.summary(start, end)) }
+  }
+
+  turn = @asked.count(((earlier, _, _)) => earlier == id) % fridge.reply_delays.size
+  text = "\{\"unit\":\"{id}\",\"reply_to\":\{{times(from, to)}},\"summaries\":[{pieces.join(",")}]}"
+  @under_way.push(Sent { arrives: call.at + fridge.reply_delays[turn], text })
+  @pieces_sent += count
+  @asked.push((id, from, to))
+  FakeResponse { status: 202 }
+}
+
 pub Site is Peers {
   fn respond(edit self, call: PeerRequest) -> FakeResponse {
     match call.route {
       ["GET", "messages"] => @page(call)
+      ["POST", "requests"] => @relay(call)
       else => FakeResponse { status: 404 }
     }
   }

@@ -1,12 +1,21 @@
-// Follows the gateway's feed until every verdict is as certain as it can get.
+// Runs the tasks that share the fleet. One follows the gateway's feed and lines up the units, and
+// several others send their requests, so a slow call holds up neither the feed nor the other units.
 import tasks
-import ./fleet { Fleet }
+import ./fleet { Fleet, Plan }
 import ./gateway { Gateway }
+import ./ledger { Ledger }
 import ./report { Report }
-import ./unit { Message }
+import ./unit { Delay, Message, Request }
 import ./verdict { Finding }
 
-pub data Setup { gateway: Gateway, poll: Duration }
+const senders = 8
+
+// Each of these runs without a pause, so two senders can't both spend the last of the allowance.
+shared port Units = Fleet { hear, line_up, clear_line, next_request, refund, is_finished, report }
+
+const lined_up = tasks.Notify.new()
+
+pub data Setup { gateway: Gateway, ledger: Ledger, poll: Duration }
 
 // The feed couldn't be read at the start, which usually means a wrong address.
 pub data NoFeed { cause: LogLine }
@@ -15,18 +24,28 @@ NoFeed is Shown {
   fn text(self) -> LogLine { "can't read from the gateway: {@cause}" }
 }
 
-// If it's canceled, it reports what's known so far.
+// Runs until every verdict is as certain as it can get, or until the deadline. If it's canceled, it
+// reports what's known so far.
 pub fn run(take all: Fleet, setup: Setup) -> Report {
-  listen(edit all, setup)
-  report.of(all, Clock.now())
+  plan = all.plan
+  with Units = take all {
+    _ = tasks.all(
+      () => {
+        listen(setup, plan)
+        tasks.cancel_siblings()
+      },
+      () => tasks.each_index(senders, _ => send_requests(setup, plan)),
+    )
+    Units.report(Clock.now())
+  }
 }
 
-fn listen(edit all: Fleet, setup: Setup) {
+fn listen(setup: Setup, plan: Plan) {
   var position: Size = 0, has_read = false, is_failing = false
   loop {
-    (messages, failure) = catch_up(setup.gateway, all.plan, edit position)
+    (messages, failure) = catch_up(setup.gateway, plan, edit position)
     now = Clock.now()
-    for (id, finding) in all.hear(messages, now) { announce(id, finding) }
+    for (id, finding) in Units.hear(messages, now) { announce(id, finding) }
     if tasks.is_canceled() { return }
 
     if failure is some(cause) {
@@ -34,19 +53,23 @@ fn listen(edit all: Fleet, setup: Setup) {
       if not is_failing {
         Log.line("can't read from the gateway, and will keep trying: {cause}")
       }
-    } else if all.is_finished(now) {
-      return
+
+      Units.clear_line()  // What we couldn't read may settle their verdicts.
+      if now >= plan.deadline { return }
+    } else {
+      if now >= plan.deadline or Units.is_finished(now) { return }
+      Units.line_up(now)
+      lined_up.wake_all()
     }
 
     (has_read, is_failing) = (true, failure is not none)
-    if now >= all.plan.deadline { return }
-    if tasks.sleep(min(setup.poll, all.plan.deadline - now)) is not :woke { return }
+    if tasks.sleep(min(setup.poll, plan.deadline - now)) is not :woke { return }
   }
 }
 
 // Reads to the end of the feed, so that each unit is judged once however much it has said. If that
 // fails, it returns the messages that it got, and why it stopped.
-fn catch_up(relay: Gateway, plan: fleet.Plan, edit position: Size) -> (List<Message>, LogLine?) {
+fn catch_up(relay: Gateway, plan: Plan, edit position: Size) -> (List<Message>, LogLine?) {
   var messages = List<Message>()
   loop {
     page = relay.read(plan.window, position) catch e { return (messages, "{e}") }
@@ -63,4 +86,29 @@ fn announce(id: Str, finding: Finding) {
   } else {
     Log.line("{id}: {finding.verdict.name}")
   }
+}
+
+fn send_requests(setup: Setup, plan: Plan) {
+  while lined_up.wait_for_item(() => Units.next_request(Clock.now())) is :ok(request) {
+    send(request, setup, plan)
+  }
+}
+
+fn send(request: Request, setup: Setup, plan: Plan) {
+  setup.ledger.charge(request)
+  delay = match setup.gateway.ask(request) {
+    :accepted => return
+    :unconfirmed(cause) => {
+      // It may have reached the unit, so it stays paid for, and its reply is awaited.
+      return Log.line("{request.unit}: a request wasn't confirmed: {cause}")
+    }
+    :asleep(until) => Delay { is_asleep: true, until }
+    :declined(cause) => {
+      Log.line("{request.unit}: a request was declined: {cause}")
+      Delay { is_asleep: false, until: Clock.now() + plan.patience }
+    }
+  }
+
+  setup.ledger.refund(request)
+  Units.refund(request, delay)
 }
