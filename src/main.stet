@@ -29,6 +29,13 @@ Options is cli.Cli {
 
 type Interval = Duration where it > 0s, "must be more than 0s"
 
+// A request is sent only once its cost is on the disk, and nothing else can send one.
+claim before gateway.Gateway.ask(_, sent) inside worker.send {
+  ledger.Ledger.charge(request: sent) returned _
+}
+
+claim never uses network except [gateway.Gateway.ask, gateway.Gateway.read]
+
 const name = "fridge-detail"
 const failed: u8 = 2
 

@@ -1,7 +1,8 @@
 // These tests run the real main against the fake gateway in site.tests, on a simulated machine.
 import json
 import server/scenarios {
-  CommandResult, Peers, peer_address, run_command, set_peer, start_command, wait, write_file,
+  Behavior, CommandResult, Peers, peer_address, run_command, set_disk_fault, set_peer,
+  set_peer_behavior, start_command, wait, write_file,
 }
 import ./site { Fridge, Site, day, job_file }
 
@@ -182,5 +183,114 @@ test "requests are sent side by side, and never for more than the allowance" {
     expect worker.wait_for_exit(1h) is not none
     expect allowance - 4 < Peers.pieces_sent <= allowance
     expect verdicts(worker.stdout()).all(each => each == "exceeded" or each == "allowance_spent")
+  })
+}
+
+// ## Restarts and failures
+
+test "a second run pays for nothing twice, and goes on if the allowance is raised" {
+  with_fleet([door], allowance: 8, scene: () => {
+    first = run_command(command())
+    expect verdicts(first.stdout) == ["allowance_spent"]
+    expect run_command(command()) == first and Peers.pieces_sent == 8
+
+    write_file("job.json", job_file([door], 12, day))
+    expect verdicts(run_command(command()).stdout) == ["within_limits"] and Peers.pieces_sent == 12
+  })
+}
+
+test "a reply that comes after one run has ended is used by the next" {
+  with_fleet([Fridge { ..door, warm: [(0, 200)], reply_delays: [8m] }], scene: () => {
+    expect verdicts(run_command(command("--wait 2m")).stdout) == ["no_reply"]
+    expect verdicts(run_command(command()).stdout) == ["exceeded"] and Peers.asked.size == 1
+  })
+}
+
+test "two workers can't share a ledger" {
+  with_fleet([door], scene: () => {
+    first = start_command(command())
+    wait(1s)
+    second = run_command(command())
+    expect second.exit_code == 2 and second.stderr.contains("another worker")
+    expect first.wait_for_exit(1h) == 0 and Peers.pieces_sent == 12
+  })
+}
+
+test "a request that can't be recorded isn't sent" {
+  with_fleet([door], scene: () => {
+    worker = start_command(command())
+    wait(1s)
+    set_disk_fault(:full)
+    expect worker.wait_for_exit(1h) == 2 and Peers.asked.size == 1
+  })
+}
+
+test "nothing is requested while the feed can't be read" {
+  with_fleet([Fridge { ..door, warm: [(0, 200)] }], scene: () => {
+    worker = start_command(command())
+    wait(1s)
+    set_peer_behavior("gateway", Behavior { path: "/messages", response: :status(500) })
+    wait(1h)
+    set_peer_behavior("gateway", Behavior { path: "/messages" })
+    expect worker.wait_for_exit(1h) == 1 and Peers.asked.size == 1
+  })
+}
+
+test "whatever fails, the allowance holds and the verdicts can still be reached" {
+  fridges = [Fridge { ..door, asleep: [(day, day + 62)] }, Fridge { ..outage, warm: [(500, 760)] }]
+  with_fleet(fridges, allowance: 12, scene: () => {
+    _ = simulate(() => run_command(command("--wait 5m --patience 1m")))
+    _ = run_command(command("--wait 5m --patience 1m"))
+    expect Peers.pieces_sent <= 12
+
+    write_file("job.json", job_file(fridges, 100, day))
+    expect verdicts(run_command(command()).stdout) == ["within_limits", "exceeded"]
+  })
+}
+
+// ## Against the true history
+
+type Start = Int where 0 <= it < day
+type Length = Int where 1 <= it <= 45
+type Stretches = List<(Start, Length)> where it.size <= 4
+
+fn spans(stretches: Stretches) -> List<(Int, Int)> {
+  stretches.map(((start, length)) => (start, start + length))
+}
+
+// Returns how many of the day's minutes are in these spans, in all and in a row.
+fn exposure_in(out: [(Int, Int)]) -> (Int, Int) {
+  var total = 0, run = 0, longest = 0
+  for minute in 0..day {
+    run = if out.any(((from, to)) => from <= minute < to) { run + 1 } else { 0 }
+    (total, longest) = (total + min(run, 1), max(longest, run))
+  }
+
+  (total, longest)
+}
+
+test "the report holds the truth, and is certain if every reading can be had" (
+  warm: Stretches,
+  gap: (Start, Length)?,
+  is_flaky: Bool,
+) {
+  unrecorded = spans(if gap is some(stretch) { [stretch] } else { [] })
+  fridge = Fridge { id: "a", warm: spans(warm), unrecorded, reply_delays: [20s, 3m, 20s] }
+  with_fleet([fridge], allowance: 10_000, scene: () => {
+    worker = start_command(command("--patience 2m --wait 100h"))
+    wait(1s)
+    if is_flaky { set_peer("gateway", :flaky(10), optional: true) }
+    expect worker.wait_for_exit(100h) is not none
+    line = json.parse(worker.stdout())
+    (in_all, in_a_row) = (line.at("total_minutes"), line.at("continuous_minutes"))
+
+    // The minutes with no reading may have been as they seem, or all out of range.
+    for (total, longest) in [exposure_in(fridge.warm), exposure_in(fridge.warm + unrecorded)] {
+      expect in_all.at("least").int() <= total <= in_all.at("most").int()
+      expect in_a_row.at("least").int() <= longest <= in_a_row.at("most").int()
+      truth = if total > 60 or longest > 30 { "exceeded" } else { "within_limits" }
+      verdict = line.at("verdict").text()
+      expect verdict == truth or (verdict == "unknown" and gap is not none)
+    }
   })
 }

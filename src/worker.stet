@@ -95,6 +95,11 @@ fn send_requests(setup: Setup, plan: Plan) {
 }
 
 fn send(request: Request, setup: Setup, plan: Plan) {
+  claim Gateway.ask.calls.size <= 1
+  claim before Ledger.refund(_, _) {
+    any Gateway.ask(_, _) returned outcome { outcome is :asleep(_) | :declined(_) }
+  }
+
   setup.ledger.charge(request)
   delay = match setup.gateway.ask(request) {
     :accepted => return
