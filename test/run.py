@@ -1,0 +1,82 @@
+#!/usr/bin/env python3
+"""Runs the built program, $PROGRAM, against the demo's gateway, with real sockets and files."""
+import json
+import os
+import subprocess
+import sys
+import time
+from pathlib import Path
+
+sys.dont_write_bytecode = True
+sys.path.insert(0, str(Path(__file__).resolve().parent.parent / "demo"))
+import gateway
+
+PROGRAM, PORT = os.environ["PROGRAM"], int(os.environ["PORT"])
+EXPECTED = {
+    "steady": "within_limits",
+    "door-opened": "within_limits",
+    "power-cut": "exceeded",
+    "sleepy": "within_limits",
+    "slow": "exceeded",
+    "sensor-gap": "unknown",
+    "forgetful": "unknown",
+}
+
+
+def command(name, port):
+    url = f"http://127.0.0.1:{port}"
+    return [PROGRAM, f"{name}.json", "--gateway", url, "--state", name, "--poll", "100ms"]
+
+
+def start_site(name, port, allowance, **size):
+    site = gateway.Site(**size)
+    Path(f"{name}.json").write_text(json.dumps(site.job(allowance)))
+    gateway.serve(site, port)
+    return site
+
+
+def run_to_end(site, arguments):
+    """Checks each line against what really happened, and returns the pieces that were charged."""
+    run = subprocess.run(arguments, capture_output=True, text=True, timeout=300)
+    assert run.returncode == 1, run.stderr[-2000:]
+    lines = [json.loads(line) for line in run.stdout.splitlines()]
+    assert [line["unit"] for line in lines] == list(site.fridges)
+    for line in lines:
+        assert line["verdict"] == EXPECTED[line["unit"].rstrip("-0123456789")], line
+        fridge = site.fridges[line["unit"]]
+        warm, unrecorded = gateway.size(fridge.warm), gateway.size(fridge.unrecorded)
+        for bounds in (line["total_minutes"], line["continuous_minutes"]):
+            assert bounds["least"] <= warm and warm + unrecorded <= bounds["most"], line
+    return sum(line["pieces_spent"] for line in lines)
+
+
+def explains_itself():
+    assert "--gateway" in subprocess.check_output([PROGRAM, "--help"], text=True)
+    run = subprocess.run(command("missing", PORT), capture_output=True, text=True)
+    assert run.returncode == 2 and "no such file or folder" in run.stderr, run
+
+
+def survives_a_kill():
+    site = start_site("small", PORT, allowance=200, copies=1, days=1, period=720)
+    arguments = command("small", PORT) + ["--patience", "1s"]
+    with subprocess.Popen(arguments, stdout=subprocess.DEVNULL, stderr=subprocess.DEVNULL) as first:
+        while site.pieces_sent < 20 and first.poll() is None:
+            time.sleep(0.01)
+        first.kill()
+
+    charged = run_to_end(site, arguments)
+    assert site.pieces_sent <= charged <= 200, (site.pieces_sent, charged)
+
+
+def judges_a_large_fleet():
+    """That's 1,001 units, each with a month of summaries at four a day."""
+    site = start_site("large", PORT + 1, allowance=20_000, copies=143, days=30, period=360)
+    began = time.time()
+    charged = run_to_end(site, command("large", PORT + 1))
+    assert charged == site.pieces_sent, (site.pieces_sent, charged)
+    print(f"{len(site.fridges)} units took {charged} pieces and {time.time() - began:.1f} s")
+
+
+explains_itself()
+survives_a_kill()
+judges_a_large_fleet()
