@@ -28,7 +28,8 @@ test "a mistake is refused, with its place" {
   expect complaint(`"b"`, `""`).contains("units[1].id")
   expect complaint("T04:00", "T02:00").contains("must be before")
   expect complaint("01:00:00Z", "01:00:30Z").contains("whole minute")
-  expect complaint("1970-01-01T01", "1969-01-01T01").contains("since 1970")
+  expect complaint("1970-01-01T01", "1969-01-01T01").contains("from 1970")
+  expect complaint("1970-01-01T04:00:00+01:00", "9999-12-31T23:59:00-23:00").contains("9999")
   expect complaint("8.5", "1").contains("low is above high")
   expect complaint(": 40", ": -1").contains("allowance")
   expect complaint("max_total_minutes", "max_total").contains("max_total")

@@ -1,11 +1,13 @@
 // Time as the units keep it: in whole minutes, with one reading for each.
 import ./truth { Truth }
 
-// Minutes since 1970, up to the year 10000, where timestamps end.
-pub type Minute = Int where 0 <= it <= 4_223_371_680
+const end_of_time = 4_223_371_680  // This is the year 10000, where timestamps end.
+
+// Minutes since 1970.
+pub type Minute = Int where 0 <= it <= end_of_time
 
 // A number of minutes.
-pub type Minutes = Int where 0 <= it <= 4_223_371_680
+pub type Minutes = Int where 0 <= it <= end_of_time
 
 // Returns the minute that the clock is in.
 pub fn minute_of(now: Moment) -> Minute { now.seconds() / 60 }
@@ -13,8 +15,11 @@ pub fn minute_of(now: Moment) -> Minute { now.seconds() / 60 }
 pub fn start_of(minute: Minute) -> Moment { Moment.from_seconds(minute * 60) }
 
 // A time in a file or a message.
-pub type Timestamp = Moment
-  where it >= Moment.epoch() and it.micros() % 60_000_000 == 0, "must be a whole minute since 1970"
+pub type Timestamp = Moment where is_timestamp(it), "must be a whole minute from 1970 to 9999"
+
+fn is_timestamp(moment: Moment) -> Bool {
+  0 <= moment.seconds() < end_of_time * 60 and moment.micros() % 60_000_000 == 0
+}
 
 // The minutes from `from` up to, but not including, `to`.
 pub data Span { from: Minute, to: Minute } where from < to
