@@ -27,7 +27,7 @@ pub fn Fleet.new(plan: Plan, terms: [Terms], earlier: [Request], now: Moment) ->
   claim result.plan == plan and result.spent == earlier.sum(request => request.pieces)
 
   var units = Map.of(terms, each => (each.id, Unit.new(each, plan.window, now)))
-  for request in earlier {
+  for request in earlier.filter(each => plan.window.contains(each.span)) {
     if edit units.get(request.unit) is some(asked) { asked.charge(request) }
   }
 

@@ -85,3 +85,9 @@ test "earlier runs' requests count against the allowance, and are still awaited"
   _ = fleet.reply("a", still_doubtful, 600)
   expect fleet.is_finished(at(600))
 }
+
+test "a request from a job for another window costs allowance, but isn't awaited" {
+  earlier = [Request { unit: "a", span: Span { from: 400, to: 450 }, pieces: 4, at: at(499) }]
+  var fleet = fleet_of([1000], allowance: 100, earlier)
+  expect fleet.ask_all(500) == "a" and fleet.spent == 8
+}
