@@ -236,6 +236,21 @@ test "nothing is requested while the feed can't be read" {
   })
 }
 
+test "nothing is requested in the middle of catching up with the feed" {
+  fridges = List.filled_by(9, i => Fridge { ..door, id: "unit{i}", reply_delays: [1s] })
+  with_fleet(fridges, scene: () => {
+    // Eight requests take until 20s, and the ninth waits in line. Their replies take three pages to
+    // read, which come at 15s, 25s and 35s.
+    Peers.relay_delay_ms = 20_000
+    worker = start_command(command("--poll 5s"))
+    wait(1s)
+    Peers.page_delay_ms = 10_000
+    wait(29s)
+    expect Peers.asked.size == 8
+    expect worker.wait_for_exit(1h) == 0
+  })
+}
+
 test "whatever fails, the allowance holds and the verdicts can still be reached" {
   fridges = [Fridge { ..door, asleep: [(day, day + 62)] }, Fridge { ..outage, warm: [(500, 760)] }]
   with_fleet(fridges, allowance: 12, scene: () => {

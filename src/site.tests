@@ -58,6 +58,8 @@ data Sent { arrives: Moment, text: Text }
 
 pub shared type Site {
   pub fridges: List<Fridge> = [],
+  pub page_delay_ms: Int = 0,
+  pub relay_delay_ms: Int = 0,
   under_way: List<Sent> = [],
   feed: List<Text> = [],
   pub pieces_sent: Int = 0,
@@ -121,8 +123,8 @@ fn Site.relay(edit self, call: PeerRequest) -> FakeResponse {
 pub Site is Peers {
   fn respond(edit self, call: PeerRequest) -> FakeResponse {
     match call.route {
-      ["GET", "messages"] => @page(call)
-      ["POST", "requests"] => @relay(call)
+      ["GET", "messages"] => FakeResponse { ..@page(call), delay_ms: @page_delay_ms }
+      ["POST", "requests"] => FakeResponse { ..@relay(call), delay_ms: @relay_delay_ms }
       else => FakeResponse { status: 404 }
     }
   }

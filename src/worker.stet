@@ -76,6 +76,7 @@ fn catch_up(relay: Gateway, plan: Plan, edit position: Size) -> (List<Message>, 
     messages.append(page.messages)
     position = page.next
     if not page.has_more { return (messages, none) }
+    Units.clear_line()  // What's been read so far may settle their verdicts.
   }
 }
 
