@@ -3,11 +3,12 @@
 ## Open questions about the spec
 SPEC.md is a brief, so these are decisions that the owner should confirm.
 
-1. **How are units reached?** The spec names no protocol. The worker talks to one HTTP gateway, which relays to the units. It has no sign-in.
+1. **How are units reached?** The spec names no protocol. The worker talks to one HTTP gateway, which relays to the units and keeps their messages. README.md gives the protocol, which has no sign-in.
 2. **How does a summary show missing readings?** A lowest and a highest temperature can't. Units are taken to read once a minute, and every summary has to say how many of its readings are missing. One that doesn't say is ignored.
 3. **What is the allowance counted in?** Pieces, since each is a record of the same size. There is one allowance for the whole fleet.
 4. **Over what time do limits apply?** One window, which the job file gives. An excursion that crosses its edge counts only for the part inside.
 5. **Is the limit itself allowed?** Yes. A reading at either end of the safe range is safe, and exposure that equals a limit is within it.
+6. **What if a unit contradicts itself?** It becomes unknown, with the whole window in doubt, even if it had been found to exceed its limits. The earlier verdict stays in the log.
 
 ## Rules that must always hold
 1. The true minutes out of range, in total and in a row, lie between the bounds that I'm given.
@@ -16,4 +17,19 @@ SPEC.md is a brief, so these are decisions that the owner should confirm.
 4. I'm told "within limits" or "exceeded" only if it's true.
 5. No detail is requested for a verdict that is already certain.
 6. The worker never spends more than the allowance, even if it's restarted.
-7. A unit that sleeps or never answers doesn't hold up the others.
+7. A unit that sleeps or never answers doesn't hold up the others, beyond the share of the allowance that's kept for it.
+
+## Other rules that a user would notice
+- A request is for 4 pieces, or one for each minute of a shorter span. A unit is asked one thing at a time, and up to 8 requests are sent at once.
+- Detail stops as soon as the verdict is certain, so the reported bounds may still be far apart.
+- The unit whose chosen span will be overwritten first is asked first. Minutes that will be gone within 2 minutes aren't asked for.
+- Until 15 minutes after the window ends, detail is only fetched for a span that has reached the older half of its unit's memory, since routine summaries may settle the verdict for nothing.
+- A span with no summary is asked for like any other doubtful one.
+- 16 pieces are kept for each unit that's under way, and a new unit is started only if there's room for it too, or none is under way. A unit loses its share when a reply is overdue, or if it will sleep past the end of the run.
+- The wait for a reply doubles with each one that doesn't come, until the unit is heard from. Each new try is paid for, and a late reply is always used.
+- A request costs nothing if it wasn't sent or got a 4xx. After any other failure it stays paid for.
+- A sleeping unit is asked again when it wakes, and a declined one after `--patience`, or in either case as soon as it's heard from.
+- What a reply leaves out, or doesn't divide, isn't asked for again.
+- A message is logged and ignored whole if any of it is malformed, or if a summary ends more than 5 minutes in the future. Messages from units that aren't in the job are ignored silently.
+- If the feed can't be read at the start, the run fails. Later it keeps trying, and requests nothing meanwhile.
+- One worker at a time can use a state folder. A torn last line in its ledger is dropped, and any other damage stops the run.
