@@ -64,10 +64,6 @@ fn steps_across(window: Span, tallies: [Tally]) -> List<Tally> {
     steps.push(tally)
     (first, end) = cuts.cells_of(tally.span)
     for i in first + 1..end {
-      invariant every actual: Truth {
-        if all_fit(actual, window, tallies) { all_fit(actual, window, steps) }
-      }
-
       cut = cells[i].from
       steps.push(tally.clip(Span { from: tally.span.from, to: cut }))
       steps.push(tally.clip(Span { from: cut, to: tally.span.to }))
@@ -143,6 +139,7 @@ fn shortest_longest_run(window: Span, steps: [Tally], at_most: Minutes) -> Minut
 
   var low: Minutes = 0, high: Minutes = at_most
   while low < high {
+    // `low` only moves past a length that some run is known to exceed.
     invariant every actual: Truth {
       if all_fit(actual, window, steps) { low <= actual.longest_run(window.from, window.to) }
     }

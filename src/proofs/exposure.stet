@@ -46,6 +46,5 @@ proof fn step_carries(actual: Truth, limit: Int, window: Span, step: Tally) {
     <= actual.run_before(window.from, step.span.to)
     <= limit
 
-  stretch_adds(actual, window.from, step.span.to, window.to)
   open_run_carries(actual, limit, window.from, step.span.from, step.span.to)
 }
