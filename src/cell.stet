@@ -30,6 +30,14 @@ fn Cell.learn(edit self, told: Summary, safe: Range) {
   if told.extremes is some(range) { @ranges.push(range) }
 }
 
+// Returns the readings that every summary of the cell allows. That's none if they have none in
+// common, or if no summary has any.
+pub fn Cell.readings(self) -> Range? {
+  var Range { low, high } = try @ranges.first()
+  for range in @ranges { (low, high) = (max(low, range.low), min(high, range.high)) }
+  if low <= high { Range { low, high } } else { none }
+}
+
 fn Cell.may_have_read(self, degrees: Celsius) -> Bool {
   @missing.least < @span.size() and @ranges.all(range => range.has(degrees))
 }

@@ -76,9 +76,13 @@ fn steps_across(window: Span, tallies: [Tally]) -> List<Tally> {
 
 // What's known of the window up to some point. The runs are the longest that are possible, and
 // `open_run` is one that reaches that point.
-data Prefix { total: Bounds, longest_run: Minutes, open_run: Minutes }
+pub data Prefix { total: Bounds, longest_run: Minutes, open_run: Minutes }
 
-fn Prefix.followed_by(self, step: Tally) -> Prefix {
+pub fn Prefix.empty() -> Prefix {
+  Prefix { total: Bounds { least: 0, most: 0 }, longest_run: 0, open_run: 0 }
+}
+
+pub fn Prefix.followed_by(self, step: Tally) -> Prefix {
   joined_run = @open_run + step.most
   Prefix {
     total: Bounds { least: @total.least + step.least, most: @total.most + step.most },
@@ -96,13 +100,22 @@ fn Prefix.narrowed_by(self, other: Prefix) -> Prefix {
   }
 }
 
+// Allows whatever either of two alternatives does.
+pub fn Prefix.widened_by(self, other: Prefix) -> Prefix {
+  Prefix {
+    total: @total.widened_by(other.total),
+    longest_run: max(@longest_run, other.longest_run),
+    open_run: max(@open_run, other.open_run),
+  }
+}
+
 fn cross(window: Span, steps: [Tally]) -> Prefix {
   claim every actual: Truth {
     if all_fit(actual, window, steps) { result.is_true_of(actual, window.from, window.to) }
   }
 
   var reached = Map<Minute, Prefix>()
-  reached[window.from] = Prefix { total: Bounds { least: 0, most: 0 }, longest_run: 0, open_run: 0 }
+  reached[window.from] = Prefix.empty()
   for step in steps {
     invariant every actual: Truth {
       if all_fit(actual, window, steps) {
@@ -151,8 +164,14 @@ fn shortest_longest_run(window: Span, steps: [Tally], at_most: Minutes) -> Minut
   low
 }
 
-// Tries to keep every run within `limit`. Each safe minute can end one run of that length, and the
-// minutes out of range that are left over make a run that's still open at the end of the step.
+// Each safe minute of a step can end one run of `limit` minutes. The minutes out of range that are
+// left over make a run that's still open at its end.
+pub fn run_left_open(carried: Minutes, step: Tally, limit: Minutes) -> i128 {
+  safe_minutes = step.span.size() - step.least
+  i128(carried + step.least) - i128(limit) * i128(safe_minutes)
+}
+
+// Tries to keep every run within `limit`.
 fn forces_run_over(limit: Minutes, window: Span, steps: [Tally]) -> Bool {
   claim every actual: Truth {
     if result and all_fit(actual, window, steps) {
@@ -168,9 +187,7 @@ fn forces_run_over(limit: Minutes, window: Span, steps: [Tally]) -> Bool {
       }
     }
 
-    carried = open_runs.get(step.span.from) else 0
-    safe_minutes = step.span.size() - step.least
-    left_over = i128(carried + step.least) - i128(limit) * i128(safe_minutes)
+    left_over = run_left_open(open_runs.get(step.span.from) else 0, step, limit)
     prove every actual: Truth {
       if all_fit(actual, window, steps) and actual.longest_run(window.from, window.to) <= limit {
         left_over <= actual.run_before(window.from, step.span.to) <= limit

@@ -53,6 +53,10 @@ pub fn Bounds.narrowed_by(self, other: Bounds) -> Bounds {
   Bounds { least: max(@least, other.least), most: min(@most, other.most) }
 }
 
+pub fn Bounds.widened_by(self, other: Bounds) -> Bounds {
+  Bounds { least: min(@least, other.least), most: max(@most, other.most) }
+}
+
 // Says how many minutes of a span are of some kind, such as out of range.
 pub data Tally { span: Span, least: Minutes, most: Minutes } where least <= most <= span.size()
 
