@@ -1,9 +1,16 @@
 // Divides time into cells that no summary begins or ends inside, and gathers what's known of each.
-import ./span { Bounds, Cuts, Span, Tally }
+import ./span { Bounds, Cuts, Minutes, Span, Tally }
 import ./summary { Celsius, Range, Summary }
 
 // `ranges` has the extremes of each summary that covers the cell.
-pub data Cell { span: Span, out: Bounds, missing: Bounds, ranges: List<Range> = [] }
+pub data Cell {
+  span: Span,
+  out: Bounds,
+  missing: Bounds,
+  ranges: List<Range> = [],
+  has_own_summary: Bool = false,
+  is_in_longer_summary: Bool = false,
+}
 
 // Returns the cells in order. They also begin and end where each of `other_spans` does.
 pub fn divide(summaries: [Summary], safe: Range, other_spans: [Span]) -> List<Cell> {
@@ -24,11 +31,19 @@ fn Cell.unknown(span: Span) -> Cell {
 
 fn Cell.learn(edit self, told: Summary, safe: Range) {
   out = told.minutes_out(safe).clip(@span)
-  missing = Tally { span: told.span, least: told.missing, most: told.missing }.clip(@span)
   @out = @out.narrowed_by(out.bounds())
-  @missing = @missing.narrowed_by(missing.bounds())
+  @learn_missing(told.span, told.missing)
   if told.extremes is some(range) { @ranges.push(range) }
+  if told.span == @span { @has_own_summary = true } else { @is_in_longer_summary = true }
 }
+
+// Takes in that a span which has this cell in it is missing so many readings.
+pub fn Cell.learn_missing(edit self, span: Span, count: Minutes) {
+  @missing = @missing.narrowed_by(Tally { span, least: count, most: count }.clip(@span).bounds())
+}
+
+// Whether nothing that's said of other cells can tell more about this one.
+pub fn Cell.stands_alone(self) -> Bool { @has_own_summary or not @is_in_longer_summary }
 
 // Returns the readings that every summary of the cell allows. That's none if they have none in
 // common, or if no summary has any.
@@ -49,9 +64,16 @@ pub fn contradict(summaries: [Summary], cells: [Cell]) -> Bool {
 }
 
 fn within(cells: [Cell], span: Span) -> [Cell] {
-  first = cells.partition_point(cell => cell.span.from < span.from)
-  end = cells.partition_point(cell => cell.span.from < span.to)
+  (first, end) = positions_in(cells, span)
   cells[first..end]
+}
+
+// Returns the positions of the first of the cells in a span, and of the one after the last.
+pub fn positions_in(cells: [Cell], span: Span) -> (Int, Int) {
+  (
+    cells.partition_point(cell => cell.span.from < span.from),
+    cells.partition_point(cell => cell.span.from < span.to),
+  )
 }
 
 // A summary's missing readings and both of its extremes have to be somewhere in its cells.

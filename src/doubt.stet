@@ -2,7 +2,8 @@
 // to ask for next. A poor choice here wastes allowance, but can't make a verdict wrong.
 import ./cell { Cell }
 import ./exposure { Exposure }
-import ./span { Bounds, Minute, Minutes, Span }
+import ./fact { Fact }
+import ./span { Bounds, Minute, Minutes, Span, Tally }
 import ./summary { Range, Summary }
 import ./verdict { Limits }
 
@@ -19,13 +20,19 @@ fn Memory.oldest_in_reach(self) -> Int { @now - @size + delivery_minutes }
 
 pub fn Memory.minutes_left(self, span: Span) -> Int { span.from + @size - @now }
 
-// The part of a doubtful cell that the unit can tell more about, now or once it has happened.
+// A cell that detail can tell more about, now or once it has happened.
 pub type Doubt {
   span: Span,
-  out: Bounds,           // This is for the whole cell.
+  access: Access,
+  out: Bounds,
   gain: Minutes,         // Detail could move either bound on the total by at most this much.
+  at_best: Minutes,      // Detail would leave at least this many minutes that may have been out.
   longest_run: Minutes,  // This is the longest run that may include some of the cell.
 }
+
+// A cell that's `hidden` can't be asked about, but is part of a longer summary. What that has and
+// its `telling` parts don't has to be in the hidden ones.
+type Access = alone | telling | hidden
 
 // `exhausted` has the spans that the unit was asked about, and had no finer detail for.
 pub fn find(
@@ -35,26 +42,59 @@ pub fn find(
   exhausted: [Span],
   memory: Memory,
 ) -> List<Doubt> {
-  cells =
-    cell.divide(summaries, safe, exhausted + [window]).filter(each => window.contains(each.span))
+  in_reach = Span.between(max(window.from, memory.oldest_in_reach()), window.to) else return []
+  var cells = cell.divide(summaries, safe, exhausted + [window, in_reach])
+  cells.retain(each => window.contains(each.span))
+  if not cells.all(each => each.stands_alone()) { count_missing(edit cells, summaries) }
   runs_before = open_runs(cells)
   runs_after = open_runs(cells.reversed()).reversed()
 
   var doubts = List<Doubt>()
-  for i, Cell { span, out, missing, .. } in cells {
-    if out.most == 0 or out.least == span.size() { continue }
-    if missing.least == span.size() or exhausted.any(done => done.contains(span)) { continue }
-    in_reach = Span.between(max(span.from, memory.oldest_in_reach()), span.to) else continue
+  for i, place in cells {
+    Cell { span, out, missing, .. } = place
+    if out.most == 0 or out.least == span.size() or missing.least == span.size() { continue }
 
     (before, after) = (runs_before[i], runs_after[i])
     adjoining = if out.most == span.size() { before + after } else { max(before, after) }
-
-    // Missing readings stay in doubt however fine the detail is.
-    gain = (out.most - out.least - missing.least).clamp(0, in_reach.size())
-    doubts.push(Doubt { span: in_reach, out, gain, longest_run: adjoining + out.most })
+    longest_run = adjoining + out.most
+    if in_reach.contains(span) and not exhausted.any(done => done.contains(span)) {
+      // Missing readings stay in doubt however fine the detail is.
+      gain = max(out.most - out.least - missing.least, 0)
+      access: Access = if place.stands_alone() { :alone } else { :telling }
+      doubts.push(Doubt { span, access, out, gain, at_best: 0, longest_run })
+    } else if not place.stands_alone() {
+      (gain, at_best) = told_by_others(place, safe)
+      doubts.push(Doubt { span, access: :hidden, out, gain, at_best, longest_run })
+    }
   }
 
   doubts
+}
+
+// Narrows what each cell may be missing, by taking the pieces' counts off their periods'.
+fn count_missing(edit cells: [Cell], summaries: [Summary]) {
+  for Fact { span, says } in fact.of(summaries) else [] {
+    :missing(count) = says else continue
+    (first, end) = cell.positions_in(cells, span)
+    for edit place in cells[first..end] { place.learn_missing(span, count) }
+  }
+}
+
+// Returns a hidden cell's `gain` and `at_best`. Other cells can only tell how many readings it's
+// missing, and that it has the lowest or the highest of them.
+fn told_by_others(place: Cell, safe: Range) -> (Minutes, Minutes) {
+  Cell { span, missing, .. } = place
+  some(Range { low, high }) = place.readings() else return (0, span.size())
+  uncounted = max(missing.most - missing.least, 0)
+  if safe.has(low) and safe.has(high) {
+    (uncounted, missing.least)
+  } else if high < safe.low or low > safe.high {
+    (uncounted, span.size())
+  } else if safe.has(low) or safe.has(high) {
+    (1, span.size() - 1)
+  } else {
+    (2, span.size())
+  }
 }
 
 // Returns the longest run that may be open as each cell begins.
@@ -78,13 +118,12 @@ pub fn worth_clearing(
   window: Span,
 ) -> List<Doubt> {
   gain = doubts.sum(doubt => doubt.gain)
-  best_news = doubts.map(doubt => all_safe(doubt.span, limits.safe))
+  best_news = doubts.map(doubt => Tally { span: doubt.span, least: 0, most: doubt.at_best })
   can_pass = found.total.most - gain <= limits.total
-    and exposure.measure(summaries + best_news, limits.safe, window).continuous.most
-      <= limits.continuous
+    and exposure.longest_run_given(best_news, summaries, limits.safe, window) <= limits.continuous
   most_provable = found.total.least + gain
 
-  doubts.filter(doubt => {
+  useful = doubts.map(doubt => {
     may_show_excursion = doubt.gain > 0 or doubt.out.least > 0
     helps_total = found.total.most > limits.total
       and doubt.gain > 0
@@ -93,10 +132,23 @@ pub fn worth_clearing(
       and (can_pass or (may_show_excursion and most_provable > limits.continuous))
     helps_total or helps_run
   })
-}
 
-fn all_safe(span: Span, safe: Range) -> Summary {
-  Summary { span, extremes: Range { low: safe.low, high: safe.low }, missing: 0 }
+  var kept = List<Doubt>()
+  hidden_matters = any i, doubt in doubts {
+    useful[i] and doubt.access is :hidden and doubt.gain > 0
+  }
+
+  for i, doubt in doubts {
+    is_kept = match doubt.access {
+      :alone => useful[i]
+      :telling => useful[i] or hidden_matters
+      :hidden => false
+    }
+
+    if is_kept { kept.push(doubt) }
+  }
+
+  kept
 }
 
 // Whether every routine summary of the window should have arrived.

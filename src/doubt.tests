@@ -1,4 +1,5 @@
 import ./examples { Point, Weather, fridge, length, spans_of, summarize, told }
+import ./histories { History }
 
 const window = Span { from: 0, to: 400 }
 const limits = Limits { safe: fridge, total: 60, continuous: 30 }
@@ -75,11 +76,66 @@ test "overwritten summaries that overlap don't make it give up too soon" {
   expect next_span(summaries, Memory { now: 500, size: 442 }, allowed) == (60, 70)
 }
 
+test "it asks about the rest of a period if that can clear the part that's overwritten" {
+  // The first 102 minutes are gone, and the rest may have enough of the missing readings.
+  expect next_span([told(0, 400, 4, 5, missing: 40)], Memory { now: 500, size: 400 }) == (102, 400)
+}
+
+test "it goes on only if a period's pieces have cleared the part that's overwritten" {
+  // The first 100 minutes are missing the rest of the period's 40.
+  in_piece = each(9, 10)
+  summaries = [
+    told(0, 200, 5, 5, missing: 40),
+    told(100, 101, 5, 5),
+    told(101, 200, 5, 5, missing: in_piece),
+    told(200, 300, 4, 5),
+    told(300, 325, 4, 9),
+    told(325, 400, 4, 5),
+  ]
+  next = next_span(summaries, Memory { now: 500, size: 300 })
+  expect next == if in_piece == 10 { some((300, 325)) } else { none }
+}
+
 test "while the window is open, it waits until detail is halfway to being overwritten" {
   summaries = [told(0, 100, 4, 9), told(100, 200, 4, 5)]
   expect next_span(summaries, Memory { now: 200, size: 500 }) is none
   expect next_span(summaries, Memory { now: 250, size: 500 }) == (0, 100)
   expect next_span([], Memory { now: 250, size: 500 }) == (0, 250)
+}
+
+// ## Against asking for everything
+
+const short = Span { from: 0, to: length }
+
+// Returns the verdict that the plan reaches, the one that every reading from `first_kept` on would
+// give, and the summaries that it ends with.
+fn follow_plan(
+  spans: [Span],
+  allowed: Limits,
+  first_kept: Point,
+  summary_of: fn(Span) -> Summary,
+) -> (verdict.Verdict, verdict.Verdict, List<Summary>) {
+  memory = Memory { now: 100, size: 100 + delivery_minutes - first_kept }
+  var summaries = spans.map(span => summary_of(span))
+  var everything = copy summaries
+  for from in first_kept..length { everything.push(summary_of(Span { from, to: from + 1 })) }
+
+  for _ in 0..2 * length {
+    finding = verdict.judge(summaries, allowed, short)
+    if finding.verdict is not :unknown { break }
+    doubts = find(summaries, fridge, short, [], memory)
+    useful = worth_clearing(doubts, summaries, finding.exposure, allowed, short)
+    Span { from, to } = most_pressing(useful, short, memory) else break
+    middle = (from + to) / 2
+    summaries += spans_of([(from, middle), (middle, to)]).map(span => summary_of(span))
+  }
+
+  reached = verdict.judge(summaries, allowed, short).verdict
+  (reached, verdict.judge(everything, allowed, short).verdict, summaries)
+}
+
+fn overlap_in_part(a: Span, b: Span) -> Bool {
+  a.overlap(b) is not none and not a.contains(b) and not b.contains(a)
 }
 
 // What the planner leaves out must really be useless, so this compares it with asking for all.
@@ -90,31 +146,31 @@ test "following the plan settles whatever every reading would" (
   continuous: Point,
   first_kept: Point,
 ) {
-  short = Span { from: 0, to: length }
+  spans = spans_of(ends)
   allowed = Limits { safe: fridge, total, continuous }
-  memory = Memory { now: 100, size: 100 + delivery_minutes - first_kept }
-  var summaries = spans_of(ends).map(span => summarize(history, span))
-  var everything = copy summaries
-  for from in first_kept..length {
-    everything.push(summarize(history, Span { from, to: from + 1 }))
+  (reached, possible, summaries) =
+    follow_plan(spans, allowed, first_kept, span => summarize(history, span))
+
+  // Where summaries overlap only in part, a minute that's known to be out of range can still tell
+  // which extreme an overwritten one had. The planner doesn't look for such luck.
+  may_be_lucky = summaries.any(piece => piece.span.from < first_kept < piece.span.to)
+    and spans.any(a => spans.any(b => overlap_in_part(a, b)))
+  expect reached == possible or (may_be_lucky and reached is :unknown and possible is :exceeded)
+}
+
+test "it does so without exception for a period and any of its pieces" (
+  history: History,
+  ends: List<(Point, Point)>,
+  total: Point,
+  continuous: Point,
+  first_kept: Point,
+) {
+  var spans: List<Span> = [short]
+  for piece in spans_of(ends) {
+    if not spans.any(other => overlap_in_part(piece, other)) { spans.push(piece) }
   }
 
-  for _ in 0..2 * length {
-    finding = verdict.judge(summaries, allowed, short)
-    if finding.verdict is not :unknown { break }
-    doubts = find(summaries, fridge, short, [], memory)
-    useful = worth_clearing(doubts, summaries, finding.exposure, allowed, short)
-    Span { from, to } = most_pressing(useful, short, memory) else break
-    middle = (from + to) / 2
-    summaries += spans_of([(from, middle), (middle, to)]).map(span => summarize(history, span))
-  }
-
-  reached = verdict.judge(summaries, allowed, short).verdict
-  possible = verdict.judge(everything, allowed, short).verdict
-
-  // The bounds aren't exact in a partly overwritten period. There, a reading that's in no long run
-  // can still happen to expose one, and the planner doesn't look for such luck.
-  is_partly_overwritten = summaries.any(piece => piece.span.from < first_kept < piece.span.to)
+  allowed = Limits { safe: fridge, total, continuous }
+  (reached, possible, _) = follow_plan(spans, allowed, first_kept, span => history.summary(span))
   expect reached == possible
-    or (is_partly_overwritten and reached is :unknown and possible is :exceeded)
 }

@@ -17,6 +17,8 @@ pub spec fn Exposure.allows(self, actual: Truth, window: Span) -> Bool {
     and @continuous.allow(actual.longest_run(window.from, window.to))
 }
 
+pub fn Exposure.is_empty(self) -> Bool { @total.is_empty() or @continuous.is_empty() }
+
 // If the summaries contradict each other, a `least` may be above its `most`.
 pub fn measure(summaries: [Summary], safe: Range, window: Span) -> Exposure {
   claim every actual: Truth {
@@ -29,6 +31,16 @@ pub fn measure(summaries: [Summary], safe: Range, window: Span) -> Exposure {
   whole = cross(window, steps)
   least_run = shortest_longest_run(window, steps, whole.longest_run)
   Exposure { total: whole.total, continuous: Bounds { least: least_run, most: whole.longest_run } }
+}
+
+// Returns the longest run that the summaries would allow if these tallies were true as well.
+pub fn longest_run_given(
+  more: [Tally],
+  summaries: [Summary],
+  safe: Range,
+  window: Span,
+) -> Minutes {
+  cross(window, steps_across(window, tallies_in(window, summaries, safe) + more)).longest_run
 }
 
 fn tallies_in(window: Span, summaries: [Summary], safe: Range) -> List<Tally> {

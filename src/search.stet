@@ -79,6 +79,15 @@ pub fn Search.narrow(self, known: Exposure) -> Exposure? {
   }
 }
 
+// Whether each history is over one limit or the other.
+pub fn Search.all_exceed(self, total: Minutes, continuous: Minutes) -> Bool {
+  match @with_runs_up_to(continuous) {
+    :possible(whole) => whole.total.least > total
+    :impossible => true
+    :gave_up => false
+  }
+}
+
 fn Search.shortest_longest_run(self, at_least: Minutes, at_most: Minutes) -> Minutes {
   // `at_least` is nearly always the answer, so it's tried first.
   var low = at_least, high = at_most, limit = at_least

@@ -1,4 +1,5 @@
 import ./examples { Point, Weather, fridge, length, spans_of, summarize, told }
+import ./histories { History, bounds_of, exposures_allowed }
 import ./span { Bounds }
 
 const limits = Limits { safe: fridge, total: 20, continuous: 10 }
@@ -72,4 +73,67 @@ test "any summaries at all give bounds in order" (
     stories.flat_map(((history, a, b)) => spans_of([(a, b)]).map(span => summarize(history, span)))
   Exposure { total, continuous } = judge(summaries, limits, Span { from: 0, to: length }).exposure
   expect total.least <= total.most <= length and continuous.least <= continuous.most <= length
+}
+
+// ## Periods that are only partly divided
+
+test "a period's pieces can settle the verdict without covering it" {
+  summaries = [
+    told(0, 720, 5, 5, missing: 40),
+    told(360, 450, 5, 5),
+    told(450, 500, 5, 5),
+    Summary { span: Span { from: 500, to: 520 }, extremes: none, missing: 20 },
+    told(520, 720, 5, 5),
+  ]
+  finding =
+    judge(summaries, Limits { ..limits, total: 60, continuous: 30 }, Span { from: 0, to: 720 })
+  expect finding.verdict == :within_limits
+  expect finding.exposure
+    == Exposure { total: Bounds { least: 0, most: 40 }, continuous: Bounds { least: 0, most: 20 } }
+}
+
+test "it's exceeded if every history is over one limit or the other" {
+  // Either minute 20 was 12 degrees, which makes a run of 11, or two others were, which makes 12 in
+  // all.
+  summaries = [told(0, 21, 5, 12), told(10, 20, 9, 9), told(20, 120, 5, 12)]
+  finding = judge(summaries, Limits { ..limits, total: 11 }, window)
+  expect finding.exposure.total.least == 11 and finding.exposure.continuous.least == 10
+  expect finding.verdict == :exceeded
+}
+
+test "the verdict is unknown only if the summaries allow both answers" (
+  history: History,
+  has_period: Bool,
+  ends: List<(Point, Point)>,
+  edges: (Point, Point),
+) {
+  short = Span { from: 0, to: length }
+  part = spans_of([edges]).first() else short
+  var summaries = spans_of(ends.first_items(5)).map(span => history.summary(span))
+  if has_period { summaries.push(history.summary(short)) }
+  allowed = exposures_allowed(summaries, part)
+
+  for total in 0..=length {
+    for continuous in 0..=total {
+      Finding { verdict, exposure, .. } =
+        judge(summaries, Limits { safe: fridge, total, continuous }, part)
+      passes = allowed.count(((in_all, in_a_row)) => in_all <= total and in_a_row <= continuous)
+      expect verdict
+        == if passes == allowed.size {
+          :within_limits
+        } else if passes == 0 {
+          :exceeded
+        } else {
+          :unknown
+        }
+
+      expect bounds_of(allowed)
+        == (
+          exposure.total.least,
+          exposure.total.most,
+          exposure.continuous.least,
+          exposure.continuous.most,
+        )
+    }
+  }
 }
