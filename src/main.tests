@@ -128,6 +128,20 @@ test "a gap in the readings is never passed as safe" {
   })
 }
 
+test "nothing is requested if some of a period's pieces have settled the verdict" {
+  // With the shorter memory, the half that has no pieces is overwritten.
+  fridge = Fridge { id: "gaps", unrecorded: [(100, 120), (500, 520)], memory: each(7 * day, 1100) }
+  with_fleet([fridge], scene: () => {
+    for (from, to) in [(360, 450), (450, 500), (500, 520), (520, 720)] {
+      Peers.report(fridge, from, to)
+    }
+
+    run = run_command(command())
+    expect run.exit_code == 0 and verdicts(run.stdout) == ["within_limits"] and Peers.asked == []
+    expect run.stdout.contains(`"continuous_minutes":{"least":0,"most":20}`)
+  })
+}
+
 test "a sleeping, a silent and an unlisted unit don't hold up the rest" {
   fridges = [
     Fridge { ..door, id: "napping", asleep: [(day, day + 120)] },

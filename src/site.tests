@@ -72,11 +72,14 @@ pub fn Site.new() -> Site { Site {} }
 pub fn Site.install(edit self, fridges: [Fridge], window_end: Int) {
   @fridges = copy fridges
   for from in 0..window_end by day / 2 {
-    for each in fridges {
-      text = "\{\"unit\":\"{each.id}\",\"summaries\":[{each.summary(from, from + day / 2)}]}"
-      @under_way.push(Sent { arrives: time_at(from + day / 2), text })
-    }
+    for each in fridges { @report(each, from, from + day / 2) }
   }
+}
+
+// Has a unit send a summary that nobody asked for.
+pub fn Site.report(edit self, fridge: Fridge, from: Int, to: Int) {
+  text = "\{\"unit\":\"{fridge.id}\",\"summaries\":[{fridge.summary(from, to)}]}"
+  @under_way.push(Sent { arrives: time_at(to), text })
 }
 
 // The feed comes three messages at a time.

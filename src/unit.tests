@@ -1,4 +1,5 @@
-import ./examples { fridge, told }
+import ./examples { Point, fridge, length, spans_of, told }
+import ./histories { History, exposures_allowed }
 
 const patience = 10m
 const whole = Span { from: 0, to: 400 }
@@ -86,4 +87,64 @@ test "a unit that has contradicted itself isn't asked again" {
   var unit = doubtful_unit()
   unit.reply([told(0, 200, 4, 5), told(200, 400, 4, 5)], 501)
   expect unit.state(at(501), patience) == :contradictory and unit.ask(501) is none
+}
+
+// ## Against every history
+
+const short = Span { from: 0, to: length }
+
+// `keeps` says which of a request's pieces the reply has. A request that's never answered is made
+// again, by when more of the unit's memory is gone.
+type Event = reply(keeps: [Bool; 4]) | late_reply | routine(Point, Point) | silence
+type Events = List<Event> where it.size <= 8
+
+fn pieces_of(request: Request) -> List<Span> {
+  Span { from, to } = request.span
+  cut_at = List.filled_by(request.pieces + 1, i => from + (to - from) * i / request.pieces)
+  List.filled_by(request.pieces, i => Span { from: cut_at[i], to: cut_at[i + 1] })
+}
+
+test "detail is requested only while some history passes and another fails" (
+  history: History,
+  events: Events,
+  total: Point,
+  continuous: Point,
+) {
+  limits = Limits { safe: fridge, total, continuous }
+  var unit = Unit.new(Terms { id: "a", customer: "clinic", limits, memory: 105 }, short, at(100))
+  var said: List<Summary> = [history.summary(short)], unanswered = List<Request>()
+  unit.hear([Message { unit: "a", summaries: said }], at(100))
+
+  for turn, event in events {
+    now = at(100 + turn)
+    if unit.next_request(now, 1s) is some(request) {
+      passes = exposures_allowed(said, short)
+        .map(((in_all, in_a_row)) => { in_all <= total and in_a_row <= continuous })
+
+      expect passes.has(true) and passes.has(false)
+      unit.charge(request)
+      unanswered.push(request)
+    }
+
+    var spans = List<Span>(), reply_to: Span? = none
+    match event {
+      :reply(keeps) => if unanswered.pop() is some(request) {
+        for i, piece in pieces_of(request) {
+          if keeps[i] { spans.push(piece) }
+        }
+
+        reply_to = request.span
+      }
+      :late_reply => if not unanswered.is_empty() {
+        request = unanswered.remove(0)
+        (spans, reply_to) = (pieces_of(request), request.span)
+      }
+      :routine(a, b) => spans = spans_of([(a, b)])
+      :silence => continue
+    }
+
+    summaries = spans.map(span => history.summary(span))
+    unit.hear([Message { unit: "a", summaries, reply_to }], now)
+    said += summaries
+  }
 }
