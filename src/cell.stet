@@ -1,6 +1,7 @@
 // Divides time into cells that no summary begins or ends inside, and gathers what's known of each.
 import ./span { Bounds, Cuts, Minutes, Span, Tally }
 import ./summary { Celsius, Range, Summary }
+import ./truth { Truth }
 
 // `ranges` has the extremes of each summary that covers the cell.
 pub data Cell {
@@ -12,8 +13,18 @@ pub data Cell {
   is_in_longer_summary: Bool = false,
 }
 
+pub spec fn Cell.has_true_ranges(self, actual: Truth) -> Bool {
+  every range in @ranges { actual.reads_only(@span, range) }
+}
+
 // Returns the cells in order. They also begin and end where each of `other_spans` does.
 pub fn divide(summaries: [Summary], safe: Range, other_spans: [Span]) -> List<Cell> {
+  claim every actual: Truth {
+    if summaries.all(told => actual.is_described_by(told)) {
+      result.all(cell => cell.has_true_ranges(actual))
+    }
+  }
+
   cuts = Cuts.of(summaries.map(told => told.span) + other_spans)
   var cells = cuts.cells().map(span => Cell.unknown(span))
   for told in summaries {
@@ -30,6 +41,12 @@ fn Cell.unknown(span: Span) -> Cell {
 }
 
 fn Cell.learn(edit self, told: Summary, safe: Range) {
+  claim every actual: Truth {
+    if actual.is_described_by(told) and (old self).has_true_ranges(actual) {
+      @has_true_ranges(actual)
+    }
+  }
+
   out = told.minutes_out(safe).clip(@span)
   @out = @out.narrowed_by(out.bounds())
   @learn_missing(told.span, told.missing)
@@ -45,10 +62,17 @@ pub fn Cell.learn_missing(edit self, span: Span, count: Minutes) {
 // Whether nothing that's said of other cells can tell more about this one.
 pub fn Cell.stands_alone(self) -> Bool { @has_own_summary or not @is_in_longer_summary }
 
-// Returns the readings that every summary of the cell allows. That's none if they have none in
-// common, or if no summary has any.
+// Returns the readings that every summary of the cell allows, or none if they have none in common.
 pub fn Cell.readings(self) -> Range? {
-  var Range { low, high } = try @ranges.first()
+  claim every actual: Truth {
+    if @has_true_ranges(actual) {
+      every minute in @span.from..@span.to {
+        if actual.reading(minute) is some(degrees) { result is some(range) and range.has(degrees) }
+      }
+    }
+  }
+
+  var low = Celsius.units(Int.min_value()), high = Celsius.units(Int.max_value())
   for range in @ranges { (low, high) = (max(low, range.low), min(high, range.high)) }
   if low <= high { Range { low, high } } else { none }
 }

@@ -1,32 +1,88 @@
 // The ways that one cell's readings may have gone, as far as they matter to the cells after it.
+part proofs/guess
+
 import ./cell { Cell }
 import ./fact { Fact }
 import ./span { Minutes, Span, Tally }
 import ./summary { Celsius, Range }
+import ./truth { Truth }
 
 // The minutes out of range in a cell if it went one way, and what that leaves for later cells to
 // bear out.
 pub data Way { out: Tally, owed: List<Fact> }
 
-// Returns the ways that agree with `owed`, whose facts all begin where the cell does.
+pub spec fn Way.is_true_of(self, actual: Truth) -> Bool {
+  actual.fits(@out) and all_true(actual, @owed)
+}
+
+pub spec fn all_true(actual: Truth, facts: [Fact]) -> Bool {
+  every fact in facts { actual.bears_out(fact) }
+}
+
+// Returns the ways that agree with the facts in `owed`.
 pub fn ways_through(place: Cell, safe: Range, owed: [Fact]) -> List<Way> {
+  require owed.all(fact => fact.begins_with(place.span))
+  claim result.all(way => way.out.span == place.span)
+
+  // Whatever really happened is among them.
+  claim every actual: Truth {
+    if actual.safe == safe and place.has_true_ranges(actual) and all_true(actual, owed) {
+      result.any(way => way.is_true_of(actual))
+    }
+  }
+
   if owed.is_empty() { return [Way { out: Tally.unknown(place.span), owed: [] }] }
 
   (fewest, most) = missing_allowed(place.span, owed)
+  range = place.readings()
   var ways = List<Way>()
   for missing in fewest..most + 1 {
-    for guess in guesses(place.span, place.readings(), safe, missing) {
-      if guess.leaves(owed) is some(left) { ways.push(Way { out: guess.out, owed: left }) }
+    invariant ways.all(way => way.out.span == place.span)
+    invariant every actual: Truth {
+      if actual.safe == safe
+          and place.has_true_ranges(actual)
+          and all_true(actual, owed)
+          and actual.minutes_missing(place.span.from, place.span.to) < missing {
+        ways.any(way => way.is_true_of(actual))
+      }
     }
+
+    ways.append(ways_of(guesses(place.span, range, safe, missing), owed))
   }
 
   ways
 }
 
+fn ways_of(tried: [Guess], owed: [Fact]) -> List<Way> {
+  claim every way in result { tried.any(guess => guess.out == way.out) }
+  claim every actual: Truth {
+    if all_true(actual, owed)
+        and tried.any(
+          guess => guess.is_true_of(actual) and owed.all(fact => fact.begins_with(guess.out.span))
+        ) {
+      result.any(way => way.is_true_of(actual))
+    }
+  }
+
+  tried.filter_map(guess => Way { out: guess.out, owed: try guess.leaves(owed) })
+}
+
 // Returns the fewest and the most readings that a cell can be missing.
 pub fn missing_allowed(place: Span, owed: [Fact]) -> (Int, Int) {
+  claim every actual: Truth {
+    if all_true(actual, owed) and owed.all(fact => fact.begins_with(place)) {
+      result.0 <= actual.minutes_missing(place.from, place.to) <= result.1
+    }
+  }
+
   var fewest = 0, most: Int = place.size()
   for Fact { span, says } in owed {
+    invariant every actual: Truth {
+      if all_true(actual, owed) and owed.all(fact => fact.begins_with(place)) {
+        fewest <= actual.minutes_missing(place.from, place.to) <= most
+      }
+    }
+
     if says is :missing(count) {
       (fewest, most) = (max(fewest, count - (span.to - place.to)), min(most, count))
     }
@@ -40,6 +96,13 @@ pub fn missing_allowed(place: Span, owed: [Fact]) -> (Int, Int) {
 data Guess { out: Tally, missing: Minutes, range: Range?, has_low: Bool, has_high: Bool }
 
 fn guesses(place: Span, range: Range?, safe: Range, missing: Minutes) -> List<Guess> {
+  claim result.all(guess => guess.out.span == place)
+  claim every actual: Truth {
+    if describes(actual, place, range, safe, missing) {
+      result.any(guess => guess.is_true_of(actual))
+    }
+  }
+
   size = place.size()
   plain = Guess { out: Tally.unknown(place), missing, range, has_low: false, has_high: false }
   if missing == size { return [plain] }
@@ -62,16 +125,57 @@ fn guesses(place: Span, range: Range?, safe: Range, missing: Minutes) -> List<Gu
   }
 
   var found = List<Guess>()
-  for (has_low, has_high) in [(false, false), (true, false), (false, true), (true, true)] {
-    ends = Int(has_low) + Int(has_high)
-    safe_ends = Int(has_low and safe.has(low)) + Int(has_high and safe.has(high))
-    if ends <= readings {
-      out = Tally { span: place, least: ends - safe_ends, most: size - safe_ends }
-      found.push(Guess { ..plain, out, has_low, has_high })
+  for ends in 0..4 {
+    invariant found.all(guess => guess.out.span == place)
+    invariant every actual: Truth {
+      if describes(actual, place, range, safe, missing)
+          and Int(actual.has_read(place, low)) + 2 * Int(actual.has_read(place, high)) < ends {
+        found.any(guess => guess.is_true_of(actual))
+      }
+    }
+
+    (has_low, has_high) = (ends % 2 == 1, ends >= 2)
+    if mixed_guess(place, Range { low, high }, safe, missing, has_low, has_high) is some(guess) {
+      found.push(guess)
     }
   }
 
   found
+}
+
+// In a cell that may have readings of both kinds, each end that it reaches is one minute that's
+// known. Returns none if it has too few readings for that.
+fn mixed_guess(
+  place: Span,
+  range: Range,
+  safe: Range,
+  missing: Minutes,
+  has_low: Bool,
+  has_high: Bool,
+) -> Guess? {
+  require range.low < range.high and not (safe.has(range.low) and safe.has(range.high))
+  claim if result is some(guess) { guess.out.span == place }
+  claim every actual: Truth {
+    if describes(actual, place, range, safe, missing)
+        and has_low == actual.has_read(place, range.low)
+        and has_high == actual.has_read(place, range.high) {
+      result is some(guess) and guess.is_true_of(actual)
+    }
+  } by {
+    if has_low and safe.has(range.low) {
+      safe_reading_counts(actual, place.from, place.to, range.low)
+    }
+
+    if has_high and safe.has(range.high) {
+      safe_reading_counts(actual, place.from, place.to, range.high)
+    }
+  }
+
+  ends = Int(has_low) + Int(has_high)
+  safe_ends = Int(has_low and safe.has(range.low)) + Int(has_high and safe.has(range.high))
+  if ends > place.size() - missing { return none }
+  out = Tally { span: place, least: ends - safe_ends, most: place.size() - safe_ends }
+  Guess { out, missing, range, has_low, has_high }
 }
 
 fn Guess.may_have_read(self, degrees: Celsius) -> Bool {
@@ -83,8 +187,24 @@ fn Guess.may_have_read(self, degrees: Celsius) -> Bool {
 
 // Returns what's still owed after the cell, or none if a fact ends with it and wasn't borne out.
 fn Guess.leaves(self, owed: [Fact]) -> List<Fact>? {
+  claim every actual: Truth {
+    if @is_true_of(actual)
+        and all_true(actual, owed)
+        and owed.all(fact => fact.begins_with(@out.span)) {
+      result is some(left) and all_true(actual, left)
+    }
+  }
+
   var left = List<Fact>()
   for Fact { span, says } in owed {
+    invariant every actual: Truth {
+      if @is_true_of(actual)
+          and all_true(actual, owed)
+          and owed.all(fact => fact.begins_with(@out.span)) {
+        all_true(actual, left)
+      }
+    }
+
     rest = Span.between(@out.span.to, span.to)
     match says {
       :missing(count) => if rest is some(later) {

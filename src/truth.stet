@@ -1,6 +1,7 @@
 // What really happened in a refrigerator. The program never knows it, and none of this is built.
 // Claims use it to say that an answer is right for every history that the summaries allow.
-import ./span { Tally }
+import ./fact { Fact }
+import ./span { Span, Tally }
 import ./summary { Celsius, Range, Summary }
 
 // A minute has a temperature whether or not the unit recorded it.
@@ -46,6 +47,30 @@ pub spec fn Truth.is_described_by(self, told: Summary) -> Bool {
   })
     and (any minute in from..to { @reading(minute) == extremes.low })
     and (any minute in from..to { @reading(minute) == extremes.high })
+}
+
+pub spec fn Truth.has_read(self, span: Span, degrees: Celsius) -> Bool {
+  any minute in span.from..span.to { @reading(minute) == degrees }
+}
+
+pub spec fn Truth.reads_only(self, span: Span, range: Range) -> Bool {
+  every minute in span.from..span.to {
+    if @reading(minute) is some(degrees) { range.low <= degrees <= range.high }
+  }
+}
+
+pub spec fn Truth.bears_out(self, fact: Fact) -> Bool {
+  match fact.says {
+    :missing(count) => @minutes_missing(fact.span.from, fact.span.to) == count
+    :reading(degrees) => @has_read(fact.span, degrees)
+  }
+}
+
+pub proof fn missing_adds(actual: Truth, a: Int, b: Int, c: Int) {
+  require a <= b <= c
+
+  about actual.minutes_missing(a, c), actual.minutes_missing(a, b)
+  claim actual.minutes_missing(a, c) == actual.minutes_missing(a, b) + actual.minutes_missing(b, c)
 }
 
 // Whether the minutes out of range are within the tally's bounds.

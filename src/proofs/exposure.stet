@@ -5,14 +5,14 @@ spec fn all_fit(actual: Truth, window: Span, tallies: [Tally]) -> Bool {
   every tally in tallies { window.contains(tally.span) and actual.fits(tally) }
 }
 
-spec fn Prefix.is_true_of(self, actual: Truth, from: Int, to: Int) -> Bool {
+pub spec fn Prefix.is_true_of(self, actual: Truth, from: Int, to: Int) -> Bool {
   @total.allow(actual.minutes_out(from, to))
     and actual.longest_run(from, to) <= @longest_run
     and actual.run_before(from, to) <= @open_run
 }
 
 // How a stretch from `a` to `b` changes the total and the runs that were counted from `start`.
-proof fn stretch_adds(actual: Truth, start: Int, a: Int, b: Int) {
+pub proof fn stretch_adds(actual: Truth, start: Int, a: Int, b: Int) {
   require start <= a <= b
   decreases b - a
 
@@ -37,7 +37,7 @@ proof fn open_run_carries(actual: Truth, limit: Int, start: Int, a: Int, b: Int)
   if a < b { open_run_carries(actual, limit, start, a, b - 1) }
 }
 
-proof fn step_carries(actual: Truth, limit: Int, window: Span, step: Tally) {
+pub proof fn step_carries(actual: Truth, limit: Int, window: Span, step: Tally) {
   require window.contains(step.span), actual.fits(step)
   require actual.longest_run(window.from, window.to) <= limit
 

@@ -1,0 +1,28 @@
+// The terms and lemmas that the proofs in guess.stet use.
+part of guess
+
+spec fn Guess.is_true_of(self, actual: Truth) -> Bool {
+  Span { from, to } = @out.span
+  actual.fits(@out) and actual.minutes_missing(from, to) == @missing and every minute in from..to {
+    if actual.reading(minute) is some(degrees) { @may_have_read(degrees) }
+  }
+}
+
+spec fn reads_in(actual: Truth, place: Span, range: Range?) -> Bool {
+  every minute in place.from..place.to {
+    if actual.reading(minute) is some(degrees) { range is some(known) and known.has(degrees) }
+  }
+}
+
+// Whether a cell really had so many readings missing, and the others in `range`.
+spec fn describes(actual: Truth, place: Span, range: Range?, safe: Range, missing: Int) -> Bool {
+  actual.safe == safe
+    and reads_in(actual, place, range)
+    and actual.minutes_missing(place.from, place.to) == missing
+}
+
+proof fn safe_reading_counts(actual: Truth, from: Int, to: Int, degrees: Celsius) {
+  require actual.safe.has(degrees)
+  require any minute in from..to { actual.reading(minute) == degrees }
+  claim actual.minutes_out(from, to) < to - from
+}
