@@ -1,6 +1,7 @@
 // Shares one allowance among the units, and decides whose turn it is.
 import ./report
 import ./span { Span }
+import ./summary { Summary }
 import ./unit { Delay, Message, Request, State, Terms, Unit }
 import ./verdict { Finding }
 
@@ -20,11 +21,21 @@ pub type Fleet {
   pub readonly units: Map<Text, Unit>,
   pub readonly spent: Size = 0,
   line: Deque<Text> = Deque(),  // the units that may be asked now, most urgent first
+  pub readonly feed: ProofOnly<List<Message>> = proof_only([]),  // every message that it has heard
 }
+  // A unit holds every summary that it sent for the window, and none that another unit sent.
+  claim every id, each in @units { each.terms.id == id and each.window == @plan.window }
+  claim every id, each in @units {
+    every told: Summary {
+      each.summaries.has(told) == unit.was_told(@feed, id, @plan.window, told)
+    }
+  }
+  claim every method except [hear] { @feed == old @feed }
 
 // `earlier` has the requests that earlier runs paid for, oldest first.
 pub fn Fleet.new(plan: Plan, terms: [Terms], earlier: [Request], now: Moment) -> Fleet {
   claim result.plan == plan and result.spent == earlier.sum(request => request.pieces)
+  claim result.feed.is_empty()
 
   var units = Map.of(terms, each => (each.id, Unit.new(each, plan.window, now)))
   for request in earlier.filter(each => plan.window.contains(each.span)) {
@@ -42,9 +53,24 @@ pub fn Fleet.can_afford(self, next: Span) -> Bool {
 // units that aren't in this job, and those are ignored.
 pub fn Fleet.hear(edit self, messages: [Message], now: Moment) -> List<(Text, Finding)> {
   claim @spent == old @spent
+  claim @feed == old @feed + messages
 
   var changed = List<(Text, Finding)>()
-  for id, news in messages.group_by(message => message.unit) {
+  by_sender = messages.group_by(message => message.unit)
+  for id, news in by_sender {
+    invariant every name, each in @units { each.terms.id == name and each.window == @plan.window }
+    invariant every name, each in @units {
+      every told: Summary {
+        each.summaries.has(told)
+          == (unit.was_told(@feed, name, @plan.window, told)
+            or (not _rest.has(name) and unit.was_told(messages, name, @plan.window, told)))
+      }
+    }
+
+    prove every told: Summary {
+      unit.was_told(news, id, @plan.window, told) == unit.was_told(messages, id, @plan.window, told)
+    }
+
     edit sender = @units.get(id) else continue
     was = (sender.finding.verdict, sender.finding.is_contradictory)
     sender.hear(news, now)
@@ -53,6 +79,15 @@ pub fn Fleet.hear(edit self, messages: [Message], now: Moment) -> List<(Text, Fi
     }
   }
 
+  prove every name, _ in @units {
+    every told: Summary {
+      unit.was_told(@feed + messages, name, @plan.window, told)
+        == (unit.was_told(@feed, name, @plan.window, told)
+          or unit.was_told(messages, name, @plan.window, told))
+    }
+  }
+
+  @feed = proof_only(@feed + messages)
   changed
 }
 

@@ -75,6 +75,20 @@ test "a unit that's settled while it stands in line isn't asked" {
   expect fleet.next_request(at(500)) is none and fleet.is_finished(at(500))
 }
 
+test "each unit gets its own summaries, however the feed mixes them" {
+  var fleet = fleet_of([1000, 1000, 1000], allowance: 100)
+  feed = [
+    ("b", warm[0]),
+    ("stranger", warm[0]),
+    ("a", told(0, 1, 9, 9)),
+    ("b", warm[1]),
+    ("a", told(400, 500, 9, 9)),
+  ]
+  _ = fleet.hear(feed.map(((id, piece)) => Message { unit: id, summaries: [piece] }), at(500))
+  expect fleet.units.map((id, each) => (id, copy each.summaries[1..]))
+    == [("a", [told(0, 1, 9, 9)]), ("b", [warm[0], warm[1]]), ("c", [])]
+}
+
 test "earlier runs' requests count against the allowance, and are still awaited" {
   earlier = ["a", "gone"].map(id => Request { unit: id, span: whole, pieces: 4, at: at(499) })
   var fleet = fleet_of([1000], allowance: each(0, 11), earlier)

@@ -44,6 +44,23 @@ test "summaries alone settle a steady unit and a broken one" {
   })
 }
 
+test "a unit that's silent isn't passed on the word of another, whose name is almost its own" {
+  with_fleet([Fridge { id: "a" }, Fridge { id: "A " }], scene: () => {
+    write_file("job.json", job_file([Fridge { id: "A" }, Fridge { id: "a" }], 0, day))
+    run = run_command(command())
+    expect run.exit_code == 3 and verdicts(run.stdout) == ["allowance_spent", "within_limits"]
+  })
+}
+
+test "a unit that contradicts itself is unknown, and isn't asked" {
+  with_fleet([Fridge { id: "a" }], scene: () => {
+    Peers.report(Fridge { id: "a", warm: [(100, 105)] }, 90, 120)
+    run = run_command(command())
+    expect run.exit_code == 3 and verdicts(run.stdout) == ["contradictory"] and Peers.asked == []
+    expect run.stderr == "\"a\": unknown, because its summaries contradict each other\n"
+  })
+}
+
 test "with no allowance, a doubtful unit is unknown" {
   with_fleet([Fridge { id: "door", warm: [(100, 105)] }], allowance: 0, scene: () => {
     run = run_command(command())

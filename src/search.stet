@@ -14,7 +14,7 @@ import ./summary { Range, Summary }
 import ./truth { Truth }
 
 // Many summaries that overlap in part and have missing readings can allow more ways than there's
-// time to try. This is how many facts one pass may check, which takes some tens of milliseconds.
+// time to try. This is how many facts one pass may check, which takes about a tenth of a second.
 const max_effort = 1_000_000
 
 // `facts` has those that begin at each minute.

@@ -19,6 +19,13 @@ pub data Request { unit: Text, span: Span, pieces: Pieces, at: Moment }
 // `reply_to` is the span that was asked about, or none in a routine report.
 pub data Message { unit: Text, summaries: List<Summary>, reply_to: Span? = none }
 
+// Whether one of the messages is from this unit and has this summary, which is about the window.
+pub spec fn was_told(messages: [Message], id: Str, window: Span, told: Summary) -> Bool {
+  told.span.from < window.to
+    and window.from < told.span.to
+    and any message in messages { message.unit == id and message.summaries.has(told) }
+}
+
 // Why a request didn't reach the unit, and when to try again.
 pub data Delay { is_asleep: Bool, until: Moment }
 
@@ -45,8 +52,12 @@ pub type Unit {
 }
   // The finding is never out of date.
   claim @finding == verdict.judge(@summaries, @terms.limits, @window)
+  claim every method { @terms == old @terms and @window == old @window }
+  claim every method except [hear] { @summaries == old @summaries }
 
 pub fn Unit.new(take terms: Terms, window: Span, now: Moment) -> Unit {
+  claim result.terms == old terms and result.window == window and result.summaries.is_empty()
+
   var unit = Unit { finding: verdict.judge([], terms.limits, window), terms, window }
   unit.reconsider(now)
   unit
@@ -58,6 +69,12 @@ pub fn Unit.memory(self, now: Moment) -> Memory {
 
 // A reply is used however late it is, and whether or not it's still awaited.
 pub fn Unit.hear(edit self, messages: [Message], now: Moment) {
+  proved require messages.all(message => message.unit == @terms.id)
+  claim every told: Summary {
+    @summaries.has(told)
+      == ((old @summaries).has(told) or was_told(messages, @terms.id, @window, told))
+  }
+
   for message in messages {
     if message.reply_to is some(asked) { @note_reply(asked, message.summaries) }
   }
@@ -123,7 +140,6 @@ pub fn pieces_for(next: Span) -> Pieces { min(next.size(), pieces_per_request) }
 
 // Returns what to ask for now. It doesn't count as asked until it's passed to `charge`.
 pub fn Unit.next_request(edit self, now: Moment, patience: Duration) -> Request? {
-  claim @summaries == old @summaries and @terms == old @terms and @window == old @window
   claim if result is some(request) { request.unit == @terms.id and @finding.verdict is :unknown }
 
   @reconsider(now)  // Some of its memory may have been overwritten since it was last heard from.
