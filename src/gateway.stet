@@ -51,11 +51,23 @@ pub fn Gateway.read(self, window: Span, after: Size) -> Page {
 }
 
 fn decode(raw: json.RawJson, now: Moment) -> Message {
-  sent = json.decode_strict<WireMessage>(raw.text(), ignores_unknown_names: true)
+  json.decode_strict<WireMessage>(raw.text(), ignores_unknown_names: true).checked(now)
+}
+
+fn WireMessage.checked(self, now: Moment) -> Message {
+  // A message keeps its sender and all of its summaries, or is refused whole.
+  claim if succeeds {
+    result.unit == @unit and result.summaries.size == @summaries.size
+  }
+
+  claim if succeeds {
+    every i, sent in @summaries { sent.says(result.summaries[i]) }
+  }
+
   Message {
-    unit: sent.unit,
-    summaries: sent.summaries.map(each => each.checked(now)),
-    reply_to: sent.reply_to.map(asked => checked_span(asked.from, asked.to)),
+    unit: @unit,
+    summaries: @summaries.map(each => each.checked(now)),
+    reply_to: @reply_to.map(asked => checked_span(asked.from, asked.to)),
   }
 }
 
@@ -63,7 +75,17 @@ fn checked_span(from: Timestamp, to: Timestamp) -> Span {
   Span.of_times(from, to) else fail error.other("a span doesn't end after it begins")
 }
 
+spec fn WireSummary.says(self, told: Summary) -> Bool {
+  @from.seconds() == 60 * told.span.from
+    and @to.seconds() == 60 * told.span.to
+    and @low == told.extremes?.low
+    and @high == told.extremes?.high
+    and @missing == told.missing
+}
+
 fn WireSummary.checked(self, now: Moment) -> Summary {
+  claim if succeeds { @says(result) }
+
   covered = checked_span(@from, @to)
   if @to > now + clock_slack {
     fail error.other("a summary covers minutes that haven't happened")

@@ -41,6 +41,10 @@ pub fn run(take all: Fleet, setup: Setup) -> Report {
 }
 
 fn listen(setup: Setup, plan: Plan) {
+  // The fleet hears all that's read from the feed, and nothing else.
+  claim before Units.hear(heard, _) { last catch_up returned (got, _) and got == heard }
+  claim if succeeds { Units.hear.calls.size == catch_up.calls.size }
+
   var position: Size = 0, has_read = false, is_failing = false
   loop {
     (messages, failure) = catch_up(setup.gateway, plan, edit position)
@@ -70,6 +74,16 @@ fn listen(setup: Setup, plan: Plan) {
 // Reads to the end of the feed, so that each unit is judged once however much it has said. If that
 // fails, it returns the messages that it got, and why it stopped.
 fn catch_up(relay: Gateway, plan: Plan, edit position: Size) -> (List<Message>, LogLine?) {
+  claim result.0 == Gateway.read.calls.flat_map(call => call.result?.messages else [])
+
+  claim (last Gateway.read returned page and position == page.next) or result.1 is not none
+
+  // Each page is read from where the one before it ended.
+  claim before Gateway.read(_, _, after) {
+    (last Gateway.read returned page and after == page.next)
+      or (not Gateway.read called and after == old position)
+  }
+
   var messages = List<Message>()
   loop {
     page = relay.read(plan.window, position) catch e { return (messages, "{e}") }
