@@ -21,8 +21,13 @@ pub type Fleet {
   pub readonly units: Map<Text, Unit>,
   pub readonly spent: Size = 0,
   line: Deque<Text> = Deque(),  // the units that may be asked now, most urgent first
+  pub readonly roster: ProofOnly<List<Terms>>,  // the job's units
   pub readonly feed: ProofOnly<List<Message>> = proof_only([]),  // every message that it has heard
 }
+  // No unit is ever dropped, or judged by other terms than the job's.
+  claim every terms in @roster { @units.get(terms.id) is some(each) and each.terms == terms }
+  claim every method { @roster == old @roster and @plan == old @plan }
+
   // A unit holds every summary that it sent for the window, and none that another unit sent.
   claim every id, each in @units { each.terms.id == id and each.window == @plan.window }
   claim every id, each in @units {
@@ -34,15 +39,16 @@ pub type Fleet {
 
 // `earlier` has the requests that earlier runs paid for, oldest first.
 pub fn Fleet.new(plan: Plan, terms: [Terms], earlier: [Request], now: Moment) -> Fleet {
+  proved require terms.all_distinct(each => each.id)
   claim result.plan == plan and result.spent == earlier.sum(request => request.pieces)
-  claim result.feed.is_empty()
+  claim result.roster == terms and result.feed.is_empty()
 
   var units = Map.of(terms, each => (each.id, Unit.new(each, plan.window, now)))
   for request in earlier.filter(each => plan.window.contains(each.span)) {
     if edit units.get(request.unit) is some(asked) { asked.charge(request) }
   }
 
-  Fleet { plan, units, spent: earlier.sum(request => request.pieces) }
+  Fleet { plan, units, roster: proof_only(terms), spent: earlier.sum(request => request.pieces) }
 }
 
 pub fn Fleet.can_afford(self, next: Span) -> Bool {
@@ -139,7 +145,6 @@ pub fn Fleet.clear_line(edit self) { @line.clear() }
 
 // Takes the next request to send, and charges for it.
 pub fn Fleet.next_request(edit self, now: Moment) -> Request? {
-  claim @plan == old @plan
   claim if result is some(request) {
     @spent == old @spent + request.pieces and @spent <= @plan.allowance
   } else {
@@ -184,4 +189,6 @@ pub fn Fleet.is_finished(self, now: Moment) -> Bool {
   })
 }
 
-pub fn Fleet.report(self, now: Moment) -> report.Report { report.of(self, now) }
+pub fn Fleet.report(self, listed: [Terms], now: Moment) -> report.Report {
+  report.of(self, listed, now)
+}

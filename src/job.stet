@@ -36,21 +36,41 @@ type Id = Text where not it.is_empty(), "can't be empty"
 
 // A misspelled field is refused, so that nobody relies on a setting that was never read.
 pub fn parse(contents: [u8]) -> Job {
-  file = json.decode_strict<JobFile>(contents) catch e { fail Invalid.malformed(e) }
-  var units = List<Terms>(), ids = Set<Text>()
-  for customer in file.customers {
-    limits = Limits {
-      safe: customer.safe_celsius,
-      total: customer.max_total_minutes,
-      continuous: customer.max_continuous_minutes,
-    }
+  claim if succeeds { result.units.all_distinct(each => each.id) }
 
-    for Listing { id, memory_minutes } in customer.units {
-      if not ids.add(id) { fail Invalid.repeated_unit(id) }
-      units.push(Terms { id, customer: customer.name, limits, memory: memory_minutes })
+  file = json.decode_strict<JobFile>(contents) catch e { fail Invalid.malformed(e) }
+  file.job()
+}
+
+fn Customer.terms(self, listing: Listing) -> Terms {
+  claim result.id == listing.id and result.limits.safe == @safe_celsius
+  claim result.limits.total == @max_total_minutes
+    and result.limits.continuous == @max_continuous_minutes
+
+  limits = Limits {
+    safe: @safe_celsius,
+    total: @max_total_minutes,
+    continuous: @max_continuous_minutes,
+  }
+
+  Terms { id: listing.id, customer: @name, limits, memory: listing.memory_minutes }
+}
+
+fn JobFile.job(self) -> Job {
+  // Every unit that's listed is in the job, once, with its own customer's limits.
+  claim if succeeds { result.units.all_distinct(each => each.id) }
+  claim if succeeds {
+    every customer in @customers {
+      every listing in customer.units { result.units.has(customer.terms(listing)) }
     }
   }
 
-  window = Span.of_times(file.from, file.to) else panic("`from` is before `to`")
-  Job { window, allowance: file.allowance, units }
+  units = @customers.flat_map(customer => customer.units.map(listing => customer.terms(listing)))
+  var ids = Set<Text>()
+  for each in units {
+    if not ids.add(each.id) { fail Invalid.repeated_unit(each.id) }
+  }
+
+  window = Span.of_times(@from, @to) else panic("`from` is before `to`")
+  Job { window, allowance: @allowance, units }
 }

@@ -40,6 +40,18 @@ const name = "fridge-detail"
 const failed: u8 = 2
 
 fn run(options: Options) -> u8 {
+  // It returns 0 only after it has printed a line for every unit in the job, all within limits.
+  claim if succeeds and result == 0 {
+    any job.parse returned given {
+      any worker.run returned outcome {
+        outcome.lists(given.units)
+          and not outcome.has(:exceeded)
+          and not outcome.has(:unknown)
+          and io.printed() == outcome.text().bytes
+      }
+    }
+  }
+
   url = settings.parse_url(options.gateway.setting())
     else return cli.report(cli.invalid(name, "--gateway must be an http or https URL"))
   given = job.parse(io.read(options.job.path())) catch job.Invalid(e) {
@@ -63,12 +75,15 @@ fn run(options: Options) -> u8 {
   }
 
   setup = worker.Setup { gateway: gateway.at(url), ledger: spending, poll: options.poll }
-  outcome = worker.run(Fleet.new(plan, given.units, earlier, now), setup)
-  as_cleanup(() => io.write_stdout(outcome.text))
-  outcome.exit_code
+  outcome = worker.run(Fleet.new(plan, given.units, earlier, now), given.units, setup)
+  as_cleanup(() => io.write_stdout(outcome.text()))
+  outcome.exit_code()
 }
 
 fn main() -> u8 {
+  // Only `--help` exits with 0 in any other way.
+  claim if result == 0 { run returned 0 or cli.read<Options> failed _ }
+
   options = cli.read<Options>(name) catch e { return cli.report(e) }
   (exit_code, received) = sockets.until_signal([:int, :term, :hup], 10s, () => {
     run(options) catch e { io.report(failed, "fridge-detail: {e}") }

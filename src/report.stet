@@ -2,8 +2,8 @@
 import json { Json }
 import ./fleet { Fleet }
 import ./span { Bounds }
-import ./unit { Unit }
-import ./verdict { Verdict }
+import ./unit { Terms, Unit }
+import ./verdict { Finding, Verdict }
 
 data Line {
   unit: Text,
@@ -41,12 +41,16 @@ fn reason(all: Fleet, each: Unit, now: Moment) -> Reason? {
   }
 }
 
+spec fn Line.gives(self, finding: Finding) -> Bool {
+  @verdict == finding.verdict
+    and @total_minutes == finding.exposure.total
+    and @continuous_minutes == finding.exposure.continuous
+}
+
 fn line_for(all: Fleet, each: Unit, now: Moment) -> Line {
   // A line gives the finding for everything that the unit has said.
-  spec finding = verdict.judge(each.summaries, each.terms.limits, each.window)
-  claim result.unit == each.terms.id and result.verdict == finding.verdict
-  claim result.total_minutes == finding.exposure.total
-  claim result.continuous_minutes == finding.exposure.continuous
+  claim result.unit == each.terms.id
+  claim result.gives(verdict.judge(each.summaries, each.terms.limits, each.window))
 
   Line {
     unit: each.terms.id,
@@ -59,17 +63,46 @@ fn line_for(all: Fleet, each: Unit, now: Moment) -> Line {
   }
 }
 
-pub data Report { text: Text, exit_code: u8 }
+pub type Report { lines: List<Line> }
 
-pub fn of(all: Fleet, now: Moment) -> Report {
-  lines = all.units.map((_, each) => line_for(all, each, now))
-  exit_code: u8 = if lines.any(line => line.verdict is :exceeded) {
+// `listed` has the job's units.
+pub fn of(all: Fleet, listed: [Terms], now: Moment) -> Report {
+  claim result.lists(listed)
+
+  // Each line judges its own unit's summaries, by the job's limits for that unit.
+  claim if listed == all.roster {
+    every i, terms in listed {
+      all.units.get(terms.id) is some(each)
+        and result.lines[i].gives(verdict.judge(each.summaries, terms.limits, all.plan.window))
+    }
+  }
+
+  Report {
+    lines: listed.map(terms => {
+      line_for(all, all.units.get(terms.id) else panic("the fleet has the job's units"), now)
+    }),
+  }
+}
+
+// Whether it has a line for each of these units, in order, and no others.
+pub spec fn Report.lists(self, listed: [Terms]) -> Bool {
+  @lines.size == listed.size and every i, terms in listed { @lines[i].unit == terms.id }
+}
+
+pub spec fn Report.has(self, wanted: Verdict) -> Bool { @lines.any(line => line.verdict == wanted) }
+
+pub fn Report.exit_code(self) -> u8 {
+  claim (result == 0) == @lines.all(line => line.verdict is :within_limits)
+  claim (result == 1) == @has(:exceeded)
+  claim result is 0 | 1 | 3
+
+  if @lines.any(line => line.verdict is :exceeded) {
     1
-  } else if lines.any(line => line.verdict is :unknown) {
+  } else if @lines.any(line => line.verdict is :unknown) {
     3
   } else {
     0
   }
-
-  Report { text: lines.map(line => "{json.encode(line)}\n").join(""), exit_code }
 }
+
+pub fn Report.text(self) -> Text { @lines.map(line => "{json.encode(line)}\n").join("") }

@@ -5,7 +5,7 @@ import ./fleet { Fleet, Plan }
 import ./gateway { Gateway }
 import ./ledger { Ledger }
 import ./report { Report }
-import ./unit { Delay, Message, Request }
+import ./unit { Delay, Message, Request, Terms }
 import ./verdict { Finding }
 
 const senders = 8
@@ -26,7 +26,10 @@ NoFeed is Shown {
 
 // Runs until every verdict is as certain as it can get, or until the deadline. If it's canceled, it
 // reports what's known so far.
-pub fn run(take all: Fleet, setup: Setup) -> Report {
+pub fn run(take all: Fleet, listed: [Terms], setup: Setup) -> Report {
+  proved require listed == all.roster
+  claim if succeeds { result.lists(listed) }
+
   plan = all.plan
   with Units = take all {
     _ = tasks.all(
@@ -36,7 +39,7 @@ pub fn run(take all: Fleet, setup: Setup) -> Report {
       },
       () => tasks.each_index(senders, _ => send_requests(setup, plan)),
     )
-    Units.report(Clock.now())
+    Units.report(listed, Clock.now())
   }
 }
 
