@@ -32,3 +32,16 @@ test "damage anywhere else is refused, so that it can't free some allowance" {
   expect replay(charge + "?\n" + charge) fails Damaged { line_number: 2 }
   expect replay(charge + line(:refunded(request("b")))) fails Damaged { line_number: 2 }
 }
+
+test "a request that's charged twice and refunded once is still paid for once" {
+  (charge, refund) = (line(:charged(request("a"))), line(:refunded(request("a"))))
+  expect replay(charge + charge + refund).0 == [request("a")]
+  expect replay(charge + refund + refund) fails Damaged { line_number: 3 }
+}
+
+// A refund is matched by comparing whole requests, so nothing may be lost in writing one.
+test "a refund matches its charge, whatever the unit's name and the time" (id: Text, at: Moment) {
+  asked = Request { ..request(id), at }
+  expect replay(line(:charged(asked))).0 == [asked]
+  expect replay(line(:charged(asked)) + line(:refunded(asked))).0 == []
+}
