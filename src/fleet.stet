@@ -37,6 +37,10 @@ pub type Fleet {
   }
   claim every method except [hear] { @feed == old @feed }
 
+  // Spending only goes up within the allowance.
+  claim every method { @spent <= old @spent or @spent <= @plan.allowance }
+  claim every method except [next_request, refund] { @spent == old @spent }
+
 // `earlier` has the requests that earlier runs paid for, oldest first.
 pub fn Fleet.new(plan: Plan, terms: [Terms], earlier: [Request], now: Moment) -> Fleet {
   proved require terms.all_distinct(each => each.id)
@@ -58,7 +62,6 @@ pub fn Fleet.can_afford(self, next: Span) -> Bool {
 // Returns each unit whose verdict has changed, with its finding. The gateway may also relay for
 // units that aren't in this job, and those are ignored.
 pub fn Fleet.hear(edit self, messages: [Message], now: Moment) -> List<(Text, Finding)> {
-  claim @spent == old @spent
   claim @feed == old @feed + messages
 
   var changed = List<(Text, Finding)>()
@@ -100,8 +103,6 @@ pub fn Fleet.hear(edit self, messages: [Message], now: Moment) -> List<(Text, Fi
 // Lines up the units that can be asked now, by how soon their detail will be overwritten. One that
 // has cost nothing yet has to wait while the allowance is needed by those that are under way.
 pub fn Fleet.line_up(edit self, now: Moment) {
-  claim @spent == old @spent
-
   var candidates = List<Candidate>(), shares_kept = 0
   for id, each in @units {
     state = each.state(now, @plan.patience)

@@ -36,6 +36,18 @@ claim before gateway.Gateway.ask(_, sent) inside worker.send {
 
 claim never uses network except [gateway.Gateway.ask, gateway.Gateway.read]
 
+// Nothing but the ledger's own code can change its file.
+claim never uses files except [
+  files.read,
+  io.make_folders,
+  io.lock,
+  ledger.open,
+  ledger.Ledger.charge,
+  ledger.Ledger.refund,
+]
+
+claim never uses ledger.Ledger.refund except [worker.send]
+
 const name = "fridge-detail"
 const failed: u8 = 2
 
@@ -51,6 +63,18 @@ fn run(options: Options) -> u8 {
       }
     }
   }
+
+  // The worker starts from the job's allowance and all that the ledger has paid for, which is read
+  // under the folder's lock.
+  claim before ledger.open(_) { io.lock returned _ }
+  claim before worker.run(all, _, _) {
+    (last job.parse returned given
+        and all.plan.allowance == given.allowance
+        and all.plan.window == given.window)
+      and (last ledger.open returned (_, paid) and all.spent == paid.sum(request => request.pieces))
+  }
+
+  claim worker.run.calls.size <= 1
 
   url = settings.parse_url(options.gateway.setting())
     else return cli.report(cli.invalid(name, "--gateway must be an http or https URL"))

@@ -107,6 +107,12 @@ fn announce(id: Str, finding: Finding) {
 }
 
 fn send_requests(setup: Setup, plan: Plan) {
+  // Each request that's sent was taken from the allowance, and is sent once.
+  claim before send(request, _, _) { last Units.next_request returned taken and taken == request }
+  claim before send(_, _, _) {
+    after send returned _ { Units.next_request called }
+  }
+
   while lined_up.wait_for_item(() => Units.next_request(Clock.now())) is :ok(request) {
     send(request, setup, plan)
   }
@@ -114,9 +120,15 @@ fn send_requests(setup: Setup, plan: Plan) {
 
 fn send(request: Request, setup: Setup, plan: Plan) {
   claim Gateway.ask.calls.size <= 1
-  claim before Ledger.refund(_, _) {
-    any Gateway.ask(_, _) returned outcome { outcome is :asleep(_) | :declined(_) }
+  claim before Gateway.ask(_, sent) { sent == request }
+  claim Ledger.refund.calls.size <= 1 and Units.refund.calls.size <= 1
+  claim before Ledger.refund(_, refunded) {
+    refunded == request
+      and any Gateway.ask(_, _) returned outcome { outcome is :asleep(_) | :declined(_) }
   }
+
+  // Allowance is never free to spend again while the ledger still has it as spent.
+  claim before Units.refund(refunded, _) { Ledger.refund(request: refunded) returned _ }
 
   setup.ledger.charge(request)
   delay = match setup.gateway.ask(request) {
