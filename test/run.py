@@ -77,6 +77,18 @@ def judges_a_large_fleet():
     print(f"{len(site.fridges)} units took {charged} pieces and {time.time() - began:.1f} s")
 
 
+def judges_partly_divided_periods():
+    """It's the same fleet, with a piece from the middle of each period, so every unit is searched."""
+    site = start_site("divided", PORT + 2, allowance=20_000, copies=143, days=30, period=360)
+    pieces = [(start + 120, start + 240) for start in range(0, site.length, 360)]
+    site.feed += [site.message(unit, pieces) for unit in site.fridges]
+    began = time.time()
+    charged = run_to_end(site, command("divided", PORT + 2))
+    assert charged == site.pieces_sent, (site.pieces_sent, charged)
+    print(f"Partly divided, they took {charged} pieces and {time.time() - began:.1f} s")
+
+
 explains_itself()
 survives_a_kill()
 judges_a_large_fleet()
+judges_partly_divided_periods()
