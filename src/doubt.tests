@@ -81,6 +81,13 @@ test "it asks about the rest of a period if that can clear the part that's overw
   expect next_span([told(0, 400, 4, 5, missing: 40)], Memory { now: 500, size: 400 }) == (102, 400)
 }
 
+test "it asks about a part that's harmless itself only if that can tell about one that isn't" {
+  memory = Memory { now: 500, size: 300 }
+  piece = told(100, 380, 5, 5)
+  expect next_span([told(0, 400, 5, 5, missing: 40), piece], memory) == (380, 400)
+  expect next_span([told(0, 100, 4, 9), told(100, 400, 5, 5, missing: 10), piece], memory) is none
+}
+
 test "it goes on only if a period's pieces have cleared the part that's overwritten" {
   // The first 100 minutes are missing the rest of the period's 40.
   in_piece = each(9, 10)

@@ -267,6 +267,21 @@ test "nothing is requested while the feed can't be read" {
   })
 }
 
+test "a unit that's already in line isn't asked once the feed can't be read" {
+  fridges = List.filled_by(9, i => Fridge { ..door, id: "unit{i}", reply_delays: [1s] })
+  with_fleet(fridges, scene: () => {
+    // Eight requests take until 20s, and the ninth waits in line.
+    Peers.relay_delay_ms = 20_000
+    worker = start_command(command("--poll 5s"))
+    wait(1s)
+    set_peer_behavior("gateway", Behavior { path: "/messages", response: :status(500) })
+    wait(1m)
+    expect Peers.asked.size == 8
+    set_peer_behavior("gateway", Behavior { path: "/messages" })
+    expect worker.wait_for_exit(1h) == 0
+  })
+}
+
 test "nothing is requested in the middle of catching up with the feed" {
   fridges = List.filled_by(9, i => Fridge { ..door, id: "unit{i}", reply_delays: [1s] })
   with_fleet(fridges, scene: () => {
