@@ -69,7 +69,6 @@ pub spec fn Truth.bears_out(self, fact: Fact) -> Bool {
 pub proof fn missing_adds(actual: Truth, a: Int, b: Int, c: Int) {
   require a <= b <= c
 
-  about actual.minutes_missing(a, c), actual.minutes_missing(a, b)
   claim actual.minutes_missing(a, c) == actual.minutes_missing(a, b) + actual.minutes_missing(b, c)
 }
 
