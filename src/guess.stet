@@ -124,6 +124,7 @@ fn guesses(place: Span, range: Range?, safe: Range, missing: Minutes) -> List<Gu
     return [Guess { ..both, has_low: false }, Guess { ..both, has_high: false }]
   }
 
+  // It may reach neither end, the low one, the high one or both.
   var found = List<Guess>()
   for ends in 0..4 {
     invariant found.all(guess => guess.out.span == place)

@@ -1,5 +1,5 @@
 import ./examples { Point, Weather, fridge, length, spans_of, summarize, told }
-import ./histories { History, bounds_of, exposures_allowed }
+import ./histories { History, Shade, bounds_of, exposures_allowed }
 import ./span { Bounds }
 
 const limits = Limits { safe: fridge, total: 20, continuous: 10 }
@@ -73,6 +73,26 @@ test "any summaries at all give bounds in order" (
     stories.flat_map(((history, a, b)) => spans_of([(a, b)]).map(span => summarize(history, span)))
   Exposure { total, continuous } = judge(summaries, limits, Span { from: 0, to: length }).exposure
   expect total.least <= total.most <= length and continuous.least <= continuous.most <= length
+}
+
+test "a unit is distrusted just when no history gives its summaries" (
+  history: History,
+  ends: List<(Point, Point)>,
+  wrong_minute: (Point, Shade),
+  wrong_ends: List<(Point, Point)>,
+) {
+  short = Span { from: 0, to: length }
+  var lie = history
+  lie.minutes[wrong_minute.0 % length] = wrong_minute.1
+  summaries = spans_of(ends.first_items(4)).map(span => history.summary(span))
+    + spans_of(wrong_ends.first_items(2)).map(span => lie.summary(span))
+  expect judge(summaries, limits, short).is_contradictory
+    == exposures_allowed(summaries, short).is_empty()
+}
+
+test "a contradiction that takes three summaries to see isn't believed" {
+  // The pieces leave one minute for both of the period's extremes.
+  expect_distrusted([told(0, 120, 3, 7), told(0, 60, 4, 5), told(61, 120, 4, 5)])
 }
 
 // ## Periods that are only partly divided
