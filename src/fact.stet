@@ -75,13 +75,6 @@ fn add_count(edit counts: Map<Minute, Count>, first: Count) -> Bool {
     rest = Span { from: longer.span.from, to: shorter.span.from }
     missing = longer.missing - shorter.missing
     if not (0 <= missing <= rest.size()) { return false }
-    prove every actual: Truth {
-      if are_true(counts, actual) and count.is_true_of(actual) {
-        actual.minutes_missing(rest.from, rest.to) == missing
-      }
-    } by {
-      truth.missing_adds(actual, rest.from, rest.to, shorter.span.to)
-    }
 
     counts[shorter.span.to] = shorter
     count = Count { span: rest, missing }

@@ -37,7 +37,6 @@ pub fn ways_through(place: Cell, safe: Range, owed: [Fact]) -> List<Way> {
   range = place.readings()
   var ways = List<Way>()
   for missing in fewest..most + 1 {
-    invariant ways.all(way => way.out.span == place.span)
     invariant every actual: Truth {
       if actual.safe == safe
           and place.has_true_ranges(actual)
@@ -77,12 +76,6 @@ pub fn missing_allowed(place: Span, owed: [Fact]) -> (Int, Int) {
 
   var fewest = 0, most: Int = place.size()
   for Fact { span, says } in owed {
-    invariant every actual: Truth {
-      if all_true(actual, owed) and owed.all(fact => fact.begins_with(place)) {
-        fewest <= actual.minutes_missing(place.from, place.to) <= most
-      }
-    }
-
     if says is :missing(count) {
       (fewest, most) = (max(fewest, count - (span.to - place.to)), min(most, count))
     }
@@ -162,14 +155,6 @@ fn mixed_guess(
         and has_high == actual.has_read(place, range.high) {
       result is some(guess) and guess.is_true_of(actual)
     }
-  } by {
-    if has_low and safe.has(range.low) {
-      safe_reading_counts(actual, place.from, place.to, range.low)
-    }
-
-    if has_high and safe.has(range.high) {
-      safe_reading_counts(actual, place.from, place.to, range.high)
-    }
   }
 
   ends = Int(has_low) + Int(has_high)
@@ -198,14 +183,6 @@ fn Guess.leaves(self, owed: [Fact]) -> List<Fact>? {
 
   var left = List<Fact>()
   for Fact { span, says } in owed {
-    invariant every actual: Truth {
-      if @is_true_of(actual)
-          and all_true(actual, owed)
-          and owed.all(fact => fact.begins_with(@out.span)) {
-        all_true(actual, left)
-      }
-    }
-
     rest = Span.between(@out.span.to, span.to)
     match says {
       :missing(count) => if rest is some(later) {

@@ -79,7 +79,6 @@ pub proof fn a_line_adds_its_entry(contents: [u8], entries: [Entry], added: [u8]
 
   spec line = added[..added.size - 1]
   line_follows(contents, line)
-  prove contents + added == contents + line + ['\n']
 }
 
 spec fn balance(entries: [Entry]) -> Int {

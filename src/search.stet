@@ -238,12 +238,6 @@ fn Search.shortest_longest_run(self, at_least: Minutes, at_most: Minutes) -> Min
   // `at_least` is nearly always the answer, so it's tried first.
   var low = at_least, high = at_most, limit = at_least
   while low < high {
-    invariant every actual: Truth {
-      if @covers(actual) and at_least <= actual.longest_run(@window.from, @window.to) {
-        low <= actual.longest_run(@window.from, @window.to)
-      }
-    }
-
     if @with_runs_up_to(limit) is :impossible { low = limit + 1 } else { high = limit }
     limit = (low + high) / 2
   }

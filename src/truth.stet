@@ -66,12 +66,6 @@ pub spec fn Truth.bears_out(self, fact: Fact) -> Bool {
   }
 }
 
-pub proof fn missing_adds(actual: Truth, a: Int, b: Int, c: Int) {
-  require a <= b <= c
-
-  claim actual.minutes_missing(a, c) == actual.minutes_missing(a, b) + actual.minutes_missing(b, c)
-}
-
 // Whether the minutes out of range are within the tally's bounds.
 pub spec fn Truth.fits(self, tally: Tally) -> Bool {
   tally.least <= @minutes_out(tally.span.from, tally.span.to) <= tally.most

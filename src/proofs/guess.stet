@@ -1,4 +1,4 @@
-// The terms and lemmas that the proofs in guess.stet use.
+// The terms that the proofs in guess.stet use.
 part of guess
 
 spec fn Guess.is_true_of(self, actual: Truth) -> Bool {
@@ -19,10 +19,4 @@ spec fn describes(actual: Truth, place: Span, range: Range?, safe: Range, missin
   actual.safe == safe
     and reads_in(actual, place, range)
     and actual.minutes_missing(place.from, place.to) == missing
-}
-
-proof fn safe_reading_counts(actual: Truth, from: Int, to: Int, degrees: Celsius) {
-  require actual.safe.has(degrees)
-  require any minute in from..to { actual.reading(minute) == degrees }
-  claim actual.minutes_out(from, to) < to - from
 }

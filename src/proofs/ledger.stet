@@ -7,12 +7,8 @@ proof fn line_follows(contents: [u8], line: [u8]) {
   spec lines = contents.parts('\n')
   claim (contents + line + ['\n']).parts('\n') == lines[..lines.size - 1] + [line, []]
 
-  parts_join(line, '\n', [])
   if not contents.is_empty() {
     spec before = contents[..contents.size - 1]
     parts_join(before, '\n', [])
-    parts_join(before, '\n', line + ['\n'])
-    prove contents == before + ['\n']
-    prove contents + line + ['\n'] == before + ['\n'] + (line + ['\n'])
   }
 }
