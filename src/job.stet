@@ -37,6 +37,9 @@ type Id = Text where not it.is_empty(), "can't be empty"
 // A misspelled field is refused, so that nobody relies on a setting that was never read.
 pub fn parse(contents: [u8]) -> Job {
   claim if succeeds { result.units.all_distinct(each => each.id) }
+  claim every file: JobFile {
+    if succeeds and json.means_strictly(contents, file) { result == file.job() }
+  }
 
   file = json.decode_strict<JobFile>(contents) catch e { fail Invalid.malformed(e) }
   file.job()
@@ -57,6 +60,10 @@ fn Customer.terms(self, listing: Listing) -> Terms {
 }
 
 fn JobFile.job(self) -> Job {
+  claim if succeeds {
+    result.allowance == @allowance and result.window == Span.of_times(@from, @to)
+  }
+
   // Every unit that's listed is in the job, once, with its own customer's limits.
   claim if succeeds { result.units.all_distinct(each => each.id) }
   claim if succeeds {

@@ -65,7 +65,7 @@ fn run(options: Options) -> u8 {
   }
 
   // The worker starts from the job's allowance and all that the ledger has paid for, which is read
-  // under the folder's lock.
+  // after taking the folder's lock. That the lock is then kept is only tested.
   claim before ledger.open(_) { io.lock returned _ }
   claim before worker.run(all, _, _) {
     (last job.parse returned given
