@@ -46,6 +46,7 @@ pub fn run(take all: Fleet, listed: [Terms], setup: Setup) -> Report {
 fn listen(setup: Setup, plan: Plan) {
   // The fleet hears all that's read from the feed, and nothing else.
   claim before Units.hear(heard, _) { last catch_up returned (got, _) and got == heard }
+  claim before catch_up(_, _, _) { Units.hear.calls.size == catch_up.calls.size }
   claim if succeeds { Units.hear.calls.size == catch_up.calls.size }
 
   var position: Size = 0, has_read = false, is_failing = false
