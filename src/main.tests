@@ -82,6 +82,22 @@ test "a window that's still open is followed to its end, through an outage" {
   })
 }
 
+test "a window that's still open is followed after the allowance is spent" {
+  // The first day leaves a doubt that can't be paid for, and the second day's summaries are free.
+  fridge = Fridge { id: "a", warm: [(100, 105), (day + 720, 2 * day)], memory: 2000 }
+  with_fleet([fridge], allowance: 0, window_end: 2 * day, scene: () => {
+    worker = start_command(command("--poll 20m"))
+    expect worker.wait_for_exit(30h) == 1 and verdicts(worker.stdout()) == ["exceeded"]
+  })
+}
+
+test "it waits for the summary of a period that ends after the window does" {
+  with_fleet([Fridge { id: "a", memory: 10 }], window_end: day + 40, scene: () => {
+    worker = start_command(command("--poll 20m --wait 12h"))
+    expect worker.wait_for_exit(12h) == 0 and verdicts(worker.stdout()) == ["within_limits"]
+  })
+}
+
 test "a signal brings the report forward" {
   with_fleet([Fridge { id: "steady" }], window_end: 2 * day, scene: () => {
     worker = start_command(command())
