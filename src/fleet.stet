@@ -183,6 +183,15 @@ pub fn Fleet.refund(edit self, request: Request, delay: Delay) {
 
 // Whether there's nothing left to wait for.
 pub fn Fleet.is_finished(self, now: Moment) -> Bool {
+  // It never gives up on a unit that has yet to report on the end of the window.
+  claim if result {
+    every _, each in @units {
+      each.finding.verdict is not :unknown
+        or each.finding.is_contradictory
+        or each.summaries.any(told => told.span.to >= each.window.to)
+    }
+  }
+
   @units.all((_, each) => match each.state(now, @plan.patience) {
     :settled | :contradictory | :out_of_detail => true
     :collecting | :awaiting_reply => false
