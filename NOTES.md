@@ -29,6 +29,7 @@ SPEC.md is a brief, so these are decisions that the owner should confirm.
 - A summary that's wholly outside the window is ignored, even if it's a piece of a period that's partly inside.
 - The unit whose chosen span will be overwritten first is asked first. Minutes that will be gone within 2 minutes aren't asked for.
 - Until 15 minutes after the window ends, detail is only fetched for a span that has reached the older half of its unit's memory, since routine summaries may settle the verdict for nothing.
+- The run goes on for an unknown unit until the routine summary that has the window's last minute comes, or `--wait` is up, even if the allowance is spent.
 - A span with no summary is asked for like any other doubtful one.
 - 16 pieces are kept for each unit that's under way, and a new unit is started only if there's room for it too, or none is under way. A unit loses its share when a reply is overdue, or if it will sleep past the end of the run.
 - The wait for a reply doubles with each one that doesn't come, until the unit is heard from. Each new try is paid for, and a late reply is always used.

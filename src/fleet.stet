@@ -195,7 +195,9 @@ pub fn Fleet.is_finished(self, now: Moment) -> Bool {
   @units.all((_, each) => match each.state(now, @plan.patience) {
     :settled | :contradictory | :out_of_detail => true
     :collecting | :awaiting_reply => false
-    :ready(next) | :delayed(_, next) => not @can_afford(next) and each.awaited is none
+    :ready(next) | :delayed(_, next) => {
+      not @can_afford(next) and each.awaited is none and each.has_reported(now)
+    }
   })
 }
 

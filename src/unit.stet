@@ -19,6 +19,10 @@ pub data Request { unit: Text, span: Span, pieces: Pieces, at: Moment }
 // `reply_to` is the span that was asked about, or none in a routine report.
 pub data Message { unit: Text, summaries: List<Summary>, reply_to: Span? = none }
 
+fn Message.closes(self, window: Span) -> Bool {
+  @reply_to is none and @summaries.any(told => told.span.from < window.to <= told.span.to)
+}
+
 // Whether one of the messages is from this unit and has this summary, which is about the window.
 pub spec fn was_told(messages: [Message], id: Str, window: Span, told: Summary) -> Bool {
   told.span.from < window.to
@@ -46,6 +50,7 @@ pub type Unit {
   pub readonly pieces_spent: Size = 0,
   pub readonly awaited: Request? = none,
   pub readonly unanswered: Size = 0,  // the requests in a row that have had no reply
+  has_last_period: Bool = false,      // whether a routine summary has the window's last minute
   exhausted: List<Span> = [],
   doubts: List<Doubt> = [],
   delay: Delay? = none,
@@ -54,6 +59,7 @@ pub type Unit {
   claim @finding == verdict.judge(@summaries, @terms.limits, @window)
   claim every method { @terms == old @terms and @window == old @window }
   claim every method except [hear] { @summaries == old @summaries }
+  claim if @has_last_period { @summaries.any(told => told.span.to >= @window.to) }
 
 pub fn Unit.new(take terms: Terms, window: Span, now: Moment) -> Unit {
   claim result.terms == old terms and result.window == window and result.summaries.is_empty()
@@ -82,6 +88,7 @@ pub fn Unit.hear(edit self, messages: [Message], now: Moment) {
   news = messages.flat_map(message => message.summaries)
   @summaries.append(news.filter(told => told.span.overlap(@window) is not none))
   @finding = verdict.judge(@summaries, @terms.limits, @window)
+  if messages.any(message => message.closes(@window)) { @has_last_period = true }
 
   // The unit is evidently awake and in touch.
   @delay = none
@@ -119,7 +126,19 @@ fn Unit.expects_reply(self, now: Moment, patience: Duration) -> Bool {
   now < request.at + wait
 }
 
+// Whether all of its routine summaries of the window should be in. The last period may end long
+// after the window does.
+pub fn Unit.has_reported(self, now: Moment) -> Bool {
+  claim if result { @summaries.any(told => told.span.to >= @window.to) }
+
+  @has_last_period and doubt.is_fully_reported(@window, span.minute_of(now))
+}
+
 pub fn Unit.state(self, now: Moment, patience: Duration) -> State {
+  claim if result is :settled { @finding.verdict is not :unknown }
+  claim if result is :contradictory { @finding.is_contradictory }
+  claim if result is :out_of_detail { @has_reported(now) }
+
   if @finding.verdict is not :unknown { return :settled }
   if @finding.is_contradictory { return :contradictory }
   if @expects_reply(now, patience) { return :awaiting_reply }
@@ -129,7 +148,7 @@ pub fn Unit.state(self, now: Moment, patience: Duration) -> State {
     if @delay is some(delay) and now < delay.until { :delayed(delay, next) } else { :ready(next) }
   } else if @awaited is not none {
     :awaiting_reply
-  } else if doubt.is_fully_reported(@window, memory.now) {
+  } else if @has_reported(now) {
     :out_of_detail
   } else {
     :collecting
