@@ -206,6 +206,22 @@ test "replies that come late, twice and out of order give the same verdict" {
   })
 }
 
+test "a late reply is waited for, though the unit was asleep when it was asked again" {
+  // It takes a request and falls asleep. By the time it sends the reply, those minutes are gone.
+  fridge = Fridge {
+    id: "a",
+    warm: [(540, 720)],
+    memory: 1530,
+    reply_delays: [15h],
+    asleep: [(day + 65, day + 960)],
+  }
+
+  with_fleet([fridge], scene: () => {
+    worker = start_command(command("--poll 20m --wait 24h"))
+    expect worker.wait_for_exit(24h) == 1 and verdicts(worker.stdout()) == ["exceeded"]
+  })
+}
+
 test "nothing is spent on detail that's already overwritten" {
   with_fleet([Fridge { ..door, memory: 600 }], scene: () => {
     expect verdicts(run_command(command()).stdout) == ["no_useful_detail"] and Peers.asked == []
