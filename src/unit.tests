@@ -148,3 +148,38 @@ test "detail is requested only while some history passes and another fails" (
     said += summaries
   }
 }
+
+// What becomes of a request. A reply that's late is held back until after the unit is given up on.
+type Fate = answered | late | refused
+type Fates = List<Fate> where it.size <= 6
+
+test "it isn't given up on while a reply that would settle it is on its way" (
+  history: History,
+  fates: Fates,
+  total: Point,
+  continuous: Point,
+) {
+  limits = Limits { safe: fridge, total, continuous }
+  var unit = Unit.new(Terms { id: "a", customer: "clinic", limits, memory: 102 }, short, at(100))
+  unit.hear([Message { unit: "a", summaries: [history.summary(short)] }], at(100))
+
+  var on_the_way = List<Message>()
+  for turn, fate in fates {
+    now = at(100 + turn)
+    request = unit.next_request(now, 1s) else continue
+    unit.charge(request)
+    summaries = pieces_of(request).map(span => history.summary(span))
+    reply = Message { unit: "a", summaries, reply_to: request.span }
+    match fate {
+      :answered => unit.hear([reply], now)
+      :late => on_the_way.push(reply)
+      :refused => unit.refund(request)
+    }
+  }
+
+  // By now its memory is all overwritten.
+  if unit.state(at(200), 1s) is :out_of_detail {
+    unit.hear(on_the_way, at(200))
+    expect unit.finding.verdict is :unknown
+  }
+}
