@@ -134,9 +134,7 @@ fn Fleet.is_under_way(self, each: Unit, state: State, now: Moment) -> Bool {
   match state {
     :ready(_) => each.unanswered == 0
     :delayed(delay, _) => each.unanswered == 0 and delay.is_asleep and delay.until < @plan.deadline
-    :awaiting_reply => {
-      each.unanswered <= 1 and each.awaited is some(request) and now < request.at + @plan.patience
-    }
+    :awaiting_reply => each.unanswered == 1 and each.expects_reply(now, @plan.patience)
     :settled | :contradictory | :collecting | :out_of_detail => false
   }
 }
@@ -196,7 +194,7 @@ pub fn Fleet.is_finished(self, now: Moment) -> Bool {
     :settled | :contradictory | :out_of_detail => true
     :collecting | :awaiting_reply => false
     :ready(next) | :delayed(_, next) => {
-      not @can_afford(next) and each.awaited is none and each.has_reported(now)
+      not @can_afford(next) and each.awaited.is_empty() and each.has_reported(now)
     }
   })
 }

@@ -34,7 +34,7 @@ fn reason(all: Fleet, each: Unit, now: Moment) -> Reason? {
     :out_of_detail => :no_useful_detail
     :awaiting_reply => :no_reply
     :collecting => :stopped_early
-    :ready(_) if each.awaited is not none => :no_reply
+    :ready(_) if each.unanswered > 0 => :no_reply
     :ready(next) | :delayed(_, next) if not all.can_afford(next) => :allowance_spent
     :ready(_) => :stopped_early
     :delayed(delay, _) => if delay.is_asleep { :asleep } else { :declined }

@@ -48,9 +48,9 @@ pub type Unit {
   pub readonly summaries: List<Summary> = [],
   pub readonly finding: Finding,
   pub readonly pieces_spent: Size = 0,
-  pub readonly awaited: Request? = none,
+  pub readonly awaited: List<Request> = [],  // those that may still get a reply, oldest first
   pub readonly unanswered: Size = 0,  // the requests in a row that have had no reply
-  has_last_period: Bool = false,      // whether a routine summary has the window's last minute
+  has_last_period: Bool = false,  // whether a routine summary has the window's last minute
   exhausted: List<Span> = [],
   doubts: List<Doubt> = [],
   delay: Delay? = none,
@@ -97,8 +97,16 @@ pub fn Unit.hear(edit self, messages: [Message], now: Moment) {
 }
 
 fn Unit.note_reply(edit self, asked: Span, pieces: [Summary]) {
-  if @awaited?.span == asked { (@awaited, @unanswered) = (none, 0) }
-  @exhausted.append(unrefined_parts(asked, pieces))
+  if @awaited.last()?.span == asked { @unanswered = 0 }
+  unrefined = unrefined_parts(asked, pieces)
+  if unrefined.is_empty() {
+    @awaited.retain(request => request.span != asked)
+  } else if @awaited.find_where(request => request.span == asked) is some(index) {
+    // If the span was asked for twice, the other reply may have what this one lacks.
+    _ = @awaited.remove(index)
+  }
+
+  @exhausted.append(unrefined)
 }
 
 // Returns the parts of a span for which a reply has no smaller piece. The unit has overwritten them
@@ -119,8 +127,9 @@ fn Unit.reconsider(edit self, now: Moment) {
 
 // A reply is overdue after `patience`. That doubles with each one that doesn't come, so a dead unit
 // costs little.
-fn Unit.expects_reply(self, now: Moment, patience: Duration) -> Bool {
-  request = @awaited else return false
+pub fn Unit.expects_reply(self, now: Moment, patience: Duration) -> Bool {
+  if @unanswered == 0 { return false }
+  request = @awaited.last() else return false
   var wait = patience
   for _ in 1..@unanswered { wait = wait * 2 }
   now < request.at + wait
@@ -146,7 +155,7 @@ pub fn Unit.state(self, now: Moment, patience: Duration) -> State {
   memory = @memory(now)
   if doubt.most_pressing(@doubts, @window, memory) is some(next) {
     if @delay is some(delay) and now < delay.until { :delayed(delay, next) } else { :ready(next) }
-  } else if @awaited is not none {
+  } else if not @awaited.is_empty() {
     :awaiting_reply
   } else if @has_reported(now) {
     :out_of_detail
@@ -169,13 +178,15 @@ pub fn Unit.next_request(edit self, now: Moment, patience: Duration) -> Request?
 pub fn Unit.charge(edit self, request: Request) {
   @pieces_spent += request.pieces
   @unanswered += 1
-  @awaited = request
+  @awaited.push(request)
 }
 
 // Takes back a request that was charged, but is known not to have reached the unit.
 pub fn Unit.refund(edit self, request: Request) {
   @pieces_spent -= request.pieces
-  if @awaited == request { (@awaited, @unanswered) = (none, @unanswered - 1) }
+  index = @awaited.find(request) else return
+  _ = @awaited.remove(index)
+  @unanswered = max(@unanswered - 1, 0)  // Hearing from the unit may have reset it.
 }
 
 pub fn Unit.put_off(edit self, delay: Delay) { @delay = delay }

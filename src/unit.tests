@@ -54,6 +54,14 @@ test "a late reply settles the verdict, and its twin changes nothing" {
   expect unit.ask(600) is none
 }
 
+test "a span that was asked for twice is still awaited only if its reply left something out" {
+  var unit = doubtful_unit()
+  expect unit.ask(500) is not none and unit.ask(510) is not none
+  is_whole = each(true, false)
+  unit.reply([told(0, 100, 4, 9), told(100, 400, 4, 5)][Int(not is_whole)..], 511)
+  expect unit.awaited.size == if is_whole { 0 } else { 1 }
+}
+
 test "a sleeping unit costs nothing, and is asked when it wakes" {
   var unit = doubtful_unit()
   unit.refund(unit.ask(500) else panic("it's in doubt"))
