@@ -91,6 +91,14 @@ test "the pieces that a reply leaves out stay in doubt, and aren't asked for aga
   expect unit.state(at(501), patience) == :out_of_detail
 }
 
+test "the rest of a piece is asked for if it was left out because its start was overwritten" {
+  // The unit keeps 10,000 minutes, so the first three were gone when it got to the request.
+  var unit = doubtful_unit()
+  expect unit.ask(9998)?.span == whole
+  unit.reply([told(100, 400, 4, 5)], 10_003)
+  expect unit.ask(10_003)?.span == Span { from: 5, to: 100 }
+}
+
 test "a unit that has contradicted itself isn't asked again" {
   var unit = doubtful_unit()
   unit.reply([told(0, 200, 4, 5), told(200, 400, 4, 5)], 501)
