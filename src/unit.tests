@@ -199,3 +199,42 @@ test "it isn't given up on while a reply that would settle it is on its way" (
     expect unit.finding.verdict is :unknown
   }
 }
+
+// ## Against what's still in memory
+
+type Start = Int where 0 <= it < 400
+type Length = Int where 1 <= it <= 60
+type Lag = Int where 0 <= it <= 30
+
+fn summary_of(span: Span, warm: Span) -> Summary {
+  low: summary.Celsius = if warm.contains(span) { 9 } else { 5 }
+  told(span.from, span.to, low, if warm.overlap(span) is none { 5 } else { 9 })
+}
+
+test "however slow a unit is, it's out of detail only if what it still has wouldn't settle it" (
+  start: Start,
+  size: Length,
+  lag: Lag,
+) {
+  warm = Span { from: start, to: min(start + size, 400) }
+  limits = Limits { safe: fridge, total: 60, continuous: 30 }
+  var unit = Unit.new(Terms { id: "a", customer: "clinic", limits, memory: 500 }, whole, at(500))
+  unit.hear([Message { unit: "a", summaries: [summary_of(whole, warm)] }], at(500))
+
+  var now = 500
+  while unit.ask(now) is some(request) {
+    now += lag
+    kept = pieces_of(request).filter(piece => piece.from >= now - 500)
+    summaries = kept.map(piece => summary_of(piece, warm))
+    unit.hear([Message { unit: "a", summaries, reply_to: request.span }], at(now))
+    expect unit.pieces_spent <= 100
+  }
+
+  // A request takes two minutes to arrive.
+  var everything = copy unit.summaries
+  for from in now + 2 - 500..400 {
+    everything.push(summary_of(Span { from, to: from + 1 }, warm))
+  }
+
+  expect unit.finding.verdict == verdict.judge(everything, limits, whole).verdict
+}
