@@ -35,7 +35,7 @@ SPEC.md is a brief, so these are decisions that the owner should confirm.
 - The wait for a reply doubles with each one that doesn't come, until the unit is heard from. Each new try is paid for, and a late reply is always used. While its verdict is unknown, the run waits for every reply that it has paid for, until `--wait` is up.
 - A request costs nothing if it wasn't sent or got a 4xx. After any other failure it stays paid for.
 - A sleeping unit is asked again when it wakes, and a declined one after `--patience`, or in either case as soon as it's heard from.
-- What a reply leaves out, or doesn't divide, isn't asked for again.
+- What a reply leaves out, or doesn't divide, isn't asked for again, except the rest of a piece whose start was overwritten.
 - A message is logged and ignored whole if any of it is malformed, or if a summary ends more than 5 minutes in the future. Messages from units that aren't in the job are ignored silently.
 - If the feed can't be read at the start, the run fails. Later it keeps trying, and requests nothing meanwhile.
 - One worker at a time can use a state folder. A torn last line in its ledger is dropped, and any other damage stops the run.

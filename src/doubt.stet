@@ -16,7 +16,9 @@ const reporting_minutes = 15
 // A unit's memory, which at the minute `now` holds the last `size` minutes.
 pub data Memory { now: Minute, size: Minutes }
 
-fn Memory.oldest_in_reach(self) -> Int { @now - @size + delivery_minutes }
+pub fn Memory.oldest(self) -> Int { @now - @size }
+
+fn Memory.oldest_in_reach(self) -> Int { @oldest() + delivery_minutes }
 
 pub fn Memory.minutes_left(self, span: Span) -> Int { span.from + @size - @now }
 

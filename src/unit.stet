@@ -82,7 +82,7 @@ pub fn Unit.hear(edit self, messages: [Message], now: Moment) {
   }
 
   for message in messages {
-    if message.reply_to is some(asked) { @note_reply(asked, message.summaries) }
+    if message.reply_to is some(asked) { @note_reply(asked, message.summaries, now) }
   }
 
   news = messages.flat_map(message => message.summaries)
@@ -96,7 +96,7 @@ pub fn Unit.hear(edit self, messages: [Message], now: Moment) {
   @reconsider(now)
 }
 
-fn Unit.note_reply(edit self, asked: Span, pieces: [Summary]) {
+fn Unit.note_reply(edit self, asked: Span, pieces: [Summary], now: Moment) {
   if @awaited.last()?.span == asked { @unanswered = 0 }
   unrefined = unrefined_parts(asked, pieces)
   if unrefined.is_empty() {
@@ -106,11 +106,18 @@ fn Unit.note_reply(edit self, asked: Span, pieces: [Summary]) {
     _ = @awaited.remove(index)
   }
 
-  @exhausted.append(unrefined)
+  @exhausted.append(unrefined.filter(part => not was_cut_off(part, asked, @memory(now))))
+}
+
+// A unit leaves out a whole piece once its first minute is overwritten, though it still has the
+// rest. That's at most one piece of what was asked, so asking for it can't go on for long.
+fn was_cut_off(part: Span, asked: Span, memory: Memory) -> Bool {
+  part.from < memory.oldest()
+    and part.to - memory.oldest() < asked.size().ceil_div(pieces_for(asked))
 }
 
 // Returns the parts of a span for which a reply has no smaller piece. The unit has overwritten them
-// or can't divide them, so asking again would buy the same reply.
+// or can't divide them.
 fn unrefined_parts(asked: Span, pieces: [Summary]) -> List<Span> {
   finer = pieces.map(piece => piece.span).filter(piece => piece.size() < asked.size())
   span.Cuts.of(finer + [asked]).cells().filter(part => {

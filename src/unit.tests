@@ -99,6 +99,13 @@ test "the rest of a piece is asked for if it was left out because its start was 
   expect unit.ask(10_003)?.span == Span { from: 5, to: 100 }
 }
 
+test "a unit that keeps less than the job says isn't asked over and over" {
+  var unit = doubtful_unit()
+  _ = unit.ask(9998)
+  unit.reply(if each(true, false) { [] } else { [told(200, 400, 4, 5)] }, 10_003)
+  expect unit.ask(10_003) is none
+}
+
 test "a unit that has contradicted itself isn't asked again" {
   var unit = doubtful_unit()
   unit.reply([told(0, 200, 4, 5), told(200, 400, 4, 5)], 501)
