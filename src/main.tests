@@ -175,6 +175,18 @@ test "nothing is requested if some of a period's pieces have settled the verdict
   })
 }
 
+test "nor if the piece that settles it is from before the window" {
+  // The job for the day before asked about the first period, which has its gap in that day.
+  fridge = Fridge { id: "gap", unrecorded: [(-200, -160)] }
+  with_fleet([], scene: () => {
+    Peers.fridges.push(fridge)
+    write_file("job.json", job_file([fridge], 100, day))
+    for (from, to) in [(-360, 360), (-360, 0), (360, day)] { Peers.report(fridge, from, to) }
+
+    expect verdicts(run_command(command()).stdout) == ["within_limits"] and Peers.asked == []
+  })
+}
+
 test "a sleeping, a silent and an unlisted unit don't hold up the rest" {
   fridges = [
     Fridge { ..door, id: "napping", asleep: [(day, day + 120)] },
