@@ -28,12 +28,10 @@ pub type Fleet {
   claim every terms in @roster { @units.get(terms.id) is some(each) and each.terms == terms }
   claim every method { @roster == old @roster and @plan == old @plan }
 
-  // A unit holds every summary that it sent for the window, and none that another unit sent.
+  // A unit holds every summary that it sent, and none that another unit sent.
   claim every id, each in @units { each.terms.id == id and each.window == @plan.window }
   claim every id, each in @units {
-    every told: Summary {
-      each.summaries.has(told) == unit.was_told(@feed, id, @plan.window, told)
-    }
+    every told: Summary { each.summaries.has(told) == unit.was_told(@feed, id, told) }
   }
   claim every method except [hear] { @feed == old @feed }
 
@@ -71,13 +69,13 @@ pub fn Fleet.hear(edit self, messages: [Message], now: Moment) -> List<(Text, Fi
     invariant every name, each in @units {
       every told: Summary {
         each.summaries.has(told)
-          == (unit.was_told(@feed, name, @plan.window, told)
-            or (not _rest.has(name) and unit.was_told(messages, name, @plan.window, told)))
+          == (unit.was_told(@feed, name, told)
+            or (not _rest.has(name) and unit.was_told(messages, name, told)))
       }
     }
 
     prove every told: Summary {
-      unit.was_told(news, id, @plan.window, told) == unit.was_told(messages, id, @plan.window, told)
+      unit.was_told(news, id, told) == unit.was_told(messages, id, told)
     }
 
     edit sender = @units.get(id) else continue
@@ -90,9 +88,8 @@ pub fn Fleet.hear(edit self, messages: [Message], now: Moment) -> List<(Text, Fi
 
   prove every name, _ in @units {
     every told: Summary {
-      unit.was_told(@feed + messages, name, @plan.window, told)
-        == (unit.was_told(@feed, name, @plan.window, told)
-          or unit.was_told(messages, name, @plan.window, told))
+      unit.was_told(@feed + messages, name, told)
+        == (unit.was_told(@feed, name, told) or unit.was_told(messages, name, told))
     }
   }
 

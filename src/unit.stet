@@ -23,11 +23,9 @@ fn Message.closes(self, window: Span) -> Bool {
   @reply_to is none and @summaries.any(told => told.span.from < window.to <= told.span.to)
 }
 
-// Whether one of the messages is from this unit and has this summary, which is about the window.
-pub spec fn was_told(messages: [Message], id: Str, window: Span, told: Summary) -> Bool {
-  told.span.from < window.to
-    and window.from < told.span.to
-    and any message in messages { message.unit == id and message.summaries.has(told) }
+// Whether one of the messages is from this unit and has this summary.
+pub spec fn was_told(messages: [Message], id: Str, told: Summary) -> Bool {
+  any message in messages { message.unit == id and message.summaries.has(told) }
 }
 
 // Why a request didn't reach the unit, and when to try again.
@@ -77,8 +75,7 @@ pub fn Unit.memory(self, now: Moment) -> Memory {
 pub fn Unit.hear(edit self, messages: [Message], now: Moment) {
   proved require messages.all(message => message.unit == @terms.id)
   claim every told: Summary {
-    @summaries.has(told)
-      == ((old @summaries).has(told) or was_told(messages, @terms.id, @window, told))
+    @summaries.has(told) == ((old @summaries).has(told) or was_told(messages, @terms.id, told))
   }
 
   for message in messages {

@@ -1,5 +1,5 @@
 import ./examples { Point, fridge, length, spans_of, told }
-import ./histories { History, exposures_allowed }
+import ./histories { History, bounds_of, exposures_allowed }
 
 const patience = 10m
 const whole = Span { from: 0, to: 400 }
@@ -132,16 +132,18 @@ test "detail is requested only while some history passes and another fails" (
   events: Events,
   total: Point,
   continuous: Point,
+  edges: (Point, Point)?,
 ) {
+  window = edges.map(ends => spans_of([ends]).first() else short) else short
   limits = Limits { safe: fridge, total, continuous }
-  var unit = Unit.new(Terms { id: "a", customer: "clinic", limits, memory: 105 }, short, at(100))
+  var unit = Unit.new(Terms { id: "a", customer: "clinic", limits, memory: 105 }, window, at(100))
   var said: List<Summary> = [history.summary(short)], unanswered = List<Request>()
   unit.hear([Message { unit: "a", summaries: said }], at(100))
 
   for turn, event in events {
     now = at(100 + turn)
     if unit.next_request(now, 1s) is some(request) {
-      passes = exposures_allowed(said, short)
+      passes = exposures_allowed(said, window)
         .map(((in_all, in_a_row)) => { in_all <= total and in_a_row <= continuous })
 
       expect passes.has(true) and passes.has(false)
@@ -170,6 +172,24 @@ test "detail is requested only while some history passes and another fails" (
     unit.hear([Message { unit: "a", summaries, reply_to }], now)
     said += summaries
   }
+}
+
+test "its bounds are exact for all that it has said, in the window or not" (
+  history: History,
+  ends: List<(Point, Point)>,
+  edges: (Point, Point),
+) {
+  window = spans_of([edges]).first() else short
+  limits = Limits { safe: fridge, total: 3, continuous: 2 }
+  var unit = Unit.new(Terms { id: "a", customer: "clinic", limits, memory: 0 }, window, at(100))
+  said = spans_of(ends.first_items(5)).map(span => history.summary(span))
+  for each in said {
+    unit.hear([Message { unit: "a", summaries: [each] }], at(100))
+  }
+
+  (total, run) = (unit.finding.exposure.total, unit.finding.exposure.continuous)
+  expect bounds_of(exposures_allowed(said, window))
+    == (total.least, total.most, run.least, run.most)
 }
 
 // What becomes of a request. A reply that's late is held back until after the unit is given up on.
