@@ -19,14 +19,14 @@ SPEC.md is a brief, so these are decisions that the owner should confirm.
 5. No detail is requested for a verdict that is already certain.
 6. The worker never spends more than the allowance, even if it's restarted.
 7. A unit that sleeps or never answers doesn't hold up the others, beyond the share of the allowance that's kept for it.
-8. A unit is judged on every summary that it sent for the window, and on no other unit's.
+8. A unit is judged on every summary that it sent that can tell about the window, and on no other unit's.
 9. Exit code 0 means that every unit in the job has a line in the report, and is within limits.
 
 ## Other rules that a user would notice
 - A request is for 4 pieces, or one for each minute of a shorter span. A unit is asked one thing at a time, and up to 8 requests are sent at once.
 - Detail stops as soon as the verdict is certain, so the reported bounds may still be far apart.
 - A unit has `exceeded` its limits if every history that its summaries allow is over one limit or the other. Rarely, neither `least` in its line is over its own limit.
-- A summary that's wholly outside the window is ignored, even if it's a piece of a period that's partly inside.
+- A summary that's wholly outside the window is used only if it overlaps one that's partly inside, directly or through others.
 - The unit whose chosen span will be overwritten first is asked first. Minutes that will be gone within 2 minutes aren't asked for.
 - Until 15 minutes after the window ends, detail is only fetched for a span that has reached the older half of its unit's memory, since routine summaries may settle the verdict for nothing.
 - The run goes on for an unknown unit until the routine summary that has the window's last minute comes, or `--wait` is up, even if the allowance is spent.

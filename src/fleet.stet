@@ -45,7 +45,8 @@ pub fn Fleet.new(plan: Plan, terms: [Terms], earlier: [Request], now: Moment) ->
   claim result.plan == plan and result.spent == earlier.sum(request => request.pieces)
   claim result.roster == terms and result.feed.is_empty()
 
-  var units = Map.of(terms, each => (each.id, Unit.new(each, plan.window, now)))
+  var units = Map<Text, Unit>()
+  for each in terms { units[each.id] = Unit.new(each, plan.window, now) }
   for request in earlier.filter(each => plan.window.contains(each.span)) {
     if edit units.get(request.unit) is some(asked) { asked.charge(request) }
   }

@@ -86,7 +86,7 @@ test "each unit gets its own summaries, however the feed mixes them" {
   ]
   _ = fleet.hear(feed.map(((id, piece)) => Message { unit: id, summaries: [piece] }), at(500))
   expect fleet.units.map((id, each) => (id, copy each.summaries[1..]))
-    == [("a", [told(0, 1, 9, 9)]), ("b", [warm[0], warm[1]]), ("c", [])]
+    == [("a", [told(0, 1, 9, 9), told(400, 500, 9, 9)]), ("b", [warm[0], warm[1]]), ("c", [])]
 }
 
 test "earlier runs' requests count against the allowance, and are still awaited" {

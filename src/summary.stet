@@ -19,6 +19,25 @@ pub fn can_summarize(extremes: Range?, readings: Int) -> Bool {
   readings >= if low == high { 1 } else { 2 }
 }
 
+// Returns the summaries that overlap the window, or overlap one that does, and so on. A piece from
+// outside the window can tell about the rest of its period, but the others can tell nothing.
+pub fn bearing_on(window: Span, summaries: [Summary]) -> List<Summary> {
+  claim result.all(told => summaries.has(told))
+
+  var spans = summaries.map(told => told.span), reach = window
+  spans.sort_by_int(span => span.from)
+  for span in spans {
+    if span.from < reach.to < span.to { reach = Span { ..reach, to: span.to } }
+  }
+
+  spans.sort_by_int(span => -span.to)
+  for span in spans {
+    if span.from < reach.from < span.to { reach = Span { ..reach, from: span.from } }
+  }
+
+  summaries.filter(told => told.span.overlap(reach) is not none)
+}
+
 // Returns the least and the most minutes that can have been outside the safe range.
 pub fn Summary.minutes_out(self, safe: Range) -> Tally {
   claim result.span == @span

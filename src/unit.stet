@@ -82,8 +82,7 @@ pub fn Unit.hear(edit self, messages: [Message], now: Moment) {
     if message.reply_to is some(asked) { @note_reply(asked, message.summaries, now) }
   }
 
-  news = messages.flat_map(message => message.summaries)
-  @summaries.append(news.filter(told => told.span.overlap(@window) is not none))
+  @summaries.append(messages.flat_map(message => message.summaries))
   @finding = verdict.judge(@summaries, @terms.limits, @window)
   if messages.any(message => message.closes(@window)) { @has_last_period = true }
 
@@ -125,8 +124,9 @@ fn unrefined_parts(asked: Span, pieces: [Summary]) -> List<Span> {
 fn Unit.reconsider(edit self, now: Moment) {
   @doubts = []
   if @finding.verdict is not :unknown or @finding.is_contradictory { return }
-  all = doubt.find(@summaries, @terms.limits.safe, @window, @exhausted, @memory(now))
-  @doubts = doubt.worth_clearing(all, @summaries, @finding.exposure, @terms.limits, @window)
+  relevant = summary.bearing_on(@window, @summaries)
+  all = doubt.find(relevant, @terms.limits.safe, @window, @exhausted, @memory(now))
+  @doubts = doubt.worth_clearing(all, relevant, @finding.exposure, @terms.limits, @window)
 }
 
 // A reply is overdue after `patience`. That doubles with each one that doesn't come, so a dead unit

@@ -45,7 +45,7 @@ pub fn judge(summaries: [Summary], limits: Limits, window: Span) -> Finding {
     }
   }
 
-  believe(summaries, limits, window) else {
+  believe(summary.bearing_on(window, summaries), limits, window) else {
     anything = exposure.measure([], limits.safe, window)
     Finding { verdict: limits.verdict(anything), exposure: anything, is_contradictory: true }
   }

@@ -61,6 +61,12 @@ test "summaries that disagree on what's missing aren't believed" {
   expect_distrusted([told(0, 120, 4, 5, missing: 30), told(0, 60, 4, 5), told(60, 120, 4, 5)])
 }
 
+test "a contradiction at another time counts only if overlapping summaries link it to the window" {
+  later = [told(120, 240, 4, 5), told(200, 210, 4, 9)]
+  expect verdict_of([told(0, 120, 4, 5)] + later) == :within_limits
+  expect_distrusted([told(0, 121, 4, 5)] + later)
+}
+
 test "an honest unit is always believed" (history: [Weather; length], ends: List<(Point, Point)>) {
   summaries = spans_of(ends).map(span => summarize(history, span))
   expect not judge(summaries, limits, Span { from: 1, to: length }).is_contradictory
