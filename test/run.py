@@ -1,5 +1,6 @@
 #!/usr/bin/env python3
 """Runs the built program, $PROGRAM, against the demo's gateway, with real sockets and files."""
+import fcntl
 import json
 import os
 import subprocess
@@ -68,6 +69,32 @@ def survives_a_kill():
     assert site.pieces_sent <= charged <= 200, (site.pieces_sent, charged)
 
 
+def drops_a_request_that_is_settled_while_it_is_paid_for():
+    """The ledger is locked, as by a backup, from the first poll until the second has been heard."""
+    site = start_site("locked", PORT + 3, allowance=200, copies=1, days=1, period=720)
+    page, relay, held, asked = site.page, site.relay, [], []
+
+    def lock_then_settle(after):
+        if held:
+            site.feed.append(site.message("power-cut", [(700, 745)]))
+            site.page = page
+        else:
+            held.append(open("locked/ledger.jsonl"))
+            fcntl.flock(held[0], fcntl.LOCK_SH)
+        return page(after)
+
+    site.page = lock_then_settle
+    site.relay = lambda request: asked.append(request["unit"]) or relay(request)
+    pipes = {"stdout": subprocess.PIPE, "stderr": subprocess.PIPE, "text": True}
+    with subprocess.Popen(command("locked", PORT + 3), **pipes) as worker:
+        next(line for line in worker.stderr if line == '"power-cut": exceeded\n')
+        held[0].close()
+        report = worker.communicate(timeout=300)[0]
+
+    assert "power-cut" not in asked, asked
+    assert sum(json.loads(line)["pieces_spent"] for line in report.splitlines()) == site.pieces_sent
+
+
 def judges_a_large_fleet():
     """That's 1,001 units, each with a month of summaries at four a day."""
     site = start_site("large", PORT + 1, allowance=20_000, copies=143, days=30, period=360)
@@ -90,5 +117,6 @@ def judges_partly_divided_periods():
 
 explains_itself()
 survives_a_kill()
+drops_a_request_that_is_settled_while_it_is_paid_for()
 judges_a_large_fleet()
 judges_partly_divided_periods()
