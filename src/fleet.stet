@@ -167,6 +167,13 @@ pub fn Fleet.next_request(edit self, now: Moment) -> Request? {
   none
 }
 
+pub fn Fleet.is_in_doubt(self, id: Str) -> Bool {
+  claim result == (@units.get(id) is some(each) and each.finding.verdict is :unknown)
+
+  asked = @units.get(id) else panic("requests are only made of the fleet's units")
+  asked.finding.verdict is :unknown
+}
+
 // Takes back a request that didn't reach its unit.
 pub fn Fleet.refund(edit self, request: Request, delay: Delay) {
   claim @spent == old @spent - request.pieces

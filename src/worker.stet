@@ -11,7 +11,16 @@ import ./verdict { Finding }
 const senders = 8
 
 // Each of these runs without a pause, so two senders can't both spend the last of the allowance.
-shared port Units = Fleet { hear, line_up, clear_line, next_request, refund, is_finished, report }
+shared port Units = Fleet {
+  hear,
+  line_up,
+  clear_line,
+  next_request,
+  is_in_doubt,
+  refund,
+  is_finished,
+  report,
+}
 
 const lined_up = tasks.Notify.new()
 
@@ -126,6 +135,12 @@ fn send(request: Request, setup: Setup, plan: Plan) {
   claim before Ledger.refund(_, refunded) {
     refunded == request
       and any Gateway.ask(_, _) returned outcome { outcome is :asleep(_) | :declined(_) }
+  }
+
+  // A verdict may be settled while the ledger is written, so it's looked at again afterward.
+  claim before Units.is_in_doubt(_) { Ledger.charge returned _ }
+  claim before Gateway.ask(_, _) {
+    last Units.is_in_doubt(id) returned true and id == request.unit
   }
 
   // Allowance is never free to spend again while the ledger still has it as spent.
