@@ -175,12 +175,12 @@ pub fn Fleet.is_in_doubt(self, id: Str) -> Bool {
 }
 
 // Takes back a request that didn't reach its unit.
-pub fn Fleet.refund(edit self, request: Request, delay: Delay) {
+pub fn Fleet.refund(edit self, request: Request, delay: Delay?) {
   claim @spent == old @spent - request.pieces
 
   edit asked = @units.get(request.unit) else panic("requests are only made of the fleet's units")
   asked.refund(request)
-  asked.put_off(delay)
+  if delay is some(given) { asked.put_off(given) }
   @spent -= request.pieces
 }
 

@@ -134,8 +134,11 @@ fn send(request: Request, setup: Setup, plan: Plan) {
   claim Ledger.refund.calls.size <= 1 and Units.refund.calls.size <= 1
   claim before Ledger.refund(_, refunded) {
     refunded == request
-      and any Gateway.ask(_, _) returned outcome { outcome is :asleep(_) | :declined(_) }
+      and (not Gateway.ask called
+        or any Gateway.ask(_, _) returned outcome { outcome is :asleep(_) | :declined(_) })
   }
+
+  claim before Gateway.ask(_, _) { not Ledger.refund called }
 
   // A verdict may be settled while the ledger is written, so it's looked at again afterward.
   claim before Units.is_in_doubt(_) { Ledger.charge returned _ }
@@ -147,6 +150,11 @@ fn send(request: Request, setup: Setup, plan: Plan) {
   claim before Units.refund(refunded, _) { Ledger.refund(request: refunded) returned _ }
 
   setup.ledger.charge(request)
+  if not Units.is_in_doubt(request.unit) {
+    setup.ledger.refund(request)
+    return Units.refund(request, none)
+  }
+
   delay = match setup.gateway.ask(request) {
     :accepted => return
     :unconfirmed(cause) => {
