@@ -208,6 +208,18 @@ test "a sleeping, a silent and an unlisted unit don't hold up the rest" {
   })
 }
 
+test "a silent unit doesn't spend the share of one that's asleep" {
+  fridges = [
+    Fridge { ..door, id: "silent", reply_delays: [1000h] },
+    Fridge { ..door, asleep: [(day, day + 400)] },
+  ]
+  with_fleet(fridges, allowance: 32, scene: () => {
+    worker = start_command(command())
+    expect worker.wait_for_exit(7h) == 3
+    expect verdicts(worker.stdout()) == ["no_reply", "within_limits"]
+  })
+}
+
 test "replies that come late, twice and out of order give the same verdict" {
   slow = Fridge { ..door, reply_delays: [25m, 1m, 12m] }
   with_fleet([slow], scene: () => {
