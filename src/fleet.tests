@@ -105,3 +105,54 @@ test "a request from a job for another window costs allowance, but isn't awaited
   var fleet = fleet_of([1000], allowance: 100, earlier)
   expect fleet.ask_all(500) == "a" and fleet.spent == 8
 }
+
+// ## One good unit among bad ones
+
+// A `deaf` unit takes requests and never answers them, but is heard from every half hour.
+type Fault = silent | deaf
+type Faults = List<Fault> where it.size <= 14
+type Wake = Int where 500 <= it <= 860
+type Spare = Int where 0 <= it < share_per_unit
+
+test "a unit that works gets its share, whatever the others do" (
+  faults: Faults,
+  wakes: Wake,
+  spare: Spare,
+) {
+  // The good unit is the least urgent, and has the last name.
+  limits = Limits { safe: fridge, total: 60, continuous: 30 }
+  terms = List.filled_by(faults.size + 1, i => {
+    Terms { id: "{i}", customer: "clinic", limits, memory: 2000 + i }
+  })
+
+  good = "{faults.size}"
+  allowance = share_per_unit * terms.size + spare
+  plan = Plan { window: whole, allowance, patience: 10m, deadline: at(900) }
+  var fleet = Fleet.new(plan, terms, [], at(500))
+  routine = terms.map(each => Message { unit: each.id, summaries: [told(0, 400, 4, 9)] })
+  _ = fleet.hear(routine, at(500))
+
+  // Each reply halves its doubt, so it needs all four requests of its share.
+  for minute in 500..900 {
+    for i, fault in faults {
+      if fault is :deaf and minute % 30 == 0 {
+        _ = fleet.hear([Message { unit: "{i}", summaries: [] }], at(minute))
+      }
+    }
+
+    fleet.line_up(at(minute))
+    while fleet.next_request(at(minute)) is some(request) {
+      if request.unit != good { continue }
+      if minute < wakes {
+        fleet.refund(request, Delay { is_asleep: true, until: at(wakes) })
+      } else {
+        to = request.span.to / 2
+        summaries = [told(0, to, 4, 9), told(to, request.span.to, 4, 5)]
+        reply = Message { unit: good, summaries, reply_to: request.span }
+        _ = fleet.hear([reply], at(minute))
+      }
+    }
+  }
+
+  expect fleet.units.get(good)?.finding.verdict == :within_limits
+}
