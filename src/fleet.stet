@@ -99,32 +99,59 @@ pub fn Fleet.hear(edit self, messages: [Message], now: Moment) -> List<(Text, Fi
 }
 
 // Lines up the units that can be asked now, by how soon their detail will be overwritten. One that
-// has cost nothing yet has to wait while the allowance is needed by those that are under way.
+// has cost nothing yet has to wait while the allowance is needed by those that are under way. One
+// that has wasted its share only gets what's left after a share for each other unit in doubt.
 pub fn Fleet.line_up(edit self, now: Moment) {
-  var candidates = List<Candidate>(), shares_kept = 0
+  var candidates = List<Candidate>(), shares_kept = 0, spare = @plan.allowance - @spent
   for id, each in @units {
     state = each.state(now, @plan.patience)
+    standing = standing_of(each)
     if @is_under_way(each, state, now) { shares_kept += 1 }
+    if state is not :settled | :contradictory | :out_of_detail and standing is not :wasteful {
+      spare -= share_per_unit
+    }
+
     if state is :ready(next) and @can_afford(next) {
-      minutes_left = each.memory(now).minutes_left(next)
-      candidates.push(Candidate { id, minutes_left, is_new: each.pieces_spent == 0 })
+      candidates.push(Candidate {
+        id,
+        next,
+        minutes_left: each.memory(now).minutes_left(next),
+        standing,
+      })
     }
   }
 
   candidates.sort_by_int(candidate => candidate.minutes_left)
   @line.clear()
-  for Candidate { id, is_new, .. } in candidates {
-    if is_new {
-      has_room = @spent + (shares_kept + 1) * share_per_unit <= @plan.allowance
-      if shares_kept > 0 and not has_room { continue }
-      shares_kept += 1
+  for Candidate { id, next, standing, .. } in candidates {
+    match standing {
+      :new => {
+        has_room = @spent + (shares_kept + 1) * share_per_unit <= @plan.allowance
+        if shares_kept > 0 and not has_room { continue }
+        shares_kept += 1
+      }
+      :started => {}
+      :wasteful => {
+        if unit.pieces_for(next) > spare { continue }
+        spare -= unit.pieces_for(next)
+      }
     }
 
     @line.push_back(id)
   }
 }
 
-data Candidate { id: Text, minutes_left: Int, is_new: Bool }
+data Candidate { id: Text, next: Span, minutes_left: Int, standing: Standing }
+
+// A `wasteful` unit isn't answering, and a whole share has gone on requests that it hasn't
+// answered.
+type Standing = new | started | wasteful
+
+fn standing_of(each: Unit) -> Standing {
+  if each.pieces_spent == 0 { return :new }
+  wasted = each.awaited.sum(request => request.pieces)
+  if each.unanswered > 0 and wasted >= share_per_unit { :wasteful } else { :started }
+}
 
 // A unit loses its share once a reply is overdue, or if it will sleep past the deadline.
 fn Fleet.is_under_way(self, each: Unit, state: State, now: Moment) -> Bool {

@@ -55,6 +55,14 @@ test "a silent unit gives up its share" {
   expect fleet.ask_all(500) == "a" and fleet.ask_all(510) == "ab"
 }
 
+test "a unit that has wasted its share is asked again only with what the others can spare" {
+  earlier = List.filled(4, Request { unit: "a", span: whole, pieces: 4, at: at(410) })
+  allowance = each(35, 36)
+  var fleet = fleet_of([1000, 2000], allowance, earlier)
+  expect fleet.ask_all(500) == if allowance == 36 { "ab" } else { "b" }
+  expect fleet.reply("b", warm, 520) == ["b"] and fleet.ask_all(520) == "a"
+}
+
 test "a sleeping unit keeps its share only if it's under way and will wake in time" {
   var fleet = fleet_of([1000, 2000], allowance: 20)
   (is_under_way, wakes) = (each(true, false), each(600, 901))
