@@ -63,6 +63,15 @@ test "a unit that has wasted its share is asked again only with what the others 
   expect fleet.reply("b", warm, 520) == ["b"] and fleet.ask_all(520) == "a"
 }
 
+test "a unit whose next request can't be paid for doesn't keep one that can from its turn" {
+  var fleet = fleet_of([1000, 2000], allowance: 7)
+  expect fleet.ask_all(500) == "a" and fleet.reply("a", still_doubtful, 500) == []
+
+  // Three pieces are left, and b's verdict turns on two minutes.
+  _ = fleet.reply("b", [told(0, 30, 9, 9), told(32, 400, 4, 5)], 500)
+  expect fleet.ask_all(501) == "b"
+}
+
 test "a sleeping unit keeps its share only if it's under way and will wake in time" {
   var fleet = fleet_of([1000, 2000], allowance: 20)
   (is_under_way, wakes) = (each(true, false), each(600, 901))

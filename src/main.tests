@@ -220,6 +220,15 @@ test "a silent unit doesn't spend the share of one that's asleep" {
   })
 }
 
+test "units that can't be reached don't keep one that can from its turn" {
+  fridges = List.filled_by(12, i => Fridge { ..door, id: "unlisted{i}", memory: 5000 }) + [door]
+  with_fleet(fridges, allowance: 20, scene: () => {
+    Peers.fridges.retain(each => each.id == "door")
+    worker = start_command(command("--wait 30m"))
+    expect worker.wait_for_exit(1h) == 3 and verdicts(worker.stdout()).last() == "within_limits"
+  })
+}
+
 test "replies that come late, twice and out of order give the same verdict" {
   slow = Fridge { ..door, reply_delays: [25m, 1m, 12m] }
   with_fleet([slow], scene: () => {
