@@ -125,8 +125,9 @@ test "a request from a job for another window costs allowance, but isn't awaited
 
 // ## One good unit among bad ones
 
-// A `deaf` unit takes requests and never answers them, but is heard from every half hour.
-type Fault = silent | deaf
+// A `deaf` unit takes requests and never answers them, but is heard from every half hour. An
+// `oversleeping` one is always asleep, and should have woken already.
+type Fault = silent | deaf | declined | oversleeping
 type Faults = List<Fault> where it.size <= 14
 type Wake = Int where 500 <= it <= 860
 type Spare = Int where 0 <= it < share_per_unit
@@ -143,7 +144,7 @@ test "a unit that works gets its share, whatever the others do" (
   })
 
   good = "{faults.size}"
-  allowance = share_per_unit * terms.size + spare
+  allowance = share_per_unit * (1 + faults.count(fault => fault is :silent | :deaf)) + spare
   plan = Plan { window: whole, allowance, patience: 10m, deadline: at(900) }
   var fleet = Fleet.new(plan, terms, [], at(500))
   routine = terms.map(each => Message { unit: each.id, summaries: [told(0, 400, 4, 9)] })
@@ -159,8 +160,13 @@ test "a unit that works gets its share, whatever the others do" (
 
     fleet.line_up(at(minute))
     while fleet.next_request(at(minute)) is some(request) {
-      if request.unit != good { continue }
-      if minute < wakes {
+      if faults.get(request.unit.to_int() else panic("names are numbers")) is some(fault) {
+        match fault {
+          :silent | :deaf => {}
+          :declined => fleet.refund(request, Delay { is_asleep: false, until: at(minute + 10) })
+          :oversleeping => fleet.refund(request, Delay { is_asleep: true, until: at(minute - 1) })
+        }
+      } else if minute < wakes {
         fleet.refund(request, Delay { is_asleep: true, until: at(wakes) })
       } else {
         to = request.span.to / 2
