@@ -31,7 +31,7 @@ SPEC.md is a brief, so these are decisions that the owner should confirm.
 - Until 15 minutes after the window ends, detail is only fetched for a span that has reached the older half of its unit's memory, since routine summaries may settle the verdict for nothing.
 - The run goes on for an unknown unit until the routine summary that has the window's last minute comes, or `--wait` is up, even if the allowance is spent.
 - A span with no summary is asked for like any other doubtful one.
-- 16 pieces are kept for each unit that's under way, and a new unit is started only if there's room for it too, or none is under way. A unit loses its share when a reply is overdue, or if it will sleep past the end of the run.
+- 16 pieces are kept for each unit that's under way, and a new unit is started only if there's room for it too, or none is under way. A unit loses its share when a reply is overdue, if it will sleep past the end of the run, or if its next request can't be paid for. If a new unit is asleep or declined, the next gets its place at once.
 - Once 16 pieces have gone on requests that a unit hasn't answered, it's asked again only if that leaves 16 for each other unit that's in doubt.
 - The wait for a reply doubles with each one that doesn't come, until the unit is heard from. Each new try is paid for, and a late reply is always used. While its verdict is unknown, the run waits for every reply that it has paid for, until `--wait` is up.
 - A request costs nothing if it wasn't sent or got a 4xx. After any other failure it stays paid for.

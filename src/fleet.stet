@@ -21,6 +21,7 @@ pub type Fleet {
   pub readonly units: Map<Text, Unit>,
   pub readonly spent: Size = 0,
   line: Deque<Text> = Deque(),  // the units that may be asked now, most urgent first
+  passed_over: Deque<Text> = Deque(),  // the new ones that there was no room for, in the same order
   pub readonly roster: ProofOnly<List<Terms>>,  // the job's units
   pub readonly feed: ProofOnly<List<Message>> = proof_only([]),  // every message that it has heard
 }
@@ -122,12 +123,16 @@ pub fn Fleet.line_up(edit self, now: Moment) {
   }
 
   candidates.sort_by_int(candidate => candidate.minutes_left)
-  @line.clear()
+  @clear_line()
   for Candidate { id, next, standing, .. } in candidates {
     match standing {
       :new => {
         has_room = @spent + (shares_kept + 1) * share_per_unit <= @plan.allowance
-        if shares_kept > 0 and not has_room { continue }
+        if shares_kept > 0 and not has_room {
+          @passed_over.push_back(id)
+          continue
+        }
+
         shares_kept += 1
       }
       :started => {}
@@ -153,10 +158,12 @@ fn standing_of(each: Unit) -> Standing {
   if each.unanswered > 0 and wasted >= share_per_unit { :wasteful } else { :started }
 }
 
-// A unit loses its share once a reply is overdue, or if it will sleep past the deadline.
+// A unit loses its share once a reply is overdue, if it will sleep past the deadline, or if its
+// next request can't be paid for.
 fn Fleet.is_under_way(self, each: Unit, state: State, now: Moment) -> Bool {
   if each.pieces_spent == 0 { return false }
   match state {
+    :ready(next) | :delayed(_, next) if not @can_afford(next) => false
     :ready(_) => each.unanswered == 0
     :delayed(delay, _) => each.unanswered == 0 and delay.is_asleep and delay.until < @plan.deadline
     :awaiting_reply => each.unanswered == 1 and each.expects_reply(now, @plan.patience)
@@ -165,7 +172,10 @@ fn Fleet.is_under_way(self, each: Unit, state: State, now: Moment) -> Bool {
 }
 
 // Nobody is asked until the next `line_up`.
-pub fn Fleet.clear_line(edit self) { @line.clear() }
+pub fn Fleet.clear_line(edit self) {
+  @line.clear()
+  @passed_over.clear()
+}
 
 // Takes the next request to send, and charges for it.
 pub fn Fleet.next_request(edit self, now: Moment) -> Request? {
@@ -209,6 +219,10 @@ pub fn Fleet.refund(edit self, request: Request, delay: Delay?) {
   asked.refund(request)
   if delay is some(given) { asked.put_off(given) }
   @spent -= request.pieces
+
+  // It never got started, so its place goes to the next. Otherwise a few units that can't be
+  // reached could take turns with it for ever.
+  if asked.pieces_spent == 0 and @passed_over.pop_front() is some(id) { @line.push_back(id) }
 }
 
 // Whether there's nothing left to wait for.

@@ -68,7 +68,8 @@ test "a unit whose next request can't be paid for doesn't keep one that can from
   expect fleet.ask_all(500) == "a" and fleet.reply("a", still_doubtful, 500) == []
 
   // Three pieces are left, and b's verdict turns on two minutes.
-  _ = fleet.reply("b", [told(0, 30, 9, 9), told(32, 400, 4, 5)], 500)
+  summaries = [told(0, 30, 9, 9), told(32, 400, 4, 5)]
+  _ = fleet.hear([Message { unit: "b", summaries }], at(500))
   expect fleet.ask_all(501) == "b"
 }
 
