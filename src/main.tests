@@ -61,6 +61,15 @@ test "a unit that contradicts itself is unknown, and isn't asked" {
   })
 }
 
+test "the log agrees with the report if the window is too short for any limit to be exceeded" {
+  with_fleet([Fridge { id: "a" }], window_end: 30, scene: () => {
+    Peers.report(Fridge { id: "a", warm: [(10, 15)] }, 0, 20)
+    run = run_command(command())
+    expect run.exit_code == 0 and verdicts(run.stdout) == ["within_limits"]
+    expect run.stderr == "\"a\": within_limits, though its summaries contradict each other\n"
+  })
+}
+
 test "with no allowance, a doubtful unit is unknown" {
   with_fleet([Fridge { id: "door", warm: [(100, 105)] }], allowance: 0, scene: () => {
     run = run_command(command())
