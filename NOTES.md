@@ -8,7 +8,7 @@ SPEC.md is a brief, so these are decisions that the owner should confirm.
 3. **What is the allowance counted in?** Pieces, since each is a record of the same size. There is one allowance for the whole fleet.
 4. **Over what time do limits apply?** One window, which the job file gives. An excursion that crosses its edge counts only for the part inside.
 5. **Is the limit itself allowed?** Yes. A reading at either end of the safe range is safe, and exposure that equals a limit is within it.
-6. **What if a unit contradicts itself?** It becomes unknown, with the whole window in doubt, even if it had been found to exceed its limits. The earlier verdict stays in the log.
+6. **What if a unit contradicts itself?** It becomes unknown, with the whole window in doubt, even if it had been found to exceed its limits. The earlier verdict stays in the log. In a window too short for any limit to be exceeded, it's still within limits.
 7. **What if it would take too long to tell whether a verdict is certain?** That takes many summaries that overlap in part, or hundreds of missing readings among many undivided parts. The worker then treats the verdict as in doubt and may ask for detail, which can break rule 5. The other choice is to leave it unknown without asking.
 
 ## Rules that must always hold

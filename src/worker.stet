@@ -110,7 +110,8 @@ fn catch_up(relay: Gateway, plan: Plan, edit position: Size) -> (List<Message>, 
 // The report may be days away, and spoiled vaccine can't wait for it.
 fn announce(id: Str, finding: Finding) {
   if finding.is_contradictory {
-    Log.line("{id}: unknown, because its summaries contradict each other")
+    link: LogLine = if finding.verdict is :unknown { "because" } else { "though" }
+    Log.line("{id}: {finding.verdict.name}, {link} its summaries contradict each other")
   } else {
     Log.line("{id}: {finding.verdict.name}")
   }
