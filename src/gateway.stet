@@ -10,8 +10,9 @@ import ./unit { Message, Request }
 const clock_slack = 5m
 
 pub type Gateway { api: web.Client }
+  // The client never retries, since a request that's sent twice is paid for twice.
+  claim @api.retry is none
 
-// The client never retries, since a request that's sent twice is paid for twice.
 pub fn at(url: Url) -> Gateway {
   Gateway { api: web.Client { site: web.site(url), timeout: 30s } }
 }
@@ -117,6 +118,9 @@ Asleep is Json
 
 // The reply comes later, in the feed.
 pub fn Gateway.ask(self, request: Request) -> Outcome {
+  claim web.Client.send.calls.size <= 1
+  claim never uses network except [web.Client.send]
+
   body = json.encode(WireRequest {
     unit: request.unit,
     from: span.start_of(request.span.from),

@@ -27,7 +27,13 @@ pub fn open(folder: Path) -> (Ledger, List<Request>) {
     any io.File.read_all(_) returned contents { result.1 == replay(contents).0 }
   }
 
-  // Only what wasn't replayed is cut off.
+  // New entries go in the file that was read.
+  claim if succeeds {
+    every io.open_appender(path) returned _ { path == result.0.file }
+  }
+
+  // What wasn't replayed is cut off, and nothing else is.
+  claim if succeeds { io.Appender.cut_to returned _ }
   claim before io.Appender.cut_to(_, size) { last replay returned (_, whole) and size == whole }
 
   file: Path = "{folder}/ledger.jsonl"
@@ -40,11 +46,14 @@ pub fn open(folder: Path) -> (Ledger, List<Request>) {
 
 pub fn Ledger.charge(self, request: Request) {
   claim if succeeds { has_appended(@file, :charged(request)) }
+  claim before io.append_lines(_, added, _, _) { is_line_for(added, :charged(request)) }
+  claim io.append_lines.calls.size <= 1
 
   @record(:charged(request))
 }
 
 pub fn Ledger.refund(self, request: Request) {
+  claim if succeeds { has_appended(@file, :refunded(request)) }
   claim before io.append_lines(_, added, _, _) { is_line_for(added, :refunded(request)) }
   claim io.append_lines.calls.size <= 1
 

@@ -47,6 +47,7 @@ claim never uses files except [
 ]
 
 claim never uses ledger.Ledger.refund except [worker.send]
+claim never uses fleet.Fleet.refund except [worker.send]
 
 const name = "fridge-detail"
 const failed: u8 = 2
