@@ -99,6 +99,13 @@ test "the rest of a piece is asked for if it was left out because its start was 
   expect unit.ask(10_003)?.span == Span { from: 5, to: 100 }
 }
 
+test "so it is if the unit's clock is ahead, and the start isn't overwritten yet by ours" {
+  var unit = doubtful_unit()
+  expect unit.ask(9998)?.span == whole
+  unit.reply([told(100, 400, 4, 5)], 9998)
+  expect unit.ask(9998)?.span == Span { from: 0, to: 100 }
+}
+
 test "a unit that keeps less than the job says isn't asked over and over" {
   var unit = doubtful_unit()
   _ = unit.ask(9998)
@@ -232,6 +239,7 @@ test "it isn't given up on while a reply that would settle it is on its way" (
 type Start = Int where 0 <= it < 400
 type Length = Int where 1 <= it <= 60
 type Lag = Int where 0 <= it <= 30
+type ClockLead = Int where 0 <= it <= 5
 
 fn summary_of(span: Span, warm: Span) -> Summary {
   low: summary.Celsius = if warm.contains(span) { 9 } else { 5 }
@@ -242,6 +250,7 @@ test "however slow a unit is, it's out of detail only if what it still has would
   start: Start,
   size: Length,
   lag: Lag,
+  lead: ClockLead,
 ) {
   warm = Span { from: start, to: min(start + size, 400) }
   limits = Limits { safe: fridge, total: 60, continuous: 30 }
@@ -251,7 +260,7 @@ test "however slow a unit is, it's out of detail only if what it still has would
   var now = 500
   while unit.ask(now) is some(request) {
     now += lag
-    kept = pieces_of(request).filter(piece => piece.from >= now - 500)
+    kept = pieces_of(request).filter(piece => piece.from >= now + lead - 500)
     summaries = kept.map(piece => summary_of(piece, warm))
     unit.hear([Message { unit: "a", summaries, reply_to: request.span }], at(now))
     expect unit.pieces_spent <= 100
@@ -259,7 +268,7 @@ test "however slow a unit is, it's out of detail only if what it still has would
 
   // A request takes two minutes to arrive.
   var everything = copy unit.summaries
-  for from in now + 2 - 500..400 {
+  for from in now + max(lead, 2) - 500..400 {
     everything.push(summary_of(Span { from, to: from + 1 }, warm))
   }
 
