@@ -18,7 +18,7 @@ pub data Memory { now: Minute, size: Minutes }
 
 pub fn Memory.oldest(self) -> Int { @now - @size }
 
-fn Memory.oldest_in_reach(self) -> Int { @oldest() + delivery_minutes }
+pub fn Memory.oldest_in_reach(self) -> Int { @oldest() + delivery_minutes }
 
 pub fn Memory.minutes_left(self, span: Span) -> Int { span.from + @size - @now }
 

@@ -6,9 +6,6 @@ import ./span { Minutes, Span, Timestamp }
 import ./summary { Celsius, Range, Summary }
 import ./unit { Message, Request }
 
-// How far a unit's clock may be ahead of ours.
-const clock_slack = 5m
-
 pub type Gateway { api: web.Client }
   // The client never retries, since a request that's sent twice is paid for twice.
   claim @api.retry is none
@@ -88,7 +85,7 @@ fn WireSummary.checked(self, now: Moment) -> Summary {
   claim if succeeds { @says(result) }
 
   covered = checked_span(@from, @to)
-  if @to > now + clock_slack {
+  if @to > now + 1m * span.clock_slack_minutes {
     fail error.other("a summary covers minutes that haven't happened")
   }
 

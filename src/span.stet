@@ -3,6 +3,9 @@ import ./truth { Truth }
 
 const end_of_time = 4_223_371_680  // This is the year 10000, where timestamps end.
 
+// How far a unit's clock may be ahead of ours.
+pub const clock_slack_minutes = 5
+
 // Minutes since 1970.
 pub type Minute = Int where 0 <= it <= end_of_time
 

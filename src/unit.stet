@@ -108,8 +108,10 @@ fn Unit.note_reply(edit self, asked: Span, pieces: [Summary], now: Moment) {
 // A unit leaves out a whole piece once its first minute is overwritten, though it still has the
 // rest. That's at most one piece of what was asked, so asking for it can't go on for long.
 fn was_cut_off(part: Span, asked: Span, memory: Memory) -> Bool {
-  part.from < memory.oldest()
-    and part.to - memory.oldest() < asked.size().ceil_div(pieces_for(asked))
+  surely_kept = memory.oldest() + span.clock_slack_minutes
+  piece_size = asked.size().ceil_div(pieces_for(asked))
+  is_same_request = part == asked and asked.from >= memory.oldest_in_reach()
+  part.from < surely_kept and part.to <= surely_kept + piece_size and not is_same_request
 }
 
 // Returns the parts of a span for which a reply has no smaller piece. The unit has overwritten them

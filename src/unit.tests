@@ -106,6 +106,12 @@ test "so it is if the unit's clock is ahead, and the start isn't overwritten yet
   expect unit.ask(9998)?.span == Span { from: 0, to: 100 }
 }
 
+test "an empty reply at the edge of a unit's memory never leads to the same request again" {
+  asked = Span { from: 395, to: 400 }
+  expect not was_cut_off(asked, asked, Memory { now: 493, size: 100 })
+  expect was_cut_off(asked, asked, Memory { now: 494, size: 100 })
+}
+
 test "a unit that keeps less than the job says isn't asked over and over" {
   var unit = doubtful_unit()
   _ = unit.ask(9998)
@@ -246,12 +252,8 @@ fn summary_of(span: Span, warm: Span) -> Summary {
   told(span.from, span.to, low, if warm.overlap(span) is none { 5 } else { 9 })
 }
 
-test "however slow a unit is, it's out of detail only if what it still has wouldn't settle it" (
-  start: Start,
-  size: Length,
-  lag: Lag,
-  lead: ClockLead,
-) {
+// The unit takes `lag` minutes to get to each request, and its clock is `lead` minutes ahead.
+fn expect_best_verdict(start: Start, size: Length, lag: Lag, lead: ClockLead) {
   warm = Span { from: start, to: min(start + size, 400) }
   limits = Limits { safe: fridge, total: 60, continuous: 30 }
   var unit = Unit.new(Terms { id: "a", customer: "clinic", limits, memory: 500 }, whole, at(500))
@@ -273,4 +275,17 @@ test "however slow a unit is, it's out of detail only if what it still has would
   }
 
   expect unit.finding.verdict == verdict.judge(everything, limits, whole).verdict
+}
+
+test "however slow a unit is, it's out of detail only if what it still has wouldn't settle it" (
+  start: Start,
+  size: Length,
+  lag: Lag,
+  lead: ClockLead,
+) {
+  expect_best_verdict(start, size, lag, lead)
+}
+
+test "that's so where a whole reply is lost to the lag and the clock together" {
+  expect_best_verdict(0, 1, 8, 5)
 }
