@@ -9,7 +9,11 @@ SPEC.md is a brief, so these are decisions that the owner should confirm.
 4. **Over what time do limits apply?** One window, which the job file gives. An excursion that crosses its edge counts only for the part inside.
 5. **Is the limit itself allowed?** Yes. A reading at either end of the safe range is safe, and exposure that equals a limit is within it.
 6. **What if a unit contradicts itself?** It becomes unknown, with the whole window in doubt, even if it had been found to exceed its limits. The earlier verdict stays in the log. In a window too short for any limit to be exceeded, it's still within limits.
-7. **What if it would take too long to tell whether a verdict is certain?** That takes many summaries that overlap in part, or hundreds of missing readings among many undivided parts. The worker then treats the verdict as in doubt and may ask for detail, which can break rule 5. The other choice is to leave it unknown without asking.
+7. **What if it would take too long to tell whether a verdict is certain?** That takes many summaries that overlap in part, or hundreds of missing readings among many undivided parts. The worker then treats the verdict as in doubt and may ask for detail, which can break rule 5. Nine days that each lack 600 readings and have three stray pieces are enough, even if another day has settled the verdict. The other choice is to leave it unknown without asking.
+8. **Should a unit that never answers be cut off?** It isn't, since it may only have been out of touch. Beyond its own share it can spend all but 16 pieces for each other unit in doubt, which falls short of rule 7 for one that needs more. That goes quickly if it still sends routine summaries, since each one shortens the wait before it's asked again. The other choice is to stop after four tries.
+9. **Should detail be bought on the chance that it tells about other minutes?** It isn't where the minutes are already known to be out of range, or are outside the window. Rarely, they would show what an overwritten minute was, and the verdict stays unknown.
+10. **Should a summary from the future stay refused?** It's ignored while it ends more than 5 minutes ahead, but a later run believes it, because the feed doesn't say when it arrived. So a unit whose clock is wrong can be passed on a second run. The other choice is for the gateway to stamp each message.
+11. **Should an unreadable last line in the ledger stop the run?** It's dropped, since a power cut can leave one. If it was damaged later, one request of up to 4 pieces can be spent again. The other choice is to stop until someone mends the file.
 
 ## Rules that must always hold
 1. The true minutes out of range, in total and in a row, lie between the bounds that I'm given.
@@ -39,4 +43,4 @@ SPEC.md is a brief, so these are decisions that the owner should confirm.
 - What a reply leaves out, or doesn't divide, isn't asked for again, except the rest of a piece whose start was overwritten.
 - A message is logged and ignored whole if any of it is malformed, or if a summary ends more than 5 minutes in the future. Messages from units that aren't in the job are ignored silently.
 - If the feed can't be read at the start, the run fails. Later it keeps trying, and requests nothing meanwhile.
-- One worker at a time can use a state folder. A torn last line in its ledger is dropped, and any other damage stops the run.
+- One worker at a time can use a state folder. An unreadable last line in its ledger is taken to be torn, and is dropped. Any other damage stops the run.
