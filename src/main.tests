@@ -291,6 +291,61 @@ test "requests are sent side by side, and never for more than the allowance" {
   })
 }
 
+// ## A unit that never answers
+
+const deaf = Fridge { ..door, id: "deaf", reply_delays: [1000h] }
+const spoiled = Fridge { id: "spoiled", warm: [(700, 750)], asleep: [(day, day + 120)] }
+const impatient = "--patience 1m --wait 2h --poll 30s"
+
+// Lets time pass, while each of these units repeats its last routine summary once a minute.
+fn wait_with_repeats(fridges: [Fridge], minutes: Int) {
+  for _ in 0..minutes {
+    wait(1m)
+    for each in fridges { Peers.report(each, day / 2, day) }
+  }
+}
+
+fn requests_to(id: Str) -> Int { Peers.asked.count(((asked, _, _)) => asked == id) }
+
+test "a deaf unit waits for one that's asleep, even if the worker is restarted" {
+  is_restarted = each(false, true)
+  with_fleet([deaf, spoiled], allowance: 100, scene: () => {
+    var worker = start_command(command(impatient))
+    wait_with_repeats([deaf], 10)
+    if is_restarted {
+      worker.signal(:term)
+      expect worker.wait_for_exit(1m) == 143 and verdicts(worker.stdout()) == ["no_reply", "asleep"]
+      worker = start_command(command(impatient))
+    }
+
+    wait_with_repeats([deaf], 110)
+    expect worker.wait_for_exit(1h) == 1 and verdicts(worker.stdout()) == ["no_reply", "exceeded"]
+
+    last = Peers.asked.find_last_where(((id, _, _)) => id == "spoiled") else panic("it was asked")
+    expect Peers.asked[..last].count(((id, _, _)) => id == "deaf") == 4
+    expect Peers.pieces_sent == 100
+  })
+}
+
+test "a unit that's alone is asked until it answers" {
+  late = Fridge { ..deaf, reply_delays: List.filled(5, 1000h) + List.filled(5, 1s) }
+  with_fleet([late], allowance: 100, scene: () => {
+    worker = start_command(command(impatient))
+    wait_with_repeats([late], 15)
+    expect worker.wait_for_exit(1m) == 0 and verdicts(worker.stdout()) == ["within_limits"]
+  })
+}
+
+test "two deaf units don't hold each other back" {
+  fridges = [deaf, Fridge { ..deaf, id: "twin" }]
+  with_fleet(fridges, allowance: 100, scene: () => {
+    worker = start_command(command(impatient))
+    wait_with_repeats(fridges, 20)
+    expect worker.wait_for_exit(2h) == 3 and verdicts(worker.stdout()) == ["no_reply", "no_reply"]
+    expect requests_to("deaf") > 4 and requests_to("twin") > 4
+  })
+}
+
 // ## Restarts and failures
 
 test "a second run pays for nothing twice, and goes on if the allowance is raised" {
