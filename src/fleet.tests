@@ -180,3 +180,111 @@ test "a unit that works gets its share, whatever the others do" (
 
   expect fleet.units.get(good)?.finding.verdict == :within_limits
 }
+
+// ## Against a plain count of what each unit has left unanswered
+
+type Name = a | b | c
+type Rounds = Int where 1 <= it <= 6
+
+type Step =
+  | pass(Rounds)
+  | reply(Name, is_to_oldest: Bool)
+  | repeat_reply(Name)
+  | routine(Name)
+  | doze_or_wake(Name)
+  | settle(Name)
+  | restart
+
+type Steps = List<Step> where it.size <= 20
+
+data Model {
+  ignored: Int = 0,  // the pieces that it's been asked for since it last answered
+  owed: List<Span> = [],
+  last_reply: Message? = none,
+  is_asleep: Bool = false,
+  is_settled: Bool = false,
+}
+
+// Returns what the unit sends. Its replies always leave more to ask.
+fn Model.act(edit self, id: Str, step: Step) -> Message? {
+  match step {
+    :reply(_, is_to_oldest) if not @owed.is_empty() => {
+      asked = @owed.remove(if is_to_oldest { 0 } else { @owed.size - 1 })
+      summaries = [told(asked.from, asked.to - 1, 4, 9), told(asked.to - 1, asked.to, 5, 5)]
+      (@ignored, @last_reply) = (0, Message { unit: id, summaries, reply_to: asked })
+      @last_reply
+    }
+    :repeat_reply(_) if @last_reply?.reply_to is some(asked) and not @owed.has(asked) => @last_reply
+    :routine(_) => Message { unit: id, summaries: [told(0, 400, 4, 9)] }
+    :settle(_) => {
+      @is_settled = true
+      Message { unit: id, summaries: [told(200, 300, 9, 9)] }
+    }
+    :doze_or_wake(_) => {
+      @is_asleep = not @is_asleep
+      none
+    }
+    else => none
+  }
+}
+
+// With the shorter memory, each request is for a different span, since its start is overwritten.
+test "a unit is asked beyond its share just when no other could use the allowance" (
+  steps: Steps,
+  is_forgetful: Bool,
+) {
+  limits = Limits { safe: fridge, total: 60, continuous: 30 }
+  memory = if is_forgetful { 500 } else { 5000 }
+  terms = Name.all.map(each => Terms { id: each.name, customer: "clinic", limits, memory })
+
+  // Every reply is overdue by the next round.
+  plan = Plan { window: whole, allowance: 10_000, patience: 1us, deadline: at(900) }
+  var feed = terms.map(each => Message { unit: each.id, summaries: [told(0, 400, 4, 9)] })
+  var fleet = Fleet.new(plan, terms, [], at(500)), paid = List<Request>(), minute = 500
+  var models = List.filled(3, Model {})
+  _ = fleet.hear(feed, at(minute))
+
+  for step in steps + [Step.pass(6)] {
+    match step {
+      :pass(rounds) => for _ in 0..rounds {
+        minute += 1
+        is_needed = models.any(each => not each.is_settled and each.ignored < 16)
+        due = Name.all.filter(name => {
+          not models[Int(name)].is_settled and (models[Int(name)].ignored < 16 or not is_needed)
+        })
+
+        // A message with nothing in it keeps the wait for a reply from doubling.
+        _ = fleet.hear(terms.map(each => Message { unit: each.id, summaries: [] }), at(minute))
+        var asked = List<Name>()
+        fleet.line_up(at(minute))
+        while fleet.next_request(at(minute)) is some(request) {
+          name = Name.from_name(request.unit) else panic("it's one of the three")
+          asked.push(name)
+          edit model = models[Int(name)]
+          if model.is_asleep {
+            fleet.refund(request, Delay { is_asleep: true, until: at(minute + 1) })
+          } else {
+            model.ignored += request.pieces
+            model.owed.push(request.span)
+            paid.push(request)
+          }
+        }
+
+        expect asked.sorted_by(name => Int(name)) == due
+      }
+      :restart => {
+        fleet = Fleet.new(plan, terms, paid, at(minute))
+        _ = fleet.hear(feed, at(minute))
+      }
+      :reply(name, _)
+          | :repeat_reply(name)
+          | :routine(name)
+          | :doze_or_wake(name)
+          | :settle(name) => {
+        message = models[Int(name)].act(name.name, step) else continue
+        _ = fleet.hear([message], at(minute))
+        feed.push(message)
+      }
+    }
+  }
+}
