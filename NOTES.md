@@ -10,7 +10,6 @@ SPEC.md is a brief, so these are decisions that the owner should confirm.
 5. **Is the limit itself allowed?** Yes. A reading at either end of the safe range is safe, and exposure that equals a limit is within it.
 6. **What if a unit contradicts itself?** It becomes unknown, with the whole window in doubt, even if it had been found to exceed its limits. The earlier verdict stays in the log. In a window too short for any limit to be exceeded, it's still within limits.
 7. **What if it would take too long to tell whether a verdict is certain?** That takes many summaries that overlap in part, or hundreds of missing readings among many undivided parts. The worker then treats the verdict as in doubt and may ask for detail, which can break rule 5. Nine days that each lack 600 readings and have three stray pieces are enough, even if another day has settled the verdict. The other choice is to leave it unknown without asking.
-8. **Should a unit that never answers be cut off?** It isn't, since it may only have been out of touch. Beyond its own share it can spend all but 16 pieces for each other unit in doubt, which falls short of rule 7 for one that needs more. That goes quickly if it still sends routine summaries, since each one shortens the wait before it's asked again. The other choice is to stop after four tries.
 9. **Should detail be bought on the chance that it tells about other minutes?** It isn't where the minutes are already known to be out of range, or are outside the window. Rarely, they would show what an overwritten minute was, and the verdict stays unknown.
 10. **Should a summary from the future stay refused?** It's ignored while it ends more than 5 minutes ahead, but a later run believes it, because the feed doesn't say when it arrived. So a unit whose clock is wrong can be passed on a second run. The other choice is for the gateway to stamp each message.
 11. **Should an unreadable last line in the ledger stop the run?** It's dropped, since a power cut can leave one. If it was damaged later, one request of up to 4 pieces can be spent again. The other choice is to stop until someone mends the file.
@@ -22,7 +21,7 @@ SPEC.md is a brief, so these are decisions that the owner should confirm.
 4. I'm told "within limits" or "exceeded" only if it's true.
 5. No detail is requested for a verdict that is already certain.
 6. The worker never spends more than the allowance, even if it's restarted.
-7. A unit that sleeps or never answers doesn't hold up the others, beyond the share of the allowance that's kept for it.
+7. A unit that sleeps or never answers doesn't hold up the others, beyond the share of the allowance that's kept for it. One that never answers takes no more than that share while another unit could use the allowance.
 8. A unit is judged on every summary that it sent that can tell about the window, and on no other unit's.
 9. Exit code 0 means that every unit in the job has a line in the report, and is within limits.
 
@@ -36,7 +35,8 @@ SPEC.md is a brief, so these are decisions that the owner should confirm.
 - The run goes on for an unknown unit until the routine summary that has the window's last minute comes, or `--wait` is up, even if the allowance is spent.
 - A span with no summary is asked for like any other doubtful one.
 - 16 pieces are kept for each unit that's under way, and a new unit is started only if there's room for it too, or none is under way. A unit loses its share when a reply is overdue, if it will sleep past the end of the run, or if its next request can't be paid for. If a new unit is asleep or declined, the next gets its place at once.
-- Once 16 pieces have gone on requests that a unit hasn't answered, it's asked again only if that leaves 16 for each other unit that's in doubt.
+- Once 16 pieces have gone on requests that a unit hasn't answered, or its next request would take that over 16, it's held back. It's asked again only when every other unit in doubt has no useful detail left, or is in the same position. Any other unit that's asleep, is declined, has routine summaries to send, or still has time to answer the last request of its share comes first. If the run ends with it held back, its reason is `no_reply`.
+- A reply, however late, starts that count again. A routine summary or a restart doesn't, and nor does a reply that answers no request, such as a repeat. Where an older ledger doesn't say which replies came before a request, a reply clears just the requests up to the one that it answers.
 - The wait for a reply doubles with each one that doesn't come, until the unit is heard from. Each new try is paid for, and a late reply is always used. While its verdict is unknown, the run waits for every reply that it has paid for, until `--wait` is up.
 - A request costs nothing if it wasn't sent or got a 4xx. After any other failure it stays paid for.
 - A sleeping unit is asked again when it wakes, and a declined one after `--patience`, or in either case as soon as it's heard from.

@@ -22,6 +22,7 @@ pub type Fleet {
   pub readonly spent: Size = 0,
   line: Deque<Text> = Deque(),  // the units that may be asked now, most urgent first
   passed_over: Deque<Text> = Deque(),  // the new ones that there was no room for, in the same order
+  was_needed: Bool = true,  // whether the allowance `is_needed`, as of when the line was made
   pub readonly roster: ProofOnly<List<Terms>>,  // the job's units
   pub readonly feed: ProofOnly<List<Message>> = proof_only([]),  // every message that it has heard
 }
@@ -101,61 +102,56 @@ pub fn Fleet.hear(edit self, messages: [Message], now: Moment) -> List<(Text, Fi
 
 // Lines up the units that can be asked now, by how soon their detail will be overwritten. One that
 // has cost nothing yet has to wait while the allowance is needed by those that are under way. One
-// that has wasted its share only gets what's left after a share for each other unit in doubt.
+// that has wasted its share has to wait while any other could use the allowance.
 pub fn Fleet.line_up(edit self, now: Moment) {
-  var candidates = List<Candidate>(), shares_kept = 0, spare = @plan.allowance - @spent
+  @was_needed = @is_needed(now)
+  var candidates = List<Candidate>(), shares_kept = 0
   for id, each in @units {
+    if @was_needed and @is_wasteful(each, now) { continue }
     state = each.state(now, @plan.patience)
-    standing = standing_of(each)
     if @is_under_way(each, state, now) { shares_kept += 1 }
-    if state is not :settled | :contradictory | :out_of_detail and standing is not :wasteful {
-      spare -= share_per_unit
-    }
-
     if state is :ready(next) and @can_afford(next) {
       candidates.push(Candidate {
         id,
-        next,
         minutes_left: each.memory(now).minutes_left(next),
-        standing,
+        is_new: each.pieces_spent == 0,
       })
     }
   }
 
   candidates.sort_by_int(candidate => candidate.minutes_left)
   @clear_line()
-  for Candidate { id, next, standing, .. } in candidates {
-    match standing {
-      :new => {
-        has_room = @spent + (shares_kept + 1) * share_per_unit <= @plan.allowance
-        if shares_kept > 0 and not has_room {
-          @passed_over.push_back(id)
-          continue
-        }
+  for Candidate { id, is_new, .. } in candidates {
+    if is_new {
+      has_room = @spent + (shares_kept + 1) * share_per_unit <= @plan.allowance
+      if shares_kept > 0 and not has_room {
+        @passed_over.push_back(id)
+        continue
+      }
 
-        shares_kept += 1
-      }
-      :started => {}
-      :wasteful => {
-        if unit.pieces_for(next) > spare { continue }
-        spare -= unit.pieces_for(next)
-      }
+      shares_kept += 1
     }
 
     @line.push_back(id)
   }
 }
 
-data Candidate { id: Text, next: Span, minutes_left: Int, standing: Standing }
+data Candidate { id: Text, minutes_left: Int, is_new: Bool }
 
-// A `wasteful` unit isn't answering, and a whole share has gone on requests that it hasn't
-// answered.
-type Standing = new | started | wasteful
+// Whether a unit that hasn't wasted its share could use the allowance, now or later.
+pub fn Fleet.is_needed(self, now: Moment) -> Bool {
+  @units.any((_, each) => each.may_need_detail(now) and not @is_wasteful(each, now))
+}
 
-fn standing_of(each: Unit) -> Standing {
-  if each.pieces_spent == 0 { return :new }
-  wasted = each.awaited.sum(request => request.pieces)
-  if each.unanswered > 0 and wasted >= share_per_unit { :wasteful } else { :started }
+// Whether another request would make more than a share that it hasn't answered. One that isn't
+// overdue yet takes the place of that other, since it may still be answered or refunded.
+pub fn Fleet.is_wasteful(self, each: Unit, now: Moment) -> Bool {
+  wasted = each.silence.pieces()
+  match each.state(now, @plan.patience) {
+    :ready(next) | :delayed(_, next) => wasted + unit.pieces_for(next) > share_per_unit
+    :awaiting_reply if each.expects_reply(now, @plan.patience) => wasted > share_per_unit
+    else => wasted >= share_per_unit
+  }
 }
 
 // A unit loses its share once a reply is overdue, if it will sleep past the deadline, or if its
@@ -196,6 +192,9 @@ pub fn Fleet.next_request(edit self, now: Moment) -> Request? {
     edit next = @units.get(id) else panic("only the fleet's units are lined up")
     request = next.next_request(now, @plan.patience) else continue
     if @spent + request.pieces > @plan.allowance { continue }
+
+    // Its request may have grown since it was lined up.
+    if @was_needed and next.silence.pieces() + request.pieces > share_per_unit { continue }
     next.charge(request)
     @spent += request.pieces
     return request

@@ -55,12 +55,64 @@ test "a silent unit gives up its share" {
   expect fleet.ask_all(500) == "a" and fleet.ask_all(510) == "ab"
 }
 
-test "a unit that has wasted its share is asked again only with what the others can spare" {
-  earlier = List.filled(4, Request { unit: "a", span: whole, pieces: 4, at: at(410) })
-  allowance = each(35, 36)
-  var fleet = fleet_of([1000, 2000], allowance, earlier)
-  expect fleet.ask_all(500) == if allowance == 36 { "ab" } else { "b" }
+// These are as an older ledger has them, with no count of replies.
+fn old_requests(id: Str, count: Int, span: Span = whole) -> List<Request> {
+  List.filled(count, Request { unit: id, span, pieces: unit.pieces_for(span), at: at(410) })
+}
+
+test "a unit that has wasted its share waits for the others, however large the allowance" {
+  var fleet = fleet_of([1000, 2000], allowance: each(35, 36, 1000), old_requests("a", 4))
+  expect fleet.ask_all(500) == "b"
   expect fleet.reply("b", warm, 520) == ["b"] and fleet.ask_all(520) == "a"
+}
+
+test "in an older ledger, a reply clears the requests up to the one that it answers" {
+  count = each(3, 4)
+  earlier = old_requests("a", 5) + old_requests("a", count, Span { from: 0, to: 100 })
+  var fleet = fleet_of([1000, 2000], allowance: 100, earlier)
+  _ = fleet.reply("a", still_doubtful, 500)
+  expect fleet.ask_all(500) == if count == 3 { "ab" } else { "b" }
+}
+
+test "a short request doesn't let a unit go over its share" {
+  earlier = old_requests("a", 3) + old_requests("a", 1, Span { from: 0, to: 3 })
+  var fleet = fleet_of([1000, 2000], allowance: 100, earlier)
+  expect fleet.ask_all(500) == "b"
+}
+
+test "a unit that has wasted its share waits for routine summaries, but not for lost detail" {
+  // All that b had is overwritten, and it may owe a reply.
+  earlier = old_requests("a", 4) + old_requests("b", each(0, 1))
+  var fleet = fleet_of([1000, 10], allowance: 100, earlier)
+  expect fleet.ask_all(500) == "a"
+
+  // The same goes for c, but it has yet to report.
+  terms = fleet.units.map((_, each) => copy each.terms)
+  fleet = Fleet.new(fleet.plan, terms + [Terms { ..terms[1], id: "c" }], earlier, at(500))
+  routine = ["a", "b", "c"].map(id => Message { unit: id, summaries: [told(0, 400, 4, 9)] })
+  _ = fleet.hear(routine[..2], at(500))
+  expect fleet.ask_all(500) == ""
+  _ = fleet.hear(routine[2..], at(501))
+  expect fleet.ask_all(501) == "a"
+}
+
+test "a request that may yet be refunded doesn't count as unanswered" {
+  earlier = old_requests("a", 4) + old_requests("b", 3)
+  var fleet = fleet_of([1000, 2000], allowance: 100, earlier)
+  expect fleet.ask_all(500) == "b" and fleet.ask_all(501) == "" and fleet.ask_all(520) == "ab"
+}
+
+test "a unit that's held back is reported as not replying, even if it's asleep too" {
+  earlier = old_requests("a", 4) + old_requests("b", 4)
+  var fleet = fleet_of([1000, 2000], allowance: 100, earlier)
+  fleet.line_up(at(500))
+  request = fleet.next_request(at(500)) else panic("neither holds the other back")
+  fleet.refund(request, Delay { is_asleep: true, until: at(600) })
+  listed = fleet.units.map((_, each) => copy each.terms)
+  expect fleet.report(listed, at(501)).text().lines()[0].contains(`"reason":"asleep"`)
+
+  _ = fleet.reply("b", still_doubtful, 501)
+  expect fleet.report(listed, at(501)).text().lines()[0].contains(`"reason":"no_reply"`)
 }
 
 test "a unit whose next request can't be paid for doesn't keep one that can from its turn" {

@@ -39,9 +39,19 @@ test "a request that's charged twice and refunded once is still paid for once" {
   expect replay(charge + refund + refund) fails Damaged { line_number: 3 }
 }
 
+test "an entry with no count of replies, as older ledgers have, is still read" {
+  older = `{"charged":{"unit":"a","span":{"from":0,"to":60},"pieces":4,`
+    + `"at":"1970-01-01T01:00:00.123Z"}}`
+  expect replay(older + "\n").0 == [request("a")]
+}
+
 // A refund is matched by comparing whole requests, so nothing may be lost in writing one.
-test "a refund matches its charge, whatever the unit's name and the time" (id: Text, at: Moment) {
-  asked = Request { ..request(id), at }
+test "a refund matches its charge, whatever the unit's name and the time" (
+  id: Text,
+  at: Moment,
+  replies_heard: Size?,
+) {
+  asked = Request { ..request(id), at, replies_heard }
   expect replay(line(:charged(asked))).0 == [asked]
   expect replay(line(:charged(asked)) + line(:refunded(asked))).0 == []
 }

@@ -27,13 +27,14 @@ type Reason =
   | declined
   | stopped_early
 
-fn reason(all: Fleet, each: Unit, now: Moment) -> Reason? {
+fn reason(all: Fleet, each: Unit, is_held_back: Bool, now: Moment) -> Reason? {
   match each.state(now, all.plan.patience) {
     :settled => none
     :contradictory => :contradictory
     :out_of_detail => :no_useful_detail
     :awaiting_reply => :no_reply
     :collecting => :stopped_early
+    :ready(_) | :delayed(_, _) if is_held_back => :no_reply
     :ready(_) if each.unanswered > 0 => :no_reply
     :ready(next) | :delayed(_, next) if not all.can_afford(next) => :allowance_spent
     :ready(_) => :stopped_early
@@ -47,7 +48,7 @@ spec fn Line.gives(self, finding: Finding) -> Bool {
     and @continuous_minutes == finding.exposure.continuous
 }
 
-fn line_for(all: Fleet, each: Unit, now: Moment) -> Line {
+fn line_for(all: Fleet, each: Unit, is_held_back: Bool, now: Moment) -> Line {
   // A line gives the finding for everything that the unit has said.
   claim result.unit == each.terms.id
   claim result.gives(verdict.judge(each.summaries, each.terms.limits, each.window))
@@ -56,7 +57,7 @@ fn line_for(all: Fleet, each: Unit, now: Moment) -> Line {
     unit: each.terms.id,
     customer: each.terms.customer,
     verdict: each.finding.verdict,
-    reason: reason(all, each, now),
+    reason: reason(all, each, is_held_back, now),
     total_minutes: each.finding.exposure.total,
     continuous_minutes: each.finding.exposure.continuous,
     pieces_spent: each.pieces_spent,
@@ -77,9 +78,11 @@ pub fn of(all: Fleet, listed: [Terms], now: Moment) -> Report {
     }
   }
 
+  is_needed = all.is_needed(now)
   Report {
     lines: listed.map(terms => {
-      line_for(all, all.units.get(terms.id) else panic("the fleet has the job's units"), now)
+      each = all.units.get(terms.id) else panic("the fleet has the job's units")
+      line_for(all, each, is_needed and all.is_wasteful(each, now), now)
     }),
   }
 }

@@ -1,5 +1,6 @@
 // One refrigerator: what it has said, what follows from that, and what to ask it next.
 import ./doubt { Doubt, Memory }
+import ./silence { Silence }
 import ./span { Minutes, Span }
 import ./summary { Summary }
 import ./verdict { Finding, Limits }
@@ -13,8 +14,9 @@ pub data Terms { id: Text, customer: Text, limits: Limits, memory: Minutes }
 
 pub type Pieces = Int where 1 <= it <= pieces_per_request
 
-// Asks a unit to divide a span evenly, and to send a summary of each piece.
-pub data Request { unit: Text, span: Span, pieces: Pieces, at: Moment }
+// Asks a unit to divide a span evenly, and to send a summary of each piece. `replies_heard` is how
+// many requests the unit had answered by then, since the feed doesn't say when a reply arrived.
+pub data Request { unit: Text, span: Span, pieces: Pieces, at: Moment, replies_heard: Size? = none }
 
 // `reply_to` is the span that was asked about, or none in a routine report.
 pub data Message { unit: Text, summaries: List<Summary>, reply_to: Span? = none }
@@ -47,7 +49,8 @@ pub type Unit {
   pub readonly finding: Finding,
   pub readonly pieces_spent: Size = 0,
   pub readonly awaited: List<Request> = [],  // those that may still get a reply, oldest first
-  pub readonly unanswered: Size = 0,  // the requests in a row that have had no reply
+  pub readonly unanswered: Size = 0,         // the requests in a row that have had no reply
+  pub readonly silence: Silence = Silence.new(),
   has_last_period: Bool = false,  // whether a routine summary has the window's last minute
   exhausted: List<Span> = [],
   doubts: List<Doubt> = [],
@@ -93,6 +96,7 @@ pub fn Unit.hear(edit self, messages: [Message], now: Moment) {
 }
 
 fn Unit.note_reply(edit self, asked: Span, pieces: [Summary], now: Moment) {
+  @silence.note_reply(asked)
   if @awaited.last()?.span == asked { @unanswered = 0 }
   unrefined = unrefined_parts(asked, pieces)
   if unrefined.is_empty() {
@@ -149,6 +153,12 @@ pub fn Unit.has_reported(self, now: Moment) -> Bool {
   @has_last_period and doubt.is_fully_reported(@window, span.minute_of(now))
 }
 
+// Whether it has useful detail left, or routine summaries to send that may show that it has.
+pub fn Unit.may_need_detail(self, now: Moment) -> Bool {
+  if @finding.verdict is not :unknown or @finding.is_contradictory { return false }
+  not @has_reported(now) or doubt.most_pressing(@doubts, @window, @memory(now)) is not none
+}
+
 pub fn Unit.state(self, now: Moment, patience: Duration) -> State {
   claim if result is :settled { @finding.verdict is not :unknown }
   claim if result is :contradictory { @finding.is_contradictory }
@@ -178,18 +188,26 @@ pub fn Unit.next_request(edit self, now: Moment, patience: Duration) -> Request?
 
   @reconsider(now)  // Some of its memory may have been overwritten since it was last heard from.
   :ready(next) = @state(now, patience) else return none
-  Request { unit: @terms.id, span: next, pieces: pieces_for(next), at: now }
+  Request {
+    unit: @terms.id,
+    span: next,
+    pieces: pieces_for(next),
+    at: now,
+    replies_heard: @silence.replies,
+  }
 }
 
 pub fn Unit.charge(edit self, request: Request) {
   @pieces_spent += request.pieces
   @unanswered += 1
   @awaited.push(request)
+  @silence.charge(request)
 }
 
 // Takes back a request that was charged, but is known not to have reached the unit.
 pub fn Unit.refund(edit self, request: Request) {
   @pieces_spent -= request.pieces
+  @silence.refund(request)
   index = @awaited.find(request) else return
   _ = @awaited.remove(index)
   @unanswered = max(@unanswered - 1, 0)  // Hearing from the unit may have reset it.

@@ -37,7 +37,8 @@ test "a unit is asked one thing at a time, and again at longer and longer interv
 
 test "a reply leads straight to the next request" {
   var unit = doubtful_unit()
-  expect unit.ask(500) == Request { unit: "a", span: whole, pieces: 4, at: at(500) }
+  expect unit.ask(500)
+    == Request { unit: "a", span: whole, pieces: 4, at: at(500), replies_heard: 0 }
   unit.reply([told(0, 100, 4, 9), told(100, 400, 4, 5)], 501)
   expect unit.ask(501)?.span == Span { from: 0, to: 100 }
 }
