@@ -291,6 +291,52 @@ test "requests are sent side by side, and never for more than the allowance" {
   })
 }
 
+// ## Summaries that take too long to search
+
+// Runs a job for some days that each lack 600 readings and have three stray pieces, and then one
+// whose pieces show that no run is over 790 minutes. Returns the unit's line of the report.
+fn judge_gappy_days(days: Int) -> Text {
+  var gaps = List<(Int, Int)>(), spans = List<(Int, Int)>()
+  for start in 0..days * day by day {
+    gaps += [(start + 300, start + 600), (start + 700, start + 1000)]
+    for (from, to) in [(0, day), (250, 300), (650, 700), (1100, 1150)] {
+      spans.push((start + from, start + to))
+    }
+  }
+
+  last = days * day
+  gaps += [(last, last + 500), (last + 900, last + 1400)]
+  for (from, to) in [(0, day), (800, 900), (900, 1400), (1400, day)] {
+    spans.push((last + from, last + to))
+  }
+
+  fridge = Fridge { id: "gappy", unrecorded: gaps, memory: 30 * day }
+  var line = ""
+  with_fleet([], scene: () => {
+    Peers.fridges.push(fridge)
+    for (from, to) in spans { Peers.report(fridge, from, to) }
+    write_file("job.json", job_file([fridge], 100, last + day, limits: (100_000, 800)))
+    wait(1m * last)
+    line = run_command(command()).stdout
+  })
+
+  expect Peers.asked == [] and line.contains(`"pieces_spent":0}`)
+  line
+}
+
+test "nothing is requested if it would take too long to tell that the verdict is certain" {
+  line = judge_gappy_days(9)
+  expect verdicts(line) == ["too_intricate"]
+  expect json.parse(line).at("continuous_minutes").at("most").int() >= 790
+}
+
+test "fewer such days are searched to the end" {
+  line = judge_gappy_days(3)
+  expect verdicts(line) == ["within_limits"]
+  expect line.contains(`"total_minutes":{"least":0,"most":2800}`)
+  expect line.contains(`"continuous_minutes":{"least":0,"most":790}`)
+}
+
 // ## A unit that never answers
 
 const deaf = Fridge { ..door, id: "deaf", reply_delays: [1000h] }

@@ -45,11 +45,12 @@ fn Fridge.summary(self, from: Int, to: Int) -> Text {
   "\{{times(from, to)}{extremes},\"missing\":{to - from - readings.size}}"
 }
 
-// Every customer allows 60 minutes in all, and 30 in a row.
-pub fn job_file(fridges: [Fridge], allowance: Int, window_end: Int) -> Text {
+// The limits are on the minutes in all, and in a row.
+pub fn job_file(fridges: [Fridge], allowance: Int, window_end: Int, limits: (Int, Int) = (60, 30)) -> Text {
   units = fridges.map(each => "\{\"id\":\"{each.id}\",\"memory_minutes\":{each.memory}}")
-  limits = `"safe_celsius":{"low":2,"high":8},"max_total_minutes":60,"max_continuous_minutes":30`
-  customer = "\{\"name\":\"clinic\",{limits},\"units\":[{units.join(",")}]}"
+  terms = `"safe_celsius":{"low":2,"high":8},`
+    + "\"max_total_minutes\":{limits.0},\"max_continuous_minutes\":{limits.1}"
+  customer = "\{\"name\":\"clinic\",{terms},\"units\":[{units.join(",")}]}"
   "\{{times(0, window_end)},\"allowance\":{allowance},\"customers\":[{customer}]}"
 }
 
