@@ -188,6 +188,36 @@ test "detail is requested only while some history passes and another fails" (
   }
 }
 
+// These reach a minute into a short history, and allow anything there. They leave too many ways for
+// any search to try.
+const tangle = [
+  told(length - 1, 40_000_000, 0, 12, missing: 20_000_000),
+  told(20_000_000, 20_000_001, 5, 5),
+]
+
+test "however hard its summaries are to search, a certain verdict isn't asked about or lost" (
+  history: History,
+  ends: List<(Point, Point)>,
+  is_tangled_later: Bool,
+) {
+  said = (spans_of(ends.first_items(4)) + [short]).map(span => history.summary(span))
+  allowed = exposures_allowed(said, short)
+  for total in 0..=length {
+    for continuous in 0..=total {
+      limits = Limits { safe: fridge, total, continuous }
+      terms = Terms { id: "a", customer: "clinic", limits, memory: 105 }
+      var unit = Unit.new(terms, short, at(100))
+      if is_tangled_later { unit.hear([Message { unit: "a", summaries: said }], at(100)) }
+      was = copy unit.finding.verdict
+      unit.hear([Message { unit: "a", summaries: said + tangle }], at(100))
+
+      passes = allowed.map(((in_all, in_a_row)) => { in_all <= total and in_a_row <= continuous })
+      if unit.ask(100) is not none { expect passes.has(true) and passes.has(false) }
+      expect was is :unknown or unit.finding.verdict == was
+    }
+  }
+}
+
 test "its bounds are exact for all that it has said, in the window or not" (
   history: History,
   ends: List<(Point, Point)>,
