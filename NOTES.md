@@ -9,7 +9,6 @@ SPEC.md is a brief, so these are decisions that the owner should confirm.
 4. **Over what time do limits apply?** One window, which the job file gives. An excursion that crosses its edge counts only for the part inside.
 5. **Is the limit itself allowed?** Yes. A reading at either end of the safe range is safe, and exposure that equals a limit is within it.
 6. **What if a unit contradicts itself?** It becomes unknown, with the whole window in doubt, even if it had been found to exceed its limits. The earlier verdict stays in the log. In a window too short for any limit to be exceeded, it's still within limits.
-7. **What if it would take too long to tell whether a verdict is certain?** That takes many summaries that overlap in part, or hundreds of missing readings among many undivided parts. The worker then treats the verdict as in doubt and may ask for detail, which can break rule 5. Nine days that each lack 600 readings and have three stray pieces are enough, even if another day has settled the verdict. The other choice is to leave it unknown without asking.
 9. **Should detail be bought on the chance that it tells about other minutes?** It isn't where the minutes are already known to be out of range, or are outside the window. Rarely, they would show what an overwritten minute was, and the verdict stays unknown.
 10. **Should a summary from the future stay refused?** It's ignored while it ends more than 5 minutes ahead, but a later run believes it, because the feed doesn't say when it arrived. So a unit whose clock is wrong can be passed on a second run. The other choice is for the gateway to stamp each message.
 11. **Should an unreadable last line in the ledger stop the run?** It's dropped, since a power cut can leave one. If it was damaged later, one request of up to 4 pieces can be spent again. The other choice is to stop until someone mends the file.
@@ -19,7 +18,7 @@ SPEC.md is a brief, so these are decisions that the owner should confirm.
 2. A minute with no reading never counts as safe.
 3. No minute is counted twice, however replies overlap, repeat or arrive out of order.
 4. I'm told "within limits" or "exceeded" only if it's true.
-5. No detail is requested for a verdict that is already certain.
+5. No detail is requested for a verdict that is already certain, whatever the summaries are.
 6. The worker never spends more than the allowance, even if it's restarted.
 7. A unit that sleeps or never answers doesn't hold up the others, beyond the share of the allowance that's kept for it. One that never answers takes no more than that share while another unit could use the allowance.
 8. A unit is judged on every summary that it sent that can tell about the window, and on no other unit's.
@@ -28,6 +27,8 @@ SPEC.md is a brief, so these are decisions that the owner should confirm.
 ## Other rules that a user would notice
 - A request is for 4 pieces, or one for each minute of a shorter span. A unit is asked one thing at a time, and up to 8 requests are sent at once.
 - Detail stops as soon as the verdict is certain, so the reported bounds may still be far apart.
+- A unit that's `too_intricate` is judged afresh whenever it's heard from. For sharing the allowance and for ending the run it has no useful detail left, so only its routine summaries and the replies that it owes are waited for.
+- A verdict that's been established is given even if the search gives up. If later summaries make a unit too intricate, the run keeps the verdict or the contradiction that it had found, with the bounds from then. Those aren't saved, so a later run that reads everything at once may say `too_intricate`.
 - A unit has `exceeded` its limits if every history that its summaries allow is over one limit or the other. Rarely, neither `least` in its line is over its own limit.
 - A summary that's wholly outside the window is used only if it overlaps one that's partly inside, directly or through others.
 - The unit whose chosen span will be overwritten first is asked first. Minutes that will be gone within 2 minutes aren't asked for.

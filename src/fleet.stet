@@ -181,10 +181,10 @@ pub fn Fleet.next_request(edit self, now: Moment) -> Request? {
     @spent == old @spent
   }
 
-  // Nothing is requested for a verdict that's already certain.
+  // Nothing is requested for a verdict that's already certain, or that may be.
   claim if result is some(request) {
     any _, asked in @units {
-      asked.terms.id == request.unit and asked.finding.verdict is :unknown
+      asked.terms.id == request.unit and asked.finding.is_in_doubt()
     }
   }
 
@@ -204,10 +204,10 @@ pub fn Fleet.next_request(edit self, now: Moment) -> Request? {
 }
 
 pub fn Fleet.is_in_doubt(self, id: Str) -> Bool {
-  claim result == (@units.get(id) is some(each) and each.finding.verdict is :unknown)
+  claim result == (@units.get(id) is some(each) and each.finding.is_in_doubt())
 
   asked = @units.get(id) else panic("requests are only made of the fleet's units")
-  asked.finding.verdict is :unknown
+  asked.finding.is_in_doubt()
 }
 
 // Takes back a request that didn't reach its unit.

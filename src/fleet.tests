@@ -96,6 +96,19 @@ test "a unit that has wasted its share waits for routine summaries, but not for 
   expect fleet.ask_all(501) == "a"
 }
 
+test "a unit that turns out to be too intricate isn't asked, and holds nobody back" {
+  var fleet = fleet_of([1000, 2000], allowance: 100, old_requests("a", 4))
+  fleet.line_up(at(500))
+  request = fleet.next_request(at(500)) else panic("b is in doubt")
+  tangle = [told(399, 40_000_000, 4, 9, missing: 20_000_000), told(20_000_000, 20_000_001, 5, 5)]
+  _ = fleet.hear([Message { unit: "b", summaries: tangle }], at(500))
+  expect request.unit == "b" and not fleet.is_in_doubt("b")
+
+  fleet.refund(request, none)
+  expect fleet.ask_all(501) == "a"
+  expect fleet.reply("a", warm, 502) == ["a"] and fleet.is_finished(at(502))
+}
+
 test "a request that may yet be refunded doesn't count as unanswered" {
   earlier = old_requests("a", 4) + old_requests("b", 3)
   var fleet = fleet_of([1000, 2000], allowance: 100, earlier)

@@ -2,6 +2,7 @@
 import json { Json }
 import ./fleet { Fleet }
 import ./span { Bounds }
+import ./truth { Truth }
 import ./unit { Terms, Unit }
 import ./verdict { Finding, Verdict }
 
@@ -20,6 +21,7 @@ Line is Json
 // Why a verdict is unknown.
 type Reason =
   | contradictory
+  | too_intricate
   | no_useful_detail
   | allowance_spent
   | no_reply
@@ -28,6 +30,7 @@ type Reason =
   | stopped_early
 
 fn reason(all: Fleet, each: Unit, is_held_back: Bool, now: Moment) -> Reason? {
+  if each.finding.is_too_intricate { return :too_intricate }
   match each.state(now, all.plan.patience) {
     :settled => none
     :contradictory => :contradictory
@@ -49,9 +52,7 @@ spec fn Line.gives(self, finding: Finding) -> Bool {
 }
 
 fn line_for(all: Fleet, each: Unit, is_held_back: Bool, now: Moment) -> Line {
-  // A line gives the finding for everything that the unit has said.
-  claim result.unit == each.terms.id
-  claim result.gives(verdict.judge(each.summaries, each.terms.limits, each.window))
+  claim result.unit == each.terms.id and result.gives(each.finding)
 
   Line {
     unit: each.terms.id,
@@ -74,7 +75,14 @@ pub fn of(all: Fleet, listed: [Terms], now: Moment) -> Report {
   claim if listed == all.roster {
     every i, terms in listed {
       all.units.get(terms.id) is some(each)
-        and result.lines[i].gives(verdict.judge(each.summaries, terms.limits, all.plan.window))
+        and result.lines[i].gives(each.finding)
+        and unit.is_up_to_date(each.finding, each.summaries, terms.limits, all.plan.window)
+        and every actual: Truth {
+          if actual.safe == terms.limits.safe
+              and each.summaries.all(told => actual.is_described_by(told)) {
+            each.finding.is_true_of(actual, terms.limits, all.plan.window)
+          }
+        }
     }
   }
 

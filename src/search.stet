@@ -15,13 +15,14 @@ import ./truth { Truth }
 
 // Many summaries that overlap in part and have missing readings can allow more ways than there's
 // time to try. This is how many facts one pass may check, which takes about a tenth of a second.
-const max_effort = 1_000_000
+pub const max_effort = 1_000_000
 
 // `facts` has those that begin at each minute.
 pub type Search {
   cells: List<Cell>,
   facts: Map<Minute, List<Fact>>,
   safe: Range,
+  effort_allowed: Int,
   pub readonly window: Span,
 } where can_cross(cells, window)
 
@@ -42,7 +43,12 @@ pub spec fn Search.covers(self, actual: Truth) -> Bool {
 }
 
 // Returns none if the summaries can't all be true.
-pub fn Search.of(summaries: [Summary], safe: Range, window: Span) -> Search? {
+pub fn Search.of(
+  summaries: [Summary],
+  safe: Range,
+  window: Span,
+  effort_allowed: Int = max_effort,
+) -> Search? {
   claim if result is some(search) { search.window == window }
   claim every actual: Truth {
     if result is some(search)
@@ -53,7 +59,7 @@ pub fn Search.of(summaries: [Summary], safe: Range, window: Span) -> Search? {
   }
 
   facts = (try fact.of(summaries)).group_by(each => each.span.from)
-  Search { cells: cell.divide(summaries, safe, [window]), facts, safe, window }
+  Search { cells: cell.divide(summaries, safe, [window]), facts, safe, effort_allowed, window }
 }
 
 // `possible` has the bounds on the histories that were asked about.
@@ -128,7 +134,7 @@ fn Search.across(
     if @facts.get(place.span.from) is some(new) { owed.extend(new) }
     (fewest, most) = guess.missing_allowed(place.span, owed)
     effort += owed.size * max(most - fewest + 1, 1)
-    if effort > max_effort { return none }
+    if effort > @effort_allowed { return none }
 
     ways = guess.ways_through(place, @safe, owed)
     spec was = next
@@ -191,31 +197,35 @@ fn merge(edit trails: Map<Trail, Prefix>, take trail: Trail, prefix: Prefix) {
   known = known.widened_by(prefix)
 }
 
-// Narrows bounds that are known to be true. Returns none if no history agrees with the summaries.
-pub fn Search.narrow(self, known: Exposure) -> Exposure? {
+// Some history reaches each `most` that's `narrowed`. It's `impossible` if none agrees with the
+// summaries.
+pub type Narrowing = narrowed(Exposure) | impossible | gave_up
+
+// Narrows bounds that are known to be true.
+pub fn Search.narrow(self, known: Exposure) -> Narrowing {
   claim every actual: Truth {
     if @covers(actual) and known.allows(actual, @window) {
-      result is some(found) and found.allows(actual, @window)
+      result is :gave_up or (result is :narrowed(found) and found.allows(actual, @window))
     }
   }
 
   whole = match @with_runs_up_to(@window.size()) {
     :possible(whole) => whole
-    :impossible => return none
-    :gave_up => return known
+    :impossible => return :impossible
+    :gave_up => return :gave_up
   }
 
   most = min(known.continuous.most, whole.longest_run)
-  Exposure {
+  :narrowed(Exposure {
     total: known.total.narrowed_by(whole.total),
     continuous: Bounds { least: @shortest_longest_run(known.continuous.least, most), most },
-  }
+  })
 }
 
-// Whether each history is over one limit or the other.
-pub fn Search.all_exceed(self, total: Minutes, continuous: Minutes) -> Bool {
+// Whether each history is over one limit or the other, or none if it would take too long to tell.
+pub fn Search.all_exceed(self, total: Minutes, continuous: Minutes) -> Bool? {
   claim every actual: Truth {
-    if result and @covers(actual) {
+    if result == true and @covers(actual) {
       actual.minutes_out(@window.from, @window.to) > total
         or actual.longest_run(@window.from, @window.to) > continuous
     }
@@ -224,7 +234,7 @@ pub fn Search.all_exceed(self, total: Minutes, continuous: Minutes) -> Bool {
   match @with_runs_up_to(continuous) {
     :possible(whole) => whole.total.least > total
     :impossible => true
-    :gave_up => false
+    :gave_up => none
   }
 }
 

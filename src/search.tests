@@ -4,7 +4,12 @@ import ./histories { History, bounds_of, exposures_allowed }
 // Returns the least and most in total, and then the least and most in a row.
 fn bounds(summaries: [Summary], window: Span) -> (Int, Int, Int, Int)? {
   known = exposure.measure(summaries, fridge, window)
-  Exposure { total, continuous } = try (try Search.of(summaries, fridge, window)).narrow(known)
+  Exposure { total, continuous } = match (try Search.of(summaries, fridge, window)).narrow(known) {
+    :narrowed(found) => found
+    :impossible => return none
+    :gave_up => panic("it should be searched to the end")
+  }
+
   (total.least, total.most, continuous.least, continuous.most)
 }
 
@@ -34,13 +39,14 @@ test "an ordinary period is searched to the end, however many readings are missi
   expect bounds([told(0, 720, 4, 6, missing: 300)] + pieces, period) == (0, 300, 0, 180)
 }
 
-test "it gives up where there are too many ways, and leaves the bounds as they were" {
+test "it gives up where there are too many ways, and says so" {
   end = 4_223_371_680
   all_time = Span { from: 0, to: end }
   summaries = [told(0, end, 5, 5, missing: 2_000_000_000), told(end / 2, end / 2 + 1, 5, 5)]
   search = Search.of(summaries, fridge, all_time) else panic("the counts add up")
   known = exposure.measure(summaries, fridge, all_time)
-  expect search.with_runs_up_to(end) is :gave_up and search.narrow(known) == known
+  expect search.with_runs_up_to(end) is :gave_up and search.narrow(known) is :gave_up
+  expect search.all_exceed(60, 30) is none
 }
 
 test "the bounds are exact, however summaries overlap" (

@@ -46,7 +46,12 @@ fn Fridge.summary(self, from: Int, to: Int) -> Text {
 }
 
 // The limits are on the minutes in all, and in a row.
-pub fn job_file(fridges: [Fridge], allowance: Int, window_end: Int, limits: (Int, Int) = (60, 30)) -> Text {
+pub fn job_file(
+  fridges: [Fridge],
+  allowance: Int,
+  window_end: Int,
+  limits: (Int, Int) = (60, 30),
+) -> Text {
   units = fridges.map(each => "\{\"id\":\"{each.id}\",\"memory_minutes\":{each.memory}}")
   terms = `"safe_celsius":{"low":2,"high":8},`
     + "\"max_total_minutes\":{limits.0},\"max_continuous_minutes\":{limits.1}"

@@ -3,6 +3,7 @@ import ./doubt { Doubt, Memory }
 import ./silence { Silence }
 import ./span { Minutes, Span }
 import ./summary { Summary }
+import ./truth { Truth }
 import ./verdict { Finding, Limits }
 
 // Two rounds of two pieces would cost as much as one of four, and a unit may not stay awake for
@@ -56,11 +57,29 @@ pub type Unit {
   doubts: List<Doubt> = [],
   delay: Delay? = none,
 }
-  // The finding is never out of date.
-  claim @finding == verdict.judge(@summaries, @terms.limits, @window)
+  claim is_up_to_date(@finding, @summaries, @terms.limits, @window)
+  claim every actual: Truth {
+    if actual.safe == @terms.limits.safe and @summaries.all(told => actual.is_described_by(told)) {
+      @finding.is_true_of(actual, @terms.limits, @window)
+    }
+  }
+
+  claim not (@finding.is_too_intricate and @finding.is_conclusive())
   claim every method { @terms == old @terms and @window == old @window }
   claim every method except [hear] { @summaries == old @summaries }
   claim if @has_last_period { @summaries.any(told => told.span.to >= @window.to) }
+
+// A finding is the one for all of the summaries, unless those are too intricate and an earlier one
+// had closed the matter.
+pub spec fn is_up_to_date(
+  finding: Finding,
+  summaries: [Summary],
+  limits: Limits,
+  window: Span,
+) -> Bool {
+  latest = verdict.judge(summaries, limits, window)
+  finding == latest or (latest.is_too_intricate and finding.is_conclusive())
+}
 
 pub fn Unit.new(take terms: Terms, window: Span, now: Moment) -> Unit {
   claim result.terms == old terms and result.window == window and result.summaries.is_empty()
@@ -81,12 +100,16 @@ pub fn Unit.hear(edit self, messages: [Message], now: Moment) {
     @summaries.has(told) == ((old @summaries).has(told) or was_told(messages, @terms.id, told))
   }
 
+  // A conclusion is never lost for being too hard to reach again.
+  claim if (old @finding).is_conclusive() { not @finding.is_too_intricate }
+
   for message in messages {
     if message.reply_to is some(asked) { @note_reply(asked, message.summaries, now) }
   }
 
   @summaries.append(messages.flat_map(message => message.summaries))
-  @finding = verdict.judge(@summaries, @terms.limits, @window)
+  latest = verdict.judge(@summaries, @terms.limits, @window)
+  if not (latest.is_too_intricate and @finding.is_conclusive()) { @finding = latest }
   if messages.any(message => message.closes(@window)) { @has_last_period = true }
 
   // The unit is evidently awake and in touch.
@@ -129,7 +152,7 @@ fn unrefined_parts(asked: Span, pieces: [Summary]) -> List<Span> {
 
 fn Unit.reconsider(edit self, now: Moment) {
   @doubts = []
-  if @finding.verdict is not :unknown or @finding.is_contradictory { return }
+  if not @finding.is_in_doubt() { return }
   relevant = summary.bearing_on(@window, @summaries)
   all = doubt.find(relevant, @terms.limits.safe, @window, @exhausted, @memory(now))
   @doubts = doubt.worth_clearing(all, relevant, @finding.exposure, @terms.limits, @window)
@@ -155,7 +178,7 @@ pub fn Unit.has_reported(self, now: Moment) -> Bool {
 
 // Whether it has useful detail left, or routine summaries to send that may show that it has.
 pub fn Unit.may_need_detail(self, now: Moment) -> Bool {
-  if @finding.verdict is not :unknown or @finding.is_contradictory { return false }
+  if @finding.is_conclusive() { return false }
   not @has_reported(now) or doubt.most_pressing(@doubts, @window, @memory(now)) is not none
 }
 
@@ -184,7 +207,7 @@ pub fn pieces_for(next: Span) -> Pieces { min(next.size(), pieces_per_request) }
 
 // Returns what to ask for now. It doesn't count as asked until it's passed to `charge`.
 pub fn Unit.next_request(edit self, now: Moment, patience: Duration) -> Request? {
-  claim if result is some(request) { request.unit == @terms.id and @finding.verdict is :unknown }
+  claim if result is some(request) { request.unit == @terms.id and @finding.is_in_doubt() }
 
   @reconsider(now)  // Some of its memory may have been overwritten since it was last heard from.
   :ready(next) = @state(now, patience) else return none

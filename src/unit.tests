@@ -212,10 +212,21 @@ test "however hard its summaries are to search, a certain verdict isn't asked ab
       unit.hear([Message { unit: "a", summaries: said + tangle }], at(100))
 
       passes = allowed.map(((in_all, in_a_row)) => { in_all <= total and in_a_row <= continuous })
-      if unit.ask(100) is not none { expect passes.has(true) and passes.has(false) }
+      expect unit.ask(100) is none or (passes.has(true) and passes.has(false))
       expect was is :unknown or unit.finding.verdict == was
     }
   }
+}
+
+test "a unit that's too intricate is judged afresh when it's heard from" {
+  limits = Limits { safe: fridge, total: 3, continuous: 2 }
+  var unit = Unit.new(Terms { id: "a", customer: "clinic", limits, memory: 105 }, short, at(100))
+  unit.hear([Message { unit: "a", summaries: tangle }], at(100))
+  expect unit.finding.is_too_intricate and unit.ask(100) is none
+  expect unit.state(at(100), patience) is :out_of_detail and not unit.may_need_detail(at(100))
+
+  unit.hear([Message { unit: "a", summaries: [told(0, 4, 9, 9)] }], at(101))
+  expect unit.finding.verdict is :exceeded
 }
 
 test "its bounds are exact for all that it has said, in the window or not" (

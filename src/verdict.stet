@@ -26,33 +26,60 @@ pub spec fn Limits.were_exceeded(self, actual: Truth, window: Span) -> Bool {
     or actual.longest_run(window.from, window.to) > @continuous
 }
 
-pub data Finding { verdict: Verdict, exposure: Exposure, is_contradictory: Bool }
+// A finding is too intricate if its verdict is unknown, and it would take too long to tell whether
+// the summaries have settled it.
+pub data Finding {
+  verdict: Verdict,
+  exposure: Exposure,
+  is_contradictory: Bool,
+  is_too_intricate: Bool = false,
+}
+
+// Whether the summaries are known to allow both a history that passes and one that fails.
+pub fn Finding.is_in_doubt(self) -> Bool {
+  @verdict is :unknown and not @is_contradictory and not @is_too_intricate
+}
+
+// Whether the unit has a verdict, or has been found to contradict itself.
+pub fn Finding.is_conclusive(self) -> Bool { @verdict is not :unknown or @is_contradictory }
+
+// The bounds hold what happened, no spoiled vaccine is passed, and no good vaccine is condemned.
+pub spec fn Finding.is_true_of(self, actual: Truth, limits: Limits, window: Span) -> Bool {
+  @exposure.allows(actual, window)
+    and (@verdict is not :within_limits or not limits.were_exceeded(actual, window))
+    and (@verdict is not :exceeded or limits.were_exceeded(actual, window))
+}
 
 // Nothing that a unit says is believed once it has contradicted itself.
-pub fn judge(summaries: [Summary], limits: Limits, window: Span) -> Finding {
+pub fn judge(
+  summaries: [Summary],
+  limits: Limits,
+  window: Span,
+  effort: Int = search.max_effort,
+) -> Finding {
   // The verdict follows from the bounds, except that every history may exceed one limit or the
   // other without all exceeding the same one.
   claim result.verdict == limits.verdict(result.exposure)
     or (result.verdict is :exceeded and limits.verdict(result.exposure) is :unknown)
 
-  // Whatever really happened, the bounds hold it, no spoiled vaccine is passed, and no good vaccine
-  // is condemned.
+  // A verdict that it has reached is never withheld.
+  claim if result.is_too_intricate { result.verdict is :unknown and not result.is_contradictory }
+
+  // It's true of whatever really happened.
   claim every actual: Truth {
     if actual.safe == limits.safe and summaries.all(told => actual.is_described_by(told)) {
-      result.exposure.allows(actual, window)
-        and (result.verdict is not :within_limits or not limits.were_exceeded(actual, window))
-        and (result.verdict is not :exceeded or limits.were_exceeded(actual, window))
+      result.is_true_of(actual, limits, window)
     }
   }
 
-  believe(summary.bearing_on(window, summaries), limits, window) else {
+  believe(summary.bearing_on(window, summaries), limits, window, effort) else {
     anything = exposure.measure([], limits.safe, window)
     Finding { verdict: limits.verdict(anything), exposure: anything, is_contradictory: true }
   }
 }
 
 // Returns what follows from the summaries, or none if they can't all be true.
-fn believe(summaries: [Summary], limits: Limits, window: Span) -> Finding? {
+fn believe(summaries: [Summary], limits: Limits, window: Span, effort: Int) -> Finding? {
   rough = exposure.measure(summaries, limits.safe, window)
   cells = cell.divide(summaries, limits.safe, [])
   if rough.is_empty() or cell.contradict(summaries, cells) { return none }
@@ -60,13 +87,21 @@ fn believe(summaries: [Summary], limits: Limits, window: Span) -> Finding? {
     return Finding { verdict: limits.verdict(rough), exposure: rough, is_contradictory: false }
   }
 
-  histories = try Search.of(summaries, limits.safe, window)
-  exact = try histories.narrow(rough)
-  if exact.is_empty() { return none }
-  var verdict = limits.verdict(exact)
-  if verdict is :unknown and histories.all_exceed(limits.total, limits.continuous) {
-    verdict = :exceeded
+  histories = try Search.of(summaries, limits.safe, window, effort)
+  (found, is_searched) = match histories.narrow(rough) {
+    :narrowed(narrower) => (narrower, true)
+    :gave_up => (rough, false)
+    :impossible => return none
   }
 
-  Finding { verdict, exposure: exact, is_contradictory: false }
+  if found.is_empty() { return none }
+  finding = Finding { verdict: limits.verdict(found), exposure: found, is_contradictory: false }
+  if finding.verdict is not :unknown { return finding }
+
+  // Doubt takes a history that fails, which only searched bounds show, and one that passes.
+  match histories.all_exceed(limits.total, limits.continuous) {
+    some(true) => Finding { ..finding, verdict: :exceeded }
+    some(false) if is_searched => finding
+    else => Finding { ..finding, is_too_intricate: true }
+  }
 }

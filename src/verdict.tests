@@ -163,3 +163,32 @@ test "the verdict is unknown only if the summaries allow both answers" (
     }
   }
 }
+
+// ## Searches that give up
+
+type Effort = Int where 0 <= it <= 200
+
+test "wherever the search gives up, a verdict is true, and doubt is real" (
+  history: History,
+  ends: List<(Point, Point)>,
+  effort: Effort,
+) {
+  short = Span { from: 0, to: length }
+  summaries = (spans_of(ends.first_items(4)) + [short]).map(span => history.summary(span))
+  allowed = exposures_allowed(summaries, short)
+  rough = exposure.measure(summaries, fridge, short)
+
+  for total in 0..=length {
+    for continuous in 0..=total {
+      drawn = Limits { safe: fridge, total, continuous }
+      finding = judge(summaries, drawn, short, effort)
+      passes = allowed.map(((in_all, in_a_row)) => { in_all <= total and in_a_row <= continuous })
+      match finding.verdict {
+        :within_limits => expect not passes.has(false)
+        :exceeded => expect not passes.has(true)
+        :unknown if finding.is_too_intricate => expect drawn.verdict(rough) is :unknown
+        :unknown => expect passes.has(true) and passes.has(false)
+      }
+    }
+  }
+}
