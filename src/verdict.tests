@@ -192,3 +192,22 @@ test "wherever the search gives up, a verdict is true, and doubt is real" (
     }
   }
 }
+
+test "nor is there doubt if only the search for a history that passes gives up" {
+  // The last three put every history over one limit or the other. The first four make it more work
+  // to keep the runs short than to find the bounds.
+  summaries = [
+    told(0, 10, 0, 0),
+    told(0, 13, 0, 10),
+    told(0, 100, 0, 10, missing: 40),
+    told(55, 56, 5, 5),
+    told(100, 121, 5, 12),
+    told(110, 120, 9, 9),
+    told(120, 220, 5, 12),
+  ]
+  (tight, long) = (Limits { ..limits, total: 22 }, Span { from: 0, to: 220 })
+  searched = judge(summaries, tight, long)
+  findings = List.filled_by(400, effort => judge(summaries, tight, long, effort))
+  expect searched.verdict == :exceeded and tight.verdict(searched.exposure) == :unknown
+  expect findings.has(searched) and not findings.any(each => each.is_in_doubt())
+}
