@@ -4,7 +4,7 @@ import server/scenarios {
   Behavior, CommandResult, Peers, peer_address, run_command, set_disk_fault, set_peer,
   set_peer_behavior, start_command, wait, write_file,
 }
-import ./site { Fridge, Site, day, job_file }
+import ./site { Fridge, Site, day, job_file, times }
 
 with scenarios
 with Peers = Site.new()
@@ -335,6 +335,48 @@ test "fewer such days are searched to the end" {
   expect verdicts(line) == ["within_limits"]
   expect line.contains(`"total_minutes":{"least":0,"most":2800}`)
   expect line.contains(`"continuous_minutes":{"least":0,"most":790}`)
+}
+
+// ## Bytes that aren't UTF-8
+
+const bad_byte: [u8] = [0xFF]
+
+// Returns a message for the whole hour, without its closing brace.
+fn steady_hour(id: Str, degrees: Str) -> Text {
+  summary = "\{{times(0, 60)},\"low\":{degrees},\"high\":{degrees},\"missing\":0}"
+  "\{\"unit\":\"{id}\",\"summaries\":[{summary}]"
+}
+
+// Runs a job for a and b, on a page with these messages and then b's, which is too warm.
+fn run_on_page(messages: [u8]) -> CommandResult {
+  var run = CommandResult {}
+  with_fleet([], scene: () => {
+    write_file("job.json", job_file([Fridge { id: "a" }, Fridge { id: "b" }], 0, 60))
+    ending = ",{steady_hour("b", "11.5")}" + `}],"next":0,"has_more":false}`
+    Peers.first_page = concat([`{"messages":[`, messages, ending])
+    run = run_command(command("--wait 2m"))
+  })
+
+  run
+}
+
+test "a stranger's bad byte doesn't keep the fleet from being heard" {
+  stranger = concat([`{"unit":"other-`, bad_byte, `","summaries":[]}`])
+  run = run_on_page(concat([steady_hour("a", "5"), "},", stranger]))
+  expect run.exit_code == 1 and verdicts(run.stdout) == ["within_limits", "exceeded"]
+  expect run.stdout.lines()[1].contains(`"total_minutes":{"least":60,"most":60}`)
+}
+
+test "a message with a bad byte is logged and ignored whole" {
+  run = run_on_page(concat([steady_hour("a", "5"), `,"note":"`, bad_byte, `"}`]))
+  expect run.exit_code == 1 and verdicts(run.stdout) == ["allowance_spent", "exceeded"]
+  expect run.stdout.lines()[0].contains(`"total_minutes":{"least":0,"most":60}`)
+  expect run.stderr.count("ignoring a message") == 1
+}
+
+test "a page that isn't JSON still stops the run" {
+  run = run_on_page(concat([`{"unit":"a",,{"unit":"other-`, bad_byte, `","summaries":[]}`]))
+  expect run.exit_code == 2 and run.stdout == ""
 }
 
 // ## A unit that never answers

@@ -12,7 +12,7 @@ pub fn time_at(minute: Int) -> Moment {
 
 pub fn minute_at(moment: Moment) -> Int { (moment - time_at(0)).seconds() / 60 }
 
-fn times(from: Int, to: Int) -> Text { "\"from\":\"{time_at(from)}\",\"to\":\"{time_at(to)}\"" }
+pub fn times(from: Int, to: Int) -> Text { "\"from\":\"{time_at(from)}\",\"to\":\"{time_at(to)}\"" }
 
 // A refrigerator is at 5 degrees, except in the spans where it's at 11.
 pub data Fridge {
@@ -66,6 +66,7 @@ pub shared type Site {
   pub fridges: List<Fridge> = [],
   pub page_delay_ms: Int = 0,
   pub relay_delay_ms: Int = 0,
+  pub first_page: List<u8>? = none,  // served as it is, in place of the feed
   under_way: List<Sent> = [],
   feed: List<Text> = [],
   pub pieces_sent: Int = 0,
@@ -90,6 +91,7 @@ pub fn Site.report(edit self, fridge: Fridge, from: Int, to: Int) {
 
 // The feed comes three messages at a time.
 fn Site.page(edit self, call: PeerRequest) -> FakeResponse {
+  if @first_page.take() is some(page) { return FakeResponse { binary_body: page } }
   for sent in @under_way {
     if sent.arrives <= call.at { @feed.push(sent.text) }
   }
