@@ -66,3 +66,80 @@ test "only a refusal shows that a request cost nothing" {
   expect outcome_of(each(404, 409, 429)) is :declined(_)
   expect outcome_of(each(302, 500, 503)) is :unconfirmed(_)
 }
+
+// ## Any bytes in any string
+
+fn read_page(body: [u8]) -> Page {
+  with Http = web.FakeHttp { replies: [:response(web.Response { status: 200, body })] } {
+    at("http://gateway.example").read(hour, 0)
+  }
+}
+
+// Some of these are only UTF-8 beside each other, and some look like the end of a message.
+const scraps: List<List<u8>> = [
+  concat(["?"]),
+  concat(["!"]),
+  concat(["é"]),
+  concat(["\u{FFFD}"]),
+  concat([`\"`]),
+  concat([`\\`]),
+  concat(["},]"]),
+  [0xFF],
+  [0xC3],
+  [0xA9],
+  [0xF0, 0x9F],
+  [0xC0, 0xAF],
+  [0xED, 0xA0, 0x80],
+]
+
+type Scrap = Int where 0 <= it < 13
+type Place = in_id | in_value | in_name | in_summary | alone
+data Draft { place: Place, scraps: List<Scrap> }
+
+fn Draft.string(self) -> List<u8> { concat([`"`, @scraps.flat_map(i => copy scraps[i]), `"`]) }
+
+// The count of missing readings tells the messages apart.
+fn Draft.message(self, missing: Int) -> List<u8> {
+  string = @string()
+  summary = `"summaries":[{` + "{times},\"low\":5,\"high\":5,\"missing\":{missing}"
+  match @place {
+    :in_id => concat([`{"unit":`, string, ",", summary, "}]}"])
+    :in_value => concat([`{"unit":"a","note":[`, string, "],", summary, "}]}"])
+    :in_name => concat([`{"unit":"a",`, string, ":1,", summary, "}]}"])
+    :in_summary => concat([`{"unit":"a",`, summary, `,"note":`, string, "}]}"])
+    :alone => string
+  }
+}
+
+test "a page gives just the messages that are UTF-8 throughout, as they were sent" (
+  drawn: List<Draft>,
+) {
+  drafts = drawn.first_items(8)
+  var sent = List<List<u8>>(), sound = List<Message>()
+  for i, draft in drafts {
+    sent.push(draft.message(i))
+    string = draft.string()
+    if string.utf8() is some(text) and draft.place is not :alone {
+      id = if draft.place is :in_id { json.decode<Text>(text) } else { "a" }
+      sound.push(Message { unit: id, summaries: [told(0, 60, 5, 5, missing: i)] })
+    }
+  }
+
+  page = concat([`{"messages":[`, sent.join([',']), `],"next":8,"has_more":true}`])
+  expect read_page(page) == Page { messages: sound, next: 8, has_more: true }
+}
+
+test "a bad byte that isn't inside a message's string still fails the page" {
+  bad: List<u8> = [0xFF]
+  (before, after): (Str, Str) = each(
+    (`"messages":[`, `]`),
+    (`"messages":[{"unit":"a","summaries":[]`, `}]`),
+    (`"messages":[{"unit":"a","summaries":[],"battery":1`, `}]`),
+    (`"messages":[{"unit":"a\`, `","summaries":[]}]`),
+    (`"messages":[],"note":"`, `"`),
+    (`"messages":[],"`, `":1`),
+  )
+
+  page = concat([`{"next":1,"has_more":false,`, before, bad, after, "}"])
+  expect read_page(page) fails error.Error { .. }
+}
