@@ -23,6 +23,7 @@ SPEC.md is a brief, so these are decisions that the owner should confirm.
 7. A unit that sleeps or never answers doesn't hold up the others, beyond the share of the allowance that's kept for it. One that never answers takes no more than that share while another unit could use the allowance.
 8. A unit is judged on every summary that it sent that can tell about the window, and on no other unit's.
 9. Exit code 0 means that every unit in the job has a line in the report, and is within limits.
+10. A malformed message never counts as a reading, and never keeps the others on a readable page from being heard.
 
 ## Other rules that a user would notice
 - A request is for 4 pieces, or one for each minute of a shorter span. A unit is asked one thing at a time, and up to 8 requests are sent at once.
@@ -42,6 +43,7 @@ SPEC.md is a brief, so these are decisions that the owner should confirm.
 - A request costs nothing if it wasn't sent or got a 4xx. After any other failure it stays paid for.
 - A sleeping unit is asked again when it wakes, and a declined one after `--patience`, or in either case as soon as it's heard from.
 - What a reply leaves out, or doesn't divide, isn't asked for again, except the rest of a piece whose start was overwritten.
-- A message is logged and ignored whole if any of it is malformed, or if a summary ends more than 5 minutes in the future. Messages from units that aren't in the job are ignored silently.
+- A message is logged and ignored whole if any of it is malformed, or if a summary ends more than 5 minutes in the future. A byte that isn't UTF-8 in any of its strings makes it malformed, and is never repaired. Other messages from units that aren't in the job are ignored silently.
+- A page can't be read if it's over 16 MB, or isn't JSON for any other reason than such bytes in its messages' strings.
 - If the feed can't be read at the start, the run fails. Later it keeps trying, and requests nothing meanwhile.
 - One worker at a time can use a state folder. An unreadable last line in its ledger is taken to be torn, and is dropped. Any other damage stops the run.

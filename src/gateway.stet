@@ -34,18 +34,67 @@ data WireSummary { from: Timestamp, to: Timestamp, low: Celsius?, high: Celsius?
 // of the feed is still read.
 pub fn Gateway.read(self, window: Span, after: Size) -> Page {
   (from, to) = (span.start_of(window.from), span.start_of(window.to))
-  page = @api.get_json<WirePage>("/messages?from={from}&to={to}&after={after}")
+  call = web.Request {
+    headers: [("accept", "application/json")],
+    decompress: true,
+    allow_close_delimited: true,  // A page that's cut short isn't JSON.
+  }
+
+  page = parse_page(@api.request("/messages?from={from}&to={to}&after={after}", call))
   if page.has_more and page.next <= after { fail error.other("its feed doesn't move on") }
 
   now = Clock.now()
   messages = page.messages.filter_map(raw => {
     decode(raw, now) catch e {
-      Log.line("ignoring a message: {e}: {raw.text().first_bytes(200)}")
+      log_ignored(raw, "{e}")
       none
     }
   })
 
   Page { messages, next: page.next, has_more: page.has_more }
+}
+
+fn log_ignored(raw: json.RawJson, cause: LogLine) {
+  Log.line("ignoring a message: {cause}: {raw.text().first_bytes(200)}")
+}
+
+// Leaves out the messages that aren't UTF-8. One such byte makes the parser refuse a whole page, so
+// it's given the page twice, with a different mark for those bytes. JSON allows either mark only
+// inside a string, and a message that reads the same both times had none.
+fn parse_page(response: web.Response) -> WirePage {
+  if response.body.utf8() is not none { return response.parse_json<WirePage>() }
+
+  (body, bad_bytes) = mark_bad_bytes(response.body, '?')
+  page = web.Response { ..response, body }.parse_json<WirePage>()
+  twin =
+    web.Response { ..response, body: mark_bad_bytes(response.body, '!').0 }.parse_json<WirePage>()
+  marks = List.filled_by(page.messages.size, i => {
+    page.messages[i].text().count("?") - twin.messages[i].text().count("?")
+  })
+
+  if marks.sum() != bad_bytes { fail error.other("a page isn't UTF-8 outside its messages") }
+
+  var messages = List<json.RawJson>()
+  for i, raw in page.messages {
+    if marks[i] == 0 { messages.push(raw) } else { log_ignored(raw, "it isn't UTF-8") }
+  }
+
+  WirePage { ..page, messages }
+}
+
+// Puts `mark` in place of each byte that isn't part of a character, and counts them.
+fn mark_bad_bytes(bytes: [u8], mark: u8) -> (List<u8>, Int) {
+  var marked = copy bytes, count = 0, at = 0
+  while at < bytes.size {
+    if bytes.decode_char(at) is some((_, size)) {
+      at += size
+    } else {
+      marked[at] = mark
+      (count, at) = (count + 1, at + 1)
+    }
+  }
+
+  (marked, count)
 }
 
 fn decode(raw: json.RawJson, now: Moment) -> Message {

@@ -1,11 +1,14 @@
 #!/usr/bin/env python3
 """Runs the built program, $PROGRAM, against the demo's gateway, with real sockets and files."""
 import fcntl
+import gzip
 import json
 import os
 import subprocess
 import sys
+import threading
 import time
+from http.server import BaseHTTPRequestHandler, HTTPServer
 from pathlib import Path
 
 sys.dont_write_bytecode = True
@@ -95,6 +98,37 @@ def drops_a_request_that_is_settled_while_it_is_paid_for():
     assert sum(json.loads(line)["pieces_spent"] for line in report.splitlines()) == site.pieces_sent
 
 
+def reads_the_largest_page_past_its_bad_bytes():
+    """The page comes with no length, plain and compressed, at 16 MB and at a byte more."""
+    site = gateway.Site(copies=1, days=1, period=720)
+    Path("bytes.json").write_text(json.dumps(site.job(allowance=0)))
+    site.feed = ['{"unit":"other-#","summaries":[]}'] * 900 + site.feed
+    page = site.page(0).encode()
+
+    class Handler(BaseHTTPRequestHandler):
+        def do_GET(self):
+            self.send_response(200)
+            if is_compressed:
+                assert "gzip" in self.headers["accept-encoding"]
+                self.send_header("content-encoding", "gzip")
+            self.end_headers()
+            self.wfile.write(gzip.compress(body) if is_compressed else body)
+
+        def log_message(self, *_):
+            pass
+
+    server = HTTPServer(("127.0.0.1", PORT + 4), Handler)
+    threading.Thread(target=server.serve_forever, daemon=True).start()
+    for size, is_compressed in [(16 << 20, False), (16 << 20, True), ((16 << 20) + 1, True)]:
+        body = page.replace(b"#", b"#" * (1 + size - len(page)), 1).replace(b"#", b"\xff")
+        run = subprocess.run(command("bytes", PORT + 4), capture_output=True, text=True, timeout=300)
+        if size > 16 << 20:
+            assert run.returncode == 2 and run.stdout == "", run.stderr[-2000:]
+        else:
+            assert run.returncode == 3 and run.stderr.count("ignoring") == 900, run.stderr[-2000:]
+            assert json.loads(run.stdout.splitlines()[0])["verdict"] == "within_limits"
+
+
 def judges_a_large_fleet():
     """That's 1,001 units, each with a month of summaries at four a day."""
     site = start_site("large", PORT + 1, allowance=20_000, copies=143, days=30, period=360)
@@ -118,5 +152,6 @@ def judges_partly_divided_periods():
 explains_itself()
 survives_a_kill()
 drops_a_request_that_is_settled_while_it_is_paid_for()
+reads_the_largest_page_past_its_bad_bytes()
 judges_a_large_fleet()
 judges_partly_divided_periods()
