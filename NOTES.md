@@ -1,17 +1,7 @@
 # Notes
 
 ## Open questions about the spec
-SPEC.md is a brief, so these are decisions that the owner should confirm.
-
-1. **How are units reached?** The spec names no protocol. The worker talks to one HTTP gateway, which relays to the units and keeps their messages. README.md gives the protocol, which has no sign-in.
-2. **How does a summary show missing readings?** A lowest and a highest temperature can't. Units are taken to read once a minute, and every summary has to say how many of its readings are missing. One that doesn't say is ignored.
-3. **What is the allowance counted in?** Pieces, since each is a record of the same size. There is one allowance for the whole fleet.
-4. **Over what time do limits apply?** One window, which the job file gives. An excursion that crosses its edge counts only for the part inside.
-5. **Is the limit itself allowed?** Yes. A reading at either end of the safe range is safe, and exposure that equals a limit is within it.
-6. **What if a unit contradicts itself?** It becomes unknown, with the whole window in doubt, even if it had been found to exceed its limits. The earlier verdict stays in the log. In a window too short for any limit to be exceeded, it's still within limits.
-9. **Should detail be bought on the chance that it tells about other minutes?** It isn't where the minutes are already known to be out of range, or are outside the window. Rarely, they would show what an overwritten minute was, and the verdict stays unknown.
-10. **Should a summary from the future stay refused?** It's ignored while it ends more than 5 minutes ahead, but a later run believes it, because the feed doesn't say when it arrived. So a unit whose clock is wrong can be passed on a second run. The other choice is for the gateway to stamp each message.
-11. **Should an unreadable last line in the ledger stop the run?** It's dropped, since a power cut can leave one. If it was damaged later, one request of up to 4 pieces can be spent again. The other choice is to stop until someone mends the file.
+None.
 
 ## Rules that must always hold
 1. The true minutes out of range, in total and in a row, lie between the bounds that I'm given.
@@ -26,6 +16,12 @@ SPEC.md is a brief, so these are decisions that the owner should confirm.
 10. A malformed message never counts as a reading, and never keeps the others on a readable page from being heard.
 
 ## Other rules that a user would notice
+- Units are reached through one HTTP gateway, which keeps their messages and has no sign-in.
+- Units read once a minute. A summary that doesn't say how many of its readings are missing is malformed.
+- There's one allowance for the whole fleet, counted in pieces.
+- Limits apply over the job's one window. An excursion that crosses its edge counts only for the part inside.
+- A reading at either end of the safe range is safe, and exposure that equals a limit is within it.
+- A unit that contradicts itself becomes unknown, with the whole window in doubt, even if it had been found to exceed its limits. The earlier verdict stays in the log. In a window too short for any limit to be exceeded, it's still within limits.
 - A request is for 4 pieces, or one for each minute of a shorter span. A unit is asked one thing at a time, and up to 8 requests are sent at once.
 - Detail stops as soon as the verdict is certain, so the reported bounds may still be far apart.
 - A unit that's `too_intricate` is judged afresh whenever it's heard from. For sharing the allowance and for ending the run it has no useful detail left, so only its routine summaries and the replies that it owes are waited for.
@@ -46,4 +42,4 @@ SPEC.md is a brief, so these are decisions that the owner should confirm.
 - A message is logged and ignored whole if any of it is malformed, or if a summary ends more than 5 minutes in the future. A byte that isn't UTF-8 in any of its strings makes it malformed, and is never repaired. Other messages from units that aren't in the job are ignored silently.
 - A page can't be read if it's over 16 MB, or isn't JSON for any other reason than such bytes in its messages' strings.
 - If the feed can't be read at the start, the run fails. Later it keeps trying, and requests nothing meanwhile.
-- One worker at a time can use a state folder. An unreadable last line in its ledger is taken to be torn, and is dropped. Any other damage stops the run.
+- One worker at a time can use a state folder. Damage to its ledger anywhere but the last line stops the run.
