@@ -37,7 +37,9 @@ pub data Finding {
 
 // Whether the summaries are known to allow both a history that passes and one that fails.
 pub fn Finding.is_in_doubt(self) -> Bool {
-  @verdict is :unknown and not @is_contradictory and not @is_too_intricate
+  claim result == (@verdict is :unknown and not @is_contradictory and not @is_too_intricate)
+
+  not @is_conclusive() and not @is_too_intricate
 }
 
 // Whether the unit has a verdict, or has been found to contradict itself.
