@@ -4,11 +4,11 @@
 None.
 
 ## Rules that must always hold
-1. The true minutes out of range, in total and in a row, lie between the bounds that I'm given.
+1. The true minutes out of range, in total and in a row, lie between the bounds that I'm given. So do the true minutes beyond each alarm's threshold.
 2. A minute with no reading never counts as safe.
 3. No minute is counted twice, however replies overlap, repeat or arrive out of order.
-4. I'm told "within limits" or "exceeded" only if it's true.
-5. No detail is requested for a verdict that is already certain, whatever the summaries are.
+4. I'm told "within limits" or "exceeded" only if it's true, of an alarm or of a unit. A unit is never passed if it broke any limit, and never condemned if it broke none.
+5. No detail is requested for a verdict that is already certain, whatever the summaries are, and however many alarms the unit has.
 6. The worker never spends more than the allowance, even if it's restarted.
 7. A unit that sleeps or never answers doesn't hold up the others, beyond the share of the allowance that's kept for it. One that never answers takes no more than that share while another unit could use the allowance.
 8. A unit is judged on every summary that it sent that can tell about the window, and on no other unit's.
@@ -21,12 +21,19 @@ None.
 - There's one allowance for the whole fleet, counted in pieces.
 - Limits apply over the job's one window. An excursion that crosses its edge counts only for the part inside.
 - A reading at either end of the safe range is safe, and exposure that equals a limit is within it.
-- A unit that contradicts itself becomes unknown, with the whole window in doubt, even if it had been found to exceed its limits. The earlier verdict stays in the log. In a window too short for any limit to be exceeded, it's still within limits.
+- A minute counts for an alarm if it's strictly beyond the threshold, so a cold minute ends a warm run. A minute with no reading may have been at any temperature.
+- Each alarm has its own bounds and verdict, as tight as the safe range would get from the same summaries.
+- A limit or a threshold that isn't wanted has to be left out, and `null` is refused. Alarms' names are compared exactly, so `heat` and `Heat` are two.
+- A unit that contradicts itself becomes unknown, with the whole window in doubt for the safe range and for every alarm, even if it had been found to exceed its limits. The earlier verdict stays in the log. In a window too short for any limit to be exceeded, it's still within limits.
 - A request is for 4 pieces, or one for each minute of a shorter span. A unit is asked one thing at a time, and up to 8 requests are sent at once.
-- Detail stops as soon as the verdict is certain, so the reported bounds may still be far apart.
+- Detail stops as soon as the unit's verdict is certain, so the reported bounds may still be far apart, and an alarm may still be unknown.
+- Detail is bought only where it could help to settle the unit's verdict, so never for leaving the safe range when no limit is at stake. Once one limit can never be shown to be kept, it's bought only where it could show that a limit was exceeded.
+- One reply serves every alarm, and a unit has one share of the allowance however many it has. A job that's run again with other alarms and the same folder uses the detail already bought, and what was spent stays spent.
+- Periods that are undivided or fully divided, with no missing readings, never make a unit `too_intricate`.
 - A unit that's `too_intricate` is judged afresh whenever it's heard from. For sharing the allowance and for ending the run it has no useful detail left, so only its routine summaries and the replies that it owes are waited for.
-- A verdict that's been established is given even if the search gives up. If later summaries make a unit too intricate, the run keeps the verdict or the contradiction that it had found, with the bounds from then. Those aren't saved, so a later run that reads everything at once may say `too_intricate`.
-- A unit has `exceeded` its limits if every history that its summaries allow is over one limit or the other. Rarely, neither `least` in its line is over its own limit.
+- A verdict that's been established is given even if the search gives up. If later summaries make a unit too intricate, the run keeps the verdict or the contradiction that it had found, with the bounds from then. Those aren't saved, so a later run that reads everything at once may say `too_intricate`. An alarm's verdict is kept only along with its unit's, so one that's too intricate to reach again can go back to unknown.
+- A unit is `within_limits` if every history that its summaries allow keeps all of its limits, the customer's own and every alarm's. It has `exceeded` them if every such history breaks at least one, even if not the same one. So, rarely, no `least` in its line is over its own limit, and no alarm is `exceeded`.
+- When a unit is logged as `exceeded`, the log names the alarms that are exceeded by then. One that's exceeded later is only in the report.
 - A summary that's wholly outside the window is used only if it overlaps one that's partly inside, directly or through others.
 - The unit whose chosen span will be overwritten first is asked first. Minutes that will be gone within 2 minutes aren't asked for.
 - Until 15 minutes after the window ends, detail is only fetched for a span that has reached the older half of its unit's memory, since routine summaries may settle the verdict for nothing.
