@@ -86,7 +86,7 @@ pub fn missing_allowed(place: Span, owed: [Fact]) -> (Int, Int) {
 
 // How many of a cell's readings are missing, and whether they reach each end of `range`, which has
 // all that it can have read.
-data Guess { out: Tally, missing: Minutes, range: Range?, has_low: Bool, has_high: Bool }
+pub data Guess { out: Tally, missing: Minutes, range: Range?, has_low: Bool, has_high: Bool }
 
 fn guesses(place: Span, range: Range?, safe: Range, missing: Minutes) -> List<Guess> {
   claim result.all(guess => guess.out.span == place)
@@ -164,6 +164,42 @@ fn mixed_guess(
   Guess { out, missing, range, has_low, has_high }
 }
 
+// Returns the guesses for a cell that's held against several ranges, so `out` says nothing. Unless
+// reaching an end can cost a minute, it reaches both if it has the readings for that.
+pub fn any_ends(
+  place: Span,
+  range: Range?,
+  missing: Minutes,
+  has_costly_ends: Bool,
+) -> List<Guess> {
+  readings = place.size() - missing
+  neither = Guess { out: Tally.unknown(place), missing, range, has_low: false, has_high: false }
+  if readings == 0 { return [neither] }
+  if range is none { return [] }
+
+  both = Guess { ..neither, has_low: true, has_high: true }
+  (low, high) = (Guess { ..neither, has_low: true }, Guess { ..neither, has_high: true })
+  if not summary.can_summarize(range, readings) { return [neither, low, high] }
+  if has_costly_ends { [neither, low, high, both] } else { [both] }
+}
+
+pub fn Guess.is_all_out(self, safe: Range) -> Bool {
+  @range is some(Range { low, high }) and (high < safe.low or low > safe.high)
+}
+
+// Returns how few of its minutes can have been outside a range.
+pub fn Guess.minutes_out(self, safe: Range) -> Tally {
+  least = if @is_all_out(safe) {
+    @out.span.size() - @missing
+  } else if @range is some(Range { low, high }) {
+    Int(@has_low and not safe.has(low)) + Int(@has_high and not safe.has(high))
+  } else {
+    0
+  }
+
+  Tally { ..Tally.unknown(@out.span), least }
+}
+
 fn Guess.may_have_read(self, degrees: Celsius) -> Bool {
   @range is some(range)
     and range.has(degrees)
@@ -172,7 +208,7 @@ fn Guess.may_have_read(self, degrees: Celsius) -> Bool {
 }
 
 // Returns what's still owed after the cell, or none if a fact ends with it and wasn't borne out.
-fn Guess.leaves(self, owed: [Fact]) -> List<Fact>? {
+pub fn Guess.leaves(self, owed: [Fact]) -> List<Fact>? {
   claim every actual: Truth {
     if @is_true_of(actual)
         and all_true(actual, owed)

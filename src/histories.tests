@@ -1,14 +1,14 @@
 // A slow and plain judge, which tries every history of a few minutes. It shares no reasoning with
 // the program.
-import ./examples { length }
+import ./examples { fridge, length }
 import ./span { Span }
 import ./summary { Celsius, Range, Summary }
 
 // ## Histories to try
 
-// These go two deep on the warm side and in the safe range, so that a piece can have its period's
-// kind of readings without having its extremes.
-pub type Reading = unrecorded | fine | warm | hot | cool | cold
+// These go two deep on each side and in the safe range, so that a piece can have its period's kind
+// of readings without having its extremes.
+pub type Reading = unrecorded | fine | warm | hot | cool | cold | frozen
 
 // A history draws on just three readings, so that long stretches are often alike.
 pub data History { palette: [Reading; 3], minutes: [Shade; length] }
@@ -18,6 +18,7 @@ pub fn History.summary(self, span: Span) -> Summary {
   readings: List<Celsius> = @minutes[span.from..span.to].filter_map(shade => {
     match @palette[Int(shade)] {
       :unrecorded => none
+      :frozen => Celsius.units(-200)
       :cold => Celsius.units(0)
       :cool => Celsius.units(300)
       :fine => Celsius.units(500)
@@ -33,35 +34,59 @@ fn extremes_of(readings: [Celsius]) -> Range? {
   Range { low: try readings.min(), high: try readings.max() }
 }
 
+// Each of these is the safe range, or stands for an alarm with one of the readings as its
+// threshold.
+pub table Watch | range: Range {
+  safe_range    | Range { low: 2, high: 8 }
+  above_8       | Range { low: -99, high: 8 }
+  above_10      | Range { low: -99, high: 10 }
+  below_2       | Range { low: 2, high: 99 }
+  below_0       | Range { low: 0, high: 99 }
+}
+
 // ## Every history that summaries allow
 
 // Returns the minutes out of range, in all and in a row, of each history that gives these
 // summaries. The safe range is 2 to 8.
 pub fn exposures_allowed(summaries: [Summary], window: Span) -> List<(Int, Int)> {
   var found = Set<(Int, Int)>(), readings = List<Celsius?>()
-  try_each_ending(summaries, window, edit readings, edit found)
+  try_each_ending(summaries, edit readings, whole => {
+    // Whatever else happened while nothing was recorded lies between these two.
+    for in_gaps in [mild, scorching] {
+      found.add(exposure_of(whole[window.from..window.to], in_gaps, fridge))
+    }
+  })
+
   found.keys()
 }
 
-fn try_each_ending(
+// The same for several ranges, with an item for each. They all have the safe range inside them.
+pub fn exposures_beyond(
+  ranges: [Range],
   summaries: [Summary],
   window: Span,
-  edit readings: List<Celsius?>,
-  edit found: Set<(Int, Int)>,
-) {
-  if not summaries.all(told => agrees_so_far(readings, told)) { return }
-  if readings.size == length {
-    // Whatever else happened while nothing was recorded lies between these two.
-    for is_gap_out in [false, true] {
-      found.add(exposure_of(readings[window.from..window.to], is_gap_out))
+) -> List<List<(Int, Int)>> {
+  var found = Set<List<(Int, Int)>>(), readings = List<Celsius?>()
+  try_each_ending(summaries, edit readings, whole => {
+    for in_gaps in [icy, mild, scorching] {
+      found.add(ranges.map(range => exposure_of(whole[window.from..window.to], in_gaps, range)))
     }
+  })
 
-    return
-  }
+  found.keys()
+}
+
+const icy: Celsius = -50
+const mild: Celsius = 5
+const scorching: Celsius = 50
+
+fn try_each_ending(summaries: [Summary], edit readings: List<Celsius?>, visit: fn([Celsius?])) {
+  if not summaries.all(told => agrees_so_far(readings, told)) { return }
+  if readings.size == length { return visit(readings) }
 
   for reading in readings_to_try(summaries, readings.size) {
     readings.push(reading)
-    try_each_ending(summaries, window, edit readings, edit found)
+    try_each_ending(summaries, edit readings, visit)
     _ = readings.pop()
   }
 }
@@ -91,10 +116,11 @@ fn agrees_so_far(readings: [Celsius?], told: Summary) -> Bool {
     and recorded.all(degrees => told.extremes is some(range) and range.low <= degrees <= range.high)
 }
 
-fn exposure_of(readings: [Celsius?], is_gap_out: Bool) -> (Int, Int) {
+fn exposure_of(readings: [Celsius?], in_gaps: Celsius, safe: Range) -> (Int, Int) {
   var total = 0, run = 0, longest = 0
   for reading in readings {
-    is_out = if reading is some(degrees) { degrees < 2 or degrees > 8 } else { is_gap_out }
+    degrees = reading else in_gaps
+    is_out = degrees < safe.low or degrees > safe.high
     run = if is_out { run + 1 } else { 0 }
     (total, longest) = (total + Int(is_out), max(longest, run))
   }

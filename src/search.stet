@@ -19,10 +19,10 @@ pub const max_effort = 1_000_000
 
 // `facts` has those that begin at each minute.
 pub type Search {
-  cells: List<Cell>,
-  facts: Map<Minute, List<Fact>>,
+  pub readonly cells: List<Cell>,
+  pub readonly facts: Map<Minute, List<Fact>>,
   safe: Range,
-  effort_allowed: Int,
+  pub readonly effort_allowed: Int,
   pub readonly window: Span,
 } where can_cross(cells, window)
 
@@ -42,12 +42,14 @@ pub spec fn Search.covers(self, actual: Truth) -> Bool {
     and every _, group in @facts { guess.all_true(actual, group) }
 }
 
-// Returns none if the summaries can't all be true.
+// Returns none if the summaries can't all be true. Its cells also begin and end where each of
+// `other_spans` does.
 pub fn Search.of(
   summaries: [Summary],
   safe: Range,
   window: Span,
   effort_allowed: Int = max_effort,
+  other_spans: [Span] = [],
 ) -> Search? {
   claim if result is some(search) { search.window == window }
   claim every actual: Truth {
@@ -59,7 +61,8 @@ pub fn Search.of(
   }
 
   facts = (try fact.of(summaries)).group_by(each => each.span.from)
-  Search { cells: cell.divide(summaries, safe, [window]), facts, safe, effort_allowed, window }
+  cells = cell.divide(summaries, safe, other_spans + [window])
+  Search { cells, facts, safe, effort_allowed, window }
 }
 
 // `possible` has the bounds on the histories that were asked about.

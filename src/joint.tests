@@ -1,0 +1,98 @@
+import ./examples { Point, fridge, length, spans_of, told }
+import ./histories { History, Watch, bounds_of, exposures_beyond }
+
+const short = Span { from: 0, to: length }
+const never_reached = 1_000_000
+
+fn in_a_row(watch: Watch, continuous: Minutes) -> Limits {
+  Limits { safe: watch.range, total: never_reached, continuous }
+}
+
+fn breaks(summaries: [Summary], watched: [Limits], effort: Int = search.max_effort) -> Bool? {
+  end = summaries.map(each => each.span.to).max() else panic("there's a summary")
+  all_exceed(summaries, fridge, watched, Span { from: 0, to: end }, effort)
+}
+
+test "a high that has nowhere to go breaks one limit or the other" {
+  watched = [in_a_row(:above_8, 20), in_a_row(:above_10, 10)]
+  end = each(12, 13)
+  summaries = [told(0, 10, 11, 11), told(10, end, 5, 12), told(end, end + 20, 9, 9)]
+  expect breaks(summaries, watched) == (end == 12)
+}
+
+test "both extremes need five minutes to keep clear of everything" {
+  // There's a run of one on each side.
+  watched = [in_a_row(:safe_range, 1), in_a_row(:above_8, 1)]
+  end = each(5, 6)
+  summaries = [told(0, 1, 9, 9), told(1, end, 0, 12), told(end, end + 1, 9, 9)]
+  expect breaks(summaries, watched) == (end == 5)
+}
+
+test "a missing reading can't be in two places" {
+  // The warm run has to end within two minutes, which leaves the rest for the hot one.
+  watched = [in_a_row(:above_8, 100), in_a_row(:above_10, 10)]
+  end = each(112, 113)
+  summaries = [told(0, 99, 9, 9), told(99, end - 1, 11, 11, missing: 1)]
+  expect breaks(summaries, watched) == (end == 113)
+}
+
+test "it gives up only where readings are missing or a period is partly divided" {
+  watched = [in_a_row(:above_8, 2), in_a_row(:below_2, 2)]
+  pieces = List.filled_by(500, i => told(2 * i, 2 * i + 2, 0, 12))
+  period = told(0, 1000, 0, 12)
+  expect breaks(pieces, watched, effort: 0) == false
+  expect breaks(pieces + [period], watched, effort: 0) == false
+  expect breaks(pieces[1..] + [period], watched, effort: 0) is none
+  expect breaks([told(0, 1000, 0, 12, missing: 1)], watched, effort: 0) is none
+}
+
+// ## Against every history
+
+// Limits are hardest to keep together when each can only just be kept, so they're drawn as a few
+// minutes over the least that the summaries allow.
+table Slack  | minutes: Int {
+  tight      | 0
+  also_tight | 0
+  loose      | 1
+  unlimited  | never_reached
+}
+
+type Drawn = List<(Watch, Slack, Slack)> where 1 <= it.size <= 6
+
+fn expect_exact(summaries: [Summary], drawn: Drawn, window: Span) {
+  allowed = exposures_beyond(drawn.map(each => each.0.range), summaries, window)
+  watched = List.filled_by(drawn.size, i => {
+    (watch, in_all, in_a_run) = drawn[i]
+    least = bounds_of(allowed.map(each => each[i])) else panic("the summaries are true")
+    Limits {
+      safe: watch.range,
+      total: least.0 + in_all.minutes,
+      continuous: least.2 + in_a_run.minutes,
+    }
+  })
+
+  can_pass = allowed.any(exposures => every i, limits in watched {
+    exposures[i].0 <= limits.total and exposures[i].1 <= limits.continuous
+  })
+
+  expect all_exceed(summaries, fridge, watched, window) == not can_pass
+}
+
+test "it finds a history that keeps every limit just when there's one" (
+  history: History,
+  ends: List<(Point, Point)>,
+  edges: (Point, Point),
+  drawn: Drawn,
+) {
+  summaries = spans_of(ends.first_items(5)).map(span => history.summary(span))
+  expect_exact(summaries, drawn, spans_of([edges]).first() else short)
+}
+
+test "so it does for periods that follow each other" (
+  history: History,
+  points: List<Point>,
+  drawn: Drawn,
+) {
+  periods = Cuts.of(spans_of(points.map(point => (0, point))) + [short]).cells()
+  expect_exact(periods.map(span => history.summary(span)), drawn, short)
+}
