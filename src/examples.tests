@@ -1,6 +1,8 @@
 // Summaries and short histories that several modules' tests use.
+import ./alarm { Alarm }
 import ./span { Minute, Minutes, Span }
 import ./summary { Celsius, Range, Summary }
+import ./verdict { Limits, no_limit }
 
 pub const fridge = Range { low: 2, high: 8 }
 
@@ -38,4 +40,17 @@ pub fn summarize(history: [Weather], span: Span) -> Summary {
 
 pub fn spans_of(ends: [(Point, Point)]) -> List<Span> {
   ends.filter_map(((a, b)) => Span.between(min(a, b), max(a, b)))
+}
+
+// The usual alarms, for a customer that has no limits of its own.
+pub const unlimited = Limits { safe: fridge, total: no_limit, continuous: no_limit }
+
+pub const freeze = Alarm {
+  name: "freeze",
+  limits: Limits { safe: alarm.not_below(-0.5), total: no_limit, continuous: 60 },
+}
+
+pub const heat = Alarm {
+  name: "heat",
+  limits: Limits { safe: alarm.not_above(8), total: no_limit, continuous: 600 },
 }

@@ -3,6 +3,7 @@
 import ./examples { fridge, length }
 import ./span { Span }
 import ./summary { Celsius, Range, Summary }
+import ./verdict { Limits }
 
 // ## Histories to try
 
@@ -132,4 +133,39 @@ fn exposure_of(readings: [Celsius?], in_gaps: Celsius, safe: Range) -> (Int, Int
 pub fn bounds_of(exposures: [(Int, Int)]) -> (Int, Int, Int, Int)? {
   (totals, runs) = (exposures.map(each => each.0), exposures.map(each => each.1))
   (try totals.min(), try totals.max(), try runs.min(), try runs.max())
+}
+
+// ## Limits to try
+
+// Limits are hardest to keep together when each can only just be kept, so they're drawn as a few
+// minutes over the least that the summaries allow.
+pub table Slack | minutes: Int {
+  tight         | 0
+  also_tight    | 0
+  loose         | 1
+  looser        | 3
+  unlimited     | 1000
+  too_tight     | -1
+}
+
+// Each has the slack in all, and in a row.
+pub type Drawn = List<(Watch, Slack, Slack)> where 1 <= it.size <= 6
+
+// `allowed` has each history's exposures beyond the drawn ranges.
+pub fn tight_limits(drawn: [(Watch, Slack, Slack)], allowed: [List<(Int, Int)>]) -> List<Limits> {
+  List.filled_by(drawn.size, i => {
+    (watch, in_all, in_a_row) = drawn[i]
+    least = bounds_of(allowed.map(each => each[i])) else panic("the summaries are true")
+    Limits {
+      safe: watch.range,
+      total: max(least.0 + in_all.minutes, 0),
+      continuous: max(least.2 + in_a_row.minutes, 0),
+    }
+  })
+}
+
+pub fn all_kept(watched: [Limits], exposures: [(Int, Int)]) -> Bool {
+  every i, limits in watched {
+    exposures[i].0 <= limits.total and exposures[i].1 <= limits.continuous
+  }
 }

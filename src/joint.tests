@@ -1,11 +1,11 @@
 import ./examples { Point, fridge, length, spans_of, told }
-import ./histories { History, Watch, bounds_of, exposures_beyond }
+import ./histories { Drawn, History, Watch, all_kept, exposures_beyond, tight_limits }
+import ./verdict { no_limit }
 
 const short = Span { from: 0, to: length }
-const never_reached = 1_000_000
 
 fn in_a_row(watch: Watch, continuous: Minutes) -> Limits {
-  Limits { safe: watch.range, total: never_reached, continuous }
+  Limits { safe: watch.range, total: no_limit, continuous }
 }
 
 fn breaks(summaries: [Summary], watched: [Limits], effort: Int = search.max_effort) -> Bool? {
@@ -48,33 +48,10 @@ test "it gives up only where readings are missing or a period is partly divided"
 
 // ## Against every history
 
-// Limits are hardest to keep together when each can only just be kept, so they're drawn as a few
-// minutes over the least that the summaries allow.
-table Slack  | minutes: Int {
-  tight      | 0
-  also_tight | 0
-  loose      | 1
-  unlimited  | never_reached
-}
-
-type Drawn = List<(Watch, Slack, Slack)> where 1 <= it.size <= 6
-
 fn expect_exact(summaries: [Summary], drawn: Drawn, window: Span) {
   allowed = exposures_beyond(drawn.map(each => each.0.range), summaries, window)
-  watched = List.filled_by(drawn.size, i => {
-    (watch, in_all, in_a_run) = drawn[i]
-    least = bounds_of(allowed.map(each => each[i])) else panic("the summaries are true")
-    Limits {
-      safe: watch.range,
-      total: least.0 + in_all.minutes,
-      continuous: least.2 + in_a_run.minutes,
-    }
-  })
-
-  can_pass = allowed.any(exposures => every i, limits in watched {
-    exposures[i].0 <= limits.total and exposures[i].1 <= limits.continuous
-  })
-
+  watched = tight_limits(drawn, allowed)
+  can_pass = allowed.any(exposures => all_kept(watched, exposures))
   expect all_exceed(summaries, fridge, watched, window) == not can_pass
 }
 

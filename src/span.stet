@@ -1,7 +1,7 @@
 // Time as the units keep it: in whole minutes, with one reading for each.
 import ./truth { Truth }
 
-const end_of_time = 4_223_371_680  // This is the year 10000, where timestamps end.
+pub const end_of_time = 4_223_371_680  // This is the year 10000, where timestamps end.
 
 // How far a unit's clock may be ahead of ours.
 pub const clock_slack_minutes = 5

@@ -38,6 +38,10 @@ pub fn bearing_on(window: Span, summaries: [Summary]) -> List<Summary> {
   summaries.filter(told => told.span.overlap(reach) is not none)
 }
 
+pub fn Summary.has_reading_outside(self, safe: Range) -> Bool {
+  @extremes is some(Range { low, high }) and not (safe.has(low) and safe.has(high))
+}
+
 // Returns the least and the most minutes that can have been outside the safe range.
 pub fn Summary.minutes_out(self, safe: Range) -> Tally {
   claim result.span == @span

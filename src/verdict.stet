@@ -9,6 +9,9 @@ import ./truth { Truth }
 // How many minutes a refrigerator may spend outside the safe range, in all and in a row.
 pub data Limits { safe: Range, total: Minutes, continuous: Minutes }
 
+// No window is longer than this, so it stands for a limit that's left out.
+pub const no_limit: Minutes = span.end_of_time
+
 pub type Verdict = within_limits | exceeded | unknown
 
 pub fn Limits.verdict(self, found: Exposure) -> Verdict {
@@ -33,7 +36,10 @@ pub data Finding {
   exposure: Exposure,
   is_contradictory: Bool,
   is_too_intricate: Bool = false,
+  alarms: List<AlarmFinding> = [],
 }
+
+pub data AlarmFinding { name: Text, verdict: Verdict, exposure: Exposure }
 
 // Whether the summaries are known to allow both a history that passes and one that fails.
 pub fn Finding.is_in_doubt(self) -> Bool {
@@ -74,10 +80,14 @@ pub fn judge(
     }
   }
 
-  believe(summary.bearing_on(window, summaries), limits, window, effort) else {
-    anything = exposure.measure([], limits.safe, window)
-    Finding { verdict: limits.verdict(anything), exposure: anything, is_contradictory: true }
-  }
+  believe(summary.bearing_on(window, summaries), limits, window, effort)
+    else distrust(limits, window)
+}
+
+// Returns the finding for a unit that has contradicted itself, which has the whole window in doubt.
+pub fn distrust(limits: Limits, window: Span) -> Finding {
+  anything = exposure.measure([], limits.safe, window)
+  Finding { verdict: limits.verdict(anything), exposure: anything, is_contradictory: true }
 }
 
 // Returns what follows from the summaries, or none if they can't all be true.
