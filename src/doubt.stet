@@ -1,11 +1,12 @@
 // Finds the parts of a window whose detail could still change a unit's verdict, and picks the one
 // to ask for next. A poor choice here wastes allowance, but can't make a verdict wrong.
+import ./alarm { Alarm }
 import ./cell { Cell }
 import ./exposure { Exposure }
 import ./fact { Fact }
 import ./span { Bounds, Minute, Minutes, Span, Tally }
 import ./summary { Range, Summary }
-import ./verdict { Limits }
+import ./verdict { Finding, Limits }
 
 // Minutes that are about to be overwritten would be gone before a request arrived.
 const delivery_minutes = 2
@@ -36,8 +37,37 @@ pub type Doubt {
 // its `telling` parts don't has to be in the hidden ones.
 type Access = alone | telling | hidden
 
-// `exhausted` has the spans that the unit was asked about, and had no finer detail for.
-pub fn find(
+// A pair of limits, and the exposure that's been found against them.
+pub data Stake { limits: Limits, found: Exposure }
+
+pub fn stakes(finding: Finding, own: Limits, alarms: [Alarm]) -> List<Stake> {
+  var all: List<Stake> = [Stake { limits: own, found: finding.exposure }]
+  for i, each in alarms {
+    all.push(Stake { limits: each.limits, found: finding.alarms[i].exposure })
+  }
+
+  all
+}
+
+// Returns the doubts whose detail could help to show either that all of the limits were kept or
+// that one was exceeded. `exhausted` has the spans that the unit was asked about, and had no finer
+// detail for.
+pub fn worth_asking(
+  summaries: [Summary],
+  at_stake: [Stake],
+  window: Span,
+  exhausted: [Span],
+  memory: Memory,
+) -> List<Doubt> {
+  open = at_stake.filter(stake => stake.limits.verdict(stake.found) is :unknown).map(stake => {
+    (stake, find(summaries, stake.limits.safe, window, exhausted, memory))
+  })
+
+  can_pass = open.all(((stake, doubts)) => can_be_kept(stake, doubts, summaries, window))
+  open.flat_map(((stake, doubts)) => worth_clearing(doubts, stake, can_pass))
+}
+
+fn find(
   summaries: [Summary],
   safe: Range,
   window: Span,
@@ -110,20 +140,19 @@ fn open_runs(cells: [Cell]) -> List<Int> {
   runs
 }
 
-// Keeps the doubts whose detail could help to show either that the limits were kept or that one was
-// exceeded. If neither can ever be shown, it keeps none.
-pub fn worth_clearing(
-  doubts: [Doubt],
-  summaries: [Summary],
-  found: Exposure,
-  limits: Limits,
-  window: Span,
-) -> List<Doubt> {
-  gain = doubts.sum(doubt => doubt.gain)
+// Whether detail could ever show that these limits were kept.
+fn can_be_kept(stake: Stake, doubts: [Doubt], summaries: [Summary], window: Span) -> Bool {
+  Stake { limits, found } = stake
   best_news = doubts.map(doubt => Tally { span: doubt.span, least: 0, most: doubt.at_best })
-  can_pass = found.total.most - gain <= limits.total
+  found.total.most - doubts.sum(doubt => doubt.gain) <= limits.total
     and exposure.longest_run_given(best_news, summaries, limits.safe, window) <= limits.continuous
-  most_provable = found.total.least + gain
+}
+
+// Keeps the doubts that matter to one pair of limits. If the unit can never pass, that's just those
+// whose detail could help to show that they were exceeded.
+fn worth_clearing(doubts: [Doubt], stake: Stake, can_pass: Bool) -> List<Doubt> {
+  Stake { limits, found } = stake
+  most_provable = found.total.least + doubts.sum(doubt => doubt.gain)
 
   useful = doubts.map(doubt => {
     may_show_excursion = doubt.gain > 0 or doubt.out.least > 0

@@ -1,5 +1,7 @@
-import ./examples { Point, Weather, fridge, length, spans_of, summarize, told }
-import ./histories { History }
+import ./examples {
+  Point, Weather, freeze, fridge, heat, length, spans_of, summarize, told, unlimited,
+}
+import ./histories { Drawn, History, exposures_beyond, tight_limits }
 
 const window = Span { from: 0, to: 400 }
 const limits = Limits { safe: fridge, total: 60, continuous: 30 }
@@ -10,10 +12,10 @@ fn next_span(
   memory: Memory = long_memory,
   allowed: Limits = limits,
   exhausted: [Span] = [],
+  alarms: [Alarm] = [],
 ) -> (Int, Int)? {
-  found = verdict.judge(summaries, allowed, window).exposure
-  doubts = find(summaries, fridge, window, exhausted, memory)
-  useful = worth_clearing(doubts, summaries, found, allowed, window)
+  finding = alarm.judge(summaries, allowed, alarms, window)
+  useful = worth_asking(summaries, stakes(finding, allowed, alarms), window, exhausted, memory)
   most_pressing(useful, window, memory).map(span => (span.from, span.to))
 }
 
@@ -110,6 +112,46 @@ test "while the window is open, it waits until detail is halfway to being overwr
   expect next_span([], Memory { now: 250, size: 500 }) == (0, 250)
 }
 
+// ## Alarms
+
+const brief_heat = Alarm { ..heat, limits: Limits { ..heat.limits, continuous: 150 } }
+
+fn next_for_alarms(summaries: [Summary], memory: Memory = long_memory) -> (Int, Int)? {
+  next_span(summaries, memory, unlimited, alarms: [freeze, brief_heat])
+}
+
+test "it doesn't ask about leaving the safe range where no limit is at stake" {
+  expect next_for_alarms([told(0, 300, 0, 5), told(300, 400, -2, 5)]) == (300, 400)
+  expect next_for_alarms([told(0, 140, 5, 9), told(140, 330, 5, 5), told(330, 400, -2, 5)])
+    == (330, 400)
+}
+
+test "an alarm that can never be settled doesn't stop detail that could show another exceeded" {
+  summaries = [told(0, 200, 5, 9), told(200, 400, -2, 5)]
+  expect next_for_alarms(summaries, Memory { now: 500, size: 320 }) == (200, 400)
+}
+
+test "but it stops detail that could only show that another was kept" {
+  // The missing readings could be found to be scattered, but never to be cold.
+  summaries = [told(0, 200, 5, 9), told(200, 400, 5, 5, missing: 70)]
+  expect next_for_alarms(summaries, Memory { now: 500, size: 300 }) is none
+  expect next_for_alarms([told(0, 200, 5, 5), summaries[1]], Memory { now: 500, size: 300 })
+    == (202, 400)
+}
+
+test "it asks for detail that could only show that one alarm or another was exceeded" {
+  // One of the overwritten minutes 10 and 11 was 12 degrees, and 13 to 32 may all have been warm.
+  warm = Alarm { name: "warm", limits: Limits { ..heat.limits, continuous: 21 } }
+  hot = Alarm {
+    name: "hot",
+    limits: Limits { ..unlimited, safe: alarm.not_above(10), continuous: 10 },
+  }
+
+  summaries = [told(0, 10, 11, 11), told(10, 12, 5, 12), told(12, 13, 9, 9), told(33, 400, 5, 5)]
+  expect next_span(summaries, Memory { now: 500, size: 490 }, unlimited, alarms: [warm, hot])
+    == (13, 33)
+}
+
 // ## Against asking for everything
 
 const short = Span { from: 0, to: length }
@@ -119,6 +161,7 @@ const short = Span { from: 0, to: length }
 fn follow_plan(
   spans: [Span],
   allowed: Limits,
+  alarms: [Alarm],
   first_kept: Point,
   summary_of: fn(Span) -> Summary,
 ) -> (verdict.Verdict, verdict.Verdict, List<Summary>) {
@@ -128,17 +171,16 @@ fn follow_plan(
   for from in first_kept..length { everything.push(summary_of(Span { from, to: from + 1 })) }
 
   for _ in 0..2 * length {
-    finding = verdict.judge(summaries, allowed, short)
+    finding = alarm.judge(summaries, allowed, alarms, short)
     if finding.verdict is not :unknown { break }
-    doubts = find(summaries, fridge, short, [], memory)
-    useful = worth_clearing(doubts, summaries, finding.exposure, allowed, short)
+    useful = worth_asking(summaries, stakes(finding, allowed, alarms), short, [], memory)
     Span { from, to } = most_pressing(useful, short, memory) else break
     middle = (from + to) / 2
     summaries += spans_of([(from, middle), (middle, to)]).map(span => summary_of(span))
   }
 
-  reached = verdict.judge(summaries, allowed, short).verdict
-  (reached, verdict.judge(everything, allowed, short).verdict, summaries)
+  reached = alarm.judge(summaries, allowed, alarms, short).verdict
+  (reached, alarm.judge(everything, allowed, alarms, short).verdict, summaries)
 }
 
 fn overlap_in_part(a: Span, b: Span) -> Bool {
@@ -156,13 +198,22 @@ test "following the plan settles whatever every reading would" (
   spans = spans_of(ends)
   allowed = Limits { safe: fridge, total, continuous }
   (reached, possible, summaries) =
-    follow_plan(spans, allowed, first_kept, span => summarize(history, span))
+    follow_plan(spans, allowed, [], first_kept, span => summarize(history, span))
 
   // Where summaries overlap only in part, a minute that's known to be out of range can still tell
   // which extreme an overwritten one had. The planner doesn't look for such luck.
   may_be_lucky = summaries.any(piece => piece.span.from < first_kept < piece.span.to)
     and spans.any(a => spans.any(b => overlap_in_part(a, b)))
   expect reached == possible or (may_be_lucky and reached is :unknown and possible is :exceeded)
+}
+
+fn period_and_pieces(ends: [(Point, Point)]) -> List<Span> {
+  var spans: List<Span> = [short]
+  for piece in spans_of(ends) {
+    if not spans.any(other => overlap_in_part(piece, other)) { spans.push(piece) }
+  }
+
+  spans
 }
 
 test "it does so without exception for a period and any of its pieces" (
@@ -172,12 +223,26 @@ test "it does so without exception for a period and any of its pieces" (
   continuous: Point,
   first_kept: Point,
 ) {
-  var spans: List<Span> = [short]
-  for piece in spans_of(ends) {
-    if not spans.any(other => overlap_in_part(piece, other)) { spans.push(piece) }
-  }
-
+  spans = period_and_pieces(ends)
   allowed = Limits { safe: fridge, total, continuous }
-  (reached, possible, _) = follow_plan(spans, allowed, first_kept, span => history.summary(span))
+  (reached, possible, _) =
+    follow_plan(spans, allowed, [], first_kept, span => history.summary(span))
+  expect reached == possible
+}
+
+test "and so it does with alarms" (
+  history: History,
+  ends: List<(Point, Point)>,
+  drawn: Drawn,
+  first_kept: Point,
+) {
+  // The limits are drawn near to what every reading that can be had would show.
+  spans = period_and_pieces(ends)
+  minutes = List.filled_by(length - first_kept, i => Span { from: length - i - 1, to: length - i })
+  everything = (spans + minutes).map(span => history.summary(span))
+  allowed = exposures_beyond(drawn.map(each => each.0.range), everything, short)
+  alarms = tight_limits(drawn, allowed).map(each => Alarm { name: "any", limits: each })
+  (reached, possible, _) =
+    follow_plan(spans, unlimited, alarms, first_kept, span => history.summary(span))
   expect reached == possible
 }

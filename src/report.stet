@@ -76,7 +76,7 @@ pub fn of(all: Fleet, listed: [Terms], now: Moment) -> Report {
     every i, terms in listed {
       all.units.get(terms.id) is some(each)
         and result.lines[i].gives(each.finding)
-        and unit.is_up_to_date(each.finding, each.summaries, terms.limits, all.plan.window)
+        and unit.is_up_to_date(each.finding, each.summaries, terms, all.plan.window)
         and every actual: Truth {
           if actual.safe == terms.limits.safe
               and each.summaries.all(told => actual.is_described_by(told)) {

@@ -1,4 +1,5 @@
 // One refrigerator: what it has said, what follows from that, and what to ask it next.
+import ./alarm { Alarm }
 import ./doubt { Doubt, Memory }
 import ./silence { Silence }
 import ./span { Minutes, Span }
@@ -11,7 +12,13 @@ import ./verdict { Finding, Limits }
 const pieces_per_request = 4
 
 // `memory` is how many of its latest minutes the unit keeps.
-pub data Terms { id: Text, customer: Text, limits: Limits, memory: Minutes }
+pub data Terms {
+  id: Text,
+  customer: Text,
+  limits: Limits,
+  memory: Minutes,
+  alarms: List<Alarm> = [],
+}
 
 pub type Pieces = Int where 1 <= it <= pieces_per_request
 
@@ -57,7 +64,7 @@ pub type Unit {
   doubts: List<Doubt> = [],
   delay: Delay? = none,
 }
-  claim is_up_to_date(@finding, @summaries, @terms.limits, @window)
+  claim is_up_to_date(@finding, @summaries, @terms, @window)
   claim every actual: Truth {
     if actual.safe == @terms.limits.safe and @summaries.all(told => actual.is_described_by(told)) {
       @finding.is_true_of(actual, @terms.limits, @window)
@@ -74,17 +81,17 @@ pub type Unit {
 pub spec fn is_up_to_date(
   finding: Finding,
   summaries: [Summary],
-  limits: Limits,
+  terms: Terms,
   window: Span,
 ) -> Bool {
-  latest = verdict.judge(summaries, limits, window)
+  latest = alarm.judge(summaries, terms.limits, terms.alarms, window)
   finding == latest or (latest.is_too_intricate and finding.is_conclusive())
 }
 
 pub fn Unit.new(take terms: Terms, window: Span, now: Moment) -> Unit {
   claim result.terms == old terms and result.window == window and result.summaries.is_empty()
 
-  var unit = Unit { finding: verdict.judge([], terms.limits, window), terms, window }
+  var unit = Unit { finding: alarm.judge([], terms.limits, terms.alarms, window), terms, window }
   unit.reconsider(now)
   unit
 }
@@ -108,7 +115,7 @@ pub fn Unit.hear(edit self, messages: [Message], now: Moment) {
   }
 
   @summaries.append(messages.flat_map(message => message.summaries))
-  latest = verdict.judge(@summaries, @terms.limits, @window)
+  latest = alarm.judge(@summaries, @terms.limits, @terms.alarms, @window)
   if not (latest.is_too_intricate and @finding.is_conclusive()) { @finding = latest }
   if messages.any(message => message.closes(@window)) { @has_last_period = true }
 
@@ -154,8 +161,8 @@ fn Unit.reconsider(edit self, now: Moment) {
   @doubts = []
   if not @finding.is_in_doubt() { return }
   relevant = summary.bearing_on(@window, @summaries)
-  all = doubt.find(relevant, @terms.limits.safe, @window, @exhausted, @memory(now))
-  @doubts = doubt.worth_clearing(all, relevant, @finding.exposure, @terms.limits, @window)
+  stakes = doubt.stakes(@finding, @terms.limits, @terms.alarms)
+  @doubts = doubt.worth_asking(relevant, stakes, @window, @exhausted, @memory(now))
 }
 
 // A reply is overdue after `patience`. That doubles with each one that doesn't come, so a dead unit

@@ -1,5 +1,7 @@
-import ./examples { Point, fridge, length, spans_of, told }
-import ./histories { History, bounds_of, exposures_allowed }
+import ./examples { Point, fridge, length, spans_of, told, unlimited }
+import ./histories {
+  Drawn, History, all_kept, bounds_of, exposures_allowed, exposures_beyond, tight_limits,
+}
 
 const patience = 10m
 const whole = Span { from: 0, to: 400 }
@@ -186,6 +188,31 @@ test "detail is requested only while some history passes and another fails" (
     unit.hear([Message { unit: "a", summaries, reply_to }], now)
     said += summaries
   }
+}
+
+test "that's so however many alarms it has" (
+  history: History,
+  ends: List<(Point, Point)>,
+  drawn: Drawn,
+) {
+  var said = (spans_of(ends.first_items(3)) + [short]).map(span => history.summary(span))
+  ranges = drawn.map(each => each.0.range)
+  watched = tight_limits(drawn, exposures_beyond(ranges, said, short))
+  alarms = watched.map(limits => Alarm { name: "any", limits })
+  terms = Terms { id: "a", customer: "clinic", limits: unlimited, memory: 1000, alarms }
+  var unit = Unit.new(terms, short, at(100))
+  unit.hear([Message { unit: "a", summaries: said }], at(100))
+
+  while unit.ask(100) is some(request) {
+    passes = exposures_beyond(ranges, said, short).map(exposures => all_kept(watched, exposures))
+    expect passes.has(true) and passes.has(false) and unit.ask(100) is none
+
+    summaries = pieces_of(request).map(span => history.summary(span))
+    unit.hear([Message { unit: "a", summaries, reply_to: request.span }], at(100))
+    said += summaries
+  }
+
+  expect unit.finding.is_conclusive() or said.any(each => each.missing > 0)
 }
 
 // These reach a minute into a short history, and allow anything there. They leave too many ways for
