@@ -1,9 +1,12 @@
 // The job file: which units to judge, over what time, by whose limits and with what allowance.
 import json { Json }
+import ./alarm { Alarm }
 import ./span { Minutes, Span, Timestamp }
-import ./summary { Range }
+import ./summary { Celsius, Range }
 import ./unit { Terms }
-import ./verdict { Limits }
+import ./verdict { Limits, no_limit }
+
+const max_alarms = 5
 
 pub data Job { window: Span, allowance: Size, units: List<Terms> }
 
@@ -26,9 +29,52 @@ JobFile is Json
 data Customer {
   name: Text,
   safe_celsius: Range,
-  max_total_minutes: Minutes,
-  max_continuous_minutes: Minutes,
+  max_total_minutes: Minutes?,
+  max_continuous_minutes: Minutes?,
+  alarms: List<AlarmListing> = [],
   units: List<Listing>,
+}
+  where not alarms.is_empty()
+      or (max_total_minutes is not none and max_continuous_minutes is not none),
+    "needs both `max_total_minutes` and `max_continuous_minutes`, unless it has an alarm",
+    alarms.size <= max_alarms, "can have at most five alarms",
+    Set.of(alarms.map(each => each.name)).size == alarms.size, "has two alarms with the same name",
+    alarms.all(each => each.is_beyond(safe_celsius)),
+    "has an alarm whose threshold is inside `safe_celsius`"
+
+Customer is Json { null_is_none = false }
+
+data AlarmListing {
+  name: Id,
+  below_celsius: Celsius?,
+  above_celsius: Celsius?,
+  max_total_minutes: Minutes?,
+  max_continuous_minutes: Minutes?,
+}
+  where (below_celsius is none) != (above_celsius is none),
+    "needs exactly one of `below_celsius` and `above_celsius`",
+    max_total_minutes is not none or max_continuous_minutes is not none,
+    "needs `max_total_minutes`, `max_continuous_minutes` or both"
+
+AlarmListing is Json { null_is_none = false }
+
+fn AlarmListing.range(self) -> Range {
+  if @below_celsius is some(low) { return alarm.not_below(low) }
+  alarm.not_above(@above_celsius else panic("it has one threshold"))
+}
+
+fn AlarmListing.is_beyond(self, safe: Range) -> Bool {
+  @range().has(safe.low) and @range().has(safe.high)
+}
+
+fn AlarmListing.alarm(self) -> Alarm {
+  limits = Limits {
+    safe: @range(),
+    total: @max_total_minutes else no_limit,
+    continuous: @max_continuous_minutes else no_limit,
+  }
+
+  Alarm { name: @name, limits }
 }
 
 data Listing { id: Id, memory_minutes: Minutes }
@@ -47,16 +93,17 @@ pub fn parse(contents: [u8]) -> Job {
 
 fn Customer.terms(self, listing: Listing) -> Terms {
   claim result.id == listing.id and result.limits.safe == @safe_celsius
-  claim result.limits.total == @max_total_minutes
-    and result.limits.continuous == @max_continuous_minutes
+  claim result.limits.total == (@max_total_minutes else no_limit)
+    and result.limits.continuous == (@max_continuous_minutes else no_limit)
 
   limits = Limits {
     safe: @safe_celsius,
-    total: @max_total_minutes,
-    continuous: @max_continuous_minutes,
+    total: @max_total_minutes else no_limit,
+    continuous: @max_continuous_minutes else no_limit,
   }
 
-  Terms { id: listing.id, customer: @name, limits, memory: listing.memory_minutes }
+  alarms = @alarms.map(each => each.alarm())
+  Terms { id: listing.id, customer: @name, limits, memory: listing.memory_minutes, alarms }
 }
 
 fn JobFile.job(self) -> Job {

@@ -35,8 +35,53 @@ test "a mistake is refused, with its place" {
   expect complaint("max_total_minutes", "max_total").contains("max_total")
 }
 
-test "a damaged file is read or refused" (position: u16, new_byte: u8) {
-  var contents = copy sample.bytes
+const own_limits = `"max_total_minutes": 60, "max_continuous_minutes": 30`
+
+const alarms = `"alarms": [{"name": "frost", "below_celsius": 2, "max_total_minutes": 5},`
+  + `{"name": "heat", "above_celsius": 8.5, "max_continuous_minutes": 7}]`
+
+test "each unit gets its customer's alarms, and a limit that's left out is never reached" {
+  job = parse(sample.replace(own_limits, alarms))
+  expect job.units.size == 2
+  for terms in job.units {
+    expect terms.limits.total == no_limit and terms.limits.continuous == no_limit
+    expect terms.alarms == [
+      Alarm {
+        name: "frost",
+        limits: Limits { safe: alarm.not_below(2), total: 5, continuous: no_limit },
+      },
+      Alarm {
+        name: "heat",
+        limits: Limits { safe: alarm.not_above(8.5), total: no_limit, continuous: 7 },
+      },
+    ]
+  }
+}
+
+fn alarm_complaint(before: Str, after: Str) -> Text {
+  complaint(own_limits, alarms.replace(before, after))
+}
+
+test "a mistake in an alarm is refused, with its reason" {
+  expect alarm_complaint(`"below_celsius": 2,`, "").contains("exactly one of")
+  expect alarm_complaint(": 2,", `: 2, "above_celsius": 9,`).contains("exactly one of")
+  expect alarm_complaint(": 2,", `: 2, "above_celsius": null,`).contains("alarms[0].above_celsius")
+  expect alarm_complaint(`, "max_total_minutes": 5`, "").contains("or both")
+  expect alarm_complaint(": 5", ": -1").contains("alarms[0].max_total_minutes")
+  expect alarm_complaint("heat", "").contains("alarms[1].name")
+  expect alarm_complaint("heat", "frost").contains("same name")
+  expect alarm_complaint("8.5", "8.49").contains("`safe_celsius`")
+  expect alarm_complaint(": 2,", ": 9,").contains("`safe_celsius`")
+  expect alarm_complaint("8.5", "8.505").contains("alarms[1].above_celsius")
+  expect complaint(own_limits, `"max_total_minutes": null, ` + alarms).contains("max_total_minutes")
+  expect complaint(own_limits, own_limits + `, "alarms": null`).contains("alarms")
+  expect complaint(`"max_total_minutes": 60,`, "").contains("unless it has an alarm")
+  expect complaint(`"max_continuous_minutes": 30,`, "").contains("unless it has an alarm")
+}
+
+test "a damaged file is read or refused" (position: u16, new_byte: u8, has_alarms: Bool) {
+  var contents =
+    sample.replace(own_limits, if has_alarms { alarms } else { own_limits }).into_bytes()
   contents[Int(position) % contents.size] = new_byte
   _ = parse(contents) catch _ { return }
 }

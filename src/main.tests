@@ -4,7 +4,7 @@ import server/scenarios {
   Behavior, CommandResult, Peers, peer_address, run_command, set_disk_fault, set_peer,
   set_peer_behavior, start_command, wait, write_file,
 }
-import ./site { Fridge, Site, day, job_file, times }
+import ./site { Fridge, Site, customer, day, job_file, job_for, times }
 
 with scenarios
 with Peers = Site.new()
@@ -431,6 +431,196 @@ test "two deaf units don't hold each other back" {
     wait_with_repeats(fridges, 20)
     expect worker.wait_for_exit(2h) == 3 and verdicts(worker.stdout()) == ["no_reply", "no_reply"]
     expect requests_to("deaf") > 4 and requests_to("twin") > 4
+  })
+}
+
+// ## Alarms
+
+const freeze = `{"name":"freeze","below_celsius":-0.5,"max_continuous_minutes":60}`
+const heat = `{"name":"heat","above_celsius":8,"max_continuous_minutes":600}`
+const usual_alarms = "\"alarms\":[{freeze},{heat}]"
+const halves = [(0, 720), (720, day)]
+
+// The units have reported just the spans in `reported`, and the window ends with the last of them.
+fn with_clinic(
+  fridges: [Fridge],
+  terms: Str = usual_alarms,
+  reported: [(Int, Int)] = halves,
+  allowance: Int = 100,
+  scene: fn(),
+) {
+  with_fleet([], scene: () => {
+    Peers.fridges = copy fridges
+    for each in fridges {
+      for (from, to) in reported { Peers.report(each, from, to) }
+    }
+
+    end = reported[reported.size - 1].1
+    write_file("job.json", job_for(customer("Clinic", terms, fridges), allowance, end))
+    scene()
+  })
+}
+
+// Gives the bounds in all, and then in a row.
+fn bounds_in(fields: json.Node) -> Text {
+  ["total_minutes", "continuous_minutes"]
+    .map(name => "{fields.at(name).at("least").int()}-{fields.at(name).at("most").int()}")
+    .join(" ")
+}
+
+fn alarms_in(line: Str) -> List<Text> {
+  fields = json.parse(line)
+  var found = List<Text>()
+  for each in fields.at("alarms").items() {
+    found.push("{each.at("name").text()} {each.at("verdict").text()} {bounds_in(each)}")
+  }
+
+  found
+}
+
+test "a unit that leaves the safe range but sets off no alarm is passed for nothing" {
+  with_clinic([Fridge { id: "a", reads: [(800, 900, -0.5)] }], scene: () => {
+    run = run_command(command())
+    nothing = `"total_minutes":{"least":0,"most":0},"continuous_minutes":{"least":0,"most":0}`
+    expect run.exit_code == 0 and Peers.asked == []
+    expect run.stdout
+      == `{"unit":"a","customer":"Clinic","verdict":"within_limits",`
+        + `"total_minutes":{"least":1,"most":719},"continuous_minutes":{"least":1,"most":719},`
+        + `"pieces_spent":0,"alarms":[{"name":"freeze","verdict":"within_limits",`
+        + nothing
+        + `},{"name":"heat","verdict":"within_limits",`
+        + nothing
+        + "}]}\n"
+  })
+}
+
+test "frost spoils what warmth doesn't, and other alarms use the detail that's been bought" {
+  fridges = [
+    Fridge { id: "warm", reads: [(100, 220, 11.5)] },
+    Fridge { id: "frozen", reads: [(100, 200, -2)] },
+  ]
+  with_clinic(fridges, scene: () => {
+    first = run_command(command())
+    lines = first.stdout.lines()
+    expect first.exit_code == 1 and verdicts(first.stdout) == ["within_limits", "exceeded"]
+    expect alarms_in(lines[0])[1] == "heat within_limits 2-358 1-358"
+    expect alarms_in(lines[1])[0].starts_with("freeze exceeded")
+    expect alarms_in(lines[1])[1] == "heat within_limits 0-0 0-0"
+    expect Peers.asked.filter(((id, _, _)) => id == "warm") == [("warm", 0, 720)]
+    expect Peers.asked.all(((_, _, to)) => to <= 720)
+
+    count = Peers.asked.size
+    raised = customer("Clinic", usual_alarms.replace("600", "700"), fridges)
+    write_file("job.json", job_for(raised, 100, day))
+    expect run_command(command()).stdout == first.stdout and Peers.asked.size == count
+  })
+}
+
+test "a gap in the readings may have been frost" {
+  allowance = each(100, 0)
+  with_clinic([Fridge { id: "a", unrecorded: [(100, 190)] }], allowance: allowance, scene: () => {
+    run = run_command(command())
+    expect run.exit_code == 3
+    expect verdicts(run.stdout)
+      == [if allowance == 0 { "allowance_spent" } else { "no_useful_detail" }]
+    expect alarms_in(run.stdout) == ["freeze unknown 0-90 0-90", "heat within_limits 0-90 0-90"]
+  })
+}
+
+test "a warm spell ends a cold run, but not a run outside the safe range" {
+  (terms, overall, frost): (Text, Str, Str) = match each(0..4) {
+    0 => (usual_alarms, "within_limits", "within_limits")
+    1 => (`"max_continuous_minutes":100,` + usual_alarms, "exceeded", "within_limits")
+    2 => (
+      usual_alarms.replace("60}", `60,"max_total_minutes":80}`),
+      "within_limits",
+      "within_limits",
+    )
+    else => (usual_alarms.replace("60}", `60,"max_total_minutes":79}`), "exceeded", "exceeded")
+  }
+
+  fridge = Fridge { id: "a", reads: [(0, 40, -2), (40, 80, 11.5), (80, 120, -2)] }
+  with_clinic([fridge], terms, [(0, 40), (40, 80), (80, 120), (120, day)], scene: () => {
+    line = run_command(command()).stdout
+    expect verdicts(line) == [overall] and Peers.asked == []
+    expect bounds_in(json.parse(line).root()) == "120-120 120-120"
+    expect alarms_in(line) == ["freeze {frost} 80-80 40-40", "heat within_limits 40-40 40-40"]
+  })
+}
+
+test "nothing is requested for one alarm once another is exceeded" {
+  with_clinic([Fridge { id: "a", reads: [(0, 720, 11.5), (800, 900, -2)] }], scene: () => {
+    line = run_command(command()).stdout
+    expect verdicts(line) == ["exceeded"] and Peers.asked == []
+    expect alarms_in(line) == ["freeze unknown 1-719 1-719", "heat exceeded 720-720 720-720"]
+  })
+}
+
+test "an alarm that's overwritten isn't asked about, and doesn't stop another being exceeded" {
+  fridge = Fridge { id: "a", reads: [(100, 105, 11.5), (1000, 1100, -2)], memory: day + 60 - 700 }
+  with_clinic([fridge], scene: () => {
+    line = run_command(command()).stdout
+    expect verdicts(line) == ["exceeded"] and Peers.asked.all(((_, from, _)) => from >= 720)
+    expect alarms_in(line)[0].starts_with("freeze exceeded")
+    expect alarms_in(line)[1] == "heat unknown 1-719 1-719"
+  })
+}
+
+test "nothing is requested if every history breaks one alarm or the other" {
+  terms = `"alarms":[{"name":"warm","above_celsius":8,"max_continuous_minutes":20},`
+    + `{"name":"hot","above_celsius":10,"max_continuous_minutes":10}]`
+  peak = each(10, 11)
+  fridge = Fridge { id: "a", reads: [(0, 10, 11), (peak, peak + 1, 12), (12, 32, 9)] }
+  with_clinic([fridge], terms, [(0, 10), (10, 12), (12, 32), (32, 60)], scene: () => {
+    run = run_command(command())
+    expect run.exit_code == 1 and verdicts(run.stdout) == ["exceeded"] and Peers.asked == []
+    expect alarms_in(run.stdout) == ["warm unknown 31-31 20-21", "hot unknown 11-11 10-11"]
+  })
+}
+
+fn named_alarms(count: Int) -> Text {
+  "\"alarms\":[{List.filled_by(count, i => heat.replace("heat", "heat{i}")).join(",")}]"
+}
+
+test "a job with a mistake in its alarms is refused before anything is requested" {
+  terms: Text = match each(0..10) {
+    0 => usual_alarms.replace("-0.5", `-0.5,"above_celsius":8`)
+    1 => usual_alarms.replace(`"above_celsius":8,`, "")
+    2 => usual_alarms.replace(`,"max_continuous_minutes":600`, "")
+    3 => usual_alarms.replace("heat", "")
+    4 => usual_alarms.replace(":8,", ":7.99,")
+    5 => usual_alarms.replace("-0.5", "2.01")
+    6 => usual_alarms.replace("600", `600,"max_totl_minutes":5`)
+    7 => usual_alarms.replace("freeze", "heat")
+    8 => named_alarms(6)
+    else => `"alarms":[],"max_continuous_minutes":30`
+  }
+
+  with_clinic([door], terms, scene: () => {
+    run = run_command(command())
+    expect run.exit_code == 2 and run.stdout == "" and Peers.asked == []
+  })
+}
+
+test "a customer may have five alarms, and another may use the same names or have none" {
+  fridges = ["a", "b", "c"].map(id => Fridge { id })
+  with_clinic(fridges, scene: () => {
+    customers = [
+      customer("Clinic", named_alarms(5), fridges[..1]),
+      customer("Pharmacy", named_alarms(1), fridges[1..2]),
+      customer(
+        "School",
+        `"alarms":[],"max_total_minutes":0,"max_continuous_minutes":0`,
+        fridges[2..],
+      ),
+    ]
+
+    write_file("job.json", job_for(customers.join(","), 100, day))
+    run = run_command(command())
+    lines = run.stdout.lines()
+    expect run.exit_code == 0 and alarms_in(lines[0]).size == 5
+    expect alarms_in(lines[1]) == ["heat0 within_limits 0-0 0-0"]
+      and not lines[2].contains("alarms")
   })
 }
 

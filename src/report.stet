@@ -14,7 +14,10 @@ data Line {
   total_minutes: Bounds,
   continuous_minutes: Bounds,
   pieces_spent: Int,
+  alarms: List<AlarmLine>?,
 }
+
+data AlarmLine { name: Text, verdict: Verdict, total_minutes: Bounds, continuous_minutes: Bounds }
 
 Line is Json
 
@@ -54,6 +57,13 @@ spec fn Line.gives(self, finding: Finding) -> Bool {
 fn line_for(all: Fleet, each: Unit, is_held_back: Bool, now: Moment) -> Line {
   claim result.unit == each.terms.id and result.gives(each.finding)
 
+  alarms = each.finding.alarms.map(found => AlarmLine {
+    name: found.name,
+    verdict: found.verdict,
+    total_minutes: found.exposure.total,
+    continuous_minutes: found.exposure.continuous,
+  })
+
   Line {
     unit: each.terms.id,
     customer: each.terms.customer,
@@ -62,6 +72,7 @@ fn line_for(all: Fleet, each: Unit, is_held_back: Bool, now: Moment) -> Line {
     total_minutes: each.finding.exposure.total,
     continuous_minutes: each.finding.exposure.continuous,
     pieces_spent: each.pieces_spent,
+    alarms: if alarms.is_empty() { none } else { alarms },
   }
 }
 

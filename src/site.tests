@@ -3,6 +3,7 @@
 import json
 import time
 import server/scenarios { FakeResponse, PeerRequest, Peers }
+import ./summary { Celsius }
 
 pub const day = 1440
 
@@ -14,10 +15,11 @@ pub fn minute_at(moment: Moment) -> Int { (moment - time_at(0)).seconds() / 60 }
 
 pub fn times(from: Int, to: Int) -> Text { "\"from\":\"{time_at(from)}\",\"to\":\"{time_at(to)}\"" }
 
-// A refrigerator is at 5 degrees, except in the spans where it's at 11.
+// A refrigerator is at 5 degrees, except in the spans where it's at 11 or `reads` something else.
 pub data Fridge {
   id: Text,
   warm: List<(Int, Int)> = [],
+  reads: List<(Int, Int, Celsius)> = [],
   unrecorded: List<(Int, Int)> = [],
   memory: Int = 7 * day,
   asleep: List<(Int, Int)> = [],
@@ -29,10 +31,11 @@ fn covered(spans: [(Int, Int)], minute: Int) -> Bool {
 }
 
 fn Fridge.summary(self, from: Int, to: Int) -> Text {
-  var readings = List<Int>()
+  var readings = List<Celsius>()
   for minute in from..to {
     if not covered(@unrecorded, minute) {
-      readings.push(if covered(@warm, minute) { 11 } else { 5 })
+      usual: Celsius = if covered(@warm, minute) { 11 } else { 5 }
+      readings.push(@reads.first_where(((start, end, _)) => start <= minute < end)?.2 else usual)
     }
   }
 
@@ -52,11 +55,19 @@ pub fn job_file(
   window_end: Int,
   limits: (Int, Int) = (60, 30),
 ) -> Text {
+  terms = "\"max_total_minutes\":{limits.0},\"max_continuous_minutes\":{limits.1}"
+  job_for(customer("clinic", terms, fridges), allowance, window_end)
+}
+
+// `terms` has the fields that give its limits and alarms.
+pub fn customer(name: Str, terms: Str, fridges: [Fridge]) -> Text {
   units = fridges.map(each => "\{\"id\":\"{each.id}\",\"memory_minutes\":{each.memory}}")
-  terms = `"safe_celsius":{"low":2,"high":8},`
-    + "\"max_total_minutes\":{limits.0},\"max_continuous_minutes\":{limits.1}"
-  customer = "\{\"name\":\"clinic\",{terms},\"units\":[{units.join(",")}]}"
-  "\{{times(0, window_end)},\"allowance\":{allowance},\"customers\":[{customer}]}"
+  safe = `"safe_celsius":{"low":2,"high":8}`
+  "\{\"name\":\"{name}\",{safe},{terms},\"units\":[{units.join(",")}]}"
+}
+
+pub fn job_for(customers: Str, allowance: Int, window_end: Int) -> Text {
+  "\{{times(0, window_end)},\"allowance\":{allowance},\"customers\":[{customers}]}"
 }
 
 // A message, and when it reaches the gateway.
