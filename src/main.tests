@@ -506,6 +506,8 @@ test "frost spoils what warmth doesn't, and other alarms use the detail that's b
     expect alarms_in(lines[0])[1] == "heat within_limits 2-358 1-358"
     expect alarms_in(lines[1])[0].starts_with("freeze exceeded")
     expect alarms_in(lines[1])[1] == "heat within_limits 0-0 0-0"
+    expect first.stderr.lines().sorted()
+      == [`"frozen": exceeded, alarm freeze`, `"warm": within_limits`]
     expect Peers.asked.filter(((id, _, _)) => id == "warm") == [("warm", 0, 720)]
     expect Peers.asked.all(((_, _, to)) => to <= 720)
 
@@ -575,6 +577,14 @@ test "nothing is requested if every history breaks one alarm or the other" {
     run = run_command(command())
     expect run.exit_code == 1 and verdicts(run.stdout) == ["exceeded"] and Peers.asked == []
     expect alarms_in(run.stdout) == ["warm unknown 31-31 20-21", "hot unknown 11-11 10-11"]
+    expect run.stderr == "\"a\": exceeded\n"
+  })
+}
+
+test "the log names every alarm that's exceeded, and a name can't forge a line" {
+  fridge = Fridge { id: "a", reads: [(0, 720, 11.5), (720, day, -2)] }
+  with_clinic([fridge], usual_alarms.replace("heat", `too\nhot`), scene: () => {
+    expect run_command(command()).stderr == `"a": exceeded, alarm freeze, alarm "too\x0ahot"` + "\n"
   })
 }
 

@@ -113,7 +113,12 @@ fn announce(id: Str, finding: Finding) {
     link: LogLine = if finding.verdict is :unknown { "because" } else { "though" }
     Log.line("{id}: {finding.verdict.name}, {link} its summaries contradict each other")
   } else {
-    Log.line("{id}: {finding.verdict.name}")
+    var line: LogLine = "{id}: {finding.verdict.name}"
+    for each in finding.alarms {
+      if each.verdict is :exceeded { line.add(", alarm {each.name}") }
+    }
+
+    Log.line(line)
   }
 }
 
