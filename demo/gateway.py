@@ -18,14 +18,26 @@ PAGE = 1000
 
 @dataclass
 class Fridge:
-    """It's at 5 degrees, except where it's warm. Spans are in minutes from the window's start."""
+    """It's at 5 degrees, unless it's warm or cold. Spans are in minutes from the window's start."""
 
     warm: tuple = (0, 0)
+    cold: tuple = (0, 0)
     unrecorded: tuple = (0, 0)
     memory: int = 60 * DAY
     sleep_seconds: float = 0
     reply_seconds: float = 0.05
+    customer: str = "Riverside Clinic"
 
+
+CUSTOMERS = {
+    "Riverside Clinic": {"max_total_minutes": 60, "max_continuous_minutes": 30},
+    "Hilltop Pharmacy": {
+        "alarms": [
+            {"name": "freeze", "below_celsius": -0.5, "max_continuous_minutes": 60},
+            {"name": "heat", "above_celsius": 8, "max_continuous_minutes": 600},
+        ]
+    },
+}
 
 KINDS = {
     "steady": Fridge(),
@@ -35,6 +47,8 @@ KINDS = {
     "slow": Fridge(warm=(0, 400), reply_seconds=1.5),
     "sensor-gap": Fridge(unrecorded=(300, 400)),
     "forgetful": Fridge(warm=(100, 105), memory=120),
+    "warm-spell": Fridge(warm=(100, 220), customer="Hilltop Pharmacy"),
+    "frozen": Fridge(cold=(100, 200), customer="Hilltop Pharmacy"),
 }
 
 
@@ -53,8 +67,10 @@ class Site:
         self.start = int(self.began // 60) - 60 - self.length
         self.fridges = {
             name if copies == 1 else f"{name}-{n}": fridge
+            for customer in CUSTOMERS
             for n in range(copies)
             for name, fridge in KINDS.items()
+            if fridge.customer == customer
         }
         self.pieces_sent = 0
         self.lock = threading.Lock()
@@ -73,7 +89,9 @@ class Site:
     def summary(self, fridge, span):
         missing = size(overlap(span, fridge.unrecorded))
         warm = size(overlap(span, fridge.warm))
-        readings = [5.0] * (size(span) > missing + warm) + [11.5] * (warm > 0)
+        cold = size(overlap(span, fridge.cold))
+        usual = size(span) - missing - warm - cold
+        readings = [-2.0] * (cold > 0) + [5.0] * (usual > 0) + [11.5] * (warm > 0)
         extremes = {"low": readings[0], "high": readings[-1]} if readings else {}
         return {**self.times(span), **extremes, "missing": missing}
 
@@ -82,14 +100,20 @@ class Site:
         return json.dumps({"unit": unit, "summaries": summaries, **more})
 
     def job(self, allowance):
-        customer = {
-            "name": "Riverside Clinic",
-            "safe_celsius": {"low": 2, "high": 8},
-            "max_total_minutes": 60,
-            "max_continuous_minutes": 30,
-            "units": [{"id": id, "memory_minutes": f.memory} for id, f in self.fridges.items()],
-        }
-        return {**self.times((0, self.length)), "allowance": allowance, "customers": [customer]}
+        customers = [
+            {
+                "name": name,
+                "safe_celsius": {"low": 2, "high": 8},
+                **limits,
+                "units": [
+                    {"id": id, "memory_minutes": fridge.memory}
+                    for id, fridge in self.fridges.items()
+                    if fridge.customer == name
+                ],
+            }
+            for name, limits in CUSTOMERS.items()
+        ]
+        return {**self.times((0, self.length)), "allowance": allowance, "customers": customers}
 
     def page(self, after):
         messages = self.feed[after : after + PAGE]

@@ -40,7 +40,7 @@ data Customer {
     alarms.size <= max_alarms, "can have at most five alarms",
     Set.of(alarms.map(each => each.name)).size == alarms.size, "has two alarms with the same name",
     alarms.all(each => each.is_beyond(safe_celsius)),
-    "has an alarm whose threshold is inside `safe_celsius`"
+    "has an alarm whose threshold isn't at or beyond that end of `safe_celsius`"
 
 Customer is Json { null_is_none = false }
 

@@ -24,6 +24,8 @@ EXPECTED = {
     "slow": "exceeded",
     "sensor-gap": "unknown",
     "forgetful": "unknown",
+    "warm-spell": "within_limits",
+    "frozen": "exceeded",
 }
 
 
@@ -48,9 +50,11 @@ def run_to_end(site, arguments):
     for line in lines:
         assert line["verdict"] == EXPECTED[line["unit"].rstrip("-0123456789")], line
         fridge = site.fridges[line["unit"]]
-        warm, unrecorded = gateway.size(fridge.warm), gateway.size(fridge.unrecorded)
-        for bounds in (line["total_minutes"], line["continuous_minutes"]):
-            assert bounds["least"] <= warm and warm + unrecorded <= bounds["most"], line
+        warm, cold, unrecorded = map(gateway.size, (fridge.warm, fridge.cold, fridge.unrecorded))
+        for found in [line] + line.get("alarms", []):
+            out = {"freeze": cold, "cold": cold, None: warm + cold}.get(found.get("name"), warm)
+            for bounds in (found["total_minutes"], found["continuous_minutes"]):
+                assert bounds["least"] <= out and out + unrecorded <= bounds["most"], line
     return sum(line["pieces_spent"] for line in lines)
 
 
@@ -130,7 +134,7 @@ def reads_the_largest_page_past_its_bad_bytes():
 
 
 def judges_a_large_fleet():
-    """That's 1,001 units, each with a month of summaries at four a day."""
+    """That's 1,287 units, each with a month of summaries at four a day."""
     site = start_site("large", PORT + 1, allowance=20_000, copies=143, days=30, period=360)
     began = time.time()
     charged = run_to_end(site, command("large", PORT + 1))
@@ -149,9 +153,28 @@ def judges_partly_divided_periods():
     print(f"Partly divided, they took {charged} pieces and {time.time() - began:.1f} s")
 
 
+def judges_five_alarms():
+    """Every unit of that fleet has the most alarms. Those that are added change no verdict."""
+    site = gateway.Site(copies=143, days=30, period=360)
+    job = site.job(allowance=30_000)
+    for customer in job["customers"]:
+        alarms = customer.get("alarms", [])
+        limit = {"max_total_minutes": 300, "max_continuous_minutes": 200}
+        more = [{"name": "cold", "below_celsius": 0, **limit}]
+        more += [{"name": f"over-{n}", "above_celsius": n, **limit} for n in range(8, 12)]
+        customer["alarms"] = (alarms + more)[:5]
+    Path("alarms.json").write_text(json.dumps(job))
+    gateway.serve(site, PORT + 5)
+    began = time.time()
+    charged = run_to_end(site, command("alarms", PORT + 5))
+    assert charged == site.pieces_sent, (site.pieces_sent, charged)
+    print(f"With five alarms, they took {charged} pieces and {time.time() - began:.1f} s")
+
+
 explains_itself()
 survives_a_kill()
 drops_a_request_that_is_settled_while_it_is_paid_for()
 reads_the_largest_page_past_its_bad_bytes()
 judges_a_large_fleet()
 judges_partly_divided_periods()
+judges_five_alarms()
