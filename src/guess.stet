@@ -172,6 +172,15 @@ pub fn any_ends(
   missing: Minutes,
   has_costly_ends: Bool,
 ) -> List<Guess> {
+  claim result.all(guess => guess.out == Tally.unknown(place) and guess.range == range)
+  claim every actual: Truth {
+    if reads_in(actual, place, range) and actual.minutes_missing(place.from, place.to) == missing {
+      result.any(
+        guess => guess.is_true_of(actual) and (not has_costly_ends or guess.has_true_ends(actual))
+      )
+    }
+  }
+
   readings = place.size() - missing
   neither = Guess { out: Tally.unknown(place), missing, range, has_low: false, has_high: false }
   if readings == 0 { return [neither] }
@@ -189,6 +198,15 @@ pub fn Guess.is_all_out(self, safe: Range) -> Bool {
 
 // Returns how few of its minutes can have been outside a range.
 pub fn Guess.minutes_out(self, safe: Range) -> Tally {
+  claim result.span == @out.span
+  claim every actual: Truth {
+    if actual.safe == safe
+        and @is_true_of(actual)
+        and (@has_true_ends(actual) or not (@range is some(range) and range.straddles(safe))) {
+      actual.fits(result)
+    }
+  }
+
   least = if @is_all_out(safe) {
     @out.span.size() - @missing
   } else if @range is some(Range { low, high }) {

@@ -68,6 +68,17 @@ fn AlarmListing.is_beyond(self, safe: Range) -> Bool {
 }
 
 fn AlarmListing.alarm(self) -> Alarm {
+  claim result.name == @name
+  claim result.limits.total == (@max_total_minutes else no_limit)
+    and result.limits.continuous == (@max_continuous_minutes else no_limit)
+
+  // A minute counts just if it's strictly beyond the threshold.
+  claim every degrees: Celsius {
+    (degrees < result.limits.safe.low or degrees > result.limits.safe.high)
+      == ((@below_celsius is some(low) and degrees < low)
+        or (@above_celsius is some(high) and degrees > high))
+  }
+
   limits = Limits {
     safe: @range(),
     total: @max_total_minutes else no_limit,
@@ -93,6 +104,8 @@ pub fn parse(contents: [u8]) -> Job {
 
 fn Customer.terms(self, listing: Listing) -> Terms {
   claim result.id == listing.id and result.limits.safe == @safe_celsius
+  claim result.alarms.size == @alarms.size
+    and every i, each in @alarms { result.alarms[i] == each.alarm() }
   claim result.limits.total == (@max_total_minutes else no_limit)
     and result.limits.continuous == (@max_continuous_minutes else no_limit)
 

@@ -4,7 +4,7 @@ import ./fleet { Fleet }
 import ./span { Bounds }
 import ./truth { Truth }
 import ./unit { Terms, Unit }
-import ./verdict { Finding, Verdict }
+import ./verdict { AlarmFinding, Finding, Verdict }
 
 data Line {
   unit: Text,
@@ -52,6 +52,19 @@ spec fn Line.gives(self, finding: Finding) -> Bool {
   @verdict == finding.verdict
     and @total_minutes == finding.exposure.total
     and @continuous_minutes == finding.exposure.continuous
+    and match @alarms {
+      none => finding.alarms.is_empty()
+      some(lines) => lines.size > 0
+        and lines.size == finding.alarms.size
+        and every i, found in finding.alarms { lines[i].gives(found) }
+    }
+}
+
+spec fn AlarmLine.gives(self, found: AlarmFinding) -> Bool {
+  @name == found.name
+    and @verdict == found.verdict
+    and @total_minutes == found.exposure.total
+    and @continuous_minutes == found.exposure.continuous
 }
 
 fn line_for(all: Fleet, each: Unit, is_held_back: Bool, now: Moment) -> Line {
@@ -91,7 +104,7 @@ pub fn of(all: Fleet, listed: [Terms], now: Moment) -> Report {
         and every actual: Truth {
           if actual.safe == terms.limits.safe
               and each.summaries.all(told => actual.is_described_by(told)) {
-            each.finding.is_true_of(actual, terms.limits, all.plan.window)
+            each.finding.is_true_of_unit(actual, terms.limits, terms.alarms, all.plan.window)
           }
         }
     }

@@ -9,6 +9,11 @@ pub data Range { low: Celsius, high: Celsius } where low <= high, "low is above 
 
 pub fn Range.has(self, degrees: Celsius) -> Bool { @low <= degrees <= @high }
 
+// Whether some of these readings are safe and others aren't, or they're out on both sides.
+pub fn Range.straddles(self, safe: Range) -> Bool {
+  not (safe.has(@low) and safe.has(@high)) and not (@high < safe.low or @low > safe.high)
+}
+
 // `extremes` has the lowest and the highest reading, and is none if every reading is missing.
 pub data Summary { span: Span, extremes: Range?, missing: Minutes }
   where can_summarize(extremes, span.size() - missing)

@@ -10,6 +10,30 @@ pub data Sample { degrees: Celsius, is_recorded: Bool }
 // `samples` has an item for each minute since 1970, and `safe` is the customer's range.
 pub data Truth { samples: List<Sample>, safe: Range }
 
+// The same history, held against another range, such as an alarm's.
+pub spec fn Truth.against(self, safe: Range) -> Truth {
+  claim result.safe == safe
+  claim every minute: Int { result.reading(minute) == @reading(minute) }
+  claim every told: Summary { result.is_described_by(told) == @is_described_by(told) }
+  claim every from: Int {
+    every to: Int {
+      result.minutes_missing(from, to) == @minutes_missing(from, to)
+    }
+  } by {
+    misses_the_same(self, safe, from, to)
+  }
+
+  Truth { samples: @samples, safe }
+}
+
+proof fn misses_the_same(actual: Truth, safe: Range, from: Int, to: Int) {
+  decreases to - from
+  claim Truth { samples: actual.samples, safe }.minutes_missing(from, to)
+    == actual.minutes_missing(from, to)
+
+  if from < to { misses_the_same(actual, safe, from, to - 1) }
+}
+
 pub spec fn Truth.is_out(self, minute: Int) -> Bool {
   @samples.get(minute) is some(sample) and not (@safe.low <= sample.degrees <= @safe.high)
 }

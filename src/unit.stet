@@ -67,7 +67,7 @@ pub type Unit {
   claim is_up_to_date(@finding, @summaries, @terms, @window)
   claim every actual: Truth {
     if actual.safe == @terms.limits.safe and @summaries.all(told => actual.is_described_by(told)) {
-      @finding.is_true_of(actual, @terms.limits, @window)
+      @finding.is_true_of_unit(actual, @terms.limits, @terms.alarms, @window)
     }
   }
 

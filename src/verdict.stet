@@ -1,4 +1,5 @@
 // Judges a unit's summaries against its customer's limits.
+import ./alarm { Alarm }
 import ./cell { Cell }
 import ./exposure { Exposure }
 import ./search { Search }
@@ -11,6 +12,13 @@ pub data Limits { safe: Range, total: Minutes, continuous: Minutes }
 
 // No window is longer than this, so it stands for a limit that's left out.
 pub const no_limit: Minutes = span.end_of_time
+
+claim every actual: Truth {
+  every window: Span {
+    actual.minutes_out(window.from, window.to) <= no_limit
+      and actual.longest_run(window.from, window.to) <= no_limit
+  }
+}
 
 pub type Verdict = within_limits | exceeded | unknown
 
@@ -58,6 +66,30 @@ pub spec fn Finding.is_true_of(self, actual: Truth, limits: Limits, window: Span
     and (@verdict is not :exceeded or limits.were_exceeded(actual, window))
 }
 
+// The same for a unit with alarms. It's never passed if it broke any limit, or condemned if it
+// broke none, and each alarm's bounds and verdict are true.
+pub spec fn Finding.is_true_of_unit(
+  self,
+  actual: Truth,
+  own: Limits,
+  alarms: [Alarm],
+  window: Span,
+) -> Bool {
+  broke_any = own.were_exceeded(actual, window) or alarms.any(each => each.went_off(actual, window))
+  @exposure.allows(actual, window)
+    and (@verdict is not :within_limits or not broke_any)
+    and (@verdict is not :exceeded or broke_any)
+    and @alarms.size == alarms.size
+    and every i, each in alarms { @alarms[i].is_true_of(actual, each, window) }
+}
+
+pub spec fn AlarmFinding.is_true_of(self, actual: Truth, given: Alarm, window: Span) -> Bool {
+  @name == given.name
+    and @exposure.allows(actual.against(given.limits.safe), window)
+    and (@verdict is not :within_limits or not given.went_off(actual, window))
+    and (@verdict is not :exceeded or given.went_off(actual, window))
+}
+
 // Nothing that a unit says is believed once it has contradicted itself.
 pub fn judge(
   summaries: [Summary],
@@ -73,6 +105,8 @@ pub fn judge(
   // A verdict that it has reached is never withheld.
   claim if result.is_too_intricate { result.verdict is :unknown and not result.is_contradictory }
 
+  claim result.alarms.is_empty()
+
   // It's true of whatever really happened.
   claim every actual: Truth {
     if actual.safe == limits.safe and summaries.all(told => actual.is_described_by(told)) {
@@ -86,6 +120,12 @@ pub fn judge(
 
 // Returns the finding for a unit that has contradicted itself, which has the whole window in doubt.
 pub fn distrust(limits: Limits, window: Span) -> Finding {
+  claim result.verdict == limits.verdict(result.exposure) and result.alarms.is_empty()
+  claim result.is_contradictory and not result.is_too_intricate
+  claim every actual: Truth {
+    if actual.safe == limits.safe { result.is_true_of(actual, limits, window) }
+  }
+
   anything = exposure.measure([], limits.safe, window)
   Finding { verdict: limits.verdict(anything), exposure: anything, is_contradictory: true }
 }
