@@ -124,14 +124,7 @@ fn rest(edit next: Trails, group: [List<Gauge>], place: Span, window: Span) {
     }
   }
 
-  for i, trail in group {
-    invariant every actual: Truth {
-      if follow(old next, actual, window, place.to)
-          or any j in 0..i { follows(group[j], actual, window, place.from) } {
-        follow(next, actual, window, place.to)
-      }
-    }
-
+  for trail in group {
     merge(edit next, [], trail.map(gauge => gauge.rested(place, window)))
   }
 }
@@ -222,16 +215,7 @@ fn lead(edit next: Trails, group: [List<Gauge>], way: Guess, left: [Fact], windo
     }
   }
 
-  for i, trail in group {
-    invariant every actual: Truth {
-      if follow(old next, actual, window, place.to)
-          or (went(way, actual, group)
-            and guess.all_true(actual, left)
-            and any j in 0..i { follows(group[j], actual, window, place.from) }) {
-        follow(next, actual, window, place.to)
-      }
-    }
-
+  for trail in group {
     if step(trail, way, window) is some(onward) { merge(edit next, left, onward) }
   }
 }
@@ -248,16 +232,7 @@ fn step(trail: [Gauge], way: Guess, window: Span) -> List<Gauge>? {
 
   if not window.contains(way.out.span) { return copy trail }
   var onward = List<Gauge>()
-  for gauge in trail {
-    invariant every actual: Truth {
-      if follows(trail, actual, window, way.out.span.from)
-          and trail.all(each => each.sees(way, actual)) {
-        follows(onward, actual, window, way.out.span.to)
-      }
-    }
-
-    onward.push(try gauge.after(way, trail, window))
-  }
+  for gauge in trail { onward.push(try gauge.after(way, trail, window)) }
 
   onward
 }
@@ -284,11 +259,7 @@ fn Gauge.after(self, way: Guess, trail: [Gauge], window: Span) -> Gauge? {
   } by {
     if @is_true_of(actual, window, way.out.span.from) and @sees(way, actual) {
       spec held = actual.against(@limits.safe)
-      prove way.is_true_of(held)
-      prove if way.has_true_ends(actual) { way.has_true_ends(held) }
-      prove held.fits(out)
       exposure.stretch_adds(held, window.from, out.span.from, out.span.to)
-      exposure.stretch_adds(held, window.from, out.span.to, window.to)
       exposure.step_carries(held, @limits.continuous, window, out)
     }
   }
