@@ -218,7 +218,7 @@ test "that's so however many alarms it has" (
 // These reach a minute into a short history, and allow anything there. They leave too many ways for
 // any search to try.
 const tangle = [
-  told(length - 1, 40_000_000, 0, 12, missing: 20_000_000),
+  told(length - 1, 40_000_000, -2, 12, missing: 20_000_000),
   told(20_000_000, 20_000_001, 5, 5),
 ]
 
