@@ -1,7 +1,8 @@
 # Notes
 
 ## Open questions about the spec
-None.
+- Should a summary with missing readings vouch for `safe_until`? The ticket asks only that its `low` and `high` are safe, but rule 2 outranks that. So one missing reading stops `safe_until` at the start of its period, unless complete pieces reach further.
+- What should `safe_until` be if a unit's summaries are too intricate to search for a contradiction? Today it's as far as they vouch, unless the run has found one. That's the one exception to rule 12: a run that found a contradiction before the summaries became intricate gives `from`, and one that reads them all at once may not. Giving `from` whenever the search gives up would end that, but honest units would lose their time too.
 
 ## Rules that must always hold
 1. The true minutes out of range, in total and in a row, lie between the bounds that I'm given. So do the true minutes beyond each alarm's threshold.
@@ -14,6 +15,8 @@ None.
 8. A unit is judged on every summary that it sent that can tell about the window, and on no other unit's.
 9. Exit code 0 means that every unit in the job has a line in the report, and is within limits.
 10. A malformed message never counts as a reading, and never keeps the others on a readable page from being heard.
+11. Every minute from the window's start up to `safe_until` had a reading, and it was in the safe range. For an alarm's `safe_until`, it wasn't beyond the threshold.
+12. The same summaries give the same `safe_until`, in whatever order they arrive and however often they repeat.
 
 ## Other rules that a user would notice
 - Units are reached through one HTTP gateway, which keeps their messages and has no sign-in.
@@ -25,6 +28,8 @@ None.
 - Each alarm has its own bounds and verdict, as tight as the safe range would get from the same summaries.
 - A limit or a threshold that isn't wanted has to be left out, and `null` is refused. Alarms' names are compared exactly, so `heat` and `Heat` are two.
 - A unit that contradicts itself becomes unknown, with the whole window in doubt for the safe range and for every alarm, even if it had been found to exceed its limits. The earlier verdict stays in the log. In a window too short for any limit to be exceeded, it's still within limits.
+- Each summary vouches for `safe_until` by itself. One with missing readings vouches for none of its span, even if others show where the gap was, or that it was outside the window.
+- `safe_until` comes from all the summaries that were heard by the end of the run, even if the verdict and the bounds were kept from earlier. A unit that contradicts itself gets `from` even if it's within limits.
 - A request is for 4 pieces, or one for each minute of a shorter span. A unit is asked one thing at a time, and up to 8 requests are sent at once.
 - Detail stops as soon as the unit's verdict is certain, so the reported bounds may still be far apart, and an alarm may still be unknown.
 - Detail is bought only where it could help to settle the unit's verdict, so never for leaving the safe range when no limit is at stake. Once one limit can never be shown to be kept, it's bought only where it could show that a limit was exceeded.
