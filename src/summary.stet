@@ -1,5 +1,5 @@
 // What a unit says about a span of time. A routine report and a piece of detail have the same form.
-import ./span { Minutes, Span, Tally }
+import ./span { Minute, Minutes, Span, Tally }
 import ./truth { Truth }
 
 pub type Celsius = Decimal(2)
@@ -70,4 +70,20 @@ pub fn Summary.minutes_out(self, safe: Range) -> Tally {
   }
 
   Tally { span: @span, least, most }
+}
+
+// Whether it shows that every minute of its span was safe. One with no reading may not have been.
+fn Summary.vouches(self, safe: Range) -> Bool { @missing == 0 and not @has_reading_outside(safe) }
+
+// Returns how far the summaries vouch for the window from its start, without a break.
+pub fn safe_until(summaries: [Summary], safe: Range, window: Span) -> Minute {
+  var spans = summaries.filter(told => told.vouches(safe)).map(told => told.span)
+  spans.sort_by_int(span => span.from)
+
+  var reach = window.from
+  for span in spans {
+    if span.from <= reach < span.to { reach = span.to }
+  }
+
+  min(reach, window.to)
 }
