@@ -1,10 +1,11 @@
 // These tests run the real main against the fake gateway in site.tests, on a simulated machine.
 import json
+import time
 import server/scenarios {
   Behavior, CommandResult, Peers, peer_address, run_command, set_disk_fault, set_peer,
   set_peer_behavior, start_command, wait, write_file,
 }
-import ./site { Fridge, Site, customer, day, job_file, job_for, times }
+import ./site { Fridge, Site, customer, day, job_file, job_for, minute_at, times }
 
 with scenarios
 with Peers = Site.new()
@@ -33,11 +34,11 @@ test "summaries alone settle a steady unit and a broken one" {
       exit_code: 1,
       stdout: `{"unit":"steady","customer":"clinic","verdict":"within_limits",`
         + `"total_minutes":{"least":0,"most":0},"continuous_minutes":{"least":0,"most":0},`
-        + `"pieces_spent":0}`
+        + `"safe_until":"2027-03-01T08:00:00Z","pieces_spent":0}`
         + "\n"
         + `{"unit":"broken","customer":"clinic","verdict":"exceeded",`
         + `"total_minutes":{"least":720,"most":720},"continuous_minutes":{"least":720,"most":720},`
-        + `"pieces_spent":0}`
+        + `"safe_until":"2027-02-28T20:00:00Z","pieces_spent":0}`
         + "\n",
       stderr: "\"steady\": within_limits\n\"broken\": exceeded\n",
     }
@@ -486,6 +487,7 @@ test "a unit that leaves the safe range but sets off no alarm is passed for noth
     expect run.stdout
       == `{"unit":"a","customer":"Clinic","verdict":"within_limits",`
         + `"total_minutes":{"least":1,"most":719},"continuous_minutes":{"least":1,"most":719},`
+        + `"safe_until":"2027-02-28T20:00:00Z",`
         + `"pieces_spent":0,"alarms":[{"name":"freeze","verdict":"within_limits",`
         + nothing
         + `},{"name":"heat","verdict":"within_limits",`
@@ -634,6 +636,103 @@ test "a customer may have five alarms, and another may use the same names or hav
   })
 }
 
+// ## Until when a unit was safe
+
+const usual_limits = `"max_total_minutes":60,"max_continuous_minutes":30`
+
+fn safe_minute(fields: json.Node) -> Int {
+  minute_at(time.parse(fields.at("safe_until").text()) else panic("it's a time"))
+}
+
+// Gives a line's verdict, the pieces that it took and the minute until which it was safe.
+fn outcome_of(line: Str) -> (Text, Int, Int) {
+  fields = json.parse(line)
+  (fields.at("verdict").text(), fields.at("pieces_spent").int(), safe_minute(fields.root()))
+}
+
+test "a unit that only touches the ends of the range is safe to the end of the window" {
+  with_clinic(
+    [Fridge { id: "a", reads: [(100, 200, 2), (800, 900, 8)] }],
+    usual_limits,
+    scene: () => {
+      expect run_command(command()).stdout
+        == `{"unit":"a","customer":"Clinic","verdict":"within_limits",`
+          + `"total_minutes":{"least":0,"most":0},"continuous_minutes":{"least":0,"most":0},`
+          + `"safe_until":"2027-03-01T08:00:00Z","pieces_spent":0}`
+          + "\n"
+      expect Peers.asked == []
+    },
+  )
+}
+
+test "the detail that settled the verdict shows how long the unit was safe" {
+  allowance = each(100, 0)
+  with_clinic(
+    [Fridge { id: "a", reads: [(700, 750, 11.5)] }],
+    usual_limits,
+    halves,
+    allowance,
+    () => {
+      outcome = outcome_of(run_command(command()).stdout)
+      expect outcome == if allowance == 0 { ("unknown", 0, 0) } else { ("exceeded", 24, 697) }
+      expect Peers.asked.has(("a", 675, 720)) == (allowance > 0)
+    },
+  )
+}
+
+test "a short excursion ends it, though the unit is within limits" {
+  allowance = each(100, 0)
+  with_clinic(
+    [Fridge { id: "a", reads: [(1000, 1005, 11.5)] }],
+    usual_limits,
+    halves,
+    allowance,
+    () => {
+      line = run_command(command()).stdout
+      expect outcome_of(line)
+        == if allowance == 0 { ("unknown", 0, 720) } else { ("within_limits", 12, 990) }
+
+      count = Peers.asked.size
+      expect run_command(command()).stdout == line and Peers.asked.size == count
+    },
+  )
+}
+
+test "summaries that overlap vouch together, in whatever order they arrive" (ranks: [u8; 5]) {
+  fridge = Fridge { id: "a", reads: [(900, 1000, 11.5)] }
+  reported = [(0, day), (300, 800), (0, 400), (820, 880), (0, 400)]
+  with_fleet([], scene: () => {
+    for i in List.filled_by(5, i => i).sorted_by(i => ranks[i]) {
+      Peers.report(fridge, reported[i].0, reported[i].1)
+    }
+
+    write_file("job.json", job_file([fridge], 0, day))
+    expect outcome_of(run_command(command()).stdout) == ("unknown", 0, 800)
+  })
+}
+
+test "it stays inside a window that begins and ends within periods" {
+  is_warm = each(false, true)
+  fridge = Fridge { id: "a", reads: if is_warm { [(50, 60, 11.5)] } else { [] } }
+  with_fleet([fridge], scene: () => {
+    write_file("job.json", job_file([fridge], 0, day).replace(times(0, day), times(100, 1340)))
+    expect outcome_of(run_command(command()).stdout).2 == if is_warm { 100 } else { 1340 }
+  })
+}
+
+test "a gap in the readings ends it, and nothing is bought to find the gap" {
+  with_fleet([Fridge { id: "a", unrecorded: [(1000, 1001)] }], scene: () => {
+    expect outcome_of(run_command(command()).stdout) == ("within_limits", 0, 720)
+  })
+}
+
+test "a unit that contradicts itself was never known to be safe, even if it's within limits" {
+  with_fleet([Fridge { id: "a" }], window_end: 30, scene: () => {
+    Peers.report(Fridge { id: "a", warm: [(10, 15)] }, 0, 20)
+    expect outcome_of(run_command(command()).stdout) == ("within_limits", 0, 0)
+  })
+}
+
 // ## Restarts and failures
 
 test "a second run pays for nothing twice, and goes on if the allowance is raised" {
@@ -761,6 +860,8 @@ test "the report holds the truth, and is certain if every reading can be had" (
     expect worker.wait_for_exit(100h) is not none
     line = json.parse(worker.stdout())
     (in_all, in_a_row) = (line.at("total_minutes"), line.at("continuous_minutes"))
+
+    expect (fridge.warm + unrecorded).all(((from, _)) => safe_minute(line.root()) <= from)
 
     // The minutes with no reading may have been as they seem, or all out of range.
     for (total, longest) in [exposure_in(fridge.warm), exposure_in(fridge.warm + unrecorded)] {

@@ -1,7 +1,8 @@
 // The final report, which has a line of JSON for each unit.
 import json { Json }
+import time
 import ./fleet { Fleet }
-import ./span { Bounds }
+import ./span { Bounds, Minute }
 import ./truth { Truth }
 import ./unit { Terms, Unit }
 import ./verdict { AlarmFinding, Finding, Verdict }
@@ -13,6 +14,7 @@ data Line {
   reason: Reason?,
   total_minutes: Bounds,
   continuous_minutes: Bounds,
+  safe_until: time.Timestamp,
   pieces_spent: Int,
   alarms: List<AlarmLine>?,
 }
@@ -20,6 +22,9 @@ data Line {
 data AlarmLine { name: Text, verdict: Verdict, total_minutes: Bounds, continuous_minutes: Bounds }
 
 Line is Json
+
+// A Moment would be written with milliseconds.
+fn timestamp(minute: Minute) -> time.Timestamp { time.Timestamp.of(span.start_of(minute)) }
 
 // Why a verdict is unknown.
 type Reason =
@@ -84,6 +89,7 @@ fn line_for(all: Fleet, each: Unit, is_held_back: Bool, now: Moment) -> Line {
     reason: reason(all, each, is_held_back, now),
     total_minutes: each.finding.exposure.total,
     continuous_minutes: each.finding.exposure.continuous,
+    safe_until: timestamp(each.safe_until(each.terms.limits.safe)),
     pieces_spent: each.pieces_spent,
     alarms: if alarms.is_empty() { none } else { alarms },
   }

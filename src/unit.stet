@@ -2,8 +2,8 @@
 import ./alarm { Alarm }
 import ./doubt { Doubt, Memory }
 import ./silence { Silence }
-import ./span { Minutes, Span }
-import ./summary { Summary }
+import ./span { Minute, Minutes, Span }
+import ./summary { Range, Summary }
 import ./truth { Truth }
 import ./verdict { Finding, Limits }
 
@@ -98,6 +98,13 @@ pub fn Unit.new(take terms: Terms, window: Span, now: Moment) -> Unit {
 
 pub fn Unit.memory(self, now: Moment) -> Memory {
   Memory { now: span.minute_of(now), size: @terms.memory }
+}
+
+// Returns the time up to which it's known to have stayed in a range. That isn't part of the
+// finding, which may have been kept from before its latest summaries.
+pub fn Unit.safe_until(self, safe: Range) -> Minute {
+  if @finding.is_contradictory { return @window.from }
+  summary.safe_until(@summaries, safe, @window)
 }
 
 // A reply is used however late it is, and whether or not it's still awaited.

@@ -256,6 +256,33 @@ test "a unit that's too intricate is judged afresh when it's heard from" {
   expect unit.finding.verdict is :exceeded
 }
 
+test "summaries still vouch for a unit that's too intricate, or whose verdict is kept from before" {
+  // Only a search shows that the last four minutes can't all be missing.
+  settling = [told(0, length, 5, 5, missing: 4), told(1, 4, 5, 5, missing: 2), told(4, 5, 5, 5)]
+  limits = Limits { safe: fridge, total: 9, continuous: 3 }
+  var unit = Unit.new(Terms { id: "a", customer: "clinic", limits, memory: 105 }, short, at(100))
+  is_settled_first = each(false, true)
+  if is_settled_first {
+    unit.hear([Message { unit: "a", summaries: settling }], at(100))
+  }
+
+  unit.hear([Message { unit: "a", summaries: settling[..] + tangle + [told(0, 1, 5, 5)] }], at(100))
+
+  expect alarm.judge(unit.summaries, limits, [], short).is_too_intricate
+  expect unit.finding.is_conclusive() == is_settled_first and unit.safe_until(fridge) == 1
+}
+
+test "a contradiction that's been found keeps it at the window's start, however intricate it gets" {
+  limits = Limits { safe: fridge, total: 3, continuous: 2 }
+  var unit = Unit.new(Terms { id: "a", customer: "clinic", limits, memory: 105 }, short, at(100))
+
+  // The pieces leave one minute for both of the period's extremes.
+  lies = [told(0, 8, 3, 7), told(0, 3, 4, 5), told(4, 8, 4, 5)]
+  unit.hear([Message { unit: "a", summaries: lies }], at(100))
+  unit.hear([Message { unit: "a", summaries: tangle }], at(100))
+  expect unit.finding.is_contradictory and unit.safe_until(fridge) == 0
+}
+
 test "its bounds are exact for all that it has said, in the window or not" (
   history: History,
   ends: List<(Point, Point)>,
