@@ -482,7 +482,8 @@ fn alarms_in(line: Str) -> List<Text> {
 test "a unit that leaves the safe range but sets off no alarm is passed for nothing" {
   with_clinic([Fridge { id: "a", reads: [(800, 900, -0.5)] }], scene: () => {
     run = run_command(command())
-    nothing = `"total_minutes":{"least":0,"most":0},"continuous_minutes":{"least":0,"most":0}`
+    nothing = `"total_minutes":{"least":0,"most":0},"continuous_minutes":{"least":0,"most":0},`
+      + `"safe_until":"2027-03-01T08:00:00Z"`
     expect run.exit_code == 0 and Peers.asked == []
     expect run.stdout
       == `{"unit":"a","customer":"Clinic","verdict":"within_limits",`
@@ -730,6 +731,34 @@ test "a unit that contradicts itself was never known to be safe, even if it's wi
   with_fleet([Fridge { id: "a" }], window_end: 30, scene: () => {
     Peers.report(Fridge { id: "a", warm: [(10, 15)] }, 0, 20)
     expect outcome_of(run_command(command()).stdout) == ("within_limits", 0, 0)
+  })
+}
+
+// Gives the line's own minute, and then each alarm's.
+fn safe_minutes(line: Str) -> List<Int> {
+  fields = json.parse(line)
+  [safe_minute(fields.root())] + fields.at("alarms").items().map(each => safe_minute(each))
+}
+
+test "each alarm has its own time, by its own threshold" {
+  with_clinic([Fridge { id: "a", reads: [(200, 320, 11.5), (1000, 1100, -2)] }], scene: () => {
+    line = run_command(command()).stdout
+    expect outcome_of(line) == ("exceeded", 20, 180) and safe_minutes(line) == [180, 990, 180]
+  })
+}
+
+test "a gap in the readings ends every alarm's time too" {
+  with_clinic([Fridge { id: "a", unrecorded: [(1000, 1001)] }], scene: () => {
+    expect safe_minutes(run_command(command()).stdout) == [720, 720, 720]
+  })
+}
+
+test "a contradiction leaves no time even for an alarm that it isn't about" {
+  with_clinic([Fridge { id: "a" }], reported: [(0, day)], scene: () => {
+    Peers.report(Fridge { id: "a", reads: [(800, 900, 11.5)] }, 800, 900)
+    line = run_command(command()).stdout
+    expect outcome_of(line) == ("unknown", 0, 0) and verdicts(line) == ["contradictory"]
+    expect safe_minutes(line) == [0, 0, 0]
   })
 }
 

@@ -19,7 +19,13 @@ data Line {
   alarms: List<AlarmLine>?,
 }
 
-data AlarmLine { name: Text, verdict: Verdict, total_minutes: Bounds, continuous_minutes: Bounds }
+data AlarmLine {
+  name: Text,
+  verdict: Verdict,
+  total_minutes: Bounds,
+  continuous_minutes: Bounds,
+  safe_until: time.Timestamp,
+}
 
 Line is Json
 
@@ -75,11 +81,15 @@ spec fn AlarmLine.gives(self, found: AlarmFinding) -> Bool {
 fn line_for(all: Fleet, each: Unit, is_held_back: Bool, now: Moment) -> Line {
   claim result.unit == each.terms.id and result.gives(each.finding)
 
-  alarms = each.finding.alarms.map(found => AlarmLine {
-    name: found.name,
-    verdict: found.verdict,
-    total_minutes: found.exposure.total,
-    continuous_minutes: found.exposure.continuous,
+  alarms = List.filled_by(each.finding.alarms.size, i => {
+    found = each.finding.alarms[i]
+    AlarmLine {
+      name: found.name,
+      verdict: found.verdict,
+      total_minutes: found.exposure.total,
+      continuous_minutes: found.exposure.continuous,
+      safe_until: timestamp(each.safe_until(each.terms.alarms[i].limits.safe)),
+    }
   })
 
   Line {
