@@ -30,7 +30,12 @@ data AlarmLine {
 Line is Json
 
 // A Moment would be written with milliseconds.
-fn timestamp(minute: Minute) -> time.Timestamp { time.Timestamp.of(span.start_of(minute)) }
+fn timestamp(minute: Minute) -> time.Timestamp {
+  // A job whose window ends any later is refused.
+  claim if minute < span.end_of_time { result.moment().micros() == minute * 60_000_000 }
+
+  time.Timestamp.of(span.start_of(minute))
+}
 
 // Why a verdict is unknown.
 type Reason =
@@ -78,8 +83,19 @@ spec fn AlarmLine.gives(self, found: AlarmFinding) -> Bool {
     and @continuous_minutes == found.exposure.continuous
 }
 
+// Whether the line and each of its alarms has the unit's time for its own range.
+spec fn Line.gives_times_of(self, each: Unit) -> Bool {
+  @safe_until == timestamp(each.safe_until(each.terms.limits.safe))
+    and (@alarms is none
+      or (@alarms is some(lines) and every i, line in lines {
+        each.terms.alarms.get(i) is some(given)
+          and line.safe_until == timestamp(each.safe_until(given.limits.safe))
+      }))
+}
+
 fn line_for(all: Fleet, each: Unit, is_held_back: Bool, now: Moment) -> Line {
   claim result.unit == each.terms.id and result.gives(each.finding)
+  claim result.gives_times_of(each)
 
   alarms = List.filled_by(each.finding.alarms.size, i => {
     found = each.finding.alarms[i]
@@ -116,6 +132,7 @@ pub fn of(all: Fleet, listed: [Terms], now: Moment) -> Report {
     every i, terms in listed {
       all.units.get(terms.id) is some(each)
         and result.lines[i].gives(each.finding)
+        and result.lines[i].gives_times_of(each)
         and unit.is_up_to_date(each.finding, each.summaries, terms, all.plan.window)
         and every actual: Truth {
           if actual.safe == terms.limits.safe

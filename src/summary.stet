@@ -73,17 +73,54 @@ pub fn Summary.minutes_out(self, safe: Range) -> Tally {
 }
 
 // Whether it shows that every minute of its span was safe. One with no reading may not have been.
-fn Summary.vouches(self, safe: Range) -> Bool { @missing == 0 and not @has_reading_outside(safe) }
+fn Summary.vouches(self, safe: Range) -> Bool {
+  claim result
+    == (@missing == 0
+      and @extremes is some(range)
+      and safe.low <= range.low
+      and range.high <= safe.high)
+  claim every actual: Truth {
+    if result and actual.is_described_by(self) { actual.stayed_in(safe, @span.from, @span.to) }
+  }
+
+  @missing == 0 and not @has_reading_outside(safe)
+}
+
+spec fn is_vouched_for(minute: Int, summaries: [Summary], safe: Range) -> Bool {
+  any told in summaries {
+    told.vouches(safe) and told.span.from <= minute < told.span.to
+  }
+}
 
 // Returns how far the summaries vouch for the window from its start, without a break.
 pub fn safe_until(summaries: [Summary], safe: Range, window: Span) -> Minute {
+  claim window.from <= result <= window.to
+  claim every minute in window.from..result { is_vouched_for(minute, summaries, safe) }
+  claim result == window.to or not is_vouched_for(result, summaries, safe)
+
+  // Nobody who was given vaccine before then needs to be recalled.
+  claim every actual: Truth {
+    if summaries.all(told => actual.is_described_by(told)) {
+      actual.stayed_in(safe, window.from, result)
+    }
+  }
+
   var spans = summaries.filter(told => told.vouches(safe)).map(told => told.span)
   spans.sort_by_int(span => span.from)
 
   var reach = window.from
-  for span in spans {
+  for i, span in spans {
+    invariant window.from <= reach
+    invariant every minute in window.from..reach { is_vouched_for(minute, summaries, safe) }
+    invariant (every j in 0..i { spans[j].to <= reach or reach < spans[j].from })
+
     if span.from <= reach < span.to { reach = span.to }
   }
 
   min(reach, window.to)
+}
+
+pub proof fn order_and_repeats_are_ignored(a: [Summary], b: [Summary], safe: Range, window: Span) {
+  require a.all(told => b.has(told)) and b.all(told => a.has(told))
+  claim safe_until(a, safe, window) == safe_until(b, safe, window)
 }

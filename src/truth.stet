@@ -83,6 +83,13 @@ pub spec fn Truth.reads_only(self, span: Span, range: Range) -> Bool {
   }
 }
 
+// Whether each of these minutes has a reading, and it's in the range.
+pub spec fn Truth.stayed_in(self, range: Range, from: Int, to: Int) -> Bool {
+  every minute in from..to {
+    @reading(minute) is some(degrees) and range.low <= degrees <= range.high
+  }
+}
+
 pub spec fn Truth.bears_out(self, fact: Fact) -> Bool {
   match fact.says {
     :missing(count) => @minutes_missing(fact.span.from, fact.span.to) == count

@@ -103,6 +103,20 @@ pub fn Unit.memory(self, now: Moment) -> Memory {
 // Returns the time up to which it's known to have stayed in a range. That isn't part of the
 // finding, which may have been kept from before its latest summaries.
 pub fn Unit.safe_until(self, safe: Range) -> Minute {
+  claim @window.from <= result <= @window.to
+  claim result
+    == if @finding.is_contradictory {
+      @window.from
+    } else {
+      summary.safe_until(@summaries, safe, @window)
+    }
+
+  claim every actual: Truth {
+    if @summaries.all(told => actual.is_described_by(told)) {
+      actual.stayed_in(safe, @window.from, result)
+    }
+  }
+
   if @finding.is_contradictory { return @window.from }
   summary.safe_until(@summaries, safe, @window)
 }
