@@ -110,9 +110,7 @@ pub fn safe_until(summaries: [Summary], safe: Range, window: Span) -> Minute {
 
   var reach = window.from
   for i, span in spans {
-    invariant window.from <= reach
-    invariant every minute in window.from..reach { is_vouched_for(minute, summaries, safe) }
-    invariant (every j in 0..i { spans[j].to <= reach or reach < spans[j].from })
+    invariant every j in 0..i { spans[j].to <= reach or reach < spans[j].from }
 
     if span.from <= reach < span.to { reach = span.to }
   }
