@@ -64,6 +64,7 @@ class Site:
     def __init__(self, copies, days, period):
         self.began = time.time()
         self.length = days * DAY
+        self.period = period
         self.start = int(self.began // 60) - 60 - self.length
         self.fridges = {
             name if copies == 1 else f"{name}-{n}": fridge

@@ -50,11 +50,17 @@ def run_to_end(site, arguments):
     for line in lines:
         assert line["verdict"] == EXPECTED[line["unit"].rstrip("-0123456789")], line
         fridge = site.fridges[line["unit"]]
-        warm, cold, unrecorded = map(gateway.size, (fridge.warm, fridge.cold, fridge.unrecorded))
+        warm, cold, unrecorded = [fridge.warm], [fridge.cold], gateway.size(fridge.unrecorded)
         for found in [line] + line.get("alarms", []):
-            out = {"freeze": cold, "cold": cold, None: warm + cold}.get(found.get("name"), warm)
+            spells = {"freeze": cold, "cold": cold, None: warm + cold}.get(found.get("name"), warm)
+            out = sum(map(gateway.size, spells))
             for bounds in (found["total_minutes"], found["continuous_minutes"]):
                 assert bounds["least"] <= out and out + unrecorded <= bounds["most"], line
+
+            # The routine summaries alone vouch for every period before the trouble.
+            starts = [start for start, end in spells + [fridge.unrecorded] if start < end]
+            trouble = min(starts, default=site.length)
+            assert trouble - trouble % site.period <= site.minute(found["safe_until"]) <= trouble, line
     return sum(line["pieces_spent"] for line in lines)
 
 
