@@ -16,7 +16,7 @@
 9. Exit code 0 means that every unit in the job has a line in the report, and is within limits.
 10. A malformed message never counts as a reading, and never keeps the others on a readable page from being heard.
 11. Every minute from the window's start up to `safe_until` had a reading, and it was in the safe range. For an alarm's `safe_until`, it wasn't beyond the threshold.
-12. The same summaries give the same `safe_until`, in whatever order they arrive and however often they repeat.
+12. The same summaries give the same `safe_until`, in whatever order they arrive and however often they repeat. The second open question has the one exception.
 
 ## Other rules that a user would notice
 - Units are reached through one HTTP gateway, which keeps their messages and has no sign-in.

@@ -276,11 +276,19 @@ test "a contradiction that's been found keeps it at the window's start, however 
   limits = Limits { safe: fridge, total: 3, continuous: 2 }
   var unit = Unit.new(Terms { id: "a", customer: "clinic", limits, memory: 105 }, short, at(100))
 
-  // The pieces leave one minute for both of the period's extremes.
-  lies = [told(0, 8, 3, 7), told(0, 3, 4, 5), told(4, 8, 4, 5)]
-  unit.hear([Message { unit: "a", summaries: lies }], at(100))
-  unit.hear([Message { unit: "a", summaries: tangle }], at(100))
-  expect unit.finding.is_contradictory and unit.safe_until(fridge) == 0
+  // The pieces leave one minute for both of their period's extremes. That's after the tangle, so a
+  // search gives up before it gets there.
+  end = tangle[0].span.to
+  lies = [told(end - 1, end + 7, 3, 7), told(end - 1, end + 2, 4, 5), told(end + 3, end + 7, 4, 5)]
+  unit.hear([Message { unit: "a", summaries: [told(0, 4, 5, 5), tangle[0]] }], at(100))
+  expect unit.safe_until(fridge) == 4
+
+  for summaries in [lies[..], tangle[1..]] {
+    unit.hear([Message { unit: "a", summaries }], at(100))
+    expect unit.finding.is_contradictory and unit.safe_until(fridge) == 0
+  }
+
+  expect alarm.judge(unit.summaries, limits, [], short).is_too_intricate
 }
 
 test "its bounds are exact for all that it has said, in the window or not" (
