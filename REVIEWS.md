@@ -39,3 +39,42 @@ README.md or NOTES.md names each of these. I saw each, and it could hurt a user.
 - About 35,000 drawn units, with gaps, overlaps, lost summaries, short memories, periods across the window's edges and up to three alarms. Each bound and `safe_until` was checked against the true minutes. Apart from bug 3, no unit was left unknown whose memory plainly settled it. A second run sent nothing, and gave the same report.
 - Messages with half a surrogate pair, a repeated name, a huge number or 100,000 levels of nesting. Ids with quotes, a newline or two spellings of é. A gateway under a path. A window from 1970 to 9999. A month of rolling or cumulative summaries.
 - A ledger that's torn, damaged earlier on, a link out of its folder, or can't grow. A second worker through a link to the folder. A restart with the feed gone. A job from a pipe, a full disk for the report or the log, `nohup`, and Ctrl-C before the first page.
+
+## 2027-01-09, a second look, at ef392fc
+Three more bugs, all about the allowance. None gave a wrong bound, `within_limits`, `exceeded` or `safe_until`. I looked where the review above didn't, and didn't try its bugs again.
+
+The cases have the same defaults as above, and `spoiled` is a unit that reads 11.5 in 800-1000. Alone, it's `exceeded` for 8 pieces. Open windows were run through the real `main` on the simulated clock of src/site.tests, and all else is from the built program.
+
+### Bugs, worst first
+
+**1. Other units spend the 16 pieces that are kept for a unit under way, so a spoiled one ends unknown.**
+- Input: the allowance is 40. `doors` reads 9 for two minutes at 50, 230 and so on, every three hours, and replies at once. `spoiled` takes 3 s over each reply. Run with `--poll 50ms`. It's the same on the simulated clock with the default options and replies that take 5 minutes.
+- Right: `spoiled` is `exceeded`, and the exit code is 1. Both are started at once, and NOTES.md says "16 pieces are kept for each unit that's under way". Its reply is never overdue, so it never loses that share.
+- Seen: `doors` takes 36 pieces, and `spoiled` gets 4. Both are `unknown`, `allowance_spent`, and the exit code is 3.
+- Units that have lost their own shares do it too. With an allowance of 100 and `--patience 1s`, six units read 11.5 in 100-150 and never reply. `spoiled` answers its first request, and then sleeps until 13 s into a `--wait` of 20 s. The six take 96 pieces, 48 of them while it sleeps, and it ends `allowance_spent` with 4.
+
+**2. Ctrl-C or SIGTERM charges for requests that were never sent.**
+- Input: 500 units like `spoiled`, and an allowance of 100,000. Send SIGTERM once the gateway has had 100 requests.
+- Right: `pieces_spent` adds up to what the gateway was asked for. NOTES.md says "A request costs nothing if it wasn't sent".
+- Seen: in each of 20 runs, it added up to between 4 and 20 pieces more.
+- A sure input: six such units, and a shared `flock` on ledger.jsonl from the first poll, as a backup might take. Send SIGINT a second later, and unlock it a second after that. The gateway gets no request at all, but 24 pieces are charged, and all six are `no_reply`. A second run with `--wait 20s` still has them as spent, and asks nothing, since it's waiting for those replies.
+
+**3. A 4xx is paid for if its body is cut short.**
+- Input: the gateway answers each request for `spoiled` with 409 or 429, and closes the connection before its `content-length` is reached. Run with `--wait 2s --patience 500ms`.
+- Right: nothing is spent. NOTES.md says that a request costs nothing if it "got a 4xx".
+- Seen: the log has `a request wasn't confirmed: "responded with 409, but …"`. Three tries cost 12 pieces, and the reason is `no_reply`.
+
+### For the owner to decide
+NOTES.md gives each of these as a rule. I saw each, and it could hurt a user.
+1. **Should healthy units be asked for what their next routine summary will bring for nothing?** In an open window of three days, ten units with 1,200 minutes of memory read 5 throughout, and spent all 100 pieces on periods that hadn't ended. One that spoiled on the third day got none, and ended `allowance_spent`. After a window had closed, 25 healthy units whose last summaries were still to come did the same to `spoiled`, which was asleep for the first few seconds.
+2. **Should detail wait for the older half of the memory of a unit that's seldom awake?** One with 1,800 minutes of memory woke for an hour at the end of each day, and read 11 in 2200-2400. In a window of three days, it wasn't asked while it was awake at 2880, and had overwritten the excursion by the next time. It ended `no_useful_detail`, with 996 of 1,000 pieces left. In a window of two days it's `exceeded`.
+3. **Should a unit that the gateway doesn't know keep another held back for good?** `spoiled` lost its first four requests, and then recovered and sent a routine summary. The job also listed a unit that never reported and always got 404. `spoiled` was never asked again, and ended `no_reply` with 9,984 of 10,000 pieces left. Without the other unit it's `exceeded`.
+4. **Should one empty reply be final?** `spoiled` answered once with no pieces, though it still had them. It ended `no_useful_detail`. A run with a new folder read that reply from the feed, and asked nothing either.
+5. **Should one stranger's message be able to stop the whole fleet?** With `"low":NaN` in it, a control character in a string, or a byte that isn't UTF-8 inside an escape, the run exited with 2 and no report. The feed keeps that message, and every run reads it from the start.
+
+### What else I tried, and found right
+- 300 drawn units in open windows of three days, with 3 hours to 6 days of memory and replies that take up to 4 minutes. Half of the runs were stopped and resumed four times. With an ample allowance, every unit got its true verdict.
+- 18,000 drawn units with up to five alarms, whose replies were rounded to a grid, shifted, undivided, partly left out, split into several messages or untrue. Nothing panicked, and no request was repeated. No honest unit was distrusted, or had a wrong bound on its total or too late a `safe_until`.
+- A gateway that keeps connections alive and drops idle ones, or hangs up after relaying a request. A 409 with no length, or after a 100. Nothing was sent twice for one charge.
+- Times with offsets, fractions or no zone. Numbers with exponents, extra zeros, a third decimal or 64-bit overflow. Messages that aren't objects. A job with no units, and extreme `--wait`, `--patience` and `--poll`.
+- 100,000 units (3 s), a year of daily door openings that took 1,442 requests (10 s), and a month's summaries repeated 700 times (under 1 s).
