@@ -5,7 +5,8 @@ import server/scenarios {
   Behavior, CommandResult, Peers, peer_address, run_command, set_disk_fault, set_peer,
   set_peer_behavior, start_command, wait, write_file,
 }
-import ./site { Fridge, Site, customer, day, job_file, job_for, minute_at, times }
+import ./site { Fridge, Site, customer, day, job_file, job_for, minute_at, time_at, times }
+import ./summary { Celsius }
 
 with scenarios
 with Peers = Site.new()
@@ -432,6 +433,43 @@ test "two deaf units don't hold each other back" {
     wait_with_repeats(fridges, 20)
     expect worker.wait_for_exit(2h) == 3 and verdicts(worker.stdout()) == ["no_reply", "no_reply"]
     expect requests_to("deaf") > 4 and requests_to("twin") > 4
+  })
+}
+
+// ## What's kept for a unit under way
+
+// Alone, it's exceeded for 8 pieces.
+const warm_evening = Fridge { id: "spoiled", reads: [(800, 1000, 11.5)], reply_delays: [0s] }
+const warm_night = Fridge { ..warm_evening, reads: [(100, 150, 11.5)] }
+
+// Gives each line's reason or verdict, and the pieces that it took.
+fn costs(report: Str) -> List<Text> {
+  lines = report.lines()
+  found = verdicts(report)
+  List.filled_by(lines.size, i => "{found[i]} {json.parse(lines[i]).at("pieces_spent").int()}")
+}
+
+test "a unit that needs many pieces leaves a slow one its share, and then gets what's left" {
+  openings: List<(Int, Int, Celsius)> = List.filled_by(8, i => (50 + 180 * i, 52 + 180 * i, 9))
+  fridges = [
+    Fridge { id: "doors", reads: openings, reply_delays: [0s] },
+    Fridge { ..warm_evening, reply_delays: [3s] },
+  ]
+  with_fleet(fridges, allowance: 40, scene: () => {
+    worker = start_command(command("--poll 50ms"))
+    wait(2.9s)
+    expect requests_to("doors") == 6
+    expect worker.wait_for_exit(1m) == 1
+    expect costs(worker.stdout()) == ["allowance_spent 32", "exceeded 8"]
+  })
+}
+
+test "units that never reply don't spend a sleeping one's share on their retries" {
+  fridges = List.filled_by(6, i => Fridge { ..warm_night, id: "mute{i}", reply_delays: [1000h] })
+    + [Fridge { ..warm_evening, dozes_until: time_at(day + 60) + 13s }]
+  with_fleet(fridges, allowance: 100, scene: () => {
+    run = run_command(command("--wait 20s --patience 1s --poll 50ms"))
+    expect costs(run.stdout).last() == "exceeded 8" and Peers.pieces_sent == 100
   })
 }
 

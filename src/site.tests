@@ -23,6 +23,7 @@ pub data Fridge {
   unrecorded: List<(Int, Int)> = [],
   memory: Int = 7 * day,
   asleep: List<(Int, Int)> = [],
+  dozes_until: Moment? = none,           // It falls asleep once it has taken its first request.
   reply_delays: List<Duration> = [20s],  // These are used in turn, over and over.
 }
 
@@ -115,13 +116,20 @@ fn Site.page(edit self, call: PeerRequest) -> FakeResponse {
   FakeResponse { body: page.put("next", next).put("has_more", next < @feed.size).finish() }
 }
 
+fn sleeping(wakes_at: Moment) -> FakeResponse {
+  FakeResponse { status: 409, body: "\{\"wakes_at\":\"{wakes_at}\"}" }
+}
+
 fn Site.relay(edit self, call: PeerRequest) -> FakeResponse {
   id = call.text_at("unit")
   fridge = @fridges.first_where(each => each.id == id) else return FakeResponse { status: 404 }
   now = minute_at(call.at)
   if fridge.asleep.first_where(((from, to)) => from <= now < to) is some((_, wakes)) {
-    return FakeResponse { status: 409, body: "\{\"wakes_at\":\"{time_at(wakes)}\"}" }
+    return sleeping(time_at(wakes))
   }
+
+  taken = @asked.count(((earlier, _, _)) => earlier == id)
+  if taken > 0 and fridge.dozes_until is some(wakes) and call.at < wakes { return sleeping(wakes) }
 
   from = minute_at(time.parse(call.text_at("from")) else panic("it has a start"))
   to = minute_at(time.parse(call.text_at("to")) else panic("it has an end"))
@@ -134,7 +142,7 @@ fn Site.relay(edit self, call: PeerRequest) -> FakeResponse {
     if start >= now - fridge.memory { pieces.push(fridge.summary(start, end)) }
   }
 
-  turn = @asked.count(((earlier, _, _)) => earlier == id) % fridge.reply_delays.size
+  turn = taken % fridge.reply_delays.size
   text = "\{\"unit\":\"{id}\",\"reply_to\":\{{times(from, to)}},\"summaries\":[{pieces.join(",")}]}"
   @under_way.push(Sent { arrives: call.at + fridge.reply_delays[turn], text })
   @pieces_sent += count
