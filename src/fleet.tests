@@ -198,23 +198,31 @@ type Faults = List<Fault> where it.size <= 14
 type Wake = Int where 500 <= it <= 860
 type Spare = Int where 0 <= it < share_per_unit
 
+// Returns doubtful units that are named 0, 1 and so on, with the most urgent first.
+fn numbered_fleet(count: Size, allowance: Size) -> Fleet {
+  limits = Limits { safe: fridge, total: 60, continuous: 30 }
+  terms = List.filled_by(count, i => {
+    Terms { id: "{i}", customer: "clinic", limits, memory: 2000 + i }
+  })
+
+  plan = Plan { window: whole, allowance, patience: 10m, deadline: at(900) }
+  var fleet = Fleet.new(plan, terms, [], at(500))
+  routine = terms.map(each => Message { unit: each.id, summaries: [told(0, 400, 4, 9)] })
+  _ = fleet.hear(routine, at(500))
+  fleet
+}
+
+fn number_of(request: Request) -> Int { request.unit.to_int() else panic("names are numbers") }
+
 test "a unit that works gets its share, whatever the others do" (
   faults: Faults,
   wakes: Wake,
   spare: Spare,
 ) {
   // The good unit is the least urgent, and has the last name.
-  limits = Limits { safe: fridge, total: 60, continuous: 30 }
-  terms = List.filled_by(faults.size + 1, i => {
-    Terms { id: "{i}", customer: "clinic", limits, memory: 2000 + i }
-  })
-
   good = "{faults.size}"
   allowance = share_per_unit * (1 + faults.count(fault => fault is :silent | :deaf)) + spare
-  plan = Plan { window: whole, allowance, patience: 10m, deadline: at(900) }
-  var fleet = Fleet.new(plan, terms, [], at(500))
-  routine = terms.map(each => Message { unit: each.id, summaries: [told(0, 400, 4, 9)] })
-  _ = fleet.hear(routine, at(500))
+  var fleet = numbered_fleet(faults.size + 1, allowance)
 
   // Each reply halves its doubt, so it needs all four requests of its share.
   for minute in 500..900 {
@@ -226,7 +234,7 @@ test "a unit that works gets its share, whatever the others do" (
 
     fleet.line_up(at(minute))
     while fleet.next_request(at(minute)) is some(request) {
-      if faults.get(request.unit.to_int() else panic("names are numbers")) is some(fault) {
+      if faults.get(number_of(request)) is some(fault) {
         match fault {
           :silent | :deaf => {}
           :declined => fleet.refund(request, Delay { is_asleep: false, until: at(minute + 10) })
@@ -244,6 +252,71 @@ test "a unit that works gets its share, whatever the others do" (
   }
 
   expect fleet.units.get(good)?.finding.verdict == :within_limits
+}
+
+// ## Against a plain count of what's kept for each unit
+
+type Replies = Int where 1 <= it <= 9
+type Lag = Int where 0 <= it <= 14
+
+// It's settled by so many replies. Each takes `lag` minutes, and then it sleeps for `nap`.
+data Habit { replies: Replies, lag: Lag, nap: Lag, is_mute: Bool }
+type Habits = List<Habit> where it.size <= 6
+type Allowance = Int where 0 <= it <= 120
+
+data Account {
+  spent: Int = 0,
+  replies: Int = 0,
+  owed: List<Request> = [],
+  wakes: Int = 0,
+  is_settled: Bool = false,
+}
+
+fn Account.kept(self, now: Moment) -> Int {
+  is_under_way = @spent > 0 and not @is_settled and @owed.all(request => now < request.at + 10m)
+  if is_under_way { max(16 - @spent, 0) } else { 0 }
+}
+
+// Returns the reply to its oldest request, if that's due.
+fn Account.reply(edit self, habit: Habit, minute: Int) -> Message? {
+  if habit.is_mute or at(minute) < (try @owed.first()).at + 1m * habit.lag { return none }
+  Request { unit, span, .. } = copy @owed[0]
+  (@owed, @replies, @wakes) = ([], @replies + 1, minute + habit.nap)
+  @is_settled = @replies == habit.replies
+  rest = if @is_settled { told(0, 100, 9, 9) } else { told(0, span.to - 1, 4, 9) }
+  Message { unit, summaries: [rest, told(span.to - 1, span.to, 5, 5)], reply_to: span }
+}
+
+test "no request spends what's kept for another, and what's free is used" (
+  habits: Habits,
+  allowance: Allowance,
+) {
+  var fleet = numbered_fleet(habits.size, allowance)
+  var accounts = List.filled(habits.size, Account {})
+  for minute in 500..850 {
+    for i, habit in habits {
+      if accounts[i].reply(habit, minute) is some(reply) { _ = fleet.hear([reply], at(minute)) }
+    }
+
+    fleet.line_up(at(minute))
+    while fleet.next_request(at(minute)) is some(request) {
+      i = number_of(request)
+      if minute < accounts[i].wakes {
+        fleet.refund(request, Delay { is_asleep: true, until: at(accounts[i].wakes) })
+        continue
+      }
+
+      own = accounts[i].kept(at(minute))
+      for_others = accounts.sum(each => each.kept(at(minute))) - own
+      left = allowance - accounts.sum(each => each.spent) - request.pieces
+      expect left >= if request.pieces <= own { 0 } else { for_others }
+      accounts[i].spent += request.pieces
+      accounts[i].owed.push(request)
+    }
+  }
+
+  expect allowance - fleet.spent < 4
+    or every i, habit in habits { habit.is_mute or accounts[i].is_settled }
 }
 
 // ## Against a plain count of what each unit has left unanswered
