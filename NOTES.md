@@ -17,6 +17,7 @@
 10. A malformed message never counts as a reading, and never keeps the others on a readable page from being heard.
 11. Every minute from the window's start up to `safe_until` had a reading, and it was in the safe range. For an alarm's `safe_until`, it wasn't beyond the threshold.
 12. The same summaries give the same `safe_until`, in whatever order they arrive and however often they repeat. The second open question has the one exception.
+13. No unit goes beyond its own share by spending what's kept for another.
 
 ## Other rules that a user would notice
 - Units are reached through one HTTP gateway, which keeps their messages and has no sign-in.
@@ -44,7 +45,8 @@
 - Until 15 minutes after the window ends, detail is only fetched for a span that has reached the older half of its unit's memory, since routine summaries may settle the verdict for nothing.
 - The run goes on for an unknown unit until the routine summary that has the window's last minute comes, or `--wait` is up, even if the allowance is spent.
 - A span with no summary is asked for like any other doubtful one.
-- 16 pieces are kept for each unit that's under way, and a new unit is started only if there's room for it too, or none is under way. A unit loses its share when a reply is overdue, if it will sleep past the end of the run, or if its next request can't be paid for. If a new unit is asleep or declined, the next gets its place at once.
+- What's kept for a unit under way is 16 pieces, less what it has spent. It may always ask within that, if the allowance can pay. Any other request is sent only if it leaves what's kept for the other units, and one that has to wait is sent once enough is free again.
+- A new unit is started only if what's left of the allowance has 16 pieces for it and for each unit under way, or none is under way. A unit loses its share when a reply is overdue, if it will sleep past the end of the run, or if its next request can't be paid for. If a new unit is asleep or declined, the next gets its place at once.
 - Once 16 pieces have gone on requests that a unit hasn't answered, or its next request would take that over 16, it's held back. It's asked again only when every other unit in doubt has no useful detail left, or is in the same position. Any other unit that's asleep, is declined, has routine summaries to send, or still has time to answer the last request of its share comes first. If the run ends with it held back, its reason is `no_reply`.
 - A reply, however late, starts that count again. A routine summary or a restart doesn't, and nor does a reply that answers no request, such as a repeat. Where an older ledger doesn't say which replies came before a request, a reply clears just the requests up to the one that it answers.
 - The wait for a reply doubles with each one that doesn't come, until the unit is heard from. Each new try is paid for, and a late reply is always used. While its verdict is unknown, the run waits for every reply that it has paid for, until `--wait` is up.

@@ -1,13 +1,10 @@
 // Shares one allowance among the units, and decides whose turn it is.
 import ./report
+import ./shares { Shares, share_per_unit }
 import ./span { Span }
 import ./summary { Summary }
 import ./unit { Delay, Message, Request, State, Terms, Unit }
 import ./verdict { Finding }
-
-// About what it takes to settle one verdict. This much is kept for each unit that's under way, or a
-// thin allowance would buy a little of everyone's detail and settle nothing.
-const share_per_unit = 16
 
 pub data Plan {
   window: Span,
@@ -20,8 +17,10 @@ pub type Fleet {
   pub readonly plan: Plan,
   pub readonly units: Map<Text, Unit>,
   pub readonly spent: Size = 0,
-  line: Deque<Text> = Deque(),  // the units that may be asked now, most urgent first
-  passed_over: Deque<Text> = Deque(),  // the new ones that there was no room for, in the same order
+  shares: Shares = Shares.new(),
+  line: Deque<Candidate> = Deque(),  // the units that may be asked now, most urgent first
+  passed_over: Deque<Candidate> = Deque(),  // the new ones that there was no room for
+  turned_away: Deque<Candidate> = Deque(),  // those that couldn't be paid for when their turn came
   was_needed: Bool = true,  // whether the allowance `is_needed`, as of when the line was made
   pub readonly roster: ProofOnly<List<Terms>>,  // the job's units
   pub readonly feed: ProofOnly<List<Message>> = proof_only([]),  // every message that it has heard
@@ -105,14 +104,16 @@ pub fn Fleet.hear(edit self, messages: [Message], now: Moment) -> List<(Text, Fi
 // that has wasted its share has to wait while any other could use the allowance.
 pub fn Fleet.line_up(edit self, now: Moment) {
   @was_needed = @is_needed(now)
-  var candidates = List<Candidate>(), shares_kept = 0
+  @shares = Shares.new()
+  var candidates = List<Candidate>()
   for id, each in @units {
     if @was_needed and @is_wasteful(each, now) { continue }
     state = each.state(now, @plan.patience)
-    if @is_under_way(each, state, now) { shares_kept += 1 }
+    if @is_under_way(each, state, now) { @shares.keep(id, each.pieces_spent) }
     if state is :ready(next) and @can_afford(next) {
       candidates.push(Candidate {
         id,
+        pieces: unit.pieces_for(next),
         minutes_left: each.memory(now).minutes_left(next),
         is_new: each.pieces_spent == 0,
       })
@@ -121,22 +122,22 @@ pub fn Fleet.line_up(edit self, now: Moment) {
 
   candidates.sort_by_int(candidate => candidate.minutes_left)
   @clear_line()
-  for Candidate { id, is_new, .. } in candidates {
-    if is_new {
-      has_room = @spent + (shares_kept + 1) * share_per_unit <= @plan.allowance
-      if shares_kept > 0 and not has_room {
-        @passed_over.push_back(id)
+  var under_way: Int = @shares.count()
+  for candidate in take candidates {
+    if candidate.is_new {
+      if not shares.have_room(under_way, @plan.allowance - @spent) {
+        @passed_over.push_back(candidate)
         continue
       }
 
-      shares_kept += 1
+      under_way += 1
     }
 
-    @line.push_back(id)
+    @line.push_back(candidate)
   }
 }
 
-data Candidate { id: Text, minutes_left: Int, is_new: Bool }
+data Candidate { id: Text, pieces: Int, minutes_left: Int, is_new: Bool }
 
 // Whether a unit that hasn't wasted its share could use the allowance, now or later.
 pub fn Fleet.is_needed(self, now: Moment) -> Bool {
@@ -167,10 +168,20 @@ fn Fleet.is_under_way(self, each: Unit, state: State, now: Moment) -> Bool {
   }
 }
 
+fn Fleet.update_share(edit self, id: Str, now: Moment) {
+  each = @units.get(id) else panic("requests are only made of the fleet's units")
+  if @is_under_way(each, each.state(now, @plan.patience), now) {
+    @shares.keep(id, each.pieces_spent)
+  } else {
+    @shares.release(id)
+  }
+}
+
 // Nobody is asked until the next `line_up`.
 pub fn Fleet.clear_line(edit self) {
   @line.clear()
   @passed_over.clear()
+  @turned_away.clear()
 }
 
 // Takes the next request to send, and charges for it.
@@ -188,19 +199,32 @@ pub fn Fleet.next_request(edit self, now: Moment) -> Request? {
     }
   }
 
-  while @line.pop_front() is some(id) {
-    edit next = @units.get(id) else panic("only the fleet's units are lined up")
+  while @line.pop_front() is some(candidate) {
+    left = @plan.allowance - @spent
+    if not @shares.allow(candidate.id, candidate.pieces, left) {
+      @turn_away(candidate)
+      continue
+    }
+
+    edit next = @units.get(candidate.id) else panic("only the fleet's units are lined up")
     request = next.next_request(now, @plan.patience) else continue
-    if @spent + request.pieces > @plan.allowance { continue }
 
     // Its request may have grown since it was lined up.
+    if not @shares.allow(request.unit, request.pieces, left) { continue }
     if @was_needed and next.silence.pieces() + request.pieces > share_per_unit { continue }
     next.charge(request)
     @spent += request.pieces
+    @update_share(request.unit, now)
     return request
   }
 
   none
+}
+
+fn Fleet.turn_away(edit self, take candidate: Candidate) {
+  // Two units that each kept too little for a request could wait for each other for ever.
+  if 0 < @shares.kept_for(candidate.id) < candidate.pieces { @shares.release(candidate.id) }
+  @turned_away.push_back(candidate)
 }
 
 pub fn Fleet.is_in_doubt(self, id: Str) -> Bool {
@@ -221,7 +245,9 @@ pub fn Fleet.refund(edit self, request: Request, delay: Delay?) {
 
   // It never got started, so its place goes to the next. Otherwise a few units that can't be
   // reached could take turns with it for ever.
-  if asked.pieces_spent == 0 and @passed_over.pop_front() is some(id) { @line.push_back(id) }
+  if asked.pieces_spent == 0 and @passed_over.pop_front() is some(next) { @line.push_back(next) }
+  if @turned_away.pop_front() is some(next) { @line.push_front(next) }
+  @update_share(request.unit, request.at)
 }
 
 // Whether there's nothing left to wait for.

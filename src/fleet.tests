@@ -50,6 +50,27 @@ test "a thin allowance finishes one unit before it starts the next" {
   expect fleet.ask_all(502) == "b"
 }
 
+test "units with too little of their shares left for a request don't wait for each other" {
+  short = Span { from: 0, to: 2 }
+  earlier = ["a", "b"].flat_map(id => old_requests(id, 1, short) + old_requests(id, 3))
+  var fleet = fleet_of([1000, 2000], allowance: 33, earlier)
+  for id in ["a", "b"] {
+    for _ in 0..3 { _ = fleet.reply(id, still_doubtful, 500) }
+  }
+
+  expect fleet.ask_all(500).size == 1
+}
+
+test "what was kept for a unit that's declined goes at once to one that was turned away" {
+  var fleet = fleet_of([1000, 2000], allowance: 16, old_requests("b", 1))
+  fleet.line_up(at(500))
+  request = fleet.next_request(at(500)) else panic("a is in doubt")
+  expect request.unit == "a" and fleet.next_request(at(500)) is none
+
+  fleet.refund(request, Delay { is_asleep: false, until: at(510) })
+  expect fleet.next_request(at(500))?.unit == "b"
+}
+
 test "a silent unit gives up its share" {
   var fleet = fleet_of([1000, 2000], allowance: 20)
   expect fleet.ask_all(500) == "a" and fleet.ask_all(510) == "ab"
