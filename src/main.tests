@@ -473,6 +473,35 @@ test "units that never reply don't spend a sleeping one's share on their retries
   })
 }
 
+// ## Units that oversleep
+
+const sleeper = Fridge { ..warm_night, id: "sleeper", oversleeps_until: time_at(9 * day) }
+
+test "units that oversleep don't keep an awake one from being asked" {
+  (count, allowance) = each((12, 24), (100, 10_000))
+  fridges = List.filled_by(count, i => Fridge { ..sleeper, id: "sleeper{i}" })
+    + [Fridge { ..warm_evening, id: "awake" }]
+  with_fleet(fridges, allowance, scene: () => {
+    Peers.relay_delay_ms = 1000
+    run = run_command(command("--wait 3m --poll 10s"))
+    expect run.exit_code == 1 and costs(run.stdout).last() == "exceeded 8"
+    expect verdicts(run.stdout)[..count].all(reason => reason == "asleep")
+  })
+}
+
+test "a unit that oversleeps to the end is reported as asleep, and costs nothing" {
+  with_fleet([sleeper], allowance: 100, scene: () => {
+    expect costs(run_command(command("--wait 3s --poll 1s")).stdout) == ["asleep 0"]
+  })
+}
+
+test "a unit that oversleeps is tried until it wakes" {
+  late = Fridge { ..sleeper, oversleeps_until: time_at(day + 60) + 2s }
+  with_fleet([late], allowance: 100, scene: () => {
+    expect verdicts(run_command(command("--wait 20s --poll 1s")).stdout) == ["exceeded"]
+  })
+}
+
 // ## Alarms
 
 const freeze = `{"name":"freeze","below_celsius":-0.5,"max_continuous_minutes":60}`

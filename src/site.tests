@@ -24,6 +24,7 @@ pub data Fridge {
   memory: Int = 7 * day,
   asleep: List<(Int, Int)> = [],
   dozes_until: Moment? = none,           // It falls asleep once it has taken its first request.
+  oversleeps_until: Moment? = none,      // Until then, it should have woken five minutes ago.
   reply_delays: List<Duration> = [20s],  // These are used in turn, over and over.
 }
 
@@ -127,6 +128,8 @@ fn Site.relay(edit self, call: PeerRequest) -> FakeResponse {
   if fridge.asleep.first_where(((from, to)) => from <= now < to) is some((_, wakes)) {
     return sleeping(time_at(wakes))
   }
+
+  if fridge.oversleeps_until is some(wakes) and call.at < wakes { return sleeping(call.at - 5m) }
 
   taken = @asked.count(((earlier, _, _)) => earlier == id)
   if taken > 0 and fridge.dozes_until is some(wakes) and call.at < wakes { return sleeping(wakes) }
