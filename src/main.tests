@@ -5,7 +5,7 @@ import server/scenarios {
   Behavior, CommandResult, Peers, peer_address, run_command, set_disk_fault, set_peer,
   set_peer_behavior, start_command, wait, write_file,
 }
-import ./site { Fridge, Site, customer, day, job_file, job_for, minute_at, time_at, times }
+import ./site { Fridge, Nap, Site, customer, day, job_file, job_for, minute_at, time_at, times }
 import ./summary { Celsius }
 
 with scenarios
@@ -466,7 +466,7 @@ test "a unit that needs many pieces leaves a slow one its share, and then gets w
 
 test "units that never reply don't spend a sleeping one's share on their retries" {
   fridges = List.filled_by(6, i => Fridge { ..warm_night, id: "mute{i}", reply_delays: [1000h] })
-    + [Fridge { ..warm_evening, dozes_until: time_at(day + 60) + 13s }]
+    + [Fridge { ..warm_evening, nap: Nap { until: time_at(day + 60) + 13s, after_requests: 1 } }]
   with_fleet(fridges, allowance: 100, scene: () => {
     run = run_command(command("--wait 20s --patience 1s --poll 50ms"))
     expect costs(run.stdout).last() == "exceeded 8" and Peers.pieces_sent == 100
@@ -475,7 +475,8 @@ test "units that never reply don't spend a sleeping one's share on their retries
 
 // ## Units that oversleep
 
-const sleeper = Fridge { ..warm_night, id: "sleeper", oversleeps_until: time_at(9 * day) }
+const overdue = Nap { until: time_at(9 * day), promise: -5m }
+const sleeper = Fridge { ..warm_night, id: "sleeper", nap: overdue }
 
 test "units that oversleep don't keep an awake one from being asked" {
   (count, allowance) = each((12, 24), (100, 10_000))
@@ -496,9 +497,45 @@ test "a unit that oversleeps to the end is reported as asleep, and costs nothing
 }
 
 test "a unit that oversleeps is tried until it wakes" {
-  late = Fridge { ..sleeper, oversleeps_until: time_at(day + 60) + 2s }
+  late = Fridge { ..sleeper, nap: Nap { ..overdue, until: time_at(day + 60) + 2s } }
   with_fleet([late], allowance: 100, scene: () => {
     expect verdicts(run_command(command("--wait 20s --poll 1s")).stdout) == ["exceeded"]
+  })
+}
+
+// It may answer a request before it falls asleep, and its `wakes_at` may keep moving on.
+data Sleep { is_under_way: Bool, is_put_off: Bool }
+type Sleeps = List<Sleep> where it.size <= 14
+type Seconds = Int where 0 <= it <= 25
+type Spare = Int where 0 <= it <= 200
+
+fn Sleep.nap(self, until: Moment) -> Nap {
+  Nap { until, after_requests: Int(@is_under_way), promise: if @is_put_off { 1s } else { -5m } }
+}
+
+test "however the others oversleep, a unit is asked once it's awake" (
+  others: Sleeps,
+  own: Sleep?,
+  relay: Seconds,
+  spare: Spare,
+) {
+  // It's the least urgent, and there may be just enough allowance for it.
+  wakes = time_at(day + 63)
+  fridges = List.filled_by(others.size, i => {
+    Fridge { ..sleeper, id: "sleeper{i}", nap: others[i].nap(overdue.until) }
+  }) + [Fridge { ..warm_evening, nap: own?.nap(wakes) }]
+
+  with_fleet(fridges, 8 + 4 * others.count(each => each.is_under_way) + spare, scene: () => {
+    Peers.relay_delay_ms = 1000 * relay
+    worker = start_command(command("--wait 1h --poll 10s"))
+    for _ in 0..180 {
+      wait(10s)
+      if worker.stderr().contains("exceeded") { break }
+    }
+
+    expect worker.stderr() == "\"spoiled\": exceeded\n"
+    worker.signal(:term)
+    _ = worker.wait_for_exit(1m)
   })
 }
 

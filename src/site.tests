@@ -23,10 +23,12 @@ pub data Fridge {
   unrecorded: List<(Int, Int)> = [],
   memory: Int = 7 * day,
   asleep: List<(Int, Int)> = [],
-  dozes_until: Moment? = none,           // It falls asleep once it has taken its first request.
-  oversleeps_until: Moment? = none,      // Until then, it should have woken five minutes ago.
+  nap: Nap? = none,
   reply_delays: List<Duration> = [20s],  // These are used in turn, over and over.
 }
+
+// With a `promise`, the gateway always says that the unit wakes so long from now, which may be past.
+pub data Nap { until: Moment, after_requests: Int = 0, promise: Duration? = none }
 
 fn covered(spans: [(Int, Int)], minute: Int) -> Bool {
   spans.any(((from, to)) => from <= minute < to)
@@ -129,10 +131,10 @@ fn Site.relay(edit self, call: PeerRequest) -> FakeResponse {
     return sleeping(time_at(wakes))
   }
 
-  if fridge.oversleeps_until is some(wakes) and call.at < wakes { return sleeping(call.at - 5m) }
-
   taken = @asked.count(((earlier, _, _)) => earlier == id)
-  if taken > 0 and fridge.dozes_until is some(wakes) and call.at < wakes { return sleeping(wakes) }
+  if fridge.nap is some(nap) and taken >= nap.after_requests and call.at < nap.until {
+    return sleeping(if nap.promise is some(soon) { call.at + soon } else { nap.until })
+  }
 
   from = minute_at(time.parse(call.text_at("from")) else panic("it has a start"))
   to = minute_at(time.parse(call.text_at("to")) else panic("it has an end"))
