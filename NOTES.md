@@ -3,6 +3,7 @@
 ## Open questions about the spec
 - Should a summary with missing readings vouch for `safe_until`? The ticket asks only that its `low` and `high` are safe, but rule 2 outranks that. So one missing reading stops `safe_until` at the start of its period, unless complete pieces reach further.
 - What should `safe_until` be if a unit's summaries are too intricate to search for a contradiction? Today it's as far as they vouch, unless the run has found one. That's the one exception to rule 12: a run that found a contradiction before the summaries became intricate gives `from`, and one that reads them all at once may not. Giving `from` whenever the search gives up would end that, but honest units would lose their time too.
+- Should a unit that oversleeps keep another held back for not answering? Today it does, like any sleeper, since by rule 7 a unit that never answers takes no more than its share while another could use the allowance. So one that lost four requests and then recovered isn't asked again while an oversleeper is in doubt, which is an exception to rule 14.
 
 ## Rules that must always hold
 1. The true minutes out of range, in total and in a row, lie between the bounds that I'm given. So do the true minutes beyond each alarm's threshold.
@@ -18,6 +19,7 @@
 11. Every minute from the window's start up to `safe_until` had a reading, and it was in the safe range. For an alarm's `safe_until`, it wasn't beyond the threshold.
 12. The same summaries give the same `safe_until`, in whatever order they arrive and however often they repeat. The second open question has the one exception.
 13. No unit goes beyond its own share by spending what's kept for another.
+14. Units that oversleep, however many, never keep an awake one from being asked.
 
 ## Other rules that a user would notice
 - Units are reached through one HTTP gateway, which keeps their messages and has no sign-in.
@@ -46,12 +48,13 @@
 - The run goes on for an unknown unit until the routine summary that has the window's last minute comes, or `--wait` is up, even if the allowance is spent.
 - A span with no summary is asked for like any other doubtful one.
 - What's kept for a unit under way is 16 pieces, less what it has spent. It may always ask within that, if the allowance can pay. Any other request is sent only if it leaves what's kept for the other units, and one that has to wait is sent once enough is free again.
-- A new unit is started only if what's left of the allowance has 16 pieces for it and for each unit under way, or none is under way. A unit loses its share when a reply is overdue, if it will sleep past the end of the run, or if its next request can't be paid for. If a new unit is asleep or declined, the next gets its place at once.
+- A new unit is started only if what's left of the allowance has 16 pieces for it and for each unit under way, or none is under way. A unit loses its share when a reply is overdue, if it oversleeps or will sleep past the end of the run, or if its next request can't be paid for. If a new unit is asleep or declined, the next gets its place at once.
 - Once 16 pieces have gone on requests that a unit hasn't answered, or its next request would take that over 16, it's held back. It's asked again only when every other unit in doubt has no useful detail left, or is in the same position. Any other unit that's asleep, is declined, has routine summaries to send, or still has time to answer the last request of its share comes first. If the run ends with it held back, its reason is `no_reply`.
 - A reply, however late, starts that count again. A routine summary or a restart doesn't, and nor does a reply that answers no request, such as a repeat. Where an older ledger doesn't say which replies came before a request, a reply clears just the requests up to the one that it answers.
 - The wait for a reply doubles with each one that doesn't come, until the unit is heard from. Each new try is paid for, and a late reply is always used. While its verdict is unknown, the run waits for every reply that it has paid for, until `--wait` is up.
 - A request costs nothing if it wasn't sent or got a 4xx. After any other failure it stays paid for.
 - A sleeping unit is asked again when it wakes, and a declined one after `--patience`, or in either case as soon as it's heard from.
+- A unit oversleeps once it's found asleep after a `wakes_at` that it was given, even if it's then given a later one. That lasts until it's heard from, or a request for it gets any other answer. It goes behind every other unit that can be asked, and such units are tried in turn, at most once a poll. If the run ends that way, its reason is `asleep`, unless it's held back or the allowance is spent.
 - What a reply leaves out, or doesn't divide, isn't asked for again, except the rest of a piece whose start was overwritten.
 - A message is logged and ignored whole if any of it is malformed, or if a summary ends more than 5 minutes in the future. A byte that isn't UTF-8 in any of its strings makes it malformed, and is never repaired. Other messages from units that aren't in the job are ignored silently.
 - A page can't be read if it's over 16 MB, or isn't JSON for any other reason than such bytes in its messages' strings.

@@ -21,6 +21,8 @@ pub type Fleet {
   line: Deque<Candidate> = Deque(),  // the units that may be asked now, most urgent first
   passed_over: Deque<Candidate> = Deque(),  // the new ones that there was no room for
   turned_away: Deque<Candidate> = Deque(),  // those that couldn't be paid for when their turn came
+  oversleepers: List<Candidate> = [],  // those that come after the line, the longest untried first
+  trials: List<Request> = [],  // the requests for them that the gateway has yet to answer
   was_needed: Bool = true,  // whether the allowance `is_needed`, as of when the line was made
   pub readonly roster: ProofOnly<List<Terms>>,  // the job's units
   pub readonly feed: ProofOnly<List<Message>> = proof_only([]),  // every message that it has heard
@@ -55,9 +57,13 @@ pub fn Fleet.new(plan: Plan, terms: [Terms], earlier: [Request], now: Moment) ->
   Fleet { plan, units, roster: proof_only(terms), spent: earlier.sum(request => request.pieces) }
 }
 
-pub fn Fleet.can_afford(self, next: Span) -> Bool {
-  @spent + unit.pieces_for(next) <= @plan.allowance
+// A trial will most likely be refunded, and there may always be one, so units are lined up as if it
+// had been.
+fn Fleet.left_after_trials(self) -> Int {
+  @plan.allowance - @spent + @trials.sum(request => request.pieces)
 }
+
+pub fn Fleet.can_afford(self, next: Span) -> Bool { unit.pieces_for(next) <= @left_after_trials() }
 
 // Returns each unit whose verdict has changed, with its finding. The gateway may also relay for
 // units that aren't in this job, and those are ignored.
@@ -101,22 +107,29 @@ pub fn Fleet.hear(edit self, messages: [Message], now: Moment) -> List<(Text, Fi
 
 // Lines up the units that can be asked now, by how soon their detail will be overwritten. One that
 // has cost nothing yet has to wait while the allowance is needed by those that are under way. One
-// that has wasted its share has to wait while any other could use the allowance.
+// that has wasted its share has to wait while any other could use the allowance. One that
+// oversleeps goes behind them all.
 pub fn Fleet.line_up(edit self, now: Moment) {
   @was_needed = @is_needed(now)
   @shares = Shares.new()
-  var candidates = List<Candidate>()
+  var candidates = List<Candidate>(), late = List<(Moment, Candidate)>()
   for id, each in @units {
     if @was_needed and @is_wasteful(each, now) { continue }
     state = each.state(now, @plan.patience)
     if @is_under_way(each, state, now) { @shares.keep(id, each.pieces_spent) }
     if state is :ready(next) and @can_afford(next) {
-      candidates.push(Candidate {
+      candidate = Candidate {
         id,
         pieces: unit.pieces_for(next),
         minutes_left: each.memory(now).minutes_left(next),
         is_new: each.pieces_spent == 0,
-      })
+      }
+
+      if each.overslept_at is some(tried) {
+        late.push((tried, candidate))
+      } else {
+        candidates.push(candidate)
+      }
     }
   }
 
@@ -125,7 +138,7 @@ pub fn Fleet.line_up(edit self, now: Moment) {
   var under_way: Int = @shares.count()
   for candidate in take candidates {
     if candidate.is_new {
-      if not shares.have_room(under_way, @plan.allowance - @spent) {
+      if not shares.have_room(under_way, @left_after_trials()) {
         @passed_over.push_back(candidate)
         continue
       }
@@ -135,6 +148,10 @@ pub fn Fleet.line_up(edit self, now: Moment) {
 
     @line.push_back(candidate)
   }
+
+  // There may be too many to try before the next poll, and any of them may have woken.
+  late.sort_by(((tried, _)) => tried)
+  @oversleepers = late.map(((_, candidate)) => candidate)
 }
 
 data Candidate { id: Text, pieces: Int, minutes_left: Int, is_new: Bool }
@@ -155,10 +172,10 @@ pub fn Fleet.is_wasteful(self, each: Unit, now: Moment) -> Bool {
   }
 }
 
-// A unit loses its share once a reply is overdue, if it will sleep past the deadline, or if its
-// next request can't be paid for.
+// A unit loses its share once a reply is overdue, if it oversleeps or will sleep past the deadline,
+// or if its next request can't be paid for.
 fn Fleet.is_under_way(self, each: Unit, state: State, now: Moment) -> Bool {
-  if each.pieces_spent == 0 { return false }
+  if each.pieces_spent == 0 or each.is_oversleeping() { return false }
   match state {
     :ready(next) | :delayed(_, next) if not @can_afford(next) => false
     :ready(_) => each.unanswered == 0
@@ -182,6 +199,25 @@ pub fn Fleet.clear_line(edit self) {
   @line.clear()
   @passed_over.clear()
   @turned_away.clear()
+  @oversleepers.clear()
+}
+
+fn Fleet.next_in_line(edit self) -> Candidate? {
+  if not @line.is_empty() { return @line.pop_front() }
+
+  // What the trials hold may be all that a unit was turned away for.
+  if not @turned_away.is_empty() and not @trials.is_empty() { return none }
+
+  // Nor may they keep another oversleeper from its turn, so it waits for them if it has to.
+  turn = try @oversleepers.find_where(each => @may_try(each, 0, @left_after_trials()))
+  if not @may_try(@oversleepers[turn], @trials.size, @plan.allowance - @spent) { return none }
+  @oversleepers.remove(turn)
+}
+
+// A trial may find its unit awake, so it needs the same room as any other request.
+fn Fleet.may_try(self, candidate: Candidate, other_trials: Int, left: Int) -> Bool {
+  @shares.allow(candidate.id, candidate.pieces, left)
+    and (not candidate.is_new or shares.have_room(@shares.count() + other_trials, left))
 }
 
 // Takes the next request to send, and charges for it.
@@ -199,7 +235,7 @@ pub fn Fleet.next_request(edit self, now: Moment) -> Request? {
     }
   }
 
-  while @line.pop_front() is some(candidate) {
+  while @next_in_line() is some(candidate) {
     left = @plan.allowance - @spent
     if not @shares.allow(candidate.id, candidate.pieces, left) {
       @turn_away(candidate)
@@ -213,6 +249,7 @@ pub fn Fleet.next_request(edit self, now: Moment) -> Request? {
     if not @shares.allow(request.unit, request.pieces, left) { continue }
     if @was_needed and next.silence.pieces() + request.pieces > share_per_unit { continue }
     next.charge(request)
+    if next.is_oversleeping() { @trials.push(request) }
     @spent += request.pieces
     @update_share(request.unit, now)
     return request
@@ -234,18 +271,35 @@ pub fn Fleet.is_in_doubt(self, id: Str) -> Bool {
   asked.finding.is_in_doubt()
 }
 
+// Returns whether the request was a trial.
+fn Fleet.end_trial(edit self, request: Request) -> Bool {
+  _ = @trials.remove(@trials.find(request) else return false)
+  true
+}
+
+// Takes in that a request stays paid for, since it may have reached its unit.
+pub fn Fleet.note_sent(edit self, request: Request) {
+  edit asked = @units.get(request.unit) else panic("requests are only made of the fleet's units")
+  asked.note_awake()
+  if @end_trial(request) { @update_share(request.unit, request.at) }
+}
+
 // Takes back a request that didn't reach its unit.
 pub fn Fleet.refund(edit self, request: Request, delay: Delay?) {
   claim @spent == old @spent - request.pieces
 
   edit asked = @units.get(request.unit) else panic("requests are only made of the fleet's units")
   asked.refund(request)
-  if delay is some(given) { asked.put_off(given) }
+  if delay is some(given) { asked.put_off(given, request.at) }
   @spent -= request.pieces
 
   // It never got started, so its place goes to the next. Otherwise a few units that can't be
-  // reached could take turns with it for ever.
-  if asked.pieces_spent == 0 and @passed_over.pop_front() is some(next) { @line.push_back(next) }
+  // reached could take turns with it for ever. A trial had no place to give.
+  is_new = asked.pieces_spent == 0
+  if not @end_trial(request) and is_new and @passed_over.pop_front() is some(next) {
+    @line.push_back(next)
+  }
+
   if @turned_away.pop_front() is some(next) { @line.push_front(next) }
   @update_share(request.unit, request.at)
 }

@@ -172,6 +172,34 @@ test "a sleeping unit keeps its share only if it's under way and will wake in ti
   expect fleet.ask_all(502) == if is_under_way and wakes == 600 { "" } else { "b" }
 }
 
+// Tries the next unit, which is found to be still asleep.
+fn Fleet.find_oversleeping(edit self, minute: Int) {
+  @line_up(at(minute))
+  request = @next_request(at(minute)) else panic("there's a unit to ask")
+  @refund(request, Delay { is_asleep: true, until: at(minute - 5) })
+}
+
+test "a unit that oversleeps goes last, and has its share again once it takes a request" {
+  var fleet = fleet_of([1000, 2000], allowance: 100)
+  fleet.find_oversleeping(500)
+  expect fleet.ask_all(501) == "ba" and fleet.shares.kept_for("a") == 0
+  fleet.note_sent(copy fleet.trials[0])
+  expect fleet.shares.kept_for("a") == 12
+}
+
+test "trying a unit that oversleeps neither takes a new one's place nor makes another" {
+  var fleet = fleet_of([1000, 2000, 3000], allowance: 24)
+  fleet.line_up(at(500))
+  for wakes in [495, 501, 501] {
+    request = fleet.next_request(at(500)) else panic("each gets its turn")
+    fleet.refund(request, Delay { is_asleep: true, until: at(wakes) })
+  }
+
+  expect fleet.ask_all(500) == "a" and fleet.ask_all(501) == "b"
+  fleet.refund(copy fleet.trials[0], Delay { is_asleep: true, until: at(495) })
+  expect fleet.next_request(at(501)) is none
+}
+
 test "a unit that's settled while it stands in line isn't asked" {
   var fleet = fleet_of([1000], allowance: 100)
   fleet.line_up(at(500))

@@ -519,6 +519,15 @@ test "however the others oversleep, a unit is asked once it's awake" (
   relay: Seconds,
   spare: Spare,
 ) {
+  expect_to_be_asked(others, own, relay, spare)
+}
+
+test "that's so where the others' tries always leave it too little room to start" {
+  others = List.filled(6, Sleep { is_under_way: true, is_put_off: false })
+  expect_to_be_asked(others, Sleep { is_under_way: false, is_put_off: false }, each(7, 13), 4)
+}
+
+fn expect_to_be_asked(others: Sleeps, own: Sleep?, relay: Seconds, spare: Spare) {
   // It's the least urgent, and there may be just enough allowance for it.
   wakes = time_at(day + 63)
   fridges = List.filled_by(others.size, i => {
@@ -533,9 +542,9 @@ test "however the others oversleep, a unit is asked once it's awake" (
       if worker.stderr().contains("exceeded") { break }
     }
 
-    expect worker.stderr() == "\"spoiled\": exceeded\n"
-    worker.signal(:term)
+    if worker.exit_code() is none { worker.signal(:term) }
     _ = worker.wait_for_exit(1m)
+    expect costs(worker.stdout()).last() == "exceeded 8"
   })
 }
 

@@ -27,7 +27,8 @@ pub data Fridge {
   reply_delays: List<Duration> = [20s],  // These are used in turn, over and over.
 }
 
-// With a `promise`, the gateway always says that the unit wakes so long from now, which may be past.
+// With a `promise`, the gateway always says that the unit wakes so long from now, which may be
+// past.
 pub data Nap { until: Moment, after_requests: Int = 0, promise: Duration? = none }
 
 fn covered(spans: [(Int, Int)], minute: Int) -> Bool {

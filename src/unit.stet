@@ -59,6 +59,7 @@ pub type Unit {
   pub readonly awaited: List<Request> = [],  // those that may still get a reply, oldest first
   pub readonly unanswered: Size = 0,         // the requests in a row that have had no reply
   pub readonly silence: Silence = Silence.new(),
+  pub readonly overslept_at: Moment? = none,  // when it was last tried, if it's oversleeping
   has_last_period: Bool = false,  // whether a routine summary has the window's last minute
   exhausted: List<Span> = [],
   doubts: List<Doubt> = [],
@@ -141,7 +142,7 @@ pub fn Unit.hear(edit self, messages: [Message], now: Moment) {
   if messages.any(message => message.closes(@window)) { @has_last_period = true }
 
   // The unit is evidently awake and in touch.
-  @delay = none
+  @note_awake()
   @unanswered = min(@unanswered, 1)
   @reconsider(now)
 }
@@ -264,4 +265,15 @@ pub fn Unit.refund(edit self, request: Request) {
   @unanswered = max(@unanswered - 1, 0)  // Hearing from the unit may have reset it.
 }
 
-pub fn Unit.put_off(edit self, delay: Delay) { @delay = delay }
+// A unit oversleeps if it's still asleep after a time that it was to wake, whether that's the one
+// that's given now or an earlier one.
+pub fn Unit.put_off(edit self, delay: Delay, tried_at: Moment) {
+  was_due = @delay is some(earlier) and earlier.is_asleep and earlier.until <= tried_at
+  is_late = delay.is_asleep and (delay.until <= tried_at or was_due or @is_oversleeping())
+  @overslept_at = if is_late { tried_at } else { none }
+  @delay = delay
+}
+
+pub fn Unit.is_oversleeping(self) -> Bool { @overslept_at is not none }
+
+pub fn Unit.note_awake(edit self) { (@delay, @overslept_at) = (none, none) }

@@ -17,6 +17,7 @@ shared port Units = Fleet {
   clear_line,
   next_request,
   is_in_doubt,
+  note_sent,
   refund,
   is_finished,
   report,
@@ -162,9 +163,11 @@ fn send(request: Request, setup: Setup, plan: Plan) {
   }
 
   delay = match setup.gateway.ask(request) {
-    :accepted => return
+    :accepted => return Units.note_sent(request)
     :unconfirmed(cause) => {
-      // It may have reached the unit, so it stays paid for, and its reply is awaited.
+      // It may have reached the unit, so it stays paid for, and its reply is awaited. But one that
+      // the end of the run cut off is no sign that the unit woke.
+      if not tasks.is_canceled() { Units.note_sent(request) }
       return Log.line("{request.unit}: a request wasn't confirmed: {cause}")
     }
     :asleep(until) => Delay { is_asleep: true, until }
