@@ -548,6 +548,46 @@ fn expect_to_be_asked(others: Sleeps, own: Sleep?, relay: Seconds, spare: Spare)
   })
 }
 
+// ## Units that are seldom awake
+
+// The window is three days, of which the unit has reported two. The worker starts as those end.
+fn with_open_window(fridge: Fridge, scene: fn(scenarios.HostProcess)) {
+  with_fleet([], scene: () => {
+    Peers.install([fridge], 2 * day)
+    write_file("job.json", job_file([fridge], 1000, 3 * day))
+    wait(23h)
+    scene(start_command(command()))
+  })
+}
+
+const second_day = Fridge { id: "a", reads: [(2200, 2400, 11.5)], memory: 1800, reply_delays: [0s] }
+
+test "a unit that wakes once a day is asked for what it would overwrite by the next time" {
+  with_open_window(Fridge { ..second_day, asleep: [(0, 2880), (2940, 4320)] }, worker => {
+    wait(59m)
+    expect Peers.asked.first() == ("a", 2160, 2880)
+    expect worker.stderr() == "\"a\": exceeded\n" and costs(worker.stdout()) == ["exceeded 8"]
+  })
+}
+
+test "a span that has a summary is asked for a day before it's overwritten, and no sooner" {
+  with_open_window(Fridge { ..second_day, memory: 2400 }, worker => {
+    wait(1m * (3120 - 2880) - 1s)
+    expect Peers.asked == []
+    wait(5m)
+    expect costs(worker.stdout()) == ["exceeded 8"]
+  })
+}
+
+test "a span that has none waits for the older half of the memory" {
+  with_open_window(Fridge { ..second_day, reads: [] }, _ => {
+    wait(1m * (3780 - 2880) - 1s)
+    expect Peers.asked == []
+    wait(1m)
+    expect Peers.asked.first() == ("a", 2880, 3780)
+  })
+}
+
 // ## Alarms
 
 const freeze = `{"name":"freeze","below_celsius":-0.5,"max_continuous_minutes":60}`
