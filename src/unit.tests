@@ -393,3 +393,39 @@ test "however slow a unit is, it's out of detail only if what it still has would
 test "that's so where a whole reply is lost to the lag and the clock together" {
   expect_best_verdict(0, 1, 8, 5)
 }
+
+// ## Units that are seldom awake
+
+const four_days = Span { from: 0, to: 4 * 1440 }
+
+type Onset = Int where 0 <= it <= 5500
+type Spell = Int where 31 <= it <= 260
+type Early = Int where 0 <= it <= 1380
+type Spare = Int where 0 <= it <= 1500
+
+test "a unit that wakes at least once a day never loses an excursion that it has reported" (
+  start: Onset,
+  size: Spell,
+  early: Early,
+  spare: Spare,
+) {
+  // Each time, it reports on its sleep and stays awake for an hour. It remembers at least that
+  // much.
+  interval = 1440 - early
+  warm = Span { from: start, to: start + size }
+  limits = Limits { safe: fridge, total: 60, continuous: 30 }
+  terms = Terms { id: "a", customer: "clinic", limits, memory: interval + 60 + spare }
+  var unit = Unit.new(terms, four_days, at(0))
+  for wakes in interval..four_days.to + 2 * interval by interval {
+    period = summary_of(Span { from: wakes - interval, to: wakes }, warm)
+    unit.hear([Message { unit: "a", summaries: [period] }], at(wakes))
+    for now in wakes..wakes + 60 {
+      if unit.state(at(now), patience) is not :ready(_) { continue }
+      request = unit.ask(now) else continue
+      summaries = pieces_of(request).map(piece => summary_of(piece, warm))
+      unit.hear([Message { unit: "a", summaries, reply_to: request.span }], at(now))
+    }
+  }
+
+  expect unit.finding.verdict == :exceeded
+}
