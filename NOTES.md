@@ -44,9 +44,9 @@
 - When a unit is logged as `exceeded`, the log names the alarms that are exceeded by then. One that's exceeded later is only in the report.
 - A summary that's wholly outside the window is used only if it overlaps one that's partly inside, directly or through others.
 - The unit whose chosen span will be overwritten first is asked first. Minutes that will be gone within 2 minutes aren't asked for.
-- Until 15 minutes after the window ends, detail is only fetched for a span that has reached the older half of its unit's memory, since routine summaries may settle the verdict for nothing.
+- Until 15 minutes after the window ends, detail is only fetched for a span that has reached the older half of its unit's memory, since routine summaries may settle the verdict for nothing. A span that some summary covers is also fetched once its first minute will be overwritten within 1,440 minutes.
 - The run goes on for an unknown unit until the routine summary that has the window's last minute comes, or `--wait` is up, even if the allowance is spent.
-- A span with no summary is asked for like any other doubtful one.
+- Apart from that wait, a span with no summary is asked for like any other doubtful one.
 - What's kept for a unit under way is 16 pieces, less what it has spent. It may always ask within that, if the allowance can pay. Any other request is sent only if it leaves what's kept for the other units, and one that has to wait is sent once enough is free again.
 - A new unit is started only if what's left of the allowance has 16 pieces for it and for each unit under way, or none is under way. A unit loses its share when a reply is overdue, if it oversleeps or will sleep past the end of the run, or if its next request can't be paid for. If a new unit is asleep or declined, the next gets its place at once.
 - Once 16 pieces have gone on requests that a unit hasn't answered, or its next request would take that over 16, it's held back. It's asked again only when every other unit in doubt has no useful detail left, or is in the same position. Any other unit that's asleep, is declined, has routine summaries to send, or still has time to answer the last request of its share comes first. If the run ends with it held back, its reason is `no_reply`.

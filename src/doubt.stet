@@ -14,6 +14,9 @@ const delivery_minutes = 2
 // How long after the window its last routine summary may take to arrive.
 const reporting_minutes = 15
 
+// A unit that's awake now may not be again for this long.
+const sleep_minutes = 1440
+
 // A unit's memory, which at the minute `now` holds the last `size` minutes.
 pub data Memory { now: Minute, size: Minutes }
 
@@ -31,6 +34,7 @@ pub type Doubt {
   gain: Minutes,         // Detail could move either bound on the total by at most this much.
   at_best: Minutes,      // Detail would leave at least this many minutes that may have been out.
   longest_run: Minutes,  // This is the longest run that may include some of the cell.
+  has_summary: Bool,
 }
 
 // A cell that's `hidden` can't be asked about, but is part of a longer summary. What that has and
@@ -89,14 +93,15 @@ fn find(
     (before, after) = (runs_before[i], runs_after[i])
     adjoining = if out.most == span.size() { before + after } else { max(before, after) }
     longest_run = adjoining + out.most
+    has_summary = place.has_own_summary or place.is_in_longer_summary
     if in_reach.contains(span) and not exhausted.any(done => done.contains(span)) {
       // Missing readings stay in doubt however fine the detail is.
       gain = max(out.most - out.least - missing.least, 0)
       access: Access = if place.stands_alone() { :alone } else { :telling }
-      doubts.push(Doubt { span, access, out, gain, at_best: 0, longest_run })
+      doubts.push(Doubt { span, access, out, gain, at_best: 0, longest_run, has_summary })
     } else if not place.stands_alone() {
       (gain, at_best) = told_by_others(place, safe)
-      doubts.push(Doubt { span, access: :hidden, out, gain, at_best, longest_run })
+      doubts.push(Doubt { span, access: :hidden, out, gain, at_best, longest_run, has_summary })
     }
   }
 
@@ -188,14 +193,17 @@ pub fn is_fully_reported(window: Span, now: Minute) -> Bool { now >= window.to +
 // Returns the span with the most minutes in doubt for each minute that's left to ask about it.
 //
 // Routine summaries may yet settle the verdict for nothing. So until they're all in, it only picks
-// a span that has reached the older half of the unit's memory.
+// a span that has reached the older half of the unit's memory, or that has a summary and may be
+// overwritten before the unit next wakes.
 pub fn most_pressing(doubts: [Doubt], window: Span, memory: Memory) -> Span? {
   var best: Span? = none, best_urgency = 0.0
   for doubt in doubts {
     from = max(doubt.span.from, memory.oldest_in_reach())
     past = Span.between(from, min(doubt.span.to, memory.now)) else continue
     minutes_left = memory.minutes_left(past)
-    if not is_fully_reported(window, memory.now) and minutes_left > memory.size / 2 { continue }
+    is_due =
+      minutes_left <= memory.size / 2 or (doubt.has_summary and minutes_left <= sleep_minutes)
+    if not is_due and not is_fully_reported(window, memory.now) { continue }
 
     at_stake = (doubt.out.most - doubt.out.least).clamp(1, past.size())
     urgency = F64(at_stake) / F64(minutes_left)

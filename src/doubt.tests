@@ -107,9 +107,24 @@ test "it goes on only if a period's pieces have cleared the part that's overwrit
 
 test "while the window is open, it waits until detail is halfway to being overwritten" {
   summaries = [told(0, 100, 4, 9), told(100, 200, 4, 5)]
-  expect next_span(summaries, Memory { now: 200, size: 500 }) is none
-  expect next_span(summaries, Memory { now: 250, size: 500 }) == (0, 100)
+  expect next_span([], Memory { now: 249, size: 500 }) is none
   expect next_span([], Memory { now: 250, size: 500 }) == (0, 250)
+
+  // This window is open for longer than half of a long memory.
+  long = Span { from: 0, to: 9000 }
+  finding = alarm.judge(summaries, limits, [], long)
+  for (now, next) in [(1999, none), (2000, some(Span { from: 0, to: 100 }))] {
+    memory = Memory { now, size: 4000 }
+    useful = worth_asking(summaries, stakes(finding, limits, []), long, [], memory)
+    expect most_pressing(useful, long, memory) == next
+  }
+}
+
+test "or until a span that has a summary is a day from being overwritten" {
+  summaries = [told(0, 100, 4, 9), told(100, 200, 4, 5)]
+  expect next_span(summaries, Memory { now: 200, size: 1641 }) is none
+  expect next_span(summaries, Memory { now: 200, size: 1640 }) == (0, 100)
+  expect next_span([], Memory { now: 200, size: 1640 }) is none
 }
 
 // ## Alarms
