@@ -13,13 +13,14 @@
 5. No detail is requested for a verdict that is already certain, whatever the summaries are, and however many alarms the unit has.
 6. The worker never spends more than the allowance, even if it's restarted.
 7. A unit that sleeps or never answers doesn't hold up the others, beyond the share of the allowance that's kept for it. One that never answers takes no more than that share while another unit could use the allowance.
-8. A unit is judged on every summary that it sent that can tell about the window, and on no other unit's.
+8. A unit is judged on every summary that it sent that can tell about the window, and on no other unit's. After a signal, messages that haven't been judged count as not yet heard.
 9. Exit code 0 means that every unit in the job has a line in the report, and is within limits.
 10. A malformed message never counts as a reading, and never keeps the others on a readable page from being heard.
 11. Every minute from the window's start up to `safe_until` had a reading, and it was in the safe range. For an alarm's `safe_until`, it wasn't beyond the threshold.
 12. The same summaries give the same `safe_until`, in whatever order they arrive and however often they repeat. The second open question has the one exception.
 13. No unit goes beyond its own share by spending what's kept for another.
 14. Units that oversleep, however many, never keep an awake one from being asked.
+15. A report that a signal cuts short has a line for every unit, and its bounds, verdicts and `safe_until` are true.
 
 ## Other rules that a user would notice
 - Units are reached through one HTTP gateway, which keeps their messages and has no sign-in.
@@ -59,4 +60,5 @@
 - A message is logged and ignored whole if any of it is malformed, or if a summary ends more than 5 minutes in the future. A byte that isn't UTF-8 in any of its strings makes it malformed, and is never repaired. Other messages from units that aren't in the job are ignored silently.
 - A page can't be read if it's over 16 MB, or isn't JSON for any other reason than such bytes in its messages' strings.
 - If the feed can't be read at the start, the run fails. Later it keeps trying, and requests nothing meanwhile.
+- After a signal, what has been read is judged for 2 more seconds, and the report is out within 10. An unknown unit with messages that weren't judged is `stopped_early`, unless it had contradicted itself. So is every such unit if the signal came before the feed's first page or between its pages.
 - One worker at a time can use a state folder. Damage to its ledger anywhere but the last line stops the run.

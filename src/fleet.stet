@@ -3,7 +3,7 @@ import ./report
 import ./shares { Shares, share_per_unit }
 import ./span { Span }
 import ./summary { Summary }
-import ./unit { Delay, Message, Request, State, Terms, Unit }
+import ./unit { Case, Delay, Judgment, Message, Request, State, Terms, Unit }
 import ./verdict { Finding }
 
 pub data Plan {
@@ -17,6 +17,9 @@ pub type Fleet {
   pub readonly plan: Plan,
   pub readonly units: Map<Text, Unit>,
   pub readonly spent: Size = 0,
+  // what each unit has yet to be judged on, last unit first
+  inbox: Map<Text, List<Message>> = Map(),
+  has_unread: Bool = false,  // whether the run was stopped before it had caught up with the feed
   shares: Shares = Shares.new(),
   line: Deque<Candidate> = Deque(),  // the units that may be asked now, most urgent first
   passed_over: Deque<Candidate> = Deque(),  // the new ones that there was no room for
@@ -25,18 +28,24 @@ pub type Fleet {
   trials: List<Request> = [],  // the requests for them that the gateway has yet to answer
   was_needed: Bool = true,  // whether the allowance `is_needed`, as of when the line was made
   pub readonly roster: ProofOnly<List<Terms>>,  // the job's units
-  pub readonly feed: ProofOnly<List<Message>> = proof_only([]),  // every message that it has heard
+  // every message that it has received
+  pub readonly feed: ProofOnly<List<Message>> = proof_only([]),
 }
   // No unit is ever dropped, or judged by other terms than the job's.
   claim every terms in @roster { @units.get(terms.id) is some(each) and each.terms == terms }
   claim every method { @roster == old @roster and @plan == old @plan }
 
-  // A unit holds every summary that it sent, and none that another unit sent.
+  // A unit or its inbox holds every summary that it sent, and none that another unit sent.
   claim every id, each in @units { each.terms.id == id and each.window == @plan.window }
   claim every id, each in @units {
-    every told: Summary { each.summaries.has(told) == unit.was_told(@feed, id, told) }
+    every told: Summary {
+      unit.was_told(@feed, id, told)
+        == (each.summaries.has(told)
+          or (@inbox.get(id) is some(news) and unit.was_told(news, id, told)))
+    }
   }
-  claim every method except [hear] { @feed == old @feed }
+  claim every id, news in @inbox { news.all(message => message.unit == id) }
+  claim every method except [receive] { @feed == old @feed }
 
   // Spending only goes up within the allowance.
   claim every method { @spent <= old @spent or @spent <= @plan.allowance }
@@ -65,45 +74,46 @@ fn Fleet.left_after_trials(self) -> Int {
 
 pub fn Fleet.can_afford(self, next: Span) -> Bool { unit.pieces_for(next) <= @left_after_trials() }
 
-// Returns each unit whose verdict has changed, with its finding. The gateway may also relay for
-// units that aren't in this job, and those are ignored.
-pub fn Fleet.hear(edit self, messages: [Message], now: Moment) -> List<(Text, Finding)> {
+// Keeps messages until their senders are judged, and asks nobody meanwhile. The gateway may also
+// relay for units that aren't in this job, and those are ignored.
+pub fn Fleet.receive(edit self, messages: [Message]) {
+  require @inbox.is_empty()
   claim @feed == old @feed + messages
 
-  var changed = List<(Text, Finding)>()
-  by_sender = messages.group_by(message => message.unit)
-  for id, news in by_sender {
-    invariant every name, each in @units { each.terms.id == name and each.window == @plan.window }
-    invariant every name, each in @units {
-      every told: Summary {
-        each.summaries.has(told)
-          == (unit.was_told(@feed, name, told)
-            or (not _rest.has(name) and unit.was_told(messages, name, told)))
-      }
-    }
-
-    prove every told: Summary {
-      unit.was_told(news, id, told) == unit.was_told(messages, id, told)
-    }
-
-    edit sender = @units.get(id) else continue
-    was = (sender.finding.verdict, sender.finding.is_contradictory)
-    sender.hear(news, now)
-    if (sender.finding.verdict, sender.finding.is_contradictory) != was {
-      changed.push((id, sender.finding))
-    }
-  }
-
-  prove every name, _ in @units {
-    every told: Summary {
-      unit.was_told(@feed + messages, name, told)
-        == (unit.was_told(@feed, name, told) or unit.was_told(messages, name, told))
-    }
+  @clear_line()
+  var by_sender = messages.group_by(message => message.unit).into_list()
+  while by_sender.pop() is some((id, news)) {
+    if @units.has(id) { @inbox[id] = news }
   }
 
   @feed = proof_only(@feed + messages)
-  changed
 }
+
+// Returns the next unit to judge, in the order that they were heard from.
+pub fn Fleet.next_case(self) -> Case? {
+  claim (result is none) == @inbox.is_empty()
+
+  if @inbox.is_empty() { return none }
+  last = @inbox.size - 1
+  sender = @units.get(@inbox.key_at(last)) else panic("only the fleet's units have an inbox")
+  sender.case_with(@inbox.value_at(last))
+}
+
+// Takes in the messages that were judged. Returns the unit's finding if its verdict has changed.
+pub fn Fleet.take_in(edit self, judged: Judgment, now: Moment) -> Finding? {
+  id = judged.case.terms.id
+  news = @inbox.swap_remove(id) else panic("a case is only made of what's in the inbox")
+  edit sender = @units.get(id) else panic("only the fleet's units have an inbox")
+  was = (sender.finding.verdict, sender.finding.is_contradictory)
+  sender.take_in(news, judged, now)
+  if (sender.finding.verdict, sender.finding.is_contradictory) == was { return none }
+  sender.finding
+}
+
+pub fn Fleet.note_unread(edit self) { @has_unread = true }
+
+// Whether the unit may have said something that it hasn't been judged on.
+pub fn Fleet.is_behind_on(self, id: Str) -> Bool { @has_unread or @inbox.has(id) }
 
 // Lines up the units that can be asked now, by how soon their detail will be overwritten. One that
 // has cost nothing yet has to wait while the allowance is needed by those that are under way. One
@@ -264,11 +274,13 @@ fn Fleet.turn_away(edit self, take candidate: Candidate) {
   @turned_away.push_back(candidate)
 }
 
+// What it has yet to be judged on may have settled its verdict.
 pub fn Fleet.is_in_doubt(self, id: Str) -> Bool {
-  claim result == (@units.get(id) is some(each) and each.finding.is_in_doubt())
+  claim result
+    == (@units.get(id) is some(each) and each.finding.is_in_doubt() and not @inbox.has(id))
 
   asked = @units.get(id) else panic("requests are only made of the fleet's units")
-  asked.finding.is_in_doubt()
+  asked.finding.is_in_doubt() and not @inbox.has(id)
 }
 
 // Returns whether the request was a trial.

@@ -6,6 +6,17 @@ const whole = Span { from: 0, to: 400 }
 
 fn at(minute: Int) -> Moment { span.start_of(minute) }
 
+// Returns the units whose verdicts have changed.
+fn Fleet.hear(edit self, messages: [Message], now: Moment) -> List<Text> {
+  @receive(messages)
+  var changed = List<Text>()
+  while @next_case() is some(case) {
+    if @take_in(case.judge(), now) is not none { changed.push(case.terms.id) }
+  }
+
+  changed
+}
+
 // Returns doubtful units with these memories, lined up at minute 500. They're named a, b and so on.
 fn fleet_of(memories: [span.Minutes], allowance: Size, earlier: [Request] = []) -> Fleet {
   limits = Limits { safe: fridge, total: 60, continuous: 30 }
@@ -32,7 +43,6 @@ fn Fleet.ask_all(edit self, minute: Int) -> Text {
 
 fn Fleet.reply(edit self, id: Str, summaries: [summary.Summary], minute: Int) -> List<Text> {
   @hear([Message { unit: id, summaries, reply_to: whole }], at(minute))
-    .map(((changed, _)) => changed)
 }
 
 const warm = [told(0, 100, 9, 9), told(100, 400, 4, 5)]
@@ -205,6 +215,23 @@ test "a unit that's settled while it stands in line isn't asked" {
   fleet.line_up(at(500))
   _ = fleet.reply("a", warm, 500)
   expect fleet.next_request(at(500)) is none and fleet.is_finished(at(500))
+}
+
+test "a unit isn't asked while a message of its own waits to be judged" {
+  var fleet = fleet_of([1000, 2000], allowance: 100)
+  fleet.line_up(at(500))
+  fleet.receive([Message { unit: "a", summaries: warm }])
+  expect fleet.next_request(at(500)) is none
+  expect not fleet.is_in_doubt("a") and fleet.is_in_doubt("b")
+}
+
+test "messages that weren't judged count as not heard, and their senders as stopped early" {
+  var fleet = fleet_of([1000, 1000, 1000], allowance: 0)
+  fleet.receive(["c", "a"].map(id => Message { unit: id, summaries: warm }))
+  _ = fleet.take_in((fleet.next_case() else panic("there are two")).judge(), at(500))
+  lines = fleet.report(fleet.units.map((_, each) => copy each.terms), at(500)).text().lines()
+  expect lines[0].contains(`"reason":"stopped_early","total_minutes":{"least":1,"most":399}`)
+  expect lines[1].contains(`"reason":"allowance_spent"`) and lines[2].contains("exceeded")
 }
 
 test "each unit gets its own summaries, however the feed mixes them" {

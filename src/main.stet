@@ -5,11 +5,14 @@ import cli
 import io
 import settings
 import sockets
+import tasks
+import ./alarm
 import ./fleet { Fleet, Plan }
 import ./gateway
 import ./job
 import ./ledger
 import ./span
+import ./unit
 import ./worker
 
 // Judges vaccine refrigerators against their customers' limits, and fetches detail where the
@@ -49,6 +52,9 @@ claim never uses files except [
 claim never uses ledger.Ledger.refund except [worker.send]
 claim never uses fleet.Fleet.refund except [worker.send]
 
+// Summaries are judged only where a signal can stop it. A new unit has none.
+claim never uses alarm.judge except [unit.Unit.new, worker.judge_all]
+
 const name = "fridge-detail"
 const failed: u8 = 2
 
@@ -83,14 +89,15 @@ fn run(options: Options) -> u8 {
     return io.report(failed, "fridge-detail: {options.job}: {e}")
   }
 
-  // Two workers on one ledger would each spend all that's left.
+  // Two workers on one ledger would each spend all that's left. A signal doesn't stop these steps,
+  // since the report needs them.
   state = options.state.path()
-  io.make_folders(state)
-  _lock = io.lock("{state}/", 0s) catch io.Error { reason: :busy, .. } {
+  as_cleanup(() => io.make_folders(state))
+  _lock = as_cleanup(() => io.lock("{state}/", 0s)) catch io.Error { reason: :busy, .. } {
     return io.report(failed, "fridge-detail: another worker is using {options.state}")
   }
 
-  (spending, earlier) = ledger.open(state)
+  (spending, earlier) = as_cleanup(() => ledger.open(state))
   now = Clock.now()
   plan = Plan {
     window: given.window,
@@ -101,7 +108,7 @@ fn run(options: Options) -> u8 {
 
   setup = worker.Setup { gateway: gateway.at(url), ledger: spending, poll: options.poll }
   outcome = worker.run(Fleet.new(plan, given.units, earlier, now), given.units, setup)
-  as_cleanup(() => io.write_stdout(outcome.text()))
+  tasks.uncanceled(forever, () => io.write_stdout(outcome.text()))
   outcome.exit_code()
 }
 

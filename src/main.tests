@@ -118,6 +118,20 @@ test "a signal brings the report forward" {
   })
 }
 
+test "a signal while the feed is read keeps the verdicts so far, and the rest are stopped early" {
+  fridges = [Fridge { id: "broken", warm: [(0, 720)] }, Fridge { id: "a" }, Fridge { id: "b" }]
+  pages = each(0, 1)
+  with_fleet(fridges, allowance: 0, scene: () => {
+    Peers.page_delay_ms = 10_000
+    worker = start_command(command())
+    wait(5s + 10s * pages)
+    worker.signal(:int)
+    expect worker.wait_for_exit(10s) == 130
+    expect verdicts(worker.stdout())
+      == [if pages == 1 { "exceeded" } else { "stopped_early" }, "stopped_early", "stopped_early"]
+  })
+}
+
 test "a run that can't start reports nothing, and exits with 2" {
   with_fleet([Fridge { id: "steady" }], scene: () => {
     (arguments, complaint): (Text, Str) = match each(0..5) {

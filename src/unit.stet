@@ -38,6 +38,19 @@ pub spec fn was_told(messages: [Message], id: Str, told: Summary) -> Bool {
   any message in messages { message.unit == id and message.summaries.has(told) }
 }
 
+// All that it takes to judge a unit. That can take minutes, so it's done on a copy.
+pub data Case { terms: Terms, window: Span, summaries: List<Summary> }
+
+pub type Judgment { pub readonly case: Case, finding: Finding }
+  claim @finding
+    == alarm.judge(@case.summaries, @case.terms.limits, @case.terms.alarms, @case.window)
+
+pub fn Case.judge(self) -> Judgment {
+  claim result.case == self
+
+  Judgment { case: self, finding: alarm.judge(@summaries, @terms.limits, @terms.alarms, @window) }
+}
+
 // Why a request didn't reach the unit, and when to try again.
 pub data Delay { is_asleep: Bool, until: Moment }
 
@@ -74,7 +87,7 @@ pub type Unit {
 
   claim not (@finding.is_too_intricate and @finding.is_conclusive())
   claim every method { @terms == old @terms and @window == old @window }
-  claim every method except [hear] { @summaries == old @summaries }
+  claim every method except [take_in] { @summaries == old @summaries }
   claim if @has_last_period { @summaries.any(told => told.span.to >= @window.to) }
 
 // A finding is the one for all of the summaries, unless those are too intricate and an earlier one
@@ -122,8 +135,14 @@ pub fn Unit.safe_until(self, safe: Range) -> Minute {
   summary.safe_until(@summaries, safe, @window)
 }
 
+pub fn Unit.case_with(self, messages: [Message]) -> Case {
+  summaries = @summaries + messages.flat_map(message => message.summaries)
+  Case { terms: @terms, window: @window, summaries }
+}
+
 // A reply is used however late it is, and whether or not it's still awaited.
-pub fn Unit.hear(edit self, messages: [Message], now: Moment) {
+pub fn Unit.take_in(edit self, messages: [Message], judged: Judgment, now: Moment) {
+  require judged.case == @case_with(messages)
   proved require messages.all(message => message.unit == @terms.id)
   claim every told: Summary {
     @summaries.has(told) == ((old @summaries).has(told) or was_told(messages, @terms.id, told))
@@ -137,7 +156,7 @@ pub fn Unit.hear(edit self, messages: [Message], now: Moment) {
   }
 
   @summaries.append(messages.flat_map(message => message.summaries))
-  latest = alarm.judge(@summaries, @terms.limits, @terms.alarms, @window)
+  latest = judged.finding
   if not (latest.is_too_intricate and @finding.is_conclusive()) { @finding = latest }
   if messages.any(message => message.closes(@window)) { @has_last_period = true }
 

@@ -8,6 +8,10 @@ const whole = Span { from: 0, to: 400 }
 
 fn at(minute: Int) -> Moment { span.start_of(minute) }
 
+fn Unit.hear(edit self, messages: [Message], now: Moment) {
+  @take_in(messages, @case_with(messages).judge(), now)
+}
+
 // Returns a unit whose one period may have been out of range for almost all of its 400 minutes.
 fn doubtful_unit() -> Unit {
   limits = Limits { safe: fridge, total: 60, continuous: 30 }

@@ -1,5 +1,6 @@
 // Runs the tasks that share the fleet. One follows the gateway's feed and lines up the units, and
 // several others send their requests, so a slow call holds up neither the feed nor the other units.
+import cores
 import tasks
 import ./fleet { Fleet, Plan }
 import ./gateway { Gateway }
@@ -10,9 +11,15 @@ import ./verdict { Finding }
 
 const senders = 8
 
+// How long units are still judged after a signal. The report needs some of the 10 seconds too.
+const last_judging = 2s
+
 // Each of these runs without a pause, so two senders can't both spend the last of the allowance.
 shared port Units = Fleet {
-  hear,
+  receive,
+  next_case,
+  take_in,
+  note_unread,
   line_up,
   clear_line,
   next_request,
@@ -48,23 +55,37 @@ pub fn run(take all: Fleet, listed: [Terms], setup: Setup) -> Report {
         tasks.cancel_siblings()
       },
       () => tasks.each_index(senders, _ => send_requests(setup, plan)),
-    )
+    ) catch e {
+      // A signal cuts off a wait for the ledger, which mustn't cost the report.
+      if not tasks.is_canceled() { fail e }
+      Log.line("while stopping: {e}")
+    }
+
     Units.report(listed, Clock.now())
   }
 }
 
 fn listen(setup: Setup, plan: Plan) {
-  // The fleet hears all that's read from the feed, and nothing else.
-  claim before Units.hear(heard, _) { last catch_up returned (got, _) and got == heard }
-  claim before catch_up(_, _, _) { Units.hear.calls.size == catch_up.calls.size }
-  claim if succeeds { Units.hear.calls.size == catch_up.calls.size }
+  // The fleet receives all that's read from the feed, and nothing else.
+  claim before Units.receive(heard) { last catch_up returned (got, _) and got == heard }
+  claim before catch_up(_, _, _) { Units.receive.calls.size == catch_up.calls.size }
+  claim if succeeds { Units.receive.calls.size == catch_up.calls.size }
+
+  // Unless it's canceled, all of that is judged before anyone is lined up, and before the report.
+  claim after Units.receive returned _ { judge_all called }
+  claim before Units.line_up(_) { last judge_all returned true }
 
   var position: Size = 0, has_read = false, is_failing = false
   loop {
+    began_at = position
     (messages, failure) = catch_up(setup.gateway, plan, edit position)
     now = Clock.now()
-    for (id, finding) in Units.hear(messages, now) { announce(id, finding) }
-    if tasks.is_canceled() { return }
+    Units.receive(messages)
+    if not judge_all(now) {
+      if failure is not none and (not has_read or position != began_at) { Units.note_unread() }
+      _ = tasks.uncanceled(last_judging, () => judge_all(now))
+      return
+    }
 
     if failure is some(cause) {
       if not has_read { fail NoFeed { cause } }
@@ -106,6 +127,19 @@ fn catch_up(relay: Gateway, plan: Plan, edit position: Size) -> (List<Message>, 
     if not page.has_more { return (messages, none) }
     Units.clear_line()  // What's been read so far may settle their verdicts.
   }
+}
+
+// Returns false if it's canceled. One unit can take longer than a signal may wait, so each is
+// judged on another thread, whose work is dropped at once.
+fn judge_all(now: Moment) -> Bool {
+  claim if result { last Units.next_case returned none }
+
+  while Units.next_case() is some(case) {
+    judged = cores.compute(() => case.judge()) else return false
+    if Units.take_in(judged, now) is some(finding) { announce(case.terms.id, finding) }
+  }
+
+  not tasks.is_canceled()
 }
 
 // The report may be days away, and spoiled vaccine can't wait for it.
