@@ -353,6 +353,19 @@ test "fewer such days are searched to the end" {
   expect line.contains(`"continuous_minutes":{"least":0,"most":790}`)
 }
 
+test "a few summaries that overlap a gap don't keep a spoiled unit from being asked" {
+  fridge = Fridge { id: "a", reads: [(330, 430, 11.5)], unrecorded: [(510, 540)] }
+  has_more = each(false, true)
+  with_fleet([fridge], allowance: 100, scene: () => {
+    if has_more {
+      for (from, to) in [(300, 420), (180, 540), (240, 960)] { Peers.report(fridge, from, to) }
+    }
+
+    report = run_command(command()).stdout
+    expect verdicts(report) == ["exceeded"] and (has_more or costs(report) == ["exceeded 12"])
+  })
+}
+
 // ## Bytes that aren't UTF-8
 
 const bad_byte: [u8] = [0xFF]
