@@ -1,4 +1,5 @@
-import ./examples { Point, fridge, length, spans_of, told, unlimited }
+import random
+import ./examples { Point, freeze, fridge, heat, length, spans_of, told, unlimited }
 import ./histories {
   Drawn, History, all_kept, bounds_of, exposures_allowed, exposures_beyond, tight_limits,
 }
@@ -432,4 +433,67 @@ test "a unit that wakes at least once a day never loses an excursion that it has
   }
 
   expect unit.finding.verdict == :exceeded
+}
+
+// ## Gaps that several summaries overlap
+
+const one_day = Span { from: 0, to: 1440 }
+
+fn draw_span(edit rng: random.Rng, least: Int, most: Int) -> Span {
+  size = least + rng.below(most - least + 1)
+  from = rng.below(one_day.to - size + 1)
+  Span { from, to: from + size }
+}
+
+// Returns a day's readings, which are too warm for over half an hour and have one gap.
+fn draw_spoiled_day(edit rng: random.Rng, is_noisy: Bool) -> List<summary.Celsius?> {
+  var readings = List<summary.Celsius?>.filled(one_day.to, 5)
+  if is_noisy {
+    for edit reading in readings { reading = summary.Celsius.units(400 + 10 * rng.below(20)) }
+  }
+
+  for (least, most, degrees) in [(30, 180, none), (31, 200, some(summary.Celsius.units(1150)))] {
+    Span { from, to } = draw_span(edit rng, least, most)
+    for edit reading in readings[from..to] { reading = degrees }
+  }
+
+  readings
+}
+
+fn summary_from(readings: [summary.Celsius?], span: Span) -> Summary {
+  recorded = readings[span.from..span.to].filter_map(reading => reading)
+  extremes = recorded.min().map(low => Range { low, high: recorded.max() else low })
+  Summary { span, extremes, missing: span.size() - recorded.size }
+}
+
+// Returns a spoiled unit that has sent some more summaries, once it has answered every request.
+fn follow_spoiled_day(seed: Int, more: Int, is_noisy: Bool, has_alarms: Bool) -> Unit {
+  var rng = random.new(seed)
+  readings = draw_spoiled_day(edit rng, is_noisy)
+  var spans: List<Span> = [Span { from: 0, to: 720 }, Span { from: 720, to: 1440 }]
+  for _ in 0..more { spans.push(draw_span(edit rng, 30, 900)) }
+
+  limits = Limits { safe: fridge, total: 60, continuous: 30 }
+  brief_heat = Alarm { ..heat, limits: Limits { ..heat.limits, continuous: 45 } }
+  alarms: List<Alarm> = if has_alarms { [freeze, brief_heat] } else { [] }
+  terms = Terms { id: "a", customer: "clinic", limits, memory: 10_000, alarms }
+  var unit = Unit.new(terms, one_day, at(1500))
+  var reply_to: Span? = none
+  loop {
+    summaries = spans.map(span => summary_from(readings, span))
+    unit.hear([Message { unit: "a", summaries, reply_to }], at(1500))
+    request = unit.ask(1500) else return unit
+    (spans, reply_to) = (pieces_of(request), request.span)
+  }
+}
+
+type Few = Int where 3 <= it <= 5
+
+test "a spoiled unit is found out, wherever its gap and a few more summaries fall" (
+  seed: Int,
+  more: Few,
+  is_noisy: Bool,
+  has_alarms: Bool,
+) {
+  expect follow_spoiled_day(seed, more, is_noisy, has_alarms).finding.verdict == :exceeded
 }
