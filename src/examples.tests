@@ -16,6 +16,11 @@ pub fn told(
   Summary { span: Span { from, to }, extremes: Range { low, high }, missing }
 }
 
+// Returns summaries that overlap too much to search, wherever any missing readings are.
+pub fn knot(from: Minute) -> List<Summary> {
+  List.filled_by(60, i => told(from + i, from + 100 + i, 4, 9))
+}
+
 // A history of this many minutes is short enough to try every alternative to it.
 pub const length = 9
 pub type Point = Int where 0 <= it <= length

@@ -1,4 +1,4 @@
-import ./examples { fridge, told }
+import ./examples { fridge, knot, told }
 import ./summary
 import ./verdict { Limits }
 
@@ -132,7 +132,7 @@ test "a unit that turns out to be too intricate isn't asked, and holds nobody ba
   fleet.line_up(at(500))
   request = fleet.next_request(at(500)) else panic("b is in doubt")
   tangle = [told(399, 40_000_000, 4, 9, missing: 20_000_000), told(20_000_000, 20_000_001, 5, 5)]
-  _ = fleet.hear([Message { unit: "b", summaries: tangle }], at(500))
+  _ = fleet.hear([Message { unit: "b", summaries: tangle + knot(1000) }], at(500))
   expect request.unit == "b" and not fleet.is_in_doubt("b")
 
   fleet.refund(request, none)

@@ -41,7 +41,25 @@ pub fn all_exceed(
     and cell.divide(summaries, safe, []).all(each => each.stands_alone())
   allowed = if is_plain { Int.max_value() } else { effort }
   histories = try Search.of(summaries, safe, window, allowed, cramped_minutes(summaries, window))
+  if all_break(histories, watched) is some(answer) { return answer }
 
+  // One history that keeps them all is enough to say no.
+  if histories.samples(summaries).any(sample => all_break(sample, watched) == false) {
+    return false
+  }
+
+  none
+}
+
+// Whether each of these histories breaks one of the limits, or none if that's too much work.
+fn all_break(histories: Search, watched: [Limits]) -> Bool? {
+  claim every actual: Truth {
+    if result == true and histories.covers(actual) {
+      not keeps_all(actual, watched, histories.window)
+    }
+  }
+
+  spec window = histories.window
   var trails = Trails(), spent = 0
   trails[[]] = [watched.map(limits => Gauge { limits, total: 0, open_run: 0 })]
   for i, place in histories.cells {

@@ -53,6 +53,10 @@ fn expect_exact(summaries: [Summary], drawn: Drawn, window: Span) {
   watched = tight_limits(drawn, allowed)
   can_pass = allowed.any(exposures => all_kept(watched, exposures))
   expect all_exceed(summaries, fridge, watched, window) == not can_pass
+
+  cramped = cramped_minutes(summaries, window)
+  histories = Search.of(summaries, fridge, window, other_spans: cramped) else panic("they're true")
+  expect can_pass or histories.samples(summaries).all(sample => all_break(sample, watched) == true)
 }
 
 test "it finds a history that keeps every limit just when there's one" (

@@ -8,6 +8,7 @@ part proofs/search
 import ./cell { Cell }
 import ./exposure { Exposure, Prefix }
 import ./fact { Fact }
+import ./gaps
 import ./guess { Way }
 import ./span { Bounds, Minute, Minutes, Span }
 import ./summary { Range, Summary }
@@ -63,6 +64,16 @@ pub fn Search.of(
   facts = (try fact.of(summaries)).group_by(each => each.span.from)
   cells = cell.divide(summaries, safe, other_spans + [window])
   Search { cells, facts, safe, effort_allowed, window }
+}
+
+// Returns a few quick searches, each of just those histories that have their missing readings in
+// some places. They can find a history, but can't show that there's none.
+pub fn Search.samples(self, summaries: [Summary]) -> List<Search> {
+  gaps.proposals(summaries, @safe, @window, @effort_allowed).map(counts => {
+    var facts = copy @facts
+    for count in counts { facts.get_or_insert(count.span.from, []).push(count) }
+    Search { ..self, facts, effort_allowed: @effort_allowed / 4 }
+  })
 }
 
 // `possible` has the bounds on the histories that were asked about.

@@ -1,5 +1,5 @@
 import random
-import ./examples { Point, freeze, fridge, heat, length, spans_of, told, unlimited }
+import ./examples { Point, freeze, fridge, heat, knot, length, spans_of, told, unlimited }
 import ./histories {
   Drawn, History, all_kept, bounds_of, exposures_allowed, exposures_beyond, tight_limits,
 }
@@ -253,7 +253,7 @@ test "however hard its summaries are to search, a certain verdict isn't asked ab
 test "a unit that's too intricate is judged afresh when it's heard from" {
   limits = Limits { safe: fridge, total: 3, continuous: 2 }
   var unit = Unit.new(Terms { id: "a", customer: "clinic", limits, memory: 105 }, short, at(100))
-  unit.hear([Message { unit: "a", summaries: tangle }], at(100))
+  unit.hear([Message { unit: "a", summaries: tangle + knot(1000) }], at(100))
   expect unit.finding.is_too_intricate and unit.ask(100) is none
   expect unit.state(at(100), patience) is :out_of_detail and not unit.may_need_detail(at(100))
 

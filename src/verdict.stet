@@ -150,10 +150,22 @@ fn believe(summaries: [Summary], limits: Limits, window: Span, effort: Int) -> F
   finding = Finding { verdict: limits.verdict(found), exposure: found, is_contradictory: false }
   if finding.verdict is not :unknown { return finding }
 
-  // Doubt takes a history that fails, which only searched bounds show, and one that passes.
+  // Doubt takes a history that fails and one that passes. Searched bounds show the first, and where
+  // a search gives up, samples may show both.
+  if not is_searched and show_doubt(histories.samples(summaries), limits) { return finding }
   match histories.all_exceed(limits.total, limits.continuous) {
     some(true) => Finding { ..finding, verdict: :exceeded }
     some(false) if is_searched => finding
+    none if is_searched and show_doubt(histories.samples(summaries), limits) => finding
     else => Finding { ..finding, is_too_intricate: true }
   }
+}
+
+// Whether these searches find a history that passes and one that fails.
+fn show_doubt(samples: [Search], limits: Limits) -> Bool {
+  samples.any(sample => sample.all_exceed(limits.total, limits.continuous) == false)
+    and samples.any(sample => {
+      sample.with_runs_up_to(sample.window.size()) is :possible(whole)
+        and (whole.total.most > limits.total or whole.longest_run > limits.continuous)
+    })
 }

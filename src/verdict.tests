@@ -211,3 +211,47 @@ test "nor is there doubt if only the search for a history that passes gives up" 
   expect searched.verdict == :exceeded and tight.verdict(searched.exposure) == :unknown
   expect findings.has(searched) and not findings.any(each => each.is_in_doubt())
 }
+
+test "samples show a doubt only if it's real" (
+  history: History,
+  ends: List<(Point, Point)>,
+  edges: (Point, Point),
+) {
+  short = Span { from: 0, to: length }
+  part = spans_of([edges]).first() else short
+  summaries = (spans_of(ends.first_items(4)) + [short]).map(span => history.summary(span))
+  allowed = exposures_allowed(summaries, part)
+  samples = (Search.of(summaries, fridge, part) else panic("they're true")).samples(summaries)
+  for total in 0..=length {
+    for continuous in 0..=total {
+      passes = allowed.map(((in_all, in_a_row)) => { in_all <= total and in_a_row <= continuous })
+      expect not show_doubt(samples, Limits { safe: fridge, total, continuous })
+        or (passes.has(true) and passes.has(false))
+    }
+  }
+}
+
+// README.md gives these as how little it can take.
+fn is_too_intricate(summaries: [Summary], total: Minutes, from: Int, to: Int) -> Bool {
+  drawn = Limits { safe: fridge, total, continuous: no_limit }
+  judge(summaries, drawn, Span { from, to }).is_too_intricate
+}
+
+test "a few summaries can still be too intricate, if a limit is very near a bound" {
+  expect is_too_intricate([told(0, 1440, -2, 5, 180), told(111, 1355, 5, 5, 180)], 0, 308, 973)
+
+  three = [told(0, 1440, -2, 12, 30), told(182, 1225, -2, 12, 30), told(74, 1070, -2, 5, 30)]
+  expect is_too_intricate(three, 0, 690, 1338)
+
+  eight = [
+    told(0, 1440, -2, 12, 5),
+    told(51, 1360, -2, 12, 5),
+    told(62, 1418, -2, 12, 5),
+    told(78, 1380, -2, 12, 5),
+    told(91, 720, 5, 12, 5),
+    told(223, 744, 5, 12, 5),
+    told(493, 1035, -2, 5, 5),
+    told(1133, 1263, 5, 5),
+  ]
+  expect is_too_intricate(eight, 1308, 0, 1440)
+}
