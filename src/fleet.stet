@@ -17,8 +17,8 @@ pub type Fleet {
   pub readonly plan: Plan,
   pub readonly units: Map<Text, Unit>,
   pub readonly spent: Size = 0,
-  // what each unit has yet to be judged on, last unit first
-  inbox: Map<Text, List<Message>> = Map(),
+  inbox: Map<Text, List<Message>> = Map(),  // what each unit has yet to be judged on
+  to_judge: Deque<Text> = Deque(),  // those units, in order
   has_unread: Bool = false,  // whether the run was stopped before it had caught up with the feed
   shares: Shares = Shares.new(),
   line: Deque<Candidate> = Deque(),  // the units that may be asked now, most urgent first
@@ -58,8 +58,15 @@ pub fn Fleet.new(plan: Plan, terms: [Terms], earlier: [Request], now: Moment) ->
   claim result.roster == terms and result.feed.is_empty()
 
   var units = Map<Text, Unit>()
-  for each in terms { units[each.id] = Unit.new(each, plan.window, now) }
+  for each in terms {
+    invariant every _, known in units { known.summaries.is_empty() }
+
+    units[each.id] = Unit.new(each, plan.window, now)
+  }
+
   for request in earlier.filter(each => plan.window.contains(each.span)) {
+    invariant every _, known in units { known.summaries.is_empty() }
+
     if edit units.get(request.unit) is some(asked) { asked.charge(request) }
   }
 
@@ -81,11 +88,23 @@ pub fn Fleet.receive(edit self, messages: [Message]) {
   claim @feed == old @feed + messages
 
   @clear_line()
-  var by_sender = messages.group_by(message => message.unit).into_list()
-  while by_sender.pop() is some((id, news)) {
-    if @units.has(id) { @inbox[id] = news }
+  var by_sender = messages.group_by(message => message.unit)
+  by_sender.retain((id, _) => @units.has(id))
+  prove every id, news in by_sender {
+    every told: Summary {
+      unit.was_told(news, id, told) == unit.was_told(messages, id, told)
+    }
   }
 
+  prove every id, _ in @units {
+    every told: Summary {
+      unit.was_told(@feed + messages, id, told)
+        == (unit.was_told(@feed, id, told) or unit.was_told(messages, id, told))
+    }
+  }
+
+  @to_judge = Deque.of(by_sender.keys())
+  @inbox = by_sender
   @feed = proof_only(@feed + messages)
 }
 
@@ -94,14 +113,13 @@ pub fn Fleet.next_case(self) -> Case? {
   claim (result is none) == @inbox.is_empty()
 
   if @inbox.is_empty() { return none }
-  last = @inbox.size - 1
-  sender = @units.get(@inbox.key_at(last)) else panic("only the fleet's units have an inbox")
-  sender.case_with(@inbox.value_at(last))
+  id = @to_judge[0]
+  @units[id].case_with(@inbox[id])
 }
 
-// Takes in the messages that were judged. Returns the unit's finding if its verdict has changed.
+// Takes in the messages of the `next_case`. Returns the unit's finding if its verdict has changed.
 pub fn Fleet.take_in(edit self, judged: Judgment, now: Moment) -> Finding? {
-  id = judged.case.terms.id
+  id = @to_judge.pop_front() else panic("a case is only made of what's in the inbox")
   news = @inbox.swap_remove(id) else panic("a case is only made of what's in the inbox")
   edit sender = @units.get(id) else panic("only the fleet's units have an inbox")
   was = (sender.finding.verdict, sender.finding.is_contradictory)
@@ -196,6 +214,8 @@ fn Fleet.is_under_way(self, each: Unit, state: State, now: Moment) -> Bool {
 }
 
 fn Fleet.update_share(edit self, id: Str, now: Moment) {
+  claim @shares.kept_for_others(id) == (old @shares).kept_for_others(id)
+
   each = @units.get(id) else panic("requests are only made of the fleet's units")
   if @is_under_way(each, each.state(now, @plan.patience), now) {
     @shares.keep(id, each.pieces_spent)
@@ -238,6 +258,12 @@ pub fn Fleet.next_request(edit self, now: Moment) -> Request? {
     @spent == old @spent
   }
 
+  // No unit goes beyond its own share by spending what's kept for another.
+  claim if result is some(request) {
+    request.pieces <= (old @shares).kept_for(request.unit)
+      or @spent + @shares.kept_for_others(request.unit) <= @plan.allowance
+  }
+
   // Nothing is requested for a verdict that's already certain, or that may be.
   claim if result is some(request) {
     any _, asked in @units {
@@ -246,6 +272,8 @@ pub fn Fleet.next_request(edit self, now: Moment) -> Request? {
   }
 
   while @next_in_line() is some(candidate) {
+    invariant every id: Text { @shares.kept_for(id) <= (old @shares).kept_for(id) }
+
     left = @plan.allowance - @spent
     if not @shares.allow(candidate.id, candidate.pieces, left) {
       @turn_away(candidate)

@@ -44,6 +44,14 @@ pub data Case { terms: Terms, window: Span, summaries: List<Summary> }
 pub type Judgment { pub readonly case: Case, finding: Finding }
   claim @finding
     == alarm.judge(@case.summaries, @case.terms.limits, @case.terms.alarms, @case.window)
+  claim every actual: Truth {
+    if actual.safe == @case.terms.limits.safe
+        and @case.summaries.all(told => actual.is_described_by(told)) {
+      @finding.is_true_of_unit(actual, @case.terms.limits, @case.terms.alarms, @case.window)
+    }
+  }
+
+  claim not (@finding.is_too_intricate and @finding.is_conclusive())
 
 pub fn Case.judge(self) -> Judgment {
   claim result.case == self
@@ -157,6 +165,7 @@ pub fn Unit.take_in(edit self, messages: [Message], judged: Judgment, now: Momen
 
   @summaries.append(messages.flat_map(message => message.summaries))
   latest = judged.finding
+  prove latest == alarm.judge(@summaries, @terms.limits, @terms.alarms, @window)
   if not (latest.is_too_intricate and @finding.is_conclusive()) { @finding = latest }
   if messages.any(message => message.closes(@window)) { @has_last_period = true }
 
