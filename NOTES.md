@@ -1,8 +1,6 @@
 # Notes
 
 ## Open questions about the spec
-- Should a summary with missing readings vouch for `safe_until`? The ticket asks only that its `low` and `high` are safe, but rule 2 outranks that. So one missing reading stops `safe_until` at the start of its period, unless complete pieces reach further.
-- What should `safe_until` be if a unit's summaries are too intricate to search for a contradiction? Today it's as far as they vouch, unless the run has found one. That's the one exception to rule 12: a run that found a contradiction before the summaries became intricate gives `from`, and one that reads them all at once may not. Giving `from` whenever the search gives up would end that, but honest units would lose their time too.
 - Should a unit that oversleeps keep another held back for not answering? Today it does, like any sleeper, since by rule 7 a unit that never answers takes no more than its share while another could use the allowance. So one that lost four requests and then recovered isn't asked again while an oversleeper is in doubt, which is an exception to rule 14.
 
 ## Rules that must always hold
@@ -17,7 +15,7 @@
 9. Exit code 0 means that every unit in the job has a line in the report, and is within limits.
 10. A malformed message never counts as a reading, and never keeps the others on a readable page from being heard.
 11. Every minute from the window's start up to `safe_until` had a reading, and it was in the safe range. For an alarm's `safe_until`, it wasn't beyond the threshold.
-12. The same summaries give the same `safe_until`, in whatever order they arrive and however often they repeat. The second open question has the one exception.
+12. The same summaries give the same `safe_until`, in whatever order they arrive and however often they repeat. The one exception is a contradiction among summaries that are too intricate to search, as below.
 13. No unit goes beyond its own share by spending what's kept for another.
 14. Units that oversleep, however many, never keep an awake one from being asked.
 15. A report that a signal cuts short has a line for every unit, and its bounds, verdicts and `safe_until` are true.
@@ -32,7 +30,8 @@
 - Each alarm has its own bounds and verdict, as tight as the safe range would get from the same summaries.
 - A limit or a threshold that isn't wanted has to be left out, and `null` is refused. Alarms' names are compared exactly, so `heat` and `Heat` are two.
 - A unit that contradicts itself becomes unknown, with the whole window in doubt for the safe range and for every alarm, even if it had been found to exceed its limits. The earlier verdict stays in the log. In a window too short for any limit to be exceeded, it's still within limits.
-- Each summary vouches for `safe_until` by itself. One with missing readings vouches for none of its span, even if others show where the gap was, or that it was outside the window.
+- Each summary vouches for `safe_until` by itself. One with missing readings vouches for nothing, even if others show where the gap was, or that it was outside the window.
+- A unit that's too intricate to search keeps the `safe_until` that its summaries vouch for, unless the run has found a contradiction. So a run that found one before they became intricate gives `from`, and one that reads them all at once may not.
 - `safe_until` comes from all the summaries that were heard by the end of the run, even if the verdict and the bounds were kept from earlier. A unit that contradicts itself gets `from` even if it's within limits.
 - A request is for 4 pieces, or one for each minute of a shorter span. A unit is asked one thing at a time, and up to 8 requests are sent at once.
 - Detail stops as soon as the unit's verdict is certain, so the reported bounds may still be far apart, and an alarm may still be unknown.
