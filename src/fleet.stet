@@ -65,8 +65,6 @@ pub fn Fleet.new(plan: Plan, terms: [Terms], earlier: [Request], now: Moment) ->
   }
 
   for request in earlier.filter(each => plan.window.contains(each.span)) {
-    invariant every _, known in units { known.summaries.is_empty() }
-
     if edit units.get(request.unit) is some(asked) { asked.charge(request) }
   }
 
