@@ -48,13 +48,13 @@
 - The run goes on for an unknown unit until the routine summary that has the window's last minute comes, or `--wait` is up, even if the allowance is spent.
 - Apart from that wait, a span with no summary is asked for like any other doubtful one.
 - What's kept for a unit under way is 16 pieces, less what it has spent. It may always ask within that, if the allowance can pay. Any other request is sent only if it leaves what's kept for the other units, and one that has to wait is sent once enough is free again.
-- A new unit is started only if what's left of the allowance has 16 pieces for it and for each unit under way, or none is under way. A unit loses its share when a reply is overdue, if it oversleeps or will sleep past the end of the run, or if its next request can't be paid for. If a new unit is asleep or declined, the next gets its place at once.
+- A new unit is started only if what's left of the allowance has 16 pieces for it and for each unit under way, or none is under way. It's under way from its first request, so more urgent retries at the same poll can leave it less than a whole share. A unit loses its share when a reply is overdue, if it oversleeps or will sleep past the end of the run, or if its next request can't be paid for. If a new unit is asleep or declined, the next gets its place at once.
 - Once 16 pieces have gone on requests that a unit hasn't answered, or its next request would take that over 16, it's held back. It's asked again only when every other unit in doubt has no useful detail left, or is in the same position. Any other unit that's asleep, is declined, has routine summaries to send, or still has time to answer the last request of its share comes first. If the run ends with it held back, its reason is `no_reply`.
 - A reply, however late, starts that count again. A routine summary or a restart doesn't, and nor does a reply that answers no request, such as a repeat. Where an older ledger doesn't say which replies came before a request, a reply clears just the requests up to the one that it answers.
 - The wait for a reply doubles with each one that doesn't come, until the unit is heard from. Each new try is paid for, and a late reply is always used. While its verdict is unknown, the run waits for every reply that it has paid for, until `--wait` is up.
 - A request costs nothing if it wasn't sent or got a 4xx. After any other failure it stays paid for.
 - A sleeping unit is asked again when it wakes, and a declined one after `--patience`, or in either case as soon as it's heard from.
-- A unit oversleeps once it's found asleep after a `wakes_at` that it was given, even if it's then given a later one. That lasts until it's heard from, or a request for it gets any other answer. It goes behind every other unit that can be asked, and such units are tried in turn, at most once a poll. If the run ends that way, its reason is `asleep`, unless it's held back or the allowance is spent.
+- A unit oversleeps once it's found asleep after a `wakes_at` that it was given, even if it's then given a later one. That lasts until it's heard from, or a request for it gets any other answer. It goes behind every other unit that can be asked, and such units are tried in turn, at most once a poll. If the run ends that way, its reason is `asleep`, unless it's held back or the allowance is spent. A try that the end of the run cuts off stays paid for.
 - What a reply leaves out, or doesn't divide, isn't asked for again, except the rest of a piece whose start was overwritten.
 - A message is logged and ignored whole if any of it is malformed, or if a summary ends more than 5 minutes in the future. A byte that isn't UTF-8 in any of its strings makes it malformed, and is never repaired. Other messages from units that aren't in the job are ignored silently.
 - A page can't be read if it's over 16 MB, or isn't JSON for any other reason than such bytes in its messages' strings.

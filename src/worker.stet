@@ -93,7 +93,7 @@ fn listen(setup: Setup, plan: Plan) {
         Log.line("can't read from the gateway, and will keep trying: {cause}")
       }
 
-      Units.clear_line()  // What we couldn't read may settle their verdicts.
+      // Nobody is lined up, since what we couldn't read may settle their verdicts.
       if now >= plan.deadline { return }
     } else {
       if now >= plan.deadline or Units.is_finished(now) { return }
