@@ -5,7 +5,9 @@ import server/scenarios {
   Behavior, CommandResult, Peers, peer_address, run_command, set_disk_fault, set_peer,
   set_peer_behavior, start_command, wait, write_file,
 }
-import ./site { Fridge, Nap, Site, customer, day, job_file, job_for, minute_at, time_at, times }
+import ./site {
+  Fridge, Nap, Site, customer, day, job_file, job_for, minute_at, nap, time_at, times,
+}
 import ./summary { Celsius }
 
 with scenarios
@@ -30,20 +32,23 @@ fn verdicts(report: Str) -> List<Text> {
 }
 
 test "summaries alone settle a steady unit and a broken one" {
-  with_fleet([Fridge { id: "steady" }, Fridge { id: "broken", warm: [(720, 1440)] }], scene: () => {
-    expect run_command(command()) == CommandResult {
-      exit_code: 1,
-      stdout: `{"unit":"steady","customer":"clinic","verdict":"within_limits",`
-        + `"total_minutes":{"least":0,"most":0},"continuous_minutes":{"least":0,"most":0},`
-        + `"safe_until":"2027-03-01T08:00:00Z","pieces_spent":0}`
-        + "\n"
-        + `{"unit":"broken","customer":"clinic","verdict":"exceeded",`
-        + `"total_minutes":{"least":720,"most":720},"continuous_minutes":{"least":720,"most":720},`
-        + `"safe_until":"2027-02-28T20:00:00Z","pieces_spent":0}`
-        + "\n",
-      stderr: "\"steady\": within_limits\n\"broken\": exceeded\n",
-    }
-  })
+  with_fleet(
+    [Fridge { id: "steady" }, Fridge { id: "broken", reads: [(720, 1440, 11)] }],
+    scene: () => {
+      expect run_command(command()) == CommandResult {
+        exit_code: 1,
+        stdout: `{"unit":"steady","customer":"clinic","verdict":"within_limits",`
+          + `"total_minutes":{"least":0,"most":0},"continuous_minutes":{"least":0,"most":0},`
+          + `"safe_until":"2027-03-01T08:00:00Z","pieces_spent":0}`
+          + "\n"
+          + `{"unit":"broken","customer":"clinic","verdict":"exceeded",`
+          + `"total_minutes":{"least":720,"most":720},"continuous_minutes":{"least":720,"most":720},`
+          + `"safe_until":"2027-02-28T20:00:00Z","pieces_spent":0}`
+          + "\n",
+        stderr: "\"steady\": within_limits\n\"broken\": exceeded\n",
+      }
+    },
+  )
 }
 
 test "a unit that's silent isn't passed on the word of another, whose name is almost its own" {
@@ -56,7 +61,7 @@ test "a unit that's silent isn't passed on the word of another, whose name is al
 
 test "a unit that contradicts itself is unknown, and isn't asked" {
   with_fleet([Fridge { id: "a" }], scene: () => {
-    Peers.report(Fridge { id: "a", warm: [(100, 105)] }, 90, 120)
+    Peers.report(Fridge { id: "a", reads: [(100, 105, 11)] }, 90, 120)
     run = run_command(command())
     expect run.exit_code == 3 and verdicts(run.stdout) == ["contradictory"] and Peers.asked == []
     expect run.stderr == "\"a\": unknown, because its summaries contradict each other\n"
@@ -65,7 +70,7 @@ test "a unit that contradicts itself is unknown, and isn't asked" {
 
 test "the log agrees with the report if the window is too short for any limit to be exceeded" {
   with_fleet([Fridge { id: "a" }], window_end: 30, scene: () => {
-    Peers.report(Fridge { id: "a", warm: [(10, 15)] }, 0, 20)
+    Peers.report(Fridge { id: "a", reads: [(10, 15, 11)] }, 0, 20)
     run = run_command(command())
     expect run.exit_code == 0 and verdicts(run.stdout) == ["within_limits"]
     expect run.stderr == "\"a\": within_limits, though its summaries contradict each other\n"
@@ -73,7 +78,7 @@ test "the log agrees with the report if the window is too short for any limit to
 }
 
 test "with no allowance, a doubtful unit is unknown" {
-  with_fleet([Fridge { id: "door", warm: [(100, 105)] }], allowance: 0, scene: () => {
+  with_fleet([Fridge { id: "door", reads: [(100, 105, 11)] }], allowance: 0, scene: () => {
     run = run_command(command())
     expect run.exit_code == 3 and verdicts(run.stdout) == ["allowance_spent"]
     expect run.stdout.contains(`"total_minutes":{"least":1,"most":719}`)
@@ -95,7 +100,7 @@ test "a window that's still open is followed to its end, through an outage" {
 
 test "a window that's still open is followed after the allowance is spent" {
   // The first day leaves a doubt that can't be paid for, and the second day's summaries are free.
-  fridge = Fridge { id: "a", warm: [(100, 105), (day + 720, 2 * day)], memory: 2000 }
+  fridge = Fridge { id: "a", reads: [(100, 105, 11), (day + 720, 2 * day, 11)], memory: 2000 }
   with_fleet([fridge], allowance: 0, window_end: 2 * day, scene: () => {
     worker = start_command(command("--poll 20m"))
     expect worker.wait_for_exit(30h) == 1 and verdicts(worker.stdout()) == ["exceeded"]
@@ -119,7 +124,7 @@ test "a signal brings the report forward" {
 }
 
 test "a signal while the feed is read keeps the verdicts so far, and the rest are stopped early" {
-  fridges = [Fridge { id: "broken", warm: [(0, 720)] }, Fridge { id: "a" }, Fridge { id: "b" }]
+  fridges = [Fridge { id: "broken", reads: [(0, 720, 11)] }, Fridge { id: "a" }, Fridge { id: "b" }]
   pages = each(0, 1)
   with_fleet(fridges, allowance: 0, scene: () => {
     Peers.page_delay_ms = 10_000
@@ -156,11 +161,11 @@ test "a run that can't start reports nothing, and exits with 2" {
 
 // ## Fetching detail
 
-const door = Fridge { id: "door", warm: [(100, 105)] }
-const outage = Fridge { id: "outage", warm: [(700, 745)] }
+const door = Fridge { id: "door", reads: [(100, 105, 11)] }
+const outage = Fridge { id: "outage", reads: [(700, 745, 11)] }
 
 test "detail is fetched only where there's doubt, and only until the verdict is certain" {
-  broken = Fridge { id: "broken", warm: [(700, 1440)] }
+  broken = Fridge { id: "broken", reads: [(700, 1440, 11)] }
   with_fleet([Fridge { id: "steady" }, broken, door], scene: () => {
     run = run_command(command())
     expect verdicts(run.stdout) == ["within_limits", "exceeded", "within_limits"]
@@ -214,8 +219,8 @@ test "nor if the piece that settles it is from before the window" {
 
 test "a sleeping, a silent and an unlisted unit don't hold up the rest" {
   fridges = [
-    Fridge { ..door, id: "napping", asleep: [(day, day + 120)] },
-    Fridge { ..door, id: "hibernating", asleep: [(day, 9 * day)] },
+    Fridge { ..door, id: "napping", naps: [nap(day, day + 120)] },
+    Fridge { ..door, id: "hibernating", naps: [nap(day, 9 * day)] },
     Fridge { ..door, id: "silent", reply_delays: [1000h] },
     Fridge { ..door, id: "unlisted" },
     door,
@@ -236,7 +241,7 @@ test "a sleeping, a silent and an unlisted unit don't hold up the rest" {
 test "a silent unit doesn't spend the share of one that's asleep" {
   fridges = [
     Fridge { ..door, id: "silent", reply_delays: [1000h] },
-    Fridge { ..door, asleep: [(day, day + 400)] },
+    Fridge { ..door, naps: [nap(day, day + 400)] },
   ]
   with_fleet(fridges, allowance: 32, scene: () => {
     worker = start_command(command())
@@ -268,10 +273,10 @@ test "a late reply is waited for, though the unit was asleep when it was asked a
   // It takes a request and falls asleep. By the time it sends the reply, those minutes are gone.
   fridge = Fridge {
     id: "a",
-    warm: [(540, 720)],
+    reads: [(540, 720, 11)],
     memory: 1530,
     reply_delays: [15h],
-    asleep: [(day + 65, day + 960)],
+    naps: [nap(day + 65, day + 960)],
   }
 
   with_fleet([fridge], scene: () => {
@@ -411,7 +416,7 @@ test "a page that isn't JSON still stops the run" {
 // ## A unit that never answers
 
 const deaf = Fridge { ..door, id: "deaf", reply_delays: [1000h] }
-const spoiled = Fridge { id: "spoiled", warm: [(700, 750)], asleep: [(day, day + 120)] }
+const late_riser = Fridge { id: "late_riser", reads: [(700, 750, 11)], naps: [nap(day, day + 120)] }
 const impatient = "--patience 1m --wait 2h --poll 30s"
 
 // Lets time pass, while each of these units repeats its last routine summary once a minute.
@@ -426,7 +431,7 @@ fn requests_to(id: Str) -> Int { Peers.asked.count(((asked, _, _)) => asked == i
 
 test "a deaf unit waits for one that's asleep, even if the worker is restarted" {
   is_restarted = each(false, true)
-  with_fleet([deaf, spoiled], allowance: 100, scene: () => {
+  with_fleet([deaf, late_riser], allowance: 100, scene: () => {
     var worker = start_command(command(impatient))
     wait_with_repeats([deaf], 10)
     if is_restarted {
@@ -438,7 +443,8 @@ test "a deaf unit waits for one that's asleep, even if the worker is restarted" 
     wait_with_repeats([deaf], 110)
     expect worker.wait_for_exit(1h) == 1 and verdicts(worker.stdout()) == ["no_reply", "exceeded"]
 
-    last = Peers.asked.find_last_where(((id, _, _)) => id == "spoiled") else panic("it was asked")
+    last =
+      Peers.asked.find_last_where(((id, _, _)) => id == "late_riser") else panic("it was asked")
     expect Peers.asked[..last].count(((id, _, _)) => id == "deaf") == 4
     expect Peers.pieces_sent == 100
   })
@@ -466,8 +472,8 @@ test "two deaf units don't hold each other back" {
 // ## What's kept for a unit under way
 
 // Alone, it's exceeded for 8 pieces.
-const warm_evening = Fridge { id: "spoiled", reads: [(800, 1000, 11.5)], reply_delays: [0s] }
-const warm_night = Fridge { ..warm_evening, reads: [(100, 150, 11.5)] }
+const spoiled = Fridge { id: "spoiled", reads: [(800, 1000, 11.5)], reply_delays: [0s] }
+const warm_night = Fridge { ..spoiled, id: "warm_night", reads: [(100, 150, 11.5)] }
 
 // Gives each line's reason or verdict, and the pieces that it took.
 fn costs(report: Str) -> List<Text> {
@@ -480,7 +486,7 @@ test "a unit that needs many pieces leaves a slow one its share, and then gets w
   openings: List<(Int, Int, Celsius)> = List.filled_by(8, i => (50 + 180 * i, 52 + 180 * i, 9))
   fridges = [
     Fridge { id: "doors", reads: openings, reply_delays: [0s] },
-    Fridge { ..warm_evening, reply_delays: [3s] },
+    Fridge { ..spoiled, reply_delays: [3s] },
   ]
   with_fleet(fridges, allowance: 40, scene: () => {
     worker = start_command(command("--poll 50ms"))
@@ -493,7 +499,7 @@ test "a unit that needs many pieces leaves a slow one its share, and then gets w
 
 test "units that never reply don't spend a sleeping one's share on their retries" {
   fridges = List.filled_by(6, i => Fridge { ..warm_night, id: "mute{i}", reply_delays: [1000h] })
-    + [Fridge { ..warm_evening, nap: Nap { until: time_at(day + 60) + 13s, after_requests: 1 } }]
+    + [Fridge { ..spoiled, naps: [Nap { until: time_at(day + 60) + 13s, after_requests: 1 }] }]
   with_fleet(fridges, allowance: 100, scene: () => {
     run = run_command(command("--wait 20s --patience 1s --poll 50ms"))
     expect costs(run.stdout).last() == "exceeded 8" and Peers.pieces_sent == 100
@@ -503,12 +509,12 @@ test "units that never reply don't spend a sleeping one's share on their retries
 // ## Units that oversleep
 
 const overdue = Nap { until: time_at(9 * day), promise: -5m }
-const sleeper = Fridge { ..warm_night, id: "sleeper", nap: overdue }
+const sleeper = Fridge { ..warm_night, id: "sleeper", naps: [overdue] }
 
 test "units that oversleep don't keep an awake one from being asked" {
   (count, allowance) = each((12, 24), (100, 10_000))
   fridges = List.filled_by(count, i => Fridge { ..sleeper, id: "sleeper{i}" })
-    + [Fridge { ..warm_evening, id: "awake" }]
+    + [Fridge { ..spoiled, id: "awake" }]
   with_fleet(fridges, allowance, scene: () => {
     Peers.relay_delay_ms = 1000
     run = run_command(command("--wait 3m --poll 10s"))
@@ -524,7 +530,7 @@ test "a unit that oversleeps to the end is reported as asleep, and costs nothing
 }
 
 test "a unit that oversleeps is tried until it wakes" {
-  late = Fridge { ..sleeper, nap: Nap { ..overdue, until: time_at(day + 60) + 2s } }
+  late = Fridge { ..sleeper, naps: [Nap { ..overdue, until: time_at(day + 60) + 2s }] }
   with_fleet([late], allowance: 100, scene: () => {
     expect verdicts(run_command(command("--wait 20s --poll 1s")).stdout) == ["exceeded"]
   })
@@ -558,8 +564,8 @@ fn expect_to_be_asked(others: Sleeps, own: Sleep?, relay: Seconds, spare: Spare)
   // It's the least urgent, and there may be just enough allowance for it.
   wakes = time_at(day + 63)
   fridges = List.filled_by(others.size, i => {
-    Fridge { ..sleeper, id: "sleeper{i}", nap: others[i].nap(overdue.until) }
-  }) + [Fridge { ..warm_evening, nap: own?.nap(wakes) }]
+    Fridge { ..sleeper, id: "sleeper{i}", naps: [others[i].nap(overdue.until)] }
+  }) + [Fridge { ..spoiled, naps: if own is some(sleep) { [sleep.nap(wakes)] } else { [] } }]
 
   with_fleet(fridges, 8 + 4 * others.count(each => each.is_under_way) + spare, scene: () => {
     Peers.relay_delay_ms = 1000 * relay
@@ -590,7 +596,7 @@ fn with_open_window(fridge: Fridge, scene: fn(scenarios.HostProcess)) {
 const second_day = Fridge { id: "a", reads: [(2200, 2400, 11.5)], memory: 1800, reply_delays: [0s] }
 
 test "a unit that wakes once a day is asked for what it would overwrite by the next time" {
-  with_open_window(Fridge { ..second_day, asleep: [(0, 2880), (2940, 4320)] }, worker => {
+  with_open_window(Fridge { ..second_day, naps: [nap(0, 2880), nap(2940, 4320)] }, worker => {
     wait(59m)
     expect Peers.asked.first() == ("a", 2160, 2880)
     expect worker.stderr() == "\"a\": exceeded\n" and costs(worker.stdout()) == ["exceeded 8"]
@@ -909,7 +915,7 @@ test "a gap in the readings ends it, and nothing is bought to find the gap" {
 
 test "a unit that contradicts itself was never known to be safe, even if it's within limits" {
   with_fleet([Fridge { id: "a" }], window_end: 30, scene: () => {
-    Peers.report(Fridge { id: "a", warm: [(10, 15)] }, 0, 20)
+    Peers.report(Fridge { id: "a", reads: [(10, 15, 11)] }, 0, 20)
     expect outcome_of(run_command(command()).stdout) == ("within_limits", 0, 0)
   })
 }
@@ -956,7 +962,7 @@ test "a second run pays for nothing twice, and goes on if the allowance is raise
 }
 
 test "a reply that comes after one run has ended is used by the next" {
-  with_fleet([Fridge { ..door, warm: [(0, 200)], reply_delays: [8m] }], scene: () => {
+  with_fleet([Fridge { ..door, reads: [(0, 200, 11)], reply_delays: [8m] }], scene: () => {
     expect verdicts(run_command(command("--wait 2m")).stdout) == ["no_reply"]
     expect verdicts(run_command(command()).stdout) == ["exceeded"] and Peers.asked.size == 1
   })
@@ -982,7 +988,7 @@ test "a request that can't be recorded isn't sent" {
 }
 
 test "nothing is requested while the feed can't be read" {
-  with_fleet([Fridge { ..door, warm: [(0, 200)] }], scene: () => {
+  with_fleet([Fridge { ..door, reads: [(0, 200, 11)] }], scene: () => {
     worker = start_command(command())
     wait(1s)
     set_peer_behavior("gateway", Behavior { path: "/messages", response: :status(500) })
@@ -1023,7 +1029,10 @@ test "nothing is requested in the middle of catching up with the feed" {
 }
 
 test "whatever fails, the allowance holds and the verdicts can still be reached" {
-  fridges = [Fridge { ..door, asleep: [(day, day + 62)] }, Fridge { ..outage, warm: [(500, 760)] }]
+  fridges = [
+    Fridge { ..door, naps: [nap(day, day + 62)] },
+    Fridge { ..outage, reads: [(500, 760, 11)] },
+  ]
   with_fleet(fridges, allowance: 12, scene: () => {
     _ = simulate(() => run_command(command("--wait 5m --patience 1m")))
     _ = run_command(command("--wait 5m --patience 1m"))
@@ -1061,7 +1070,8 @@ test "the report holds the truth, and is certain if every reading can be had" (
   is_flaky: Bool,
 ) {
   unrecorded = spans(if gap is some(stretch) { [stretch] } else { [] })
-  fridge = Fridge { id: "a", warm: spans(warm), unrecorded, reply_delays: [20s, 3m, 20s] }
+  reads: List<(Int, Int, Celsius)> = spans(warm).map(((from, to)) => (from, to, 11))
+  fridge = Fridge { id: "a", reads, unrecorded, reply_delays: [20s, 3m, 20s] }
   with_fleet([fridge], allowance: 10_000, scene: () => {
     worker = start_command(command("--patience 2m --wait 100h"))
     wait(1s)
@@ -1070,10 +1080,10 @@ test "the report holds the truth, and is certain if every reading can be had" (
     line = json.parse(worker.stdout())
     (in_all, in_a_row) = (line.at("total_minutes"), line.at("continuous_minutes"))
 
-    expect (fridge.warm + unrecorded).all(((from, _)) => safe_minute(line.root()) <= from)
+    expect (spans(warm) + unrecorded).all(((from, _)) => safe_minute(line.root()) <= from)
 
     // The minutes with no reading may have been as they seem, or all out of range.
-    for (total, longest) in [exposure_in(fridge.warm), exposure_in(fridge.warm + unrecorded)] {
+    for (total, longest) in [exposure_in(spans(warm)), exposure_in(spans(warm) + unrecorded)] {
       expect in_all.at("least").int() <= total <= in_all.at("most").int()
       expect in_a_row.at("least").int() <= longest <= in_a_row.at("most").int()
       truth = if total > 60 or longest > 30 { "exceeded" } else { "within_limits" }

@@ -15,32 +15,32 @@ pub fn minute_at(moment: Moment) -> Int { (moment - time_at(0)).seconds() / 60 }
 
 pub fn times(from: Int, to: Int) -> Text { "\"from\":\"{time_at(from)}\",\"to\":\"{time_at(to)}\"" }
 
-// A refrigerator is at 5 degrees, except in the spans where it's at 11 or `reads` something else.
+// A refrigerator is at 5 degrees, except in the spans where it `reads` something else.
 pub data Fridge {
   id: Text,
-  warm: List<(Int, Int)> = [],
   reads: List<(Int, Int, Celsius)> = [],
   unrecorded: List<(Int, Int)> = [],
   memory: Int = 7 * day,
-  asleep: List<(Int, Int)> = [],
-  nap: Nap? = none,
+  naps: List<Nap> = [],
   reply_delays: List<Duration> = [20s],  // These are used in turn, over and over.
 }
 
-// With a `promise`, the gateway always says that the unit wakes so long from now, which may be
-// past.
-pub data Nap { until: Moment, after_requests: Int = 0, promise: Duration? = none }
-
-fn covered(spans: [(Int, Int)], minute: Int) -> Bool {
-  spans.any(((from, to)) => from <= minute < to)
+// The unit sleeps between two times, once it has taken so many requests. With a `promise`, the
+// gateway always says that it wakes so long from now, which may be past.
+pub data Nap {
+  from: Moment = time_at(0),
+  until: Moment,
+  after_requests: Int = 0,
+  promise: Duration? = none,
 }
+
+pub fn nap(from: Int, to: Int) -> Nap { Nap { from: time_at(from), until: time_at(to) } }
 
 fn Fridge.summary(self, from: Int, to: Int) -> Text {
   var readings = List<Celsius>()
   for minute in from..to {
-    if not covered(@unrecorded, minute) {
-      usual: Celsius = if covered(@warm, minute) { 11 } else { 5 }
-      readings.push(@reads.first_where(((start, end, _)) => start <= minute < end)?.2 else usual)
+    if not @unrecorded.any(((start, end)) => start <= minute < end) {
+      readings.push(@reads.first_where(((start, end, _)) => start <= minute < end)?.2 else 5)
     }
   }
 
@@ -120,23 +120,18 @@ fn Site.page(edit self, call: PeerRequest) -> FakeResponse {
   FakeResponse { body: page.put("next", next).put("has_more", next < @feed.size).finish() }
 }
 
-fn sleeping(wakes_at: Moment) -> FakeResponse {
-  FakeResponse { status: 409, body: "\{\"wakes_at\":\"{wakes_at}\"}" }
-}
-
 fn Site.relay(edit self, call: PeerRequest) -> FakeResponse {
   id = call.text_at("unit")
   fridge = @fridges.first_where(each => each.id == id) else return FakeResponse { status: 404 }
-  now = minute_at(call.at)
-  if fridge.asleep.first_where(((from, to)) => from <= now < to) is some((_, wakes)) {
-    return sleeping(time_at(wakes))
-  }
-
   taken = @asked.count(((earlier, _, _)) => earlier == id)
-  if fridge.nap is some(nap) and taken >= nap.after_requests and call.at < nap.until {
-    return sleeping(if nap.promise is some(soon) { call.at + soon } else { nap.until })
+  for each in fridge.naps {
+    if each.from <= call.at < each.until and taken >= each.after_requests {
+      wakes_at = if each.promise is some(soon) { call.at + soon } else { each.until }
+      return FakeResponse { status: 409, body: "\{\"wakes_at\":\"{wakes_at}\"}" }
+    }
   }
 
+  now = minute_at(call.at)
   from = minute_at(time.parse(call.text_at("from")) else panic("it has a start"))
   to = minute_at(time.parse(call.text_at("to")) else panic("it has an end"))
   count = call.int_at("pieces")
