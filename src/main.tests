@@ -5,23 +5,12 @@ import server/scenarios {
   Behavior, CommandResult, Peers, peer_address, run_command, set_disk_fault, set_peer,
   set_peer_behavior, start_command, wait, write_file,
 }
-import ./site {
-  Fridge, Nap, Site, customer, day, job_file, job_for, minute_at, nap, time_at, times,
-}
+import ./runs/scene { Scene, command }
+import ./runs/site { Fridge, Nap, Site, day, minute_at, nap, time_at, times }
 import ./summary { Celsius }
 
 with scenarios
 with Peers = Site.new()
-
-fn with_fleet(fridges: [Fridge], allowance: Int = 1000, window_end: Int = day, scene: fn()) {
-  Peers.install(fridges, window_end)
-  files: [(Str, [u8])] = [("job.json", job_file(fridges, allowance, window_end).bytes)]
-  scenarios.run(main, autostart: false, files: files, scene)
-}
-
-fn command(options: Str = "") -> Text {
-  "job.json --gateway {peer_address("gateway")} --state state --poll 1m {options}".trim()
-}
 
 // Returns a report's verdicts, with the reason in place of each one that's unknown.
 fn verdicts(report: Str) -> List<Text> {
@@ -32,35 +21,34 @@ fn verdicts(report: Str) -> List<Text> {
 }
 
 test "summaries alone settle a steady unit and a broken one" {
-  with_fleet(
-    [Fridge { id: "steady" }, Fridge { id: "broken", reads: [(720, 1440, 11)] }],
-    scene: () => {
-      expect run_command(command()) == CommandResult {
-        exit_code: 1,
-        stdout: `{"unit":"steady","customer":"clinic","verdict":"within_limits",`
-          + `"total_minutes":{"least":0,"most":0},"continuous_minutes":{"least":0,"most":0},`
-          + `"safe_until":"2027-03-01T08:00:00Z","pieces_spent":0}`
-          + "\n"
-          + `{"unit":"broken","customer":"clinic","verdict":"exceeded",`
-          + `"total_minutes":{"least":720,"most":720},"continuous_minutes":{"least":720,"most":720},`
-          + `"safe_until":"2027-02-28T20:00:00Z","pieces_spent":0}`
-          + "\n",
-        stderr: "\"steady\": within_limits\n\"broken\": exceeded\n",
-      }
-    },
-  )
+  fridges = [Fridge { id: "steady" }, Fridge { id: "broken", reads: [(720, 1440, 11)] }]
+  Scene { fridges }.play(() => {
+    expect run_command(command()) == CommandResult {
+      exit_code: 1,
+      stdout: `{"unit":"steady","customer":"clinic","verdict":"within_limits",`
+        + `"total_minutes":{"least":0,"most":0},"continuous_minutes":{"least":0,"most":0},`
+        + `"safe_until":"2027-03-01T08:00:00Z","pieces_spent":0}`
+        + "\n"
+        + `{"unit":"broken","customer":"clinic","verdict":"exceeded",`
+        + `"total_minutes":{"least":720,"most":720},"continuous_minutes":{"least":720,"most":720},`
+        + `"safe_until":"2027-02-28T20:00:00Z","pieces_spent":0}`
+        + "\n",
+      stderr: "\"steady\": within_limits\n\"broken\": exceeded\n",
+    }
+  })
 }
 
 test "a unit that's silent isn't passed on the word of another, whose name is almost its own" {
-  with_fleet([Fridge { id: "a" }, Fridge { id: "A " }], scene: () => {
-    write_file("job.json", job_file([Fridge { id: "A" }, Fridge { id: "a" }], 0, day))
+  fridges = [Fridge { id: "A", reports: [] }, Fridge { id: "a" }]
+  Scene { fridges, allowance: 0 }.play(() => {
+    for (from, to) in [(0, 720), (720, day)] { Peers.report(Fridge { id: "A " }, from, to) }
     run = run_command(command())
     expect run.exit_code == 3 and verdicts(run.stdout) == ["allowance_spent", "within_limits"]
   })
 }
 
 test "a unit that contradicts itself is unknown, and isn't asked" {
-  with_fleet([Fridge { id: "a" }], scene: () => {
+  Scene { fridges: [Fridge { id: "a" }] }.play(() => {
     Peers.report(Fridge { id: "a", reads: [(100, 105, 11)] }, 90, 120)
     run = run_command(command())
     expect run.exit_code == 3 and verdicts(run.stdout) == ["contradictory"] and Peers.asked == []
@@ -69,7 +57,7 @@ test "a unit that contradicts itself is unknown, and isn't asked" {
 }
 
 test "the log agrees with the report if the window is too short for any limit to be exceeded" {
-  with_fleet([Fridge { id: "a" }], window_end: 30, scene: () => {
+  Scene { fridges: [Fridge { id: "a" }], window: (0, 30) }.play(() => {
     Peers.report(Fridge { id: "a", reads: [(10, 15, 11)] }, 0, 20)
     run = run_command(command())
     expect run.exit_code == 0 and verdicts(run.stdout) == ["within_limits"]
@@ -78,7 +66,7 @@ test "the log agrees with the report if the window is too short for any limit to
 }
 
 test "with no allowance, a doubtful unit is unknown" {
-  with_fleet([Fridge { id: "door", reads: [(100, 105, 11)] }], allowance: 0, scene: () => {
+  Scene { fridges: [Fridge { id: "door", reads: [(100, 105, 11)] }], allowance: 0 }.play(() => {
     run = run_command(command())
     expect run.exit_code == 3 and verdicts(run.stdout) == ["allowance_spent"]
     expect run.stdout.contains(`"total_minutes":{"least":1,"most":719}`)
@@ -86,7 +74,7 @@ test "with no allowance, a doubtful unit is unknown" {
 }
 
 test "a window that's still open is followed to its end, through an outage" {
-  with_fleet([Fridge { id: "steady" }], window_end: day + 720, scene: () => {
+  Scene { fridges: [Fridge { id: "steady" }], window: (0, day + 720) }.play(() => {
     worker = start_command(command("--poll 20m"))
     wait(1h)
     set_peer("gateway", :status(503))
@@ -101,21 +89,21 @@ test "a window that's still open is followed to its end, through an outage" {
 test "a window that's still open is followed after the allowance is spent" {
   // The first day leaves a doubt that can't be paid for, and the second day's summaries are free.
   fridge = Fridge { id: "a", reads: [(100, 105, 11), (day + 720, 2 * day, 11)], memory: 2000 }
-  with_fleet([fridge], allowance: 0, window_end: 2 * day, scene: () => {
+  Scene { fridges: [fridge], allowance: 0, window: (0, 2 * day) }.play(() => {
     worker = start_command(command("--poll 20m"))
     expect worker.wait_for_exit(30h) == 1 and verdicts(worker.stdout()) == ["exceeded"]
   })
 }
 
 test "it waits for the summary of a period that ends after the window does" {
-  with_fleet([Fridge { id: "a", memory: 10 }], window_end: day + 40, scene: () => {
+  Scene { fridges: [Fridge { id: "a", memory: 10 }], window: (0, day + 40) }.play(() => {
     worker = start_command(command("--poll 20m --wait 12h"))
     expect worker.wait_for_exit(12h) == 0 and verdicts(worker.stdout()) == ["within_limits"]
   })
 }
 
 test "a signal brings the report forward" {
-  with_fleet([Fridge { id: "steady" }], window_end: 2 * day, scene: () => {
+  Scene { fridges: [Fridge { id: "steady" }], window: (0, 2 * day) }.play(() => {
     worker = start_command(command())
     wait(5m)
     worker.signal(:term)
@@ -126,7 +114,7 @@ test "a signal brings the report forward" {
 test "a signal while the feed is read keeps the verdicts so far, and the rest are stopped early" {
   fridges = [Fridge { id: "broken", reads: [(0, 720, 11)] }, Fridge { id: "a" }, Fridge { id: "b" }]
   pages = each(0, 1)
-  with_fleet(fridges, allowance: 0, scene: () => {
+  Scene { fridges, allowance: 0 }.play(() => {
     Peers.page_delay_ms = 10_000
     worker = start_command(command())
     wait(5s + 10s * pages)
@@ -138,7 +126,7 @@ test "a signal while the feed is read keeps the verdicts so far, and the rest ar
 }
 
 test "a run that can't start reports nothing, and exits with 2" {
-  with_fleet([Fridge { id: "steady" }], scene: () => {
+  Scene { fridges: [Fridge { id: "steady" }] }.play(() => {
     (arguments, complaint): (Text, Str) = match each(0..5) {
       0 => (command().replace("job.json", "lost.json"), "no such file")
       1 => (command("--patience 0s"), "must be more than 0s")
@@ -166,7 +154,7 @@ const outage = Fridge { id: "outage", reads: [(700, 745, 11)] }
 
 test "detail is fetched only where there's doubt, and only until the verdict is certain" {
   broken = Fridge { id: "broken", reads: [(700, 1440, 11)] }
-  with_fleet([Fridge { id: "steady" }, broken, door], scene: () => {
+  Scene { fridges: [Fridge { id: "steady" }, broken, door] }.play(() => {
     run = run_command(command())
     expect verdicts(run.stdout) == ["within_limits", "exceeded", "within_limits"]
     expect Peers.asked == [("door", 0, 720), ("door", 0, 180), ("door", 90, 135)]
@@ -175,18 +163,18 @@ test "detail is fetched only where there's doubt, and only until the verdict is 
 }
 
 test "a run that crosses two periods is found" {
-  with_fleet([outage], scene: () => {
+  Scene { fridges: [outage] }.play(() => {
     run = run_command(command())
     expect run.exit_code == 1 and verdicts(run.stdout) == ["exceeded"]
   })
 }
 
 test "a gap in the readings is never passed as safe" {
-  gaps = [
+  fridges = [
     Fridge { id: "short", unrecorded: [(100, 120), (300, 320)] },
     Fridge { id: "long", unrecorded: [(100, 140)] },
   ]
-  with_fleet(gaps, scene: () => {
+  Scene { fridges }.play(() => {
     expect verdicts(run_command(command()).stdout) == ["within_limits", "no_useful_detail"]
   })
 }
@@ -194,7 +182,7 @@ test "a gap in the readings is never passed as safe" {
 test "nothing is requested if some of a period's pieces have settled the verdict" {
   // With the shorter memory, the half that has no pieces is overwritten.
   fridge = Fridge { id: "gaps", unrecorded: [(100, 120), (500, 520)], memory: each(7 * day, 1100) }
-  with_fleet([fridge], scene: () => {
+  Scene { fridges: [fridge] }.play(() => {
     for (from, to) in [(360, 450), (450, 500), (500, 520), (520, 720)] {
       Peers.report(fridge, from, to)
     }
@@ -207,12 +195,9 @@ test "nothing is requested if some of a period's pieces have settled the verdict
 
 test "nor if the piece that settles it is from before the window" {
   // The job for the day before asked about the first period, which has its gap in that day.
-  fridge = Fridge { id: "gap", unrecorded: [(-200, -160)] }
-  with_fleet([], scene: () => {
-    Peers.fridges.push(fridge)
-    write_file("job.json", job_file([fridge], 100, day))
-    for (from, to) in [(-360, 360), (-360, 0), (360, day)] { Peers.report(fridge, from, to) }
-
+  reports = [(-360, 360), (-360, 0), (360, day)]
+  fridge = Fridge { id: "gap", unrecorded: [(-200, -160)], reports }
+  Scene { fridges: [fridge], allowance: 100 }.play(() => {
     expect verdicts(run_command(command()).stdout) == ["within_limits"] and Peers.asked == []
   })
 }
@@ -225,7 +210,7 @@ test "a sleeping, a silent and an unlisted unit don't hold up the rest" {
     Fridge { ..door, id: "unlisted" },
     door,
   ]
-  with_fleet(fridges, scene: () => {
+  Scene { fridges }.play(() => {
     Peers.fridges.retain(each => each.id != "unlisted")
     worker = start_command(command("--wait 125m"))
     wait(5m)
@@ -243,7 +228,7 @@ test "a silent unit doesn't spend the share of one that's asleep" {
     Fridge { ..door, id: "silent", reply_delays: [1000h] },
     Fridge { ..door, naps: [nap(day, day + 400)] },
   ]
-  with_fleet(fridges, allowance: 32, scene: () => {
+  Scene { fridges, allowance: 32 }.play(() => {
     worker = start_command(command())
     expect worker.wait_for_exit(7h) == 3
     expect verdicts(worker.stdout()) == ["no_reply", "within_limits"]
@@ -252,7 +237,7 @@ test "a silent unit doesn't spend the share of one that's asleep" {
 
 test "units that can't be reached don't keep one that can from its turn" {
   fridges = List.filled_by(12, i => Fridge { ..door, id: "unlisted{i}", memory: 5000 }) + [door]
-  with_fleet(fridges, allowance: 20, scene: () => {
+  Scene { fridges, allowance: 20 }.play(() => {
     Peers.fridges.retain(each => each.id == "door")
     worker = start_command(command("--wait 30m"))
     expect worker.wait_for_exit(1h) == 3 and verdicts(worker.stdout()).last() == "within_limits"
@@ -261,7 +246,7 @@ test "units that can't be reached don't keep one that can from its turn" {
 
 test "replies that come late, twice and out of order give the same verdict" {
   slow = Fridge { ..door, reply_delays: [25m, 1m, 12m] }
-  with_fleet([slow], scene: () => {
+  Scene { fridges: [slow] }.play(() => {
     run = run_command(command())
     expect Peers.asked[..2] == [("door", 0, 720), ("door", 0, 720)]
     expect verdicts(run.stdout) == ["within_limits"]
@@ -279,20 +264,20 @@ test "a late reply is waited for, though the unit was asleep when it was asked a
     naps: [nap(day + 65, day + 960)],
   }
 
-  with_fleet([fridge], scene: () => {
+  Scene { fridges: [fridge] }.play(() => {
     worker = start_command(command("--poll 20m --wait 24h"))
     expect worker.wait_for_exit(24h) == 1 and verdicts(worker.stdout()) == ["exceeded"]
   })
 }
 
 test "nothing is spent on detail that's already overwritten" {
-  with_fleet([Fridge { ..door, memory: 600 }], scene: () => {
+  Scene { fridges: [Fridge { ..door, memory: 600 }] }.play(() => {
     expect verdicts(run_command(command()).stdout) == ["no_useful_detail"] and Peers.asked == []
   })
 }
 
 test "in a long window, detail is fetched before it's overwritten" {
-  with_fleet([Fridge { ..door, memory: 1800 }], window_end: 2 * day, scene: () => {
+  Scene { fridges: [Fridge { ..door, memory: 1800 }], window: (0, 2 * day) }.play(() => {
     worker = start_command(command("--poll 15m"))
     expect worker.wait_for_exit(30h) == 0
   })
@@ -301,7 +286,7 @@ test "in a long window, detail is fetched before it's overwritten" {
 test "requests are sent side by side, and never for more than the allowance" {
   fridges = List.filled_by(12, i => Fridge { ..outage, id: "unit{i}" })
   allowance = each(3, 50, 200)
-  with_fleet(fridges, allowance, scene: () => {
+  Scene { fridges, allowance }.play(() => {
     worker = start_command(command())
     set_peer("gateway", :slow(2s))
     wait(25s)  // The feed's eight pages take 16s of this.
@@ -331,12 +316,10 @@ fn judge_gappy_days(days: Int) -> Text {
     spans.push((last + from, last + to))
   }
 
-  fridge = Fridge { id: "gappy", unrecorded: gaps, memory: 30 * day }
+  fridge = Fridge { id: "gappy", unrecorded: gaps, reports: spans, memory: 30 * day }
+  terms = `"max_total_minutes":100000,"max_continuous_minutes":800`
   var line = ""
-  with_fleet([], scene: () => {
-    Peers.fridges.push(fridge)
-    for (from, to) in spans { Peers.report(fridge, from, to) }
-    write_file("job.json", job_file([fridge], 100, last + day, limits: (100_000, 800)))
+  Scene { fridges: [fridge], allowance: 100, window: (0, last + day), terms }.play(() => {
     wait(1m * last)
     line = run_command(command()).stdout
   })
@@ -361,7 +344,7 @@ test "fewer such days are searched to the end" {
 test "a few summaries that overlap a gap don't keep a spoiled unit from being asked" {
   fridge = Fridge { id: "a", reads: [(330, 430, 11.5)], unrecorded: [(510, 540)] }
   has_more = each(false, true)
-  with_fleet([fridge], allowance: 100, scene: () => {
+  Scene { fridges: [fridge], allowance: 100 }.play(() => {
     if has_more {
       for (from, to) in [(300, 420), (180, 540), (240, 960)] { Peers.report(fridge, from, to) }
     }
@@ -384,8 +367,8 @@ fn steady_hour(id: Str, degrees: Str) -> Text {
 // Runs a job for a and b, on a page with these messages and then b's, which is too warm.
 fn run_on_page(messages: [u8]) -> CommandResult {
   var run = CommandResult {}
-  with_fleet([], scene: () => {
-    write_file("job.json", job_file([Fridge { id: "a" }, Fridge { id: "b" }], 0, 60))
+  fridges = ["a", "b"].map(id => Fridge { id, reports: [] })
+  Scene { fridges, allowance: 0, window: (0, 60) }.play(() => {
     ending = ",{steady_hour("b", "11.5")}" + `}],"next":0,"has_more":false}`
     Peers.first_page = concat([`{"messages":[`, messages, ending])
     run = run_command(command("--wait 2m"))
@@ -431,7 +414,7 @@ fn requests_to(id: Str) -> Int { Peers.asked.count(((asked, _, _)) => asked == i
 
 test "a deaf unit waits for one that's asleep, even if the worker is restarted" {
   is_restarted = each(false, true)
-  with_fleet([deaf, late_riser], allowance: 100, scene: () => {
+  Scene { fridges: [deaf, late_riser], allowance: 100 }.play(() => {
     var worker = start_command(command(impatient))
     wait_with_repeats([deaf], 10)
     if is_restarted {
@@ -452,7 +435,7 @@ test "a deaf unit waits for one that's asleep, even if the worker is restarted" 
 
 test "a unit that's alone is asked until it answers" {
   late = Fridge { ..deaf, reply_delays: List.filled(5, 1000h) + List.filled(5, 1s) }
-  with_fleet([late], allowance: 100, scene: () => {
+  Scene { fridges: [late], allowance: 100 }.play(() => {
     worker = start_command(command(impatient))
     wait_with_repeats([late], 15)
     expect worker.wait_for_exit(1m) == 0 and verdicts(worker.stdout()) == ["within_limits"]
@@ -461,7 +444,7 @@ test "a unit that's alone is asked until it answers" {
 
 test "two deaf units don't hold each other back" {
   fridges = [deaf, Fridge { ..deaf, id: "twin" }]
-  with_fleet(fridges, allowance: 100, scene: () => {
+  Scene { fridges, allowance: 100 }.play(() => {
     worker = start_command(command(impatient))
     wait_with_repeats(fridges, 20)
     expect worker.wait_for_exit(2h) == 3 and verdicts(worker.stdout()) == ["no_reply", "no_reply"]
@@ -488,7 +471,7 @@ test "a unit that needs many pieces leaves a slow one its share, and then gets w
     Fridge { id: "doors", reads: openings, reply_delays: [0s] },
     Fridge { ..spoiled, reply_delays: [3s] },
   ]
-  with_fleet(fridges, allowance: 40, scene: () => {
+  Scene { fridges, allowance: 40 }.play(() => {
     worker = start_command(command("--poll 50ms"))
     wait(2.9s)
     expect requests_to("doors") == 6
@@ -500,7 +483,7 @@ test "a unit that needs many pieces leaves a slow one its share, and then gets w
 test "units that never reply don't spend a sleeping one's share on their retries" {
   fridges = List.filled_by(6, i => Fridge { ..warm_night, id: "mute{i}", reply_delays: [1000h] })
     + [Fridge { ..spoiled, naps: [Nap { until: time_at(day + 60) + 13s, after_requests: 1 }] }]
-  with_fleet(fridges, allowance: 100, scene: () => {
+  Scene { fridges, allowance: 100 }.play(() => {
     run = run_command(command("--wait 20s --patience 1s --poll 50ms"))
     expect costs(run.stdout).last() == "exceeded 8" and Peers.pieces_sent == 100
   })
@@ -515,7 +498,7 @@ test "units that oversleep don't keep an awake one from being asked" {
   (count, allowance) = each((12, 24), (100, 10_000))
   fridges = List.filled_by(count, i => Fridge { ..sleeper, id: "sleeper{i}" })
     + [Fridge { ..spoiled, id: "awake" }]
-  with_fleet(fridges, allowance, scene: () => {
+  Scene { fridges, allowance }.play(() => {
     Peers.relay_delay_ms = 1000
     run = run_command(command("--wait 3m --poll 10s"))
     expect run.exit_code == 1 and costs(run.stdout).last() == "exceeded 8"
@@ -524,14 +507,14 @@ test "units that oversleep don't keep an awake one from being asked" {
 }
 
 test "a unit that oversleeps to the end is reported as asleep, and costs nothing" {
-  with_fleet([sleeper], allowance: 100, scene: () => {
+  Scene { fridges: [sleeper], allowance: 100 }.play(() => {
     expect costs(run_command(command("--wait 3s --poll 1s")).stdout) == ["asleep 0"]
   })
 }
 
 test "a unit that oversleeps is tried until it wakes" {
   late = Fridge { ..sleeper, naps: [Nap { ..overdue, until: time_at(day + 60) + 2s }] }
-  with_fleet([late], allowance: 100, scene: () => {
+  Scene { fridges: [late], allowance: 100 }.play(() => {
     expect verdicts(run_command(command("--wait 20s --poll 1s")).stdout) == ["exceeded"]
   })
 }
@@ -567,7 +550,8 @@ fn expect_to_be_asked(others: Sleeps, own: Sleep?, relay: Seconds, spare: Spare)
     Fridge { ..sleeper, id: "sleeper{i}", naps: [others[i].nap(overdue.until)] }
   }) + [Fridge { ..spoiled, naps: if own is some(sleep) { [sleep.nap(wakes)] } else { [] } }]
 
-  with_fleet(fridges, 8 + 4 * others.count(each => each.is_under_way) + spare, scene: () => {
+  allowance = 8 + 4 * others.count(each => each.is_under_way) + spare
+  Scene { fridges, allowance }.play(() => {
     Peers.relay_delay_ms = 1000 * relay
     worker = start_command(command("--wait 1h --poll 10s"))
     for _ in 0..180 {
@@ -583,20 +567,22 @@ fn expect_to_be_asked(others: Sleeps, own: Sleep?, relay: Seconds, spare: Spare)
 
 // ## Units that are seldom awake
 
-// The window is three days, of which the unit has reported two. The worker starts as those end.
-fn with_open_window(fridge: Fridge, scene: fn(scenarios.HostProcess)) {
-  with_fleet([], scene: () => {
-    Peers.install([fridge], 2 * day)
-    write_file("job.json", job_file([fridge], 1000, 3 * day))
-    wait(23h)
-    scene(start_command(command()))
-  })
+// The window is three days, of which the unit has reported two.
+fn open_window(fridge: Fridge) -> Scene {
+  reports = List.filled_by(4, i => (720 * i, 720 * (i + 1)))
+  Scene { fridges: [Fridge { ..fridge, reports }], window: (0, 3 * day) }
+}
+
+fn start_on_third_day() -> scenarios.HostProcess {
+  wait(23h)
+  start_command(command())
 }
 
 const second_day = Fridge { id: "a", reads: [(2200, 2400, 11.5)], memory: 1800, reply_delays: [0s] }
 
 test "a unit that wakes once a day is asked for what it would overwrite by the next time" {
-  with_open_window(Fridge { ..second_day, naps: [nap(0, 2880), nap(2940, 4320)] }, worker => {
+  open_window(Fridge { ..second_day, naps: [nap(0, 2880), nap(2940, 4320)] }).play(() => {
+    worker = start_on_third_day()
     wait(59m)
     expect Peers.asked.first() == ("a", 2160, 2880)
     expect worker.stderr() == "\"a\": exceeded\n" and costs(worker.stdout()) == ["exceeded 8"]
@@ -604,7 +590,8 @@ test "a unit that wakes once a day is asked for what it would overwrite by the n
 }
 
 test "a span that has a summary is asked for a day before it's overwritten, and no sooner" {
-  with_open_window(Fridge { ..second_day, memory: 2400 }, worker => {
+  open_window(Fridge { ..second_day, memory: 2400 }).play(() => {
+    worker = start_on_third_day()
     wait(1m * (3120 - 2880) - 1s)
     expect Peers.asked == []
     wait(5m)
@@ -613,7 +600,8 @@ test "a span that has a summary is asked for a day before it's overwritten, and 
 }
 
 test "a span that has none waits for the older half of the memory" {
-  with_open_window(Fridge { ..second_day, reads: [] }, _ => {
+  open_window(Fridge { ..second_day, reads: [] }).play(() => {
+    _worker = start_on_third_day()
     wait(1m * (3780 - 2880) - 1s)
     expect Peers.asked == []
     wait(1m)
@@ -626,27 +614,7 @@ test "a span that has none waits for the older half of the memory" {
 const freeze = `{"name":"freeze","below_celsius":-0.5,"max_continuous_minutes":60}`
 const heat = `{"name":"heat","above_celsius":8,"max_continuous_minutes":600}`
 const usual_alarms = "\"alarms\":[{freeze},{heat}]"
-const halves = [(0, 720), (720, day)]
-
-// The units have reported just the spans in `reported`, and the window ends with the last of them.
-fn with_clinic(
-  fridges: [Fridge],
-  terms: Str = usual_alarms,
-  reported: [(Int, Int)] = halves,
-  allowance: Int = 100,
-  scene: fn(),
-) {
-  with_fleet([], scene: () => {
-    Peers.fridges = copy fridges
-    for each in fridges {
-      for (from, to) in reported { Peers.report(each, from, to) }
-    }
-
-    end = reported[reported.size - 1].1
-    write_file("job.json", job_for(customer("Clinic", terms, fridges), allowance, end))
-    scene()
-  })
-}
+const alarmed = Scene { fridges: [], allowance: 100, terms: usual_alarms }
 
 // Gives the bounds in all, and then in a row.
 fn bounds_in(fields: json.Node) -> Text {
@@ -666,13 +634,13 @@ fn alarms_in(line: Str) -> List<Text> {
 }
 
 test "a unit that leaves the safe range but sets off no alarm is passed for nothing" {
-  with_clinic([Fridge { id: "a", reads: [(800, 900, -0.5)] }], scene: () => {
+  Scene { ..alarmed, fridges: [Fridge { id: "a", reads: [(800, 900, -0.5)] }] }.play(() => {
     run = run_command(command())
     nothing = `"total_minutes":{"least":0,"most":0},"continuous_minutes":{"least":0,"most":0},`
       + `"safe_until":"2027-03-01T08:00:00Z"`
     expect run.exit_code == 0 and Peers.asked == []
     expect run.stdout
-      == `{"unit":"a","customer":"Clinic","verdict":"within_limits",`
+      == `{"unit":"a","customer":"clinic","verdict":"within_limits",`
         + `"total_minutes":{"least":1,"most":719},"continuous_minutes":{"least":1,"most":719},`
         + `"safe_until":"2027-02-28T20:00:00Z",`
         + `"pieces_spent":0,"alarms":[{"name":"freeze","verdict":"within_limits",`
@@ -688,7 +656,7 @@ test "frost spoils what warmth doesn't, and other alarms use the detail that's b
     Fridge { id: "warm", reads: [(100, 220, 11.5)] },
     Fridge { id: "frozen", reads: [(100, 200, -2)] },
   ]
-  with_clinic(fridges, scene: () => {
+  Scene { ..alarmed, fridges }.play(() => {
     first = run_command(command())
     lines = first.stdout.lines()
     expect first.exit_code == 1 and verdicts(first.stdout) == ["within_limits", "exceeded"]
@@ -701,15 +669,15 @@ test "frost spoils what warmth doesn't, and other alarms use the detail that's b
     expect Peers.asked.all(((_, _, to)) => to <= 720)
 
     count = Peers.asked.size
-    raised = customer("Clinic", usual_alarms.replace("600", "700"), fridges)
-    write_file("job.json", job_for(raised, 100, day))
+    Scene { ..alarmed, fridges, terms: usual_alarms.replace("600", "700") }.rewrite_job()
     expect run_command(command()).stdout == first.stdout and Peers.asked.size == count
   })
 }
 
 test "a gap in the readings may have been frost" {
   allowance = each(100, 0)
-  with_clinic([Fridge { id: "a", unrecorded: [(100, 190)] }], allowance: allowance, scene: () => {
+  fridges = [Fridge { id: "a", unrecorded: [(100, 190)] }]
+  Scene { ..alarmed, fridges, allowance }.play(() => {
     run = run_command(command())
     expect run.exit_code == 3
     expect verdicts(run.stdout)
@@ -730,8 +698,13 @@ test "a warm spell ends a cold run, but not a run outside the safe range" {
     else => (usual_alarms.replace("60}", `60,"max_total_minutes":79}`), "exceeded", "exceeded")
   }
 
-  fridge = Fridge { id: "a", reads: [(0, 40, -2), (40, 80, 11.5), (80, 120, -2)] }
-  with_clinic([fridge], terms, [(0, 40), (40, 80), (80, 120), (120, day)], scene: () => {
+  fridge = Fridge {
+    id: "a",
+    reads: [(0, 40, -2), (40, 80, 11.5), (80, 120, -2)],
+    reports: [(0, 40), (40, 80), (80, 120), (120, day)],
+  }
+
+  Scene { ..alarmed, fridges: [fridge], terms }.play(() => {
     line = run_command(command()).stdout
     expect verdicts(line) == [overall] and Peers.asked == []
     expect bounds_in(json.parse(line).root()) == "120-120 120-120"
@@ -740,7 +713,8 @@ test "a warm spell ends a cold run, but not a run outside the safe range" {
 }
 
 test "nothing is requested for one alarm once another is exceeded" {
-  with_clinic([Fridge { id: "a", reads: [(0, 720, 11.5), (800, 900, -2)] }], scene: () => {
+  fridges = [Fridge { id: "a", reads: [(0, 720, 11.5), (800, 900, -2)] }]
+  Scene { ..alarmed, fridges }.play(() => {
     line = run_command(command()).stdout
     expect verdicts(line) == ["exceeded"] and Peers.asked == []
     expect alarms_in(line) == ["freeze unknown 1-719 1-719", "heat exceeded 720-720 720-720"]
@@ -749,7 +723,7 @@ test "nothing is requested for one alarm once another is exceeded" {
 
 test "an alarm that's overwritten isn't asked about, and doesn't stop another being exceeded" {
   fridge = Fridge { id: "a", reads: [(100, 105, 11.5), (1000, 1100, -2)], memory: day + 60 - 700 }
-  with_clinic([fridge], scene: () => {
+  Scene { ..alarmed, fridges: [fridge] }.play(() => {
     line = run_command(command()).stdout
     expect verdicts(line) == ["exceeded"] and Peers.asked.all(((_, from, _)) => from >= 720)
     expect alarms_in(line)[0].starts_with("freeze exceeded")
@@ -761,8 +735,13 @@ test "nothing is requested if every history breaks one alarm or the other" {
   terms = `"alarms":[{"name":"warm","above_celsius":8,"max_continuous_minutes":20},`
     + `{"name":"hot","above_celsius":10,"max_continuous_minutes":10}]`
   peak = each(10, 11)
-  fridge = Fridge { id: "a", reads: [(0, 10, 11), (peak, peak + 1, 12), (12, 32, 9)] }
-  with_clinic([fridge], terms, [(0, 10), (10, 12), (12, 32), (32, 60)], scene: () => {
+  fridge = Fridge {
+    id: "a",
+    reads: [(0, 10, 11), (peak, peak + 1, 12), (12, 32, 9)],
+    reports: [(0, 10), (10, 12), (12, 32), (32, 60)],
+  }
+
+  Scene { ..alarmed, fridges: [fridge], terms, window: (0, 60) }.play(() => {
     run = run_command(command())
     expect run.exit_code == 1 and verdicts(run.stdout) == ["exceeded"] and Peers.asked == []
     expect alarms_in(run.stdout) == ["warm unknown 31-31 20-21", "hot unknown 11-11 10-11"]
@@ -772,7 +751,8 @@ test "nothing is requested if every history breaks one alarm or the other" {
 
 test "the log names every alarm that's exceeded, and a name can't forge a line" {
   fridge = Fridge { id: "a", reads: [(0, 720, 11.5), (720, day, -2)] }
-  with_clinic([fridge], usual_alarms.replace("heat", `too\nhot`), scene: () => {
+  terms = usual_alarms.replace("heat", `too\nhot`)
+  Scene { ..alarmed, fridges: [fridge], terms }.play(() => {
     expect run_command(command()).stderr == `"a": exceeded, alarm freeze, alarm "too\x0ahot"` + "\n"
   })
 }
@@ -795,7 +775,7 @@ test "a job with a mistake in its alarms is refused before anything is requested
     else => `"alarms":[],"max_continuous_minutes":30`
   }
 
-  with_clinic([door], terms, scene: () => {
+  Scene { ..alarmed, fridges: [door], terms }.play(() => {
     run = run_command(command())
     expect run.exit_code == 2 and run.stdout == "" and Peers.asked == []
   })
@@ -803,18 +783,15 @@ test "a job with a mistake in its alarms is refused before anything is requested
 
 test "a customer may have five alarms, and another may use the same names or have none" {
   fridges = ["a", "b", "c"].map(id => Fridge { id })
-  with_clinic(fridges, scene: () => {
+  Scene { ..alarmed, fridges }.play(() => {
+    no_alarms = `"alarms":[],"max_total_minutes":0,"max_continuous_minutes":0`
     customers = [
-      customer("Clinic", named_alarms(5), fridges[..1]),
-      customer("Pharmacy", named_alarms(1), fridges[1..2]),
-      customer(
-        "School",
-        `"alarms":[],"max_total_minutes":0,"max_continuous_minutes":0`,
-        fridges[2..],
-      ),
+      Scene { fridges: [fridges[0]], terms: named_alarms(5) }.customer("clinic"),
+      Scene { fridges: [fridges[1]], terms: named_alarms(1) }.customer("pharmacy"),
+      Scene { fridges: [fridges[2]], terms: no_alarms }.customer("school"),
     ]
 
-    write_file("job.json", job_for(customers.join(","), 100, day))
+    write_file("job.json", alarmed.job_file(customers))
     run = run_command(command())
     lines = run.stdout.lines()
     expect run.exit_code == 0 and alarms_in(lines[0]).size == 5
@@ -824,8 +801,6 @@ test "a customer may have five alarms, and another may use the same names or hav
 }
 
 // ## Until when a unit was safe
-
-const usual_limits = `"max_total_minutes":60,"max_continuous_minutes":30`
 
 fn safe_minute(fields: json.Node) -> Int {
   minute_at(time.parse(fields.at("safe_until").text()) else panic("it's a time"))
@@ -838,62 +813,45 @@ fn outcome_of(line: Str) -> (Text, Int, Int) {
 }
 
 test "a unit that only touches the ends of the range is safe to the end of the window" {
-  with_clinic(
-    [Fridge { id: "a", reads: [(100, 200, 2), (800, 900, 8)] }],
-    usual_limits,
-    scene: () => {
-      expect run_command(command()).stdout
-        == `{"unit":"a","customer":"Clinic","verdict":"within_limits",`
-          + `"total_minutes":{"least":0,"most":0},"continuous_minutes":{"least":0,"most":0},`
-          + `"safe_until":"2027-03-01T08:00:00Z","pieces_spent":0}`
-          + "\n"
-      expect Peers.asked == []
-    },
-  )
+  fridge = Fridge { id: "a", reads: [(100, 200, 2), (800, 900, 8)] }
+  Scene { fridges: [fridge], allowance: 100 }.play(() => {
+    expect run_command(command()).stdout
+      == `{"unit":"a","customer":"clinic","verdict":"within_limits",`
+        + `"total_minutes":{"least":0,"most":0},"continuous_minutes":{"least":0,"most":0},`
+        + `"safe_until":"2027-03-01T08:00:00Z","pieces_spent":0}`
+        + "\n"
+    expect Peers.asked == []
+  })
 }
 
 test "the detail that settled the verdict shows how long the unit was safe" {
   allowance = each(100, 0)
-  with_clinic(
-    [Fridge { id: "a", reads: [(700, 750, 11.5)] }],
-    usual_limits,
-    halves,
-    allowance,
-    () => {
-      outcome = outcome_of(run_command(command()).stdout)
-      expect outcome == if allowance == 0 { ("unknown", 0, 0) } else { ("exceeded", 24, 697) }
-      expect Peers.asked.has(("a", 675, 720)) == (allowance > 0)
-    },
-  )
+  fridge = Fridge { id: "a", reads: [(700, 750, 11.5)] }
+  Scene { fridges: [fridge], allowance }.play(() => {
+    outcome = outcome_of(run_command(command()).stdout)
+    expect outcome == if allowance == 0 { ("unknown", 0, 0) } else { ("exceeded", 24, 697) }
+    expect Peers.asked.has(("a", 675, 720)) == (allowance > 0)
+  })
 }
 
 test "a short excursion ends it, though the unit is within limits" {
   allowance = each(100, 0)
-  with_clinic(
-    [Fridge { id: "a", reads: [(1000, 1005, 11.5)] }],
-    usual_limits,
-    halves,
-    allowance,
-    () => {
-      line = run_command(command()).stdout
-      expect outcome_of(line)
-        == if allowance == 0 { ("unknown", 0, 720) } else { ("within_limits", 12, 990) }
+  fridge = Fridge { id: "a", reads: [(1000, 1005, 11.5)] }
+  Scene { fridges: [fridge], allowance }.play(() => {
+    line = run_command(command()).stdout
+    expect outcome_of(line)
+      == if allowance == 0 { ("unknown", 0, 720) } else { ("within_limits", 12, 990) }
 
-      count = Peers.asked.size
-      expect run_command(command()).stdout == line and Peers.asked.size == count
-    },
-  )
+    count = Peers.asked.size
+    expect run_command(command()).stdout == line and Peers.asked.size == count
+  })
 }
 
 test "summaries that overlap vouch together, in whatever order they arrive" (ranks: [u8; 5]) {
-  fridge = Fridge { id: "a", reads: [(900, 1000, 11.5)] }
-  reported = [(0, day), (300, 800), (0, 400), (820, 880), (0, 400)]
-  with_fleet([], scene: () => {
-    for i in List.filled_by(5, i => i).sorted_by(i => ranks[i]) {
-      Peers.report(fridge, reported[i].0, reported[i].1)
-    }
-
-    write_file("job.json", job_file([fridge], 0, day))
+  spans = [(0, day), (300, 800), (0, 400), (820, 880), (0, 400)]
+  reports = List.filled_by(5, i => i).sorted_by(i => ranks[i]).map(i => spans[i])
+  fridge = Fridge { id: "a", reads: [(900, 1000, 11.5)], reports }
+  Scene { fridges: [fridge], allowance: 0 }.play(() => {
     expect outcome_of(run_command(command()).stdout) == ("unknown", 0, 800)
   })
 }
@@ -901,20 +859,19 @@ test "summaries that overlap vouch together, in whatever order they arrive" (ran
 test "it stays inside a window that begins and ends within periods" {
   is_warm = each(false, true)
   fridge = Fridge { id: "a", reads: if is_warm { [(50, 60, 11.5)] } else { [] } }
-  with_fleet([fridge], scene: () => {
-    write_file("job.json", job_file([fridge], 0, day).replace(times(0, day), times(100, 1340)))
+  Scene { fridges: [fridge], allowance: 0, window: (100, 1340) }.play(() => {
     expect outcome_of(run_command(command()).stdout).2 == if is_warm { 100 } else { 1340 }
   })
 }
 
 test "a gap in the readings ends it, and nothing is bought to find the gap" {
-  with_fleet([Fridge { id: "a", unrecorded: [(1000, 1001)] }], scene: () => {
+  Scene { fridges: [Fridge { id: "a", unrecorded: [(1000, 1001)] }] }.play(() => {
     expect outcome_of(run_command(command()).stdout) == ("within_limits", 0, 720)
   })
 }
 
 test "a unit that contradicts itself was never known to be safe, even if it's within limits" {
-  with_fleet([Fridge { id: "a" }], window_end: 30, scene: () => {
+  Scene { fridges: [Fridge { id: "a" }], window: (0, 30) }.play(() => {
     Peers.report(Fridge { id: "a", reads: [(10, 15, 11)] }, 0, 20)
     expect outcome_of(run_command(command()).stdout) == ("within_limits", 0, 0)
   })
@@ -927,20 +884,21 @@ fn safe_minutes(line: Str) -> List<Int> {
 }
 
 test "each alarm has its own time, by its own threshold" {
-  with_clinic([Fridge { id: "a", reads: [(200, 320, 11.5), (1000, 1100, -2)] }], scene: () => {
+  fridges = [Fridge { id: "a", reads: [(200, 320, 11.5), (1000, 1100, -2)] }]
+  Scene { ..alarmed, fridges }.play(() => {
     line = run_command(command()).stdout
     expect outcome_of(line) == ("exceeded", 20, 180) and safe_minutes(line) == [180, 990, 180]
   })
 }
 
 test "a gap in the readings ends every alarm's time too" {
-  with_clinic([Fridge { id: "a", unrecorded: [(1000, 1001)] }], scene: () => {
+  Scene { ..alarmed, fridges: [Fridge { id: "a", unrecorded: [(1000, 1001)] }] }.play(() => {
     expect safe_minutes(run_command(command()).stdout) == [720, 720, 720]
   })
 }
 
 test "a contradiction leaves no time even for an alarm that it isn't about" {
-  with_clinic([Fridge { id: "a" }], reported: [(0, day)], scene: () => {
+  Scene { ..alarmed, fridges: [Fridge { id: "a", reports: [(0, day)] }] }.play(() => {
     Peers.report(Fridge { id: "a", reads: [(800, 900, 11.5)] }, 800, 900)
     line = run_command(command()).stdout
     expect outcome_of(line) == ("unknown", 0, 0) and verdicts(line) == ["contradictory"]
@@ -951,25 +909,25 @@ test "a contradiction leaves no time even for an alarm that it isn't about" {
 // ## Restarts and failures
 
 test "a second run pays for nothing twice, and goes on if the allowance is raised" {
-  with_fleet([door], allowance: 8, scene: () => {
+  Scene { fridges: [door], allowance: 8 }.play(() => {
     first = run_command(command())
     expect verdicts(first.stdout) == ["allowance_spent"]
     expect run_command(command()) == first and Peers.pieces_sent == 8
 
-    write_file("job.json", job_file([door], 12, day))
+    Scene { fridges: [door], allowance: 12 }.rewrite_job()
     expect verdicts(run_command(command()).stdout) == ["within_limits"] and Peers.pieces_sent == 12
   })
 }
 
 test "a reply that comes after one run has ended is used by the next" {
-  with_fleet([Fridge { ..door, reads: [(0, 200, 11)], reply_delays: [8m] }], scene: () => {
+  Scene { fridges: [Fridge { ..door, reads: [(0, 200, 11)], reply_delays: [8m] }] }.play(() => {
     expect verdicts(run_command(command("--wait 2m")).stdout) == ["no_reply"]
     expect verdicts(run_command(command()).stdout) == ["exceeded"] and Peers.asked.size == 1
   })
 }
 
 test "two workers can't share a ledger" {
-  with_fleet([door], scene: () => {
+  Scene { fridges: [door] }.play(() => {
     first = start_command(command())
     wait(1s)
     second = run_command(command())
@@ -979,7 +937,7 @@ test "two workers can't share a ledger" {
 }
 
 test "a request that can't be recorded isn't sent" {
-  with_fleet([door], scene: () => {
+  Scene { fridges: [door] }.play(() => {
     worker = start_command(command())
     wait(1s)
     set_disk_fault(:full)
@@ -988,7 +946,7 @@ test "a request that can't be recorded isn't sent" {
 }
 
 test "nothing is requested while the feed can't be read" {
-  with_fleet([Fridge { ..door, reads: [(0, 200, 11)] }], scene: () => {
+  Scene { fridges: [Fridge { ..door, reads: [(0, 200, 11)] }] }.play(() => {
     worker = start_command(command())
     wait(1s)
     set_peer_behavior("gateway", Behavior { path: "/messages", response: :status(500) })
@@ -1000,7 +958,7 @@ test "nothing is requested while the feed can't be read" {
 
 test "a unit that's already in line isn't asked once the feed can't be read" {
   fridges = List.filled_by(9, i => Fridge { ..door, id: "unit{i}", reply_delays: [1s] })
-  with_fleet(fridges, scene: () => {
+  Scene { fridges }.play(() => {
     // Eight requests take until 20s, and the ninth waits in line.
     Peers.relay_delay_ms = 20_000
     worker = start_command(command("--poll 5s"))
@@ -1015,7 +973,7 @@ test "a unit that's already in line isn't asked once the feed can't be read" {
 
 test "nothing is requested in the middle of catching up with the feed" {
   fridges = List.filled_by(9, i => Fridge { ..door, id: "unit{i}", reply_delays: [1s] })
-  with_fleet(fridges, scene: () => {
+  Scene { fridges }.play(() => {
     // Eight requests take until 20s, and the ninth waits in line. Their replies take three pages to
     // read, which come at 15s, 25s and 35s.
     Peers.relay_delay_ms = 20_000
@@ -1033,12 +991,12 @@ test "whatever fails, the allowance holds and the verdicts can still be reached"
     Fridge { ..door, naps: [nap(day, day + 62)] },
     Fridge { ..outage, reads: [(500, 760, 11)] },
   ]
-  with_fleet(fridges, allowance: 12, scene: () => {
+  Scene { fridges, allowance: 12 }.play(() => {
     _ = simulate(() => run_command(command("--wait 5m --patience 1m")))
     _ = run_command(command("--wait 5m --patience 1m"))
     expect Peers.pieces_sent <= 12
 
-    write_file("job.json", job_file(fridges, 100, day))
+    Scene { fridges, allowance: 100 }.rewrite_job()
     expect verdicts(run_command(command()).stdout) == ["within_limits", "exceeded"]
   })
 }
@@ -1072,7 +1030,7 @@ test "the report holds the truth, and is certain if every reading can be had" (
   unrecorded = spans(if gap is some(stretch) { [stretch] } else { [] })
   reads: List<(Int, Int, Celsius)> = spans(warm).map(((from, to)) => (from, to, 11))
   fridge = Fridge { id: "a", reads, unrecorded, reply_delays: [20s, 3m, 20s] }
-  with_fleet([fridge], allowance: 10_000, scene: () => {
+  Scene { fridges: [fridge], allowance: 10_000 }.play(() => {
     worker = start_command(command("--patience 2m --wait 100h"))
     wait(1s)
     if is_flaky { set_peer("gateway", :flaky(10), optional: true) }

@@ -3,7 +3,7 @@
 import json
 import time
 import server/scenarios { FakeResponse, PeerRequest, Peers }
-import ./summary { Celsius }
+import ../summary { Celsius }
 
 pub const day = 1440
 
@@ -15,11 +15,13 @@ pub fn minute_at(moment: Moment) -> Int { (moment - time_at(0)).seconds() / 60 }
 
 pub fn times(from: Int, to: Int) -> Text { "\"from\":\"{time_at(from)}\",\"to\":\"{time_at(to)}\"" }
 
-// A refrigerator is at 5 degrees, except in the spans where it `reads` something else.
+// A refrigerator is at 5 degrees, except in the spans where it `reads` something else. It
+// `reports` on these spans without being asked, or else twice a day up to the end of the window.
 pub data Fridge {
   id: Text,
   reads: List<(Int, Int, Celsius)> = [],
   unrecorded: List<(Int, Int)> = [],
+  reports: List<(Int, Int)>? = none,
   memory: Int = 7 * day,
   naps: List<Nap> = [],
   reply_delays: List<Duration> = [20s],  // These are used in turn, over and over.
@@ -53,28 +55,6 @@ fn Fridge.summary(self, from: Int, to: Int) -> Text {
   "\{{times(from, to)}{extremes},\"missing\":{to - from - readings.size}}"
 }
 
-// The limits are on the minutes in all, and in a row.
-pub fn job_file(
-  fridges: [Fridge],
-  allowance: Int,
-  window_end: Int,
-  limits: (Int, Int) = (60, 30),
-) -> Text {
-  terms = "\"max_total_minutes\":{limits.0},\"max_continuous_minutes\":{limits.1}"
-  job_for(customer("clinic", terms, fridges), allowance, window_end)
-}
-
-// `terms` has the fields that give its limits and alarms.
-pub fn customer(name: Str, terms: Str, fridges: [Fridge]) -> Text {
-  units = fridges.map(each => "\{\"id\":\"{each.id}\",\"memory_minutes\":{each.memory}}")
-  safe = `"safe_celsius":{"low":2,"high":8}`
-  "\{\"name\":\"{name}\",{safe},{terms},\"units\":[{units.join(",")}]}"
-}
-
-pub fn job_for(customers: Str, allowance: Int, window_end: Int) -> Text {
-  "\{{times(0, window_end)},\"allowance\":{allowance},\"customers\":[{customers}]}"
-}
-
 // A message, and when it reaches the gateway.
 data Sent { arrives: Moment, text: Text }
 
@@ -91,11 +71,16 @@ pub shared type Site {
 
 pub fn Site.new() -> Site { Site {} }
 
-// Has each unit report twice a day, up to the end of the window.
 pub fn Site.install(edit self, fridges: [Fridge], window_end: Int) {
   @fridges = copy fridges
   for from in 0..window_end by day / 2 {
-    for each in fridges { @report(each, from, from + day / 2) }
+    for each in fridges {
+      if each.reports is none { @report(each, from, from + day / 2) }
+    }
+  }
+
+  for each in fridges {
+    for (from, to) in each.reports else [] { @report(each, from, to) }
   }
 }
 
