@@ -15,6 +15,13 @@ pub data Scene {
   terms: Text = `"max_total_minutes":60,"max_continuous_minutes":30`,
 }
 
+const freeze = `{"name":"freeze","below_celsius":-0.5,"max_continuous_minutes":60}`
+pub const heat = `{"name":"heat","above_celsius":8,"max_continuous_minutes":600}`
+pub const usual_alarms = "\"alarms\":[{freeze},{heat}]"
+
+// A customer with those alarms, and no limits of its own.
+pub const alarmed = Scene { fridges: [], allowance: 100, terms: usual_alarms }
+
 // Puts the refrigerators behind the gateway and writes the job file. The steps start the command.
 pub fn Scene.play(self, steps: fn()) {
   Peers.install(@fridges, @window.1)
