@@ -1,9 +1,9 @@
 // Customers that have alarms for freezing and heat.
 import json
-import server/scenarios { Peers, run_command, write_file }
-import ./fridges { door }
-import ./lines { alarms_in, bounds_in, verdicts }
-import ./scene { Scene, alarmed, command, heat, usual_alarms }
+import server/scenarios { Peers, run_command, start_command, wait, write_file }
+import ./fridges { door, spoiled }
+import ./lines { alarms_in, bounds_in, costs, verdicts }
+import ./scene { Scene, alarmed, brisk, command, heat, usual_alarms }
 import ./site { Fridge, Site, day }
 
 with scenarios
@@ -130,6 +130,29 @@ test "the log names every alarm that's exceeded, and a name can't forge a line" 
   terms = usual_alarms.replace("heat", `too\nhot`)
   Scene { ..alarmed, fridges: [fridge], terms }.play(() => {
     expect run_command(command()).stderr == `"a": exceeded, alarm freeze, alarm "too\x0ahot"` + "\n"
+  })
+}
+
+test "an alarm that's exceeded after its unit is in the report, but not in the log" {
+  fridge = Fridge { id: "a", reads: [(0, 720, 11.5), (720, day, -2)], reports: [(0, 720)] }
+  slow = Fridge { ..spoiled, reply_delays: [2s] }
+  Scene { fridges: [fridge, slow] }.play(() => {
+    customers = [
+      Scene { ..alarmed, fridges: [fridge] }.customer("pharmacy"),
+      Scene { fridges: [slow] }.customer("clinic"),
+    ]
+
+    write_file("job.json", alarmed.job_file(customers))
+    worker = start_command(command(brisk))
+    wait(1s)
+    Peers.report(fridge, 720, day)
+    expect worker.wait_for_exit(20s) == 1
+    expect worker.stderr().lines() == [`"a": exceeded, alarm heat`, `"spoiled": exceeded`]
+
+    report = worker.stdout()
+    expect costs(report) == ["exceeded 0", "exceeded 8"]
+    expect alarms_in(report.lines()[0])
+      == ["freeze exceeded 720-720 720-720", "heat exceeded 720-720 720-720"]
   })
 }
 

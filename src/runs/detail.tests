@@ -1,8 +1,9 @@
 // Which detail is asked for, and when.
+import json
 import server/scenarios { Peers, run_command, start_command, wait }
 import ./fridges { door }
-import ./lines { costs, verdicts }
-import ./scene { Scene, command }
+import ./lines { bounds_in, costs, verdicts }
+import ./scene { Scene, brisk, command }
 import ./site { Fridge, Site, day, nap }
 
 with scenarios
@@ -44,6 +45,22 @@ test "nor if the piece that settles it is from before the window" {
 test "nothing is spent on detail that's already overwritten" {
   Scene { fridges: [Fridge { ..door, memory: 600 }] }.play(() => {
     expect verdicts(run_command(command()).stdout) == ["no_useful_detail"] and Peers.asked == []
+  })
+}
+
+test "a span of three minutes is asked for in three pieces, if the allowance has them" {
+  reports = [(0, 30), (30, 33), (33, day)]
+  fridge = Fridge { id: "a", reads: [(0, 30, 11.5), (31, 32, 11.5)], reports, reply_delays: [0s] }
+  allowance = each(3, 2)
+  Scene { fridges: [fridge], allowance }.play(() => {
+    line = run_command(command(brisk)).stdout
+    bounds = bounds_in(json.parse(line).root())
+    if allowance == 3 {
+      expect Peers.asked == [("a", 30, 33)] and Peers.pieces_sent == 3
+      expect costs(line) == ["within_limits 3"] and bounds == "31-31 30-30"
+    } else {
+      expect Peers.asked == [] and costs(line) == ["allowance_spent 0"] and bounds == "31-32 30-32"
+    }
   })
 }
 

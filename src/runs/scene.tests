@@ -42,6 +42,9 @@ pub fn Scene.customer(self, name: Str) -> Text {
   "\{\"name\":\"{name}\",{safe},{@terms},\"units\":[{units.join(",")}]}"
 }
 
+// These options suit a scene whose units answer within seconds.
+pub const brisk = "--wait 20s --poll 50ms"
+
 pub fn command(options: Str = "") -> Text {
   "job.json --gateway {peer_address("gateway")} --state state --poll 1m {options}".trim()
 }

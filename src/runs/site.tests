@@ -24,6 +24,7 @@ pub data Fridge {
   reports: List<(Int, Int)>? = none,
   memory: Int = 7 * day,
   naps: List<Nap> = [],
+  refusals: List<u16> = [],  // The gateway drops its first requests, and answers them with these.
   reply_delays: List<Duration> = [20s],  // These are used in turn, over and over.
 }
 
@@ -107,7 +108,9 @@ fn Site.page(edit self, call: PeerRequest) -> FakeResponse {
 
 fn Site.relay(edit self, call: PeerRequest) -> FakeResponse {
   id = call.text_at("unit")
-  fridge = @fridges.first_where(each => each.id == id) else return FakeResponse { status: 404 }
+  edit fridge = @fridges.first_where(each => each.id == id) else return FakeResponse { status: 404 }
+  if not fridge.refusals.is_empty() { return FakeResponse { status: fridge.refusals.remove(0) } }
+
   taken = @asked.count(((earlier, _, _)) => earlier == id)
   for each in fridge.naps {
     if each.from <= call.at < each.until and taken >= each.after_requests {

@@ -3,7 +3,7 @@ import server/scenarios { Peers, run_command, set_peer, start_command, wait }
 import ../summary { Celsius }
 import ./fridges { door, outage, overdue, sleeper, spoiled, warm_night }
 import ./lines { costs, verdicts }
-import ./scene { Scene, command }
+import ./scene { Scene, brisk, command }
 import ./site { Fridge, Nap, Site, day, nap, time_at }
 
 with scenarios
@@ -62,6 +62,32 @@ test "units that can't be reached don't keep one that can from its turn" {
     Peers.fridges.retain(each => each.id == "door")
     worker = start_command(command("--wait 30m"))
     expect worker.wait_for_exit(1h) == 3 and verdicts(worker.stdout()).last() == "within_limits"
+  })
+}
+
+// ## Requests that the gateway doesn't relay
+
+test "a declined unit is asked again as soon as it's heard from, and no sooner" {
+  Scene { fridges: [Fridge { ..spoiled, refusals: [404] }], allowance: 100 }.play(() => {
+    worker = start_command(command(brisk))
+    wait(2s)
+    expect Peers.fridges[0].refusals == [] and Peers.asked == []
+    Peers.report(spoiled, 720, day)
+    expect worker.wait_for_exit(1s) == 1 and costs(worker.stdout()) == ["exceeded 8"]
+  })
+}
+
+test "a request that gets a 503 stays paid for, and is made again after --patience" {
+  Scene { fridges: [Fridge { ..spoiled, refusals: [503] }], allowance: 100 }.play(() => {
+    worker = start_command(command("{brisk} --patience 1s"))
+    wait(900ms)
+    expect Peers.asked == []
+    expect worker.wait_for_exit(500ms) == 1
+    expect costs(worker.stdout()) == ["exceeded 12"] and Peers.pieces_sent == 8
+    expect worker.stderr().lines() == [
+      `"spoiled": a request wasn't confirmed: the gateway responded with 503`,
+      `"spoiled": exceeded`,
+    ]
   })
 }
 
@@ -171,6 +197,28 @@ test "a unit that oversleeps is tried until it wakes" {
   late = Fridge { ..sleeper, naps: [Nap { ..overdue, until: time_at(day + 60) + 2s }] }
   Scene { fridges: [late], allowance: 100 }.play(() => {
     expect verdicts(run_command(command("--wait 20s --poll 1s")).stdout) == ["exceeded"]
+  })
+}
+
+test "a unit that's held back for not answering waits for one that oversleeps" {
+  recovering = Fridge { ..spoiled, reply_delays: List.filled(4, 1000h) + List.filled(4, 0s) }
+  is_alone = each(false, true)
+  fridges: List<Fridge> = if is_alone { [recovering] } else { [recovering, sleeper] }
+  Scene { fridges, allowance: 100 }.play(() => {
+    run = run_command(command("--wait 8s --patience 100ms --poll 50ms"))
+    if is_alone {
+      expect run.exit_code == 1 and costs(run.stdout) == ["exceeded 24"]
+    } else {
+      expect run.exit_code == 3 and costs(run.stdout) == ["no_reply 16", "asleep 0"]
+    }
+  })
+}
+
+test "the run doesn't wait for a unit that oversleeps once the allowance is spent" {
+  Scene { fridges: [sleeper, spoiled], allowance: 8 }.play(() => {
+    worker = start_command(command(brisk))
+    expect worker.wait_for_exit(1s) == 1
+    expect costs(worker.stdout()) == ["allowance_spent 0", "exceeded 8"]
   })
 }
 

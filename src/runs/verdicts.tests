@@ -2,9 +2,9 @@
 import json
 import server/scenarios { CommandResult, Peers, run_command, set_peer, start_command, wait }
 import ../summary { Celsius }
-import ./fridges { outage }
-import ./lines { costs, safe_minute, verdicts }
-import ./scene { Scene, command }
+import ./fridges { outage, spoiled }
+import ./lines { bounds_in, costs, safe_minute, verdicts }
+import ./scene { Scene, brisk, command }
 import ./site { Fridge, Site, day }
 
 with scenarios
@@ -43,6 +43,26 @@ test "a unit that contradicts itself is unknown, and isn't asked" {
     run = run_command(command())
     expect run.exit_code == 3 and verdicts(run.stdout) == ["contradictory"] and Peers.asked == []
     expect run.stderr == "\"a\": unknown, because its summaries contradict each other\n"
+  })
+}
+
+test "a later contradiction undoes `exceeded` in the report, and the log has both" {
+  fridges = [Fridge { id: "a", reads: [(0, 720, 11.5)] }, Fridge { ..spoiled, reply_delays: [2s] }]
+  Scene { fridges, allowance: 100 }.play(() => {
+    worker = start_command(command(brisk))
+    wait(1s)
+    Peers.report(Fridge { id: "a" }, 100, 200)
+    expect worker.wait_for_exit(20s) == 1
+    expect worker.stderr().lines() == [
+      `"a": exceeded`,
+      `"a": unknown, because its summaries contradict each other`,
+      `"spoiled": exceeded`,
+    ]
+
+    report = worker.stdout()
+    line = json.parse(report.lines()[0])
+    expect costs(report) == ["contradictory 0", "exceeded 8"]
+    expect bounds_in(line.root()) == "0-1440 0-1440" and safe_minute(line.root()) == 0
   })
 }
 
