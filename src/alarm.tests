@@ -1,4 +1,4 @@
-import ./examples { Point, freeze, fridge, heat, length, spans_of, told, unlimited }
+import ./examples { Point, freeze, heat, short, spans_of, told, unlimited }
 import ./exposure { Exposure }
 import ./histories {
   Drawn, History, Slack, Watch, all_kept, bounds_of, exposures_beyond, tight_limits,
@@ -68,8 +68,6 @@ test "so it has if only some of the searches get as far as the contradiction" {
 }
 
 // ## Against every history
-
-const short = Span { from: 0, to: length }
 
 type Effort = Int where 0 <= it <= 200
 

@@ -1,5 +1,6 @@
 import ./examples {
-  Point, Weather, freeze, fridge, heat, length, spans_of, summarize, told, unlimited,
+  Point, Weather, freeze, fridge, heat, length, readings_in, short, spans_of, summarize, told,
+  unlimited,
 }
 import ./histories { Drawn, History, exposures_beyond, tight_limits }
 
@@ -169,8 +170,6 @@ test "it asks for detail that could only show that one alarm or another was exce
 
 // ## Against asking for everything
 
-const short = Span { from: 0, to: length }
-
 // Returns the verdict that the plan reaches, the one that every reading from `first_kept` on would
 // give, and the summaries that it ends with.
 fn follow_plan(
@@ -213,7 +212,7 @@ test "following the plan settles whatever every reading would" (
   spans = spans_of(ends)
   allowed = Limits { safe: fridge, total, continuous }
   (reached, possible, summaries) =
-    follow_plan(spans, allowed, [], first_kept, span => summarize(history, span))
+    follow_plan(spans, allowed, [], first_kept, span => summarize(readings_in(history), span))
 
   // Where summaries overlap only in part, a minute that's known to be out of range can still tell
   // which extreme an overwritten one had. The planner doesn't look for such luck.

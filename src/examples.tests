@@ -21,27 +21,29 @@ pub fn knot(from: Minute) -> List<Summary> {
   List.filled_by(60, i => told(from + i, from + 100 + i, 4, 9))
 }
 
+// Returns what a unit that had these readings, from minute 0 on, would say of a span.
+pub fn summarize(readings: [Celsius?], span: Span) -> Summary {
+  recorded = readings[span.from..span.to].filter_map(reading => reading)
+  Summary { span, extremes: extremes_of(recorded), missing: span.size() - recorded.size }
+}
+
+pub fn extremes_of(readings: [Celsius]) -> Range? {
+  Range { low: try readings.min(), high: try readings.max() }
+}
+
 // A history of this many minutes is short enough to try every alternative to it.
 pub const length = 9
+pub const short = Span { from: 0, to: length }
 pub type Point = Int where 0 <= it <= length
-pub type Weather = cold | fine | warm | unrecorded
 
-pub fn summarize(history: [Weather], span: Span) -> Summary {
-  readings: List<Celsius> = history[span.from..span.to].filter_map(minute => match minute {
-    :cold => Celsius.units(0)
-    :fine => Celsius.units(500)
-    :warm => Celsius.units(1000)
-    :unrecorded => none
-  })
-
-  extremes = if readings.min() is some(low) and readings.max() is some(high) {
-    some(Range { low, high })
-  } else {
-    none
-  }
-
-  Summary { span, extremes, missing: span.size() - readings.size }
+pub table Weather | degrees: Celsius? {
+  cold            | 0
+  fine            | 5
+  warm            | 10
+  unrecorded      | none
 }
+
+pub fn readings_in(history: [Weather]) -> List<Celsius?> { history.map(minute => minute.degrees) }
 
 pub fn spans_of(ends: [(Point, Point)]) -> List<Span> {
   ends.filter_map(((a, b)) => Span.between(min(a, b), max(a, b)))

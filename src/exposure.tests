@@ -1,4 +1,4 @@
-import ./examples { Point, Weather, fridge, length, spans_of, summarize, told }
+import ./examples { Point, Weather, fridge, length, readings_in, short, spans_of, summarize, told }
 
 // Returns the least and most in total, and then the least and most in a row.
 fn bounds(summaries: [Summary], from: Minute = 0, to: Minute = 120) -> (Int, Int, Int, Int) {
@@ -81,7 +81,7 @@ test "the bounds are exact for periods and their pieces, with gaps" (
   dropped: Point?,
   edges: (Point, Point),
 ) {
-  window = spans_of([edges]).first() else Span { from: 0, to: length }
+  window = spans_of([edges]).first() else short
   var spans = Cuts.of(spans_of(points.map(point => (0, point)))).cells()
   if dropped is some(index) and index < spans.size {
     _ = spans.remove(index)
@@ -89,7 +89,7 @@ test "the bounds are exact for periods and their pieces, with gaps" (
     spans.push(Span { from: 0, to: last.to })  // This is the period that the pieces came from.
   }
 
-  summaries = spans.map(span => summarize(history, span))
+  summaries = spans.map(span => summarize(readings_in(history), span))
   expect bounds(summaries, window.from, window.to) == bounds_by_search(summaries, window)
 }
 
@@ -97,9 +97,9 @@ test "however summaries overlap, they leave room for every history, in any order
   history: [Weather; length],
   ends: List<(Point, Point)>,
 ) {
-  summaries = spans_of(ends).map(span => summarize(history, span))
+  summaries = spans_of(ends).map(span => summarize(readings_in(history), span))
   found = bounds(summaries, to: length)
-  exact = bounds_by_search(summaries, Span { from: 0, to: length })
+  exact = bounds_by_search(summaries, short)
   expect found.0 <= exact.0 and found.1 >= exact.1 and found.2 <= exact.2 and found.3 >= exact.3
   expect bounds(summaries.reversed() + summaries, to: length) == found
 }
@@ -108,7 +108,7 @@ test "another summary never widens the bounds" (
   history: [Weather; length],
   ends: List<(Point, Point)>,
 ) {
-  summaries = spans_of(ends).map(span => summarize(history, span))
+  summaries = spans_of(ends).map(span => summarize(readings_in(history), span))
   for count in 0..summaries.size {
     was = bounds(summaries[..count], to: length)
     now = bounds(summaries[..count + 1], to: length)

@@ -1,4 +1,4 @@
-import ./examples { Point, fridge, length, spans_of, told }
+import ./examples { Point, fridge, short, spans_of, told }
 import ./histories { History }
 
 fn counts_for(summaries: [Summary], window: Span) -> List<List<Int>> {
@@ -21,7 +21,7 @@ test "counts that can't all be true give no proposal" {
 
 test "every proposal agrees with every count" (history: History, ends: List<(Point, Point)>) {
   summaries = spans_of(ends.first_items(6)).map(span => history.summary(span))
-  found = proposals(summaries, fridge, Span { from: 0, to: length }, 1000)
+  found = proposals(summaries, fridge, short, 1000)
   expect found.is_empty() == summaries.all(each => each.missing == 0)
   for facts in found {
     for Summary { span, missing, .. } in summaries {

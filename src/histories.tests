@@ -1,6 +1,6 @@
 // A slow and plain judge, which tries every history of a few minutes. It shares no reasoning with
 // the program.
-import ./examples { fridge, length }
+import ./examples { extremes_of, fridge, length, summarize }
 import ./span { Span }
 import ./summary { Celsius, Range, Summary }
 import ./verdict { Limits }
@@ -9,30 +9,22 @@ import ./verdict { Limits }
 
 // These go two deep on each side and in the safe range, so that a piece can have its period's kind
 // of readings without having its extremes.
-pub type Reading = unrecorded | fine | warm | hot | cool | cold | frozen
+pub table Reading | degrees: Celsius? {
+  unrecorded      | none
+  fine            | 5
+  warm            | 10
+  hot             | 12
+  cool            | 3
+  cold            | 0
+  frozen          | -2
+}
 
 // A history draws on just three readings, so that long stretches are often alike.
 pub data History { palette: [Reading; 3], minutes: [Shade; length] }
 pub type Shade = first | second | third
 
 pub fn History.summary(self, span: Span) -> Summary {
-  readings: List<Celsius> = @minutes[span.from..span.to].filter_map(shade => {
-    match @palette[Int(shade)] {
-      :unrecorded => none
-      :frozen => Celsius.units(-200)
-      :cold => Celsius.units(0)
-      :cool => Celsius.units(300)
-      :fine => Celsius.units(500)
-      :warm => Celsius.units(1000)
-      :hot => Celsius.units(1200)
-    }
-  })
-
-  Summary { span, extremes: extremes_of(readings), missing: span.size() - readings.size }
-}
-
-fn extremes_of(readings: [Celsius]) -> Range? {
-  Range { low: try readings.min(), high: try readings.max() }
+  summarize(@minutes.map(shade => @palette[Int(shade)].degrees), span)
 }
 
 // Each of these is the safe range, or stands for an alarm with one of the readings as its

@@ -1,8 +1,6 @@
-import ./examples { Point, fridge, length, spans_of, told }
+import ./examples { Point, fridge, short, spans_of, told }
 import ./histories { Drawn, History, Watch, all_kept, exposures_beyond, tight_limits }
 import ./verdict { no_limit }
-
-const short = Span { from: 0, to: length }
 
 fn in_a_row(watch: Watch, continuous: Minutes) -> Limits {
   Limits { safe: watch.range, total: no_limit, continuous }

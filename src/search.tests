@@ -1,4 +1,4 @@
-import ./examples { Point, fridge, length, spans_of, told }
+import ./examples { Point, fridge, short, spans_of, told }
 import ./histories { History, bounds_of, exposures_allowed }
 
 // Returns the least and most in total, and then the least and most in a row.
@@ -14,7 +14,6 @@ fn bounds(summaries: [Summary], window: Span) -> (Int, Int, Int, Int)? {
 }
 
 const period = Span { from: 0, to: 720 }
-const short = Span { from: 0, to: length }
 
 test "readings that are missing from a piece aren't missing from the rest of its period too" {
   summaries = [told(0, 720, 5, 5, missing: 40), told(360, 720, 5, 5, missing: 25)]

@@ -1,7 +1,5 @@
-import ./examples { Point, length, spans_of, told }
+import ./examples { Point, fridge, length, short, spans_of, told }
 import ./histories { History, Watch }
-
-const fridge = Range { low: 2, high: 8 }
 
 // Returns the least and the most minutes out of range in an hour.
 fn hour(low: Celsius, high: Celsius, missing: Minutes = 0) -> (Int, Int) {
@@ -69,7 +67,7 @@ test "it's the first minute that no wholly safe span has, in any order and with 
   edges: (Point, Point),
   watch: Watch,
 ) {
-  window = spans_of([edges]).first() else Span { from: 0, to: length }
+  window = spans_of([edges]).first() else short
   spans = spans_of(ends)
 
   // This goes a minute at a time, by the readings themselves.

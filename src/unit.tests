@@ -1,5 +1,7 @@
 import random
-import ./examples { Point, freeze, fridge, heat, knot, length, spans_of, told, unlimited }
+import ./examples {
+  Point, freeze, fridge, heat, knot, length, short, spans_of, summarize, told, unlimited,
+}
 import ./histories {
   Drawn, History, all_kept, bounds_of, exposures_allowed, exposures_beyond, tight_limits,
 }
@@ -134,8 +136,6 @@ test "a unit that has contradicted itself isn't asked again" {
 }
 
 // ## Against every history
-
-const short = Span { from: 0, to: length }
 
 // `keeps` says which of a request's pieces the reply has. A request that's never answered is made
 // again, by when more of the unit's memory is gone.
@@ -460,12 +460,6 @@ fn draw_spoiled_day(edit rng: random.Rng, is_noisy: Bool) -> List<summary.Celsiu
   readings
 }
 
-fn summary_from(readings: [summary.Celsius?], span: Span) -> Summary {
-  recorded = readings[span.from..span.to].filter_map(reading => reading)
-  extremes = recorded.min().map(low => Range { low, high: recorded.max() else low })
-  Summary { span, extremes, missing: span.size() - recorded.size }
-}
-
 // Returns a spoiled unit that has sent some more summaries, once it has answered every request.
 fn follow_spoiled_day(seed: Int, more: Int, is_noisy: Bool, has_alarms: Bool) -> Unit {
   var rng = random.new(seed)
@@ -480,7 +474,7 @@ fn follow_spoiled_day(seed: Int, more: Int, is_noisy: Bool, has_alarms: Bool) ->
   var unit = Unit.new(terms, one_day, at(1500))
   var reply_to: Span? = none
   loop {
-    summaries = spans.map(span => summary_from(readings, span))
+    summaries = spans.map(span => summarize(readings, span))
     unit.hear([Message { unit: "a", summaries, reply_to }], at(1500))
     request = unit.ask(1500) else return unit
     (spans, reply_to) = (pieces_of(request), request.span)

@@ -1,4 +1,4 @@
-import ./examples { Point, Weather, fridge, length, spans_of, summarize, told }
+import ./examples { Point, Weather, fridge, length, readings_in, short, spans_of, summarize, told }
 import ./histories { History, Shade, bounds_of, exposures_allowed }
 import ./span { Bounds }
 
@@ -68,16 +68,17 @@ test "a contradiction at another time counts only if overlapping summaries link 
 }
 
 test "an honest unit is always believed" (history: [Weather; length], ends: List<(Point, Point)>) {
-  summaries = spans_of(ends).map(span => summarize(history, span))
+  summaries = spans_of(ends).map(span => summarize(readings_in(history), span))
   expect not judge(summaries, limits, Span { from: 1, to: length }).is_contradictory
 }
 
 test "any summaries at all give bounds in order" (
   stories: List<([Weather; length], Point, Point)>,
 ) {
-  summaries =
-    stories.flat_map(((history, a, b)) => spans_of([(a, b)]).map(span => summarize(history, span)))
-  Exposure { total, continuous } = judge(summaries, limits, Span { from: 0, to: length }).exposure
+  summaries = stories.flat_map(
+    ((history, a, b)) => spans_of([(a, b)]).map(span => summarize(readings_in(history), span))
+  )
+  Exposure { total, continuous } = judge(summaries, limits, short).exposure
   expect total.least <= total.most <= length and continuous.least <= continuous.most <= length
 }
 
@@ -87,7 +88,6 @@ test "a unit is distrusted just when no history gives its summaries" (
   wrong_minute: (Point, Shade),
   wrong_ends: List<(Point, Point)>,
 ) {
-  short = Span { from: 0, to: length }
   var lie = history
   lie.minutes[wrong_minute.0 % length] = wrong_minute.1
   summaries = spans_of(ends.first_items(4)).map(span => history.summary(span))
@@ -133,7 +133,6 @@ test "the verdict is unknown only if the summaries allow both answers" (
   ends: List<(Point, Point)>,
   edges: (Point, Point),
 ) {
-  short = Span { from: 0, to: length }
   part = spans_of([edges]).first() else short
   var summaries = spans_of(ends.first_items(5)).map(span => history.summary(span))
   if has_period { summaries.push(history.summary(short)) }
@@ -173,7 +172,6 @@ test "wherever the search gives up, a verdict is true, and doubt is real" (
   ends: List<(Point, Point)>,
   effort: Effort,
 ) {
-  short = Span { from: 0, to: length }
   summaries = (spans_of(ends.first_items(4)) + [short]).map(span => history.summary(span))
   allowed = exposures_allowed(summaries, short)
   rough = exposure.measure(summaries, fridge, short)
@@ -217,7 +215,6 @@ test "samples show a doubt only if it's real" (
   ends: List<(Point, Point)>,
   edges: (Point, Point),
 ) {
-  short = Span { from: 0, to: length }
   part = spans_of([edges]).first() else short
   summaries = (spans_of(ends.first_items(4)) + [short]).map(span => history.summary(span))
   allowed = exposures_allowed(summaries, part)

@@ -3,7 +3,9 @@
 import json
 import time
 import server/scenarios { FakeResponse, PeerRequest, Peers }
-import ../summary { Celsius }
+import ../examples { summarize }
+import ../span { Span }
+import ../summary { Celsius, Range }
 
 pub const day = 1440
 
@@ -39,21 +41,21 @@ pub data Nap {
 
 pub fn nap(from: Int, to: Int) -> Nap { Nap { from: time_at(from), until: time_at(to) } }
 
-fn Fridge.summary(self, from: Int, to: Int) -> Text {
-  var readings = List<Celsius>()
-  for minute in from..to {
-    if not @unrecorded.any(((start, end)) => start <= minute < end) {
-      readings.push(@reads.first_where(((start, end, _)) => start <= minute < end)?.2 else 5)
-    }
-  }
+fn Fridge.reading(self, minute: Int) -> Celsius? {
+  if @unrecorded.any(((from, to)) => from <= minute < to) { return none }
+  @reads.first_where(((from, to, _)) => from <= minute < to)?.2 else 5
+}
 
-  extremes = if readings.min() is some(low) and readings.max() is some(high) {
+fn Fridge.summary(self, from: Int, to: Int) -> Text {
+  readings = List.filled_by(to - from, i => @reading(from + i))
+  told = summarize(readings, Span { from: 0, to: readings.size })
+  extremes = if told.extremes is some(Range { low, high }) {
     ",\"low\":{low},\"high\":{high}"
   } else {
     ""
   }
 
-  "\{{times(from, to)}{extremes},\"missing\":{to - from - readings.size}}"
+  "\{{times(from, to)}{extremes},\"missing\":{told.missing}}"
 }
 
 // A message, and when it reaches the gateway.
