@@ -5,6 +5,12 @@ import ./summary { Celsius, Range, Summary }
 import ./verdict { Limits, no_limit }
 
 pub const fridge = Range { low: 2, high: 8 }
+pub const usual_limits = Limits { safe: fridge, total: 60, continuous: 30 }
+
+// The window that most tests of a unit or a fleet judge.
+pub const whole = Span { from: 0, to: 400 }
+
+pub fn at(minute: Int) -> Moment { span.start_of(minute) }
 
 pub fn told(
   from: Minute,

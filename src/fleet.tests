@@ -1,10 +1,5 @@
-import ./examples { fridge, knot, told }
+import ./examples { at, knot, told, usual_limits, whole }
 import ./summary
-import ./verdict { Limits }
-
-const whole = Span { from: 0, to: 400 }
-
-fn at(minute: Int) -> Moment { span.start_of(minute) }
 
 // Returns the units whose verdicts have changed.
 fn Fleet.hear(edit self, messages: [Message], now: Moment) -> List<Text> {
@@ -17,28 +12,35 @@ fn Fleet.hear(edit self, messages: [Message], now: Moment) -> List<Text> {
   changed
 }
 
-// Returns doubtful units with these memories, lined up at minute 500. They're named a, b and so on.
-fn fleet_of(memories: [span.Minutes], allowance: Size, earlier: [Request] = []) -> Fleet {
-  limits = Limits { safe: fridge, total: 60, continuous: 30 }
-  terms = List.filled_by(memories.size, i => {
-    Terms { id: "abcd"[i..i + 1], customer: "clinic", limits, memory: memories[i] }
-  })
+const names = "abcdefghijklmno"
 
+fn number_of(request: Request) -> Int { names.find(request.unit[0]) else panic("it has a name") }
+
+// Returns units with these memories, which are named a, b and so on.
+fn terms_of(memories: [span.Minutes]) -> List<Terms> {
+  List.filled_by(memories.size, i => {
+    Terms { id: names[i..i + 1], customer: "clinic", limits: usual_limits, memory: memories[i] }
+  })
+}
+
+// This is a unit's one routine summary, which leaves its verdict in doubt.
+fn routine(id: Str) -> Message { Message { unit: id, summaries: [told(0, 400, 4, 9)] } }
+
+// Returns such units at minute 500, once each has sent that.
+fn fleet_of(memories: [span.Minutes], allowance: Size, earlier: [Request] = []) -> Fleet {
+  terms = terms_of(memories)
   plan = Plan { window: whole, allowance, patience: 10m, deadline: at(900) }
   var fleet = Fleet.new(plan, terms, earlier, at(500))
-  _ = fleet.hear(
-    terms.map(each => Message { unit: each.id, summaries: [told(0, 400, 4, 9)] }),
-    at(500),
-  )
+  _ = fleet.hear(terms.map(each => routine(each.id)), at(500))
   fleet
 }
 
 // Returns the names of the units that are asked at this minute, in order.
 fn Fleet.ask_all(edit self, minute: Int) -> Text {
   @line_up(at(minute))
-  var names = ""
-  while @next_request(at(minute)) is some(request) { names.add(request.unit) }
-  names
+  var asked = ""
+  while @next_request(at(minute)) is some(request) { asked.add(request.unit) }
+  asked
 }
 
 fn Fleet.reply(edit self, id: Str, summaries: [summary.Summary], minute: Int) -> List<Text> {
@@ -61,8 +63,8 @@ test "a thin allowance finishes one unit before it starts the next" {
 }
 
 test "units with too little of their shares left for a request don't wait for each other" {
-  short = Span { from: 0, to: 2 }
-  earlier = ["a", "b"].flat_map(id => old_requests(id, 1, short) + old_requests(id, 3))
+  brief = Span { from: 0, to: 2 }
+  earlier = ["a", "b"].flat_map(id => old_requests(id, 1, brief) + old_requests(id, 3))
   var fleet = fleet_of([1000, 2000], allowance: 33, earlier)
   for id in ["a", "b"] {
     for _ in 0..3 { _ = fleet.reply(id, still_doubtful, 500) }
@@ -118,12 +120,10 @@ test "a unit that has wasted its share waits for routine summaries, but not for 
   expect fleet.ask_all(500) == "a"
 
   // The same goes for c, but it has yet to report.
-  terms = fleet.units.map((_, each) => copy each.terms)
-  fleet = Fleet.new(fleet.plan, terms + [Terms { ..terms[1], id: "c" }], earlier, at(500))
-  routine = ["a", "b", "c"].map(id => Message { unit: id, summaries: [told(0, 400, 4, 9)] })
-  _ = fleet.hear(routine[..2], at(500))
+  fleet = Fleet.new(fleet.plan, terms_of([1000, 10, 10]), earlier, at(500))
+  _ = fleet.hear([routine("a"), routine("b")], at(500))
   expect fleet.ask_all(500) == ""
-  _ = fleet.hear(routine[2..], at(501))
+  _ = fleet.hear([routine("c")], at(501))
   expect fleet.ask_all(501) == "a"
 }
 
@@ -274,21 +274,8 @@ type Faults = List<Fault> where it.size <= 14
 type Wake = Int where 500 <= it <= 860
 type Spare = Int where 0 <= it < share_per_unit
 
-// Returns doubtful units that are named 0, 1 and so on, with the most urgent first.
-fn numbered_fleet(count: Size, allowance: Size) -> Fleet {
-  limits = Limits { safe: fridge, total: 60, continuous: 30 }
-  terms = List.filled_by(count, i => {
-    Terms { id: "{i}", customer: "clinic", limits, memory: 2000 + i }
-  })
-
-  plan = Plan { window: whole, allowance, patience: 10m, deadline: at(900) }
-  var fleet = Fleet.new(plan, terms, [], at(500))
-  routine = terms.map(each => Message { unit: each.id, summaries: [told(0, 400, 4, 9)] })
-  _ = fleet.hear(routine, at(500))
-  fleet
-}
-
-fn number_of(request: Request) -> Int { request.unit.to_int() else panic("names are numbers") }
+// Returns memories for so many units, with the most urgent first.
+fn by_urgency(count: Size) -> List<span.Minutes> { List.filled_by(count, i => 2000 + i) }
 
 test "a unit that works gets its share, whatever the others do" (
   faults: Faults,
@@ -296,15 +283,15 @@ test "a unit that works gets its share, whatever the others do" (
   spare: Spare,
 ) {
   // The good unit is the least urgent, and has the last name.
-  good = "{faults.size}"
+  good = names[faults.size..faults.size + 1]
   allowance = share_per_unit * (1 + faults.count(fault => fault is :silent | :deaf)) + spare
-  var fleet = numbered_fleet(faults.size + 1, allowance)
+  var fleet = fleet_of(by_urgency(faults.size + 1), allowance)
 
   // Each reply halves its doubt, so it needs all four requests of its share.
   for minute in 500..900 {
     for i, fault in faults {
       if fault is :deaf and minute % 30 == 0 {
-        _ = fleet.hear([Message { unit: "{i}", summaries: [] }], at(minute))
+        _ = fleet.hear([Message { unit: names[i..i + 1], summaries: [] }], at(minute))
       }
     }
 
@@ -367,7 +354,7 @@ test "no request spends what's kept for another, and what's free is used" (
   habits: Habits,
   allowance: Allowance,
 ) {
-  var fleet = numbered_fleet(habits.size, allowance)
+  var fleet = fleet_of(by_urgency(habits.size), allowance)
   var accounts = List.filled(habits.size, Account {})
   for minute in 500..850 {
     for i, habit in habits {
@@ -429,7 +416,7 @@ fn Model.act(edit self, id: Str, step: Step) -> Message? {
       @last_reply
     }
     :repeat_reply(_) if @last_reply?.reply_to is some(asked) and not @owed.has(asked) => @last_reply
-    :routine(_) => Message { unit: id, summaries: [told(0, 400, 4, 9)] }
+    :routine(_) => routine(id)
     :settle(_) => {
       @is_settled = true
       Message { unit: id, summaries: [told(200, 300, 9, 9)] }
@@ -447,13 +434,12 @@ test "a unit is asked beyond its share just when no other could use the allowanc
   steps: Steps,
   is_forgetful: Bool,
 ) {
-  limits = Limits { safe: fridge, total: 60, continuous: 30 }
   memory = if is_forgetful { 500 } else { 5000 }
-  terms = Name.all.map(each => Terms { id: each.name, customer: "clinic", limits, memory })
+  terms = terms_of([memory, memory, memory])
 
   // Every reply is overdue by the next round.
   plan = Plan { window: whole, allowance: 10_000, patience: 1us, deadline: at(900) }
-  var feed = terms.map(each => Message { unit: each.id, summaries: [told(0, 400, 4, 9)] })
+  var feed = terms.map(each => routine(each.id))
   var fleet = Fleet.new(plan, terms, [], at(500)), paid = List<Request>(), minute = 500
   var models = List.filled(3, Model {})
   _ = fleet.hear(feed, at(minute))

@@ -1,25 +1,37 @@
 import random
 import ./examples {
-  Point, freeze, fridge, heat, knot, length, short, spans_of, summarize, told, unlimited,
+  Point, at, freeze, fridge, heat, knot, length, short, spans_of, summarize, told, unlimited,
+  usual_limits, whole,
 }
 import ./histories {
   Drawn, History, all_kept, bounds_of, exposures_allowed, exposures_beyond, tight_limits,
 }
 
 const patience = 10m
-const whole = Span { from: 0, to: 400 }
 
-fn at(minute: Int) -> Moment { span.start_of(minute) }
+// Returns a unit that has said nothing by the minute `now`.
+fn new_unit(
+  memory: Minutes,
+  window: Span = short,
+  now: Int = 100,
+  limits: Limits = usual_limits,
+  alarms: List<Alarm> = [],
+) -> Unit {
+  Unit.new(Terms { id: "a", customer: "clinic", limits, memory, alarms }, window, at(now))
+}
 
 fn Unit.hear(edit self, messages: [Message], now: Moment) {
   @take_in(messages, @case_with(messages).judge(), now)
 }
 
+fn Unit.say(edit self, summaries: [Summary], minute: Int, reply_to: Span? = none) {
+  @hear([Message { unit: "a", summaries, reply_to }], at(minute))
+}
+
 // Returns a unit whose one period may have been out of range for almost all of its 400 minutes.
 fn doubtful_unit() -> Unit {
-  limits = Limits { safe: fridge, total: 60, continuous: 30 }
-  var unit = Unit.new(Terms { id: "a", customer: "clinic", limits, memory: 10_000 }, whole, at(500))
-  unit.hear([Message { unit: "a", summaries: [told(0, 400, 4, 9)] }], at(500))
+  var unit = new_unit(memory: 10_000, window: whole, now: 500)
+  unit.say([told(0, 400, 4, 9)], 500)
   unit
 }
 
@@ -29,9 +41,7 @@ fn Unit.ask(edit self, minute: Int) -> Request? {
   request
 }
 
-fn Unit.reply(edit self, summaries: [Summary], minute: Int) {
-  @hear([Message { unit: "a", summaries, reply_to: whole }], at(minute))
-}
+fn Unit.reply(edit self, summaries: [Summary], minute: Int) { @say(summaries, minute, whole) }
 
 test "a unit is asked one thing at a time, and again at longer and longer intervals" {
   var unit = doubtful_unit()
@@ -82,7 +92,7 @@ test "a sleeping unit costs nothing, and is asked when it wakes" {
 test "a unit that reports while it should be asleep is asked at once" {
   var unit = doubtful_unit()
   unit.put_off(Delay { is_asleep: true, until: at(560) }, at(500))
-  unit.hear([Message { unit: "a", summaries: [told(400, 510, 4, 5)] }], at(510))
+  unit.say([told(400, 510, 4, 5)], 510)
   expect unit.ask(510) is not none
 }
 
@@ -157,9 +167,9 @@ test "detail is requested only while some history passes and another fails" (
 ) {
   window = edges.map(ends => spans_of([ends]).first() else short) else short
   limits = Limits { safe: fridge, total, continuous }
-  var unit = Unit.new(Terms { id: "a", customer: "clinic", limits, memory: 105 }, window, at(100))
+  var unit = new_unit(memory: 105, window: window, limits: limits)
   var said: List<Summary> = [history.summary(short)], unanswered = List<Request>()
-  unit.hear([Message { unit: "a", summaries: said }], at(100))
+  unit.say(said, 100)
 
   for turn, event in events {
     now = at(100 + turn)
@@ -190,7 +200,7 @@ test "detail is requested only while some history passes and another fails" (
     }
 
     summaries = spans.map(span => history.summary(span))
-    unit.hear([Message { unit: "a", summaries, reply_to }], now)
+    unit.say(summaries, 100 + turn, reply_to)
     said += summaries
   }
 }
@@ -204,16 +214,15 @@ test "that's so however many alarms it has" (
   ranges = drawn.map(each => each.0.range)
   watched = tight_limits(drawn, exposures_beyond(ranges, said, short))
   alarms = watched.map(limits => Alarm { name: "any", limits })
-  terms = Terms { id: "a", customer: "clinic", limits: unlimited, memory: 1000, alarms }
-  var unit = Unit.new(terms, short, at(100))
-  unit.hear([Message { unit: "a", summaries: said }], at(100))
+  var unit = new_unit(memory: 1000, limits: unlimited, alarms: alarms)
+  unit.say(said, 100)
 
   while unit.ask(100) is some(request) {
     passes = exposures_beyond(ranges, said, short).map(exposures => all_kept(watched, exposures))
     expect passes.has(true) and passes.has(false) and unit.ask(100) is none
 
     summaries = pieces_of(request).map(span => history.summary(span))
-    unit.hear([Message { unit: "a", summaries, reply_to: request.span }], at(100))
+    unit.say(summaries, 100, request.span)
     said += summaries
   }
 
@@ -236,12 +245,10 @@ test "however hard its summaries are to search, a certain verdict isn't asked ab
   allowed = exposures_allowed(said, short)
   for total in 0..=length {
     for continuous in 0..=total {
-      limits = Limits { safe: fridge, total, continuous }
-      terms = Terms { id: "a", customer: "clinic", limits, memory: 105 }
-      var unit = Unit.new(terms, short, at(100))
-      if is_tangled_later { unit.hear([Message { unit: "a", summaries: said }], at(100)) }
+      var unit = new_unit(memory: 105, limits: Limits { safe: fridge, total, continuous })
+      if is_tangled_later { unit.say(said, 100) }
       was = copy unit.finding.verdict
-      unit.hear([Message { unit: "a", summaries: said + tangle }], at(100))
+      unit.say(said + tangle, 100)
 
       passes = allowed.map(((in_all, in_a_row)) => { in_all <= total and in_a_row <= continuous })
       expect unit.ask(100) is none or (passes.has(true) and passes.has(false))
@@ -251,49 +258,43 @@ test "however hard its summaries are to search, a certain verdict isn't asked ab
 }
 
 test "a unit that's too intricate is judged afresh when it's heard from" {
-  limits = Limits { safe: fridge, total: 3, continuous: 2 }
-  var unit = Unit.new(Terms { id: "a", customer: "clinic", limits, memory: 105 }, short, at(100))
-  unit.hear([Message { unit: "a", summaries: tangle + knot(1000) }], at(100))
+  var unit = new_unit(memory: 105, limits: Limits { safe: fridge, total: 3, continuous: 2 })
+  unit.say(tangle + knot(1000), 100)
   expect unit.finding.is_too_intricate and unit.ask(100) is none
   expect unit.state(at(100), patience) is :out_of_detail and not unit.may_need_detail(at(100))
 
-  unit.hear([Message { unit: "a", summaries: [told(0, 4, 9, 9)] }], at(101))
+  unit.say([told(0, 4, 9, 9)], 101)
   expect unit.finding.verdict is :exceeded
 }
 
 test "summaries still vouch for a unit that's too intricate, or whose verdict is kept from before" {
   // Only a search shows that the last four minutes can't all be missing.
   settling = [told(0, length, 5, 5, missing: 4), told(1, 4, 5, 5, missing: 2), told(4, 5, 5, 5)]
-  limits = Limits { safe: fridge, total: 9, continuous: 3 }
-  var unit = Unit.new(Terms { id: "a", customer: "clinic", limits, memory: 105 }, short, at(100))
+  var unit = new_unit(memory: 105, limits: Limits { safe: fridge, total: 9, continuous: 3 })
   is_settled_first = each(false, true)
-  if is_settled_first {
-    unit.hear([Message { unit: "a", summaries: settling }], at(100))
-  }
+  if is_settled_first { unit.say(settling, 100) }
+  unit.say(settling[..] + tangle + [told(0, 1, 5, 5)], 100)
 
-  unit.hear([Message { unit: "a", summaries: settling[..] + tangle + [told(0, 1, 5, 5)] }], at(100))
-
-  expect alarm.judge(unit.summaries, limits, [], short).is_too_intricate
+  expect alarm.judge(unit.summaries, unit.terms.limits, [], short).is_too_intricate
   expect unit.finding.is_conclusive() == is_settled_first and unit.safe_until(fridge) == 1
 }
 
 test "a contradiction that's been found keeps it at the window's start, however intricate it gets" {
-  limits = Limits { safe: fridge, total: 3, continuous: 2 }
-  var unit = Unit.new(Terms { id: "a", customer: "clinic", limits, memory: 105 }, short, at(100))
+  var unit = new_unit(memory: 105, limits: Limits { safe: fridge, total: 3, continuous: 2 })
 
   // The pieces leave one minute for both of their period's extremes. That's after the tangle, so a
   // search gives up before it gets there.
   end = tangle[0].span.to
   lies = [told(end - 1, end + 7, 3, 7), told(end - 1, end + 2, 4, 5), told(end + 3, end + 7, 4, 5)]
-  unit.hear([Message { unit: "a", summaries: [told(0, 4, 5, 5), tangle[0]] }], at(100))
+  unit.say([told(0, 4, 5, 5), tangle[0]], 100)
   expect unit.safe_until(fridge) == 4
 
   for summaries in [lies[..], tangle[1..]] {
-    unit.hear([Message { unit: "a", summaries }], at(100))
+    unit.say(summaries, 100)
     expect unit.finding.is_contradictory and unit.safe_until(fridge) == 0
   }
 
-  expect alarm.judge(unit.summaries, limits, [], short).is_too_intricate
+  expect alarm.judge(unit.summaries, unit.terms.limits, [], short).is_too_intricate
 }
 
 test "its bounds are exact for all that it has said, in the window or not" (
@@ -303,11 +304,9 @@ test "its bounds are exact for all that it has said, in the window or not" (
 ) {
   window = spans_of([edges]).first() else short
   limits = Limits { safe: fridge, total: 3, continuous: 2 }
-  var unit = Unit.new(Terms { id: "a", customer: "clinic", limits, memory: 0 }, window, at(100))
+  var unit = new_unit(memory: 0, window: window, limits: limits)
   said = spans_of(ends.first_items(5)).map(span => history.summary(span))
-  for each in said {
-    unit.hear([Message { unit: "a", summaries: [each] }], at(100))
-  }
+  for each in said { unit.say([each], 100) }
 
   (total, run) = (unit.finding.exposure.total, unit.finding.exposure.continuous)
   expect bounds_of(exposures_allowed(said, window))
@@ -324,9 +323,8 @@ test "it isn't given up on while a reply that would settle it is on its way" (
   total: Point,
   continuous: Point,
 ) {
-  limits = Limits { safe: fridge, total, continuous }
-  var unit = Unit.new(Terms { id: "a", customer: "clinic", limits, memory: 102 }, short, at(100))
-  unit.hear([Message { unit: "a", summaries: [history.summary(short)] }], at(100))
+  var unit = new_unit(memory: 102, limits: Limits { safe: fridge, total, continuous })
+  unit.say([history.summary(short)], 100)
 
   var on_the_way = List<Message>()
   for turn, fate in fates {
@@ -364,16 +362,15 @@ fn summary_of(span: Span, warm: Span) -> Summary {
 // The unit takes `lag` minutes to get to each request, and its clock is `lead` minutes ahead.
 fn expect_best_verdict(start: Start, size: Length, lag: Lag, lead: ClockLead) {
   warm = Span { from: start, to: min(start + size, 400) }
-  limits = Limits { safe: fridge, total: 60, continuous: 30 }
-  var unit = Unit.new(Terms { id: "a", customer: "clinic", limits, memory: 500 }, whole, at(500))
-  unit.hear([Message { unit: "a", summaries: [summary_of(whole, warm)] }], at(500))
+  var unit = new_unit(memory: 500, window: whole, now: 500)
+  unit.say([summary_of(whole, warm)], 500)
 
   var now = 500
   while unit.ask(now) is some(request) {
     now += lag
     kept = pieces_of(request).filter(piece => piece.from >= now + lead - 500)
     summaries = kept.map(piece => summary_of(piece, warm))
-    unit.hear([Message { unit: "a", summaries, reply_to: request.span }], at(now))
+    unit.say(summaries, now, request.span)
     expect unit.pieces_spent <= 100
   }
 
@@ -383,7 +380,7 @@ fn expect_best_verdict(start: Start, size: Length, lag: Lag, lead: ClockLead) {
     everything.push(summary_of(Span { from, to: from + 1 }, warm))
   }
 
-  expect unit.finding.verdict == verdict.judge(everything, limits, whole).verdict
+  expect unit.finding.verdict == verdict.judge(everything, usual_limits, whole).verdict
 }
 
 test "however slow a unit is, it's out of detail only if what it still has wouldn't settle it" (
@@ -418,17 +415,15 @@ test "a unit that wakes at least once a day never loses an excursion that it has
   // much.
   interval = 1440 - early
   warm = Span { from: start, to: start + size }
-  limits = Limits { safe: fridge, total: 60, continuous: 30 }
-  terms = Terms { id: "a", customer: "clinic", limits, memory: interval + 60 + spare }
-  var unit = Unit.new(terms, four_days, at(0))
+  var unit = new_unit(memory: interval + 60 + spare, window: four_days, now: 0)
   for wakes in interval..four_days.to + 2 * interval by interval {
     period = summary_of(Span { from: wakes - interval, to: wakes }, warm)
-    unit.hear([Message { unit: "a", summaries: [period] }], at(wakes))
+    unit.say([period], wakes)
     for now in wakes..wakes + 60 {
       if unit.state(at(now), patience) is not :ready(_) { continue }
       request = unit.ask(now) else continue
       summaries = pieces_of(request).map(piece => summary_of(piece, warm))
-      unit.hear([Message { unit: "a", summaries, reply_to: request.span }], at(now))
+      unit.say(summaries, now, request.span)
     }
   }
 
@@ -467,15 +462,13 @@ fn follow_spoiled_day(seed: Int, more: Int, is_noisy: Bool, has_alarms: Bool) ->
   var spans: List<Span> = [Span { from: 0, to: 720 }, Span { from: 720, to: 1440 }]
   for _ in 0..more { spans.push(draw_span(edit rng, 30, 900)) }
 
-  limits = Limits { safe: fridge, total: 60, continuous: 30 }
   brief_heat = Alarm { ..heat, limits: Limits { ..heat.limits, continuous: 45 } }
   alarms: List<Alarm> = if has_alarms { [freeze, brief_heat] } else { [] }
-  terms = Terms { id: "a", customer: "clinic", limits, memory: 10_000, alarms }
-  var unit = Unit.new(terms, one_day, at(1500))
+  var unit = new_unit(memory: 10_000, window: one_day, now: 1500, alarms: alarms)
   var reply_to: Span? = none
   loop {
     summaries = spans.map(span => summarize(readings, span))
-    unit.hear([Message { unit: "a", summaries, reply_to }], at(1500))
+    unit.say(summaries, 1500, reply_to)
     request = unit.ask(1500) else return unit
     (spans, reply_to) = (pieces_of(request), request.span)
   }
