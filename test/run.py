@@ -34,8 +34,8 @@ def command(name, port):
     return [PROGRAM, f"{name}.json", "--gateway", url, "--state", name, "--poll", "100ms"]
 
 
-def start_site(name, port, allowance, **size):
-    site = gateway.Site(**size)
+def start_site(name, port, allowance):
+    site = gateway.Site(copies=1, days=1, period=720)
     Path(f"{name}.json").write_text(json.dumps(site.job(allowance)))
     gateway.serve(site, port)
     return site
@@ -71,7 +71,7 @@ def explains_itself():
 
 
 def survives_a_kill():
-    site = start_site("small", PORT, allowance=200, copies=1, days=1, period=720)
+    site = start_site("small", PORT, allowance=200)
     arguments = command("small", PORT) + ["--patience", "1s"]
     with subprocess.Popen(arguments, stdout=subprocess.DEVNULL, stderr=subprocess.DEVNULL) as first:
         while site.pieces_sent < 20 and first.poll() is None:
@@ -84,7 +84,7 @@ def survives_a_kill():
 
 def drops_a_request_that_is_settled_while_it_is_paid_for():
     """The ledger is locked, as by a backup, from the first poll until the second has been heard."""
-    site = start_site("locked", PORT + 3, allowance=200, copies=1, days=1, period=720)
+    site = start_site("locked", PORT + 3, allowance=200)
     page, relay, held, asked = site.page, site.relay, [], []
 
     def lock_then_settle(after):
@@ -139,48 +139,39 @@ def reads_the_largest_page_past_its_bad_bytes():
             assert json.loads(run.stdout.splitlines()[0])["verdict"] == "within_limits"
 
 
-def judges_a_large_fleet():
+def judges_a_large_fleet(name, port, allowance, change=None):
     """That's 1,287 units, each with a month of summaries at four a day."""
-    site = start_site("large", PORT + 1, allowance=20_000, copies=143, days=30, period=360)
+    site = gateway.Site(copies=143, days=30, period=360)
+    job = site.job(allowance)
+    if change:
+        change(site, job)
+    Path(f"{name}.json").write_text(json.dumps(job))
+    gateway.serve(site, port)
     began = time.time()
-    charged = run_to_end(site, command("large", PORT + 1))
+    charged = run_to_end(site, command(name, port))
     assert charged == site.pieces_sent, (site.pieces_sent, charged)
-    print(f"{len(site.fridges)} units took {charged} pieces and {time.time() - began:.1f} s")
+    print(f"{name}: {len(site.fridges)} units took {charged} pieces and {time.time() - began:.1f} s")
 
 
-def judges_partly_divided_periods():
-    """It's the same fleet, with a piece from the middle of each period, so every unit is searched."""
-    site = start_site("divided", PORT + 2, allowance=20_000, copies=143, days=30, period=360)
+def divide_in_part(site, _job):
+    """Adds a piece from the middle of each period, so every unit is searched."""
     pieces = [(start + 120, start + 240) for start in range(0, site.length, 360)]
     site.feed += [site.message(unit, pieces) for unit in site.fridges]
-    began = time.time()
-    charged = run_to_end(site, command("divided", PORT + 2))
-    assert charged == site.pieces_sent, (site.pieces_sent, charged)
-    print(f"Partly divided, they took {charged} pieces and {time.time() - began:.1f} s")
 
 
-def judges_five_alarms():
-    """Every unit of that fleet has the most alarms. Those that are added change no verdict."""
-    site = gateway.Site(copies=143, days=30, period=360)
-    job = site.job(allowance=30_000)
+def give_five_alarms(_site, job):
+    """That's the most that a customer may have. Those that are added change no verdict."""
+    limit = {"max_total_minutes": 300, "max_continuous_minutes": 200}
+    more = [{"name": "cold", "below_celsius": 0, **limit}]
+    more += [{"name": f"over-{n}", "above_celsius": n, **limit} for n in range(8, 12)]
     for customer in job["customers"]:
-        alarms = customer.get("alarms", [])
-        limit = {"max_total_minutes": 300, "max_continuous_minutes": 200}
-        more = [{"name": "cold", "below_celsius": 0, **limit}]
-        more += [{"name": f"over-{n}", "above_celsius": n, **limit} for n in range(8, 12)]
-        customer["alarms"] = (alarms + more)[:5]
-    Path("alarms.json").write_text(json.dumps(job))
-    gateway.serve(site, PORT + 5)
-    began = time.time()
-    charged = run_to_end(site, command("alarms", PORT + 5))
-    assert charged == site.pieces_sent, (site.pieces_sent, charged)
-    print(f"With five alarms, they took {charged} pieces and {time.time() - began:.1f} s")
+        customer["alarms"] = (customer.get("alarms", []) + more)[:5]
 
 
 explains_itself()
 survives_a_kill()
 drops_a_request_that_is_settled_while_it_is_paid_for()
 reads_the_largest_page_past_its_bad_bytes()
-judges_a_large_fleet()
-judges_partly_divided_periods()
-judges_five_alarms()
+judges_a_large_fleet("plain", PORT + 1, allowance=20_000)
+judges_a_large_fleet("divided", PORT + 2, allowance=20_000, change=divide_in_part)
+judges_a_large_fleet("alarms", PORT + 5, allowance=30_000, change=give_five_alarms)
