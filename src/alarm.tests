@@ -42,7 +42,7 @@ test "a unit that contradicts itself has the whole window in doubt for every ala
   ]
 }
 
-test "so it has if only some of the searches get as far as the contradiction" {
+test "a unit is distrusted for every alarm if only some searches reach its contradiction" {
   // The pieces leave one minute for both of the period's extremes.
   summaries = [
     told(0, 100, 5, 12),
@@ -121,7 +121,7 @@ test "every bound is exact, and a verdict is unknown only if the summaries allow
   }
 }
 
-test "wherever a search gives up, a verdict is true, and doubt is real" (
+test "wherever a search with alarms gives up, a verdict is true, and doubt is real" (
   history: History,
   ends: List<(Point, Point)>,
   own: (Slack, Slack),

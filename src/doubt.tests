@@ -20,7 +20,7 @@ fn next_span(
   most_pressing(useful, window, memory).map(span => (span.from, span.to))
 }
 
-test "it asks about the doubtful period, or the one with no summary" {
+test "the planner asks about the doubtful period, or the one with no summary" {
   expect next_span([told(0, 100, 4, 5), told(100, 200, 4, 9), told(200, 400, 4, 5)]) == (100, 200)
   expect next_span([told(0, 100, 4, 5), told(200, 400, 4, 5)]) == (100, 200)
 }
@@ -31,19 +31,19 @@ test "the larger doubt comes first, unless the other will soon be overwritten" {
   expect next_span(summaries, Memory { now: 500, size: 520 }) == (0, 100)
 }
 
-test "it asks only for what's still in memory" {
+test "the planner asks only for what's still in memory" {
   summaries = [told(0, 200, 4, 9), told(200, 400, 4, 5)]
   expect next_span(summaries, Memory { now: 500, size: 400 }) == (102, 200)
   expect next_span(summaries, Memory { now: 500, size: 300 }) is none
 }
 
-test "it doesn't ask again where the unit had nothing finer" {
+test "the planner doesn't ask again where the unit had nothing finer" {
   summaries = [told(0, 200, 4, 9), told(200, 400, 4, 5)]
   expect next_span(summaries, exhausted: [Span { from: 0, to: 50 }]) == (50, 200)
   expect next_span(summaries, exhausted: [Span { from: 0, to: 200 }]) is none
 }
 
-test "if only the continuous limit is in doubt, it asks only where a long run may be" {
+test "if only the continuous limit is in doubt, the planner asks only where a long run may be" {
   summaries = [
     told(0, 30, 4, 9),
     told(30, 300, 4, 5),
@@ -54,12 +54,12 @@ test "if only the continuous limit is in doubt, it asks only where a long run ma
   expect next_span(summaries, allowed: Limits { ..limits, total: 100 }) == (300, 320)
 }
 
-test "it looks for missing readings only if it matters where they are" {
+test "the planner looks for missing readings only if it matters where they are" {
   expect next_span([told(0, 400, 4, 5, missing: 40)]) == (0, 400)
   expect next_span([told(0, 400, 4, 5, missing: 61)]) is none
 }
 
-test "it doesn't ask when no answer could settle the verdict" {
+test "the planner doesn't ask when no answer could settle the verdict" {
   // The first 100 minutes are overwritten, and the rest is too little to exceed a limit.
   summaries = [told(0, 100, 4, 9), told(100, 380, 4, 5), told(380, 400, 4, 9)]
   memory = Memory { now: 500, size: 300 }
@@ -68,7 +68,7 @@ test "it doesn't ask when no answer could settle the verdict" {
   expect next_span(summaries, memory, Limits { ..limits, continuous: 10 }) == (380, 400)
 }
 
-test "overwritten summaries that overlap don't make it give up too soon" {
+test "overwritten summaries that overlap don't make the planner give up too soon" {
   // Cell by cell, the first 60 minutes seem to allow a run of 50, but they only allow one of 40.
   summaries = [
     told(10, 30, 0, 0, missing: 10),
@@ -79,19 +79,19 @@ test "overwritten summaries that overlap don't make it give up too soon" {
   expect next_span(summaries, Memory { now: 500, size: 442 }, allowed) == (60, 70)
 }
 
-test "it asks about the rest of a period if that can clear the part that's overwritten" {
+test "the planner asks about the rest of a period if that can clear its overwritten part" {
   // The first 102 minutes are gone, and the rest may have enough of the missing readings.
   expect next_span([told(0, 400, 4, 5, missing: 40)], Memory { now: 500, size: 400 }) == (102, 400)
 }
 
-test "it asks about a part that's harmless itself only if that can tell about one that isn't" {
+test "the planner asks about a harmless part only if that can tell about one that isn't" {
   memory = Memory { now: 500, size: 300 }
   piece = told(100, 380, 5, 5)
   expect next_span([told(0, 400, 5, 5, missing: 40), piece], memory) == (380, 400)
   expect next_span([told(0, 100, 4, 9), told(100, 400, 5, 5, missing: 10), piece], memory) is none
 }
 
-test "it goes on only if a period's pieces have cleared the part that's overwritten" {
+test "the planner goes on only if a period's pieces have cleared the part that's overwritten" {
   // The first 100 minutes are missing the rest of the period's 40.
   in_piece = each(9, 10)
   summaries = [
@@ -106,7 +106,7 @@ test "it goes on only if a period's pieces have cleared the part that's overwrit
   expect next == if in_piece == 10 { some((300, 325)) } else { none }
 }
 
-test "while the window is open, it waits until detail is halfway to being overwritten" {
+test "in an open window, the planner waits until detail is halfway to being overwritten" {
   summaries = [told(0, 100, 4, 9), told(100, 200, 4, 5)]
   expect next_span([], Memory { now: 249, size: 500 }) is none
   expect next_span([], Memory { now: 250, size: 500 }) == (0, 250)
@@ -121,7 +121,7 @@ test "while the window is open, it waits until detail is halfway to being overwr
   }
 }
 
-test "or until a span that has a summary is a day from being overwritten" {
+test "in an open window, a span with a summary is asked for a day before it's overwritten" {
   summaries = [told(0, 100, 4, 9), told(100, 200, 4, 5)]
   expect next_span(summaries, Memory { now: 200, size: 1641 }) is none
   expect next_span(summaries, Memory { now: 200, size: 1640 }) == (0, 100)
@@ -136,7 +136,7 @@ fn next_for_alarms(summaries: [Summary], memory: Memory = long_memory) -> (Int, 
   next_span(summaries, memory, unlimited, alarms: [freeze, brief_heat])
 }
 
-test "it doesn't ask about leaving the safe range where no limit is at stake" {
+test "the planner doesn't ask about leaving the safe range where no limit is at stake" {
   expect next_for_alarms([told(0, 300, 0, 5), told(300, 400, -2, 5)]) == (300, 400)
   expect next_for_alarms([told(0, 140, 5, 9), told(140, 330, 5, 5), told(330, 400, -2, 5)])
     == (330, 400)
@@ -147,7 +147,7 @@ test "an alarm that can never be settled doesn't stop detail that could show ano
   expect next_for_alarms(summaries, Memory { now: 500, size: 320 }) == (200, 400)
 }
 
-test "but it stops detail that could only show that another was kept" {
+test "an alarm that can never be settled stops detail that could only show that another was kept" {
   // The missing readings could be found to be scattered, but never to be cold.
   summaries = [told(0, 200, 5, 9), told(200, 400, 5, 5, missing: 70)]
   expect next_for_alarms(summaries, Memory { now: 500, size: 300 }) is none
@@ -155,7 +155,7 @@ test "but it stops detail that could only show that another was kept" {
     == (202, 400)
 }
 
-test "it asks for detail that could only show that one alarm or another was exceeded" {
+test "the planner asks for detail that could only show that one alarm or another was exceeded" {
   // One of the overwritten minutes 10 and 11 was 12 degrees, and 13 to 32 may all have been warm.
   warm = Alarm { name: "warm", limits: Limits { ..heat.limits, continuous: 21 } }
   hot = Alarm {
@@ -230,7 +230,7 @@ fn period_and_pieces(ends: [(Point, Point)]) -> List<Span> {
   spans
 }
 
-test "it does so without exception for a period and any of its pieces" (
+test "for a period and any of its pieces, the plan always settles what every reading would" (
   history: History,
   ends: List<(Point, Point)>,
   total: Point,
@@ -244,7 +244,7 @@ test "it does so without exception for a period and any of its pieces" (
   expect reached == possible
 }
 
-test "and so it does with alarms" (
+test "with alarms, following the plan settles whatever every reading would" (
   history: History,
   ends: List<(Point, Point)>,
   drawn: Drawn,

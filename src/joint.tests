@@ -34,7 +34,7 @@ test "a missing reading can't be in two places" {
   expect breaks(summaries, watched) == (end == 113)
 }
 
-test "it gives up only where readings are missing or a period is partly divided" {
+test "the joint search gives up only where readings are missing or a period is partly divided" {
   watched = [in_a_row(:above_8, 2), in_a_row(:below_2, 2)]
   pieces = List.filled_by(500, i => told(2 * i, 2 * i + 2, 0, 12))
   period = told(0, 1000, 0, 12)
@@ -57,7 +57,7 @@ fn expect_exact(summaries: [Summary], drawn: Drawn, window: Span) {
   expect can_pass or histories.samples(summaries).all(sample => all_break(sample, watched) == true)
 }
 
-test "it finds a history that keeps every limit just when there's one" (
+test "the joint search finds a history that keeps every limit just when there's one" (
   history: History,
   ends: List<(Point, Point)>,
   edges: (Point, Point),
@@ -67,7 +67,7 @@ test "it finds a history that keeps every limit just when there's one" (
   expect_exact(summaries, drawn, spans_of([edges]).first() else short)
 }
 
-test "so it does for periods that follow each other" (
+test "the joint search is exact for periods that follow each other" (
   history: History,
   points: List<Point>,
   drawn: Drawn,

@@ -27,7 +27,7 @@ test "a torn last line is cut off, so that the next entry can be read" {
   expect open("state").1 == [request("a"), request("b")]
 }
 
-test "damage anywhere else is refused, so that it can't free some allowance" {
+test "damage before the last line is refused, so that it can't free some allowance" {
   charge = line(:charged(request("a")))
   expect replay(charge + "?\n" + charge) fails Damaged { line_number: 2 }
   expect replay(charge + line(:refunded(request("b")))) fails Damaged { line_number: 2 }

@@ -38,7 +38,7 @@ test "an ordinary period is searched to the end, however many readings are missi
   expect bounds([told(0, 720, 4, 6, missing: 300)] + pieces, period) == (0, 300, 0, 180)
 }
 
-test "it gives up where there are too many ways, and says so" {
+test "the search gives up where there are too many ways, and says so" {
   end = 4_223_371_680
   all_time = Span { from: 0, to: end }
   summaries = [told(0, end, 5, 5, missing: 2_000_000_000), told(end / 2, end / 2 + 1, 5, 5)]
@@ -60,7 +60,7 @@ test "the bounds are exact, however summaries overlap" (
   expect bounds(summaries, window) == bounds_of(exposures_allowed(summaries, window))
 }
 
-test "it finds no history just when there's none" (
+test "the search finds no history just when there's none" (
   history: History,
   ends: List<(Point, Point)>,
   other_minutes: History,

@@ -50,7 +50,7 @@ test "safe summaries vouch as far as they reach without a break" {
   expect reach_of([told(10, 30, 5, 5), told(30, 90, 1.99, 8)]) == 30
 }
 
-test "the time is never outside the window" {
+test "safe_until is never outside the window" {
   expect reach_of([]) == 10 and reach_of([told(0, 5, 5, 5), told(11, 90, 5, 5)]) == 10
   expect reach_of([told(0, span.end_of_time, 5, 5)]) == 90
 }
@@ -61,7 +61,7 @@ test "a summary with a missing reading vouches for nothing, but its complete pie
   expect reach_of([Summary { span: period.span, extremes: none, missing: 80 }]) == 10
 }
 
-test "it's the first minute that no wholly safe span has, in any order and with repeats" (
+test "safe_until is the first minute that no wholly safe span has, in any order and with repeats" (
   history: History,
   ends: List<(Point, Point)>,
   edges: (Point, Point),

@@ -119,7 +119,7 @@ test "the rest of a piece is asked for if it was left out because its start was 
   expect unit.ask(10_003)?.span == Span { from: 5, to: 100 }
 }
 
-test "so it is if the unit's clock is ahead, and the start isn't overwritten yet by ours" {
+test "the rest of a piece is asked for if its start was overwritten by the unit's clock, not ours" {
   var unit = doubtful_unit()
   expect unit.ask(9998)?.span == whole
   unit.reply([told(100, 400, 4, 5)], 9998)
@@ -205,7 +205,7 @@ test "detail is requested only while some history passes and another fails" (
   }
 }
 
-test "that's so however many alarms it has" (
+test "with any alarms, detail is requested only while some history passes and another fails" (
   history: History,
   ends: List<(Point, Point)>,
   drawn: Drawn,
@@ -236,7 +236,7 @@ const tangle = [
   told(20_000_000, 20_000_001, 5, 5),
 ]
 
-test "however hard its summaries are to search, a certain verdict isn't asked about or lost" (
+test "however hard the summaries are to search, a certain verdict isn't asked about or lost" (
   history: History,
   ends: List<(Point, Point)>,
   is_tangled_later: Bool,
@@ -279,7 +279,7 @@ test "summaries still vouch for a unit that's too intricate, or whose verdict is
   expect unit.finding.is_conclusive() == is_settled_first and unit.safe_until(fridge) == 1
 }
 
-test "a contradiction that's been found keeps it at the window's start, however intricate it gets" {
+test "a known contradiction keeps safe_until at the start, however intricate the summaries get" {
   var unit = new_unit(memory: 105, limits: Limits { safe: fridge, total: 3, continuous: 2 })
 
   // The pieces leave one minute for both of their period's extremes. That's after the tangle, so a
@@ -297,7 +297,7 @@ test "a contradiction that's been found keeps it at the window's start, however 
   expect alarm.judge(unit.summaries, unit.terms.limits, [], short).is_too_intricate
 }
 
-test "its bounds are exact for all that it has said, in the window or not" (
+test "a unit's bounds are exact for all that it has said, in the window or not" (
   history: History,
   ends: List<(Point, Point)>,
   edges: (Point, Point),
@@ -317,7 +317,7 @@ test "its bounds are exact for all that it has said, in the window or not" (
 type Fate = answered | late | refused
 type Fates = List<Fate> where it.size <= 6
 
-test "it isn't given up on while a reply that would settle it is on its way" (
+test "a unit isn't given up on while a reply that would settle it is on its way" (
   history: History,
   fates: Fates,
   total: Point,
@@ -392,7 +392,7 @@ test "however slow a unit is, it's out of detail only if what it still has would
   expect_best_verdict(start, size, lag, lead)
 }
 
-test "that's so where a whole reply is lost to the lag and the clock together" {
+test "a unit gets its best verdict though a whole reply is lost to its lag and its clock together" {
   expect_best_verdict(0, 1, 8, 5)
 }
 

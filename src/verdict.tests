@@ -118,7 +118,7 @@ test "a period's pieces can settle the verdict without covering it" {
     == Exposure { total: Bounds { least: 0, most: 40 }, continuous: Bounds { least: 0, most: 20 } }
 }
 
-test "it's exceeded if every history is over one limit or the other" {
+test "a unit is exceeded if every history is over one limit or the other" {
   // Either minute 20 was 12 degrees, which makes a run of 11, or two others were, which makes 12 in
   // all.
   summaries = [told(0, 21, 5, 12), told(10, 20, 9, 9), told(20, 120, 5, 12)]
@@ -191,7 +191,7 @@ test "wherever the search gives up, a verdict is true, and doubt is real" (
   }
 }
 
-test "nor is there doubt if only the search for a history that passes gives up" {
+test "a certain verdict isn't in doubt if only the search for a history that passes gives up" {
   // The last three put every history over one limit or the other. The first four make it more work
   // to keep the runs short than to find the bounds.
   summaries = [
@@ -228,7 +228,7 @@ test "samples show a doubt only if it's real" (
   }
 }
 
-// README.md gives these as how little it can take.
+// These are the least that trials have found it to take.
 fn is_too_intricate(summaries: [Summary], total: Minutes, from: Int, to: Int) -> Bool {
   drawn = Limits { safe: fridge, total, continuous: no_limit }
   judge(summaries, drawn, Span { from, to }).is_too_intricate

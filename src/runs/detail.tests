@@ -33,7 +33,7 @@ test "nothing is requested if some of a period's pieces have settled the verdict
   })
 }
 
-test "nor if the piece that settles it is from before the window" {
+test "nothing is requested if a piece from before the window has settled the verdict" {
   // The job for the day before asked about the first period, which has its gap in that day.
   reports = [(-360, 360), (-360, 0), (360, day)]
   fridge = Fridge { id: "gap", unrecorded: [(-200, -160)], reports }
@@ -103,7 +103,7 @@ test "a window that's still open is followed after the allowance is spent" {
   })
 }
 
-test "it waits for the summary of a period that ends after the window does" {
+test "the run waits for the summary of a period that ends after the window does" {
   Scene { fridges: [Fridge { id: "a", memory: 10 }], window: (0, day + 40) }.play(() => {
     worker = start_command(command("--poll 20m --wait 12h"))
     expect worker.wait_for_exit(12h) == 0 and verdicts(worker.stdout()) == ["within_limits"]
@@ -149,7 +149,7 @@ test "a span that has a summary is asked for a day before it's overwritten, and 
   })
 }
 
-test "a span that has none waits for the older half of the memory" {
+test "a span that has no summary waits for the older half of the memory" {
   open_window(Fridge { ..second_day, reads: [] }).play(() => {
     _worker = start_on_third_day()
     wait(1m * (3780 - 2880) - 1s)

@@ -101,7 +101,7 @@ test "a message with a bad byte is logged and ignored whole" {
   expect run.stderr.count("ignoring a message") == 1
 }
 
-test "a page that isn't JSON still stops the run" {
+test "a page that isn't JSON stops the run" {
   run = run_on_page(concat([`{"unit":"a",,{"unit":"other-`, bad_byte, `","summaries":[]}`]))
   expect run.exit_code == 2 and run.stdout == ""
 }

@@ -29,7 +29,7 @@ test "the detail that settled the verdict shows how long the unit was safe" {
   })
 }
 
-test "a short excursion ends it, though the unit is within limits" {
+test "a short excursion ends safe_until, though the unit is within limits" {
   allowance = each(100, 0)
   fridge = Fridge { id: "a", reads: [(1000, 1005, 11.5)] }
   Scene { fridges: [fridge], allowance }.play(() => {
@@ -51,7 +51,7 @@ test "summaries that overlap vouch together, in whatever order they arrive" (ran
   })
 }
 
-test "it stays inside a window that begins and ends within periods" {
+test "safe_until stays inside a window that begins and ends within periods" {
   is_warm = each(false, true)
   fridge = Fridge { id: "a", reads: if is_warm { [(50, 60, 11.5)] } else { [] } }
   Scene { fridges: [fridge], allowance: 0, window: (100, 1340) }.play(() => {
@@ -59,7 +59,7 @@ test "it stays inside a window that begins and ends within periods" {
   })
 }
 
-test "a gap in the readings ends it, and nothing is bought to find the gap" {
+test "a gap in the readings ends safe_until, and nothing is bought to find the gap" {
   Scene { fridges: [Fridge { id: "a", unrecorded: [(1000, 1001)] }] }.play(() => {
     expect outcome_of(run_command(command()).stdout) == ("within_limits", 0, 720)
   })
@@ -72,7 +72,7 @@ test "a unit that contradicts itself was never known to be safe, even if it's wi
   })
 }
 
-test "each alarm has its own time, by its own threshold" {
+test "each alarm has its own safe_until, by its own threshold" {
   fridges = [Fridge { id: "a", reads: [(200, 320, 11.5), (1000, 1100, -2)] }]
   Scene { ..alarmed, fridges }.play(() => {
     line = run_command(command()).stdout
@@ -80,13 +80,13 @@ test "each alarm has its own time, by its own threshold" {
   })
 }
 
-test "a gap in the readings ends every alarm's time too" {
+test "a gap in the readings ends every alarm's safe_until" {
   Scene { ..alarmed, fridges: [Fridge { id: "a", unrecorded: [(1000, 1001)] }] }.play(() => {
     expect safe_minutes(run_command(command()).stdout) == [720, 720, 720]
   })
 }
 
-test "a contradiction leaves no time even for an alarm that it isn't about" {
+test "a contradiction leaves no safe time even for an alarm that it isn't about" {
   Scene { ..alarmed, fridges: [Fridge { id: "a", reports: [(0, day)] }] }.play(() => {
     Peers.report(Fridge { id: "a", reads: [(800, 900, 11.5)] }, 800, 900)
     line = run_command(command()).stdout

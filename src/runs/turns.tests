@@ -241,7 +241,7 @@ test "however the others oversleep, a unit is asked once it's awake" (
   expect_to_be_asked(others, own, relay, spare)
 }
 
-test "that's so where the others' tries always leave it too little room to start" {
+test "a unit that wakes is asked, though oversleepers' tries always leave it too little room" {
   others = List.filled(6, Sleep { is_under_way: true, is_put_off: false })
   expect_to_be_asked(others, Sleep { is_under_way: false, is_put_off: false }, each(7, 13), 4)
 }

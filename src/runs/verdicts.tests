@@ -137,7 +137,7 @@ test "nothing is requested if it would take too long to tell that the verdict is
   expect json.parse(line).at("continuous_minutes").at("most").int() >= 790
 }
 
-test "fewer such days are searched to the end" {
+test "three days with long gaps and stray pieces are searched to the end" {
   line = judge_gappy_days(3)
   expect verdicts(line) == ["within_limits"]
   expect line.contains(`"total_minutes":{"least":0,"most":2800}`)
