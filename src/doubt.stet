@@ -121,16 +121,13 @@ fn count_missing(edit cells: [Cell], summaries: [Summary]) {
 // missing, and that it has the lowest or the highest of them.
 fn told_by_others(place: Cell, safe: Range) -> (Minutes, Minutes) {
   Cell { span, missing, .. } = place
-  some(Range { low, high }) = place.readings() else return (0, span.size())
+  range = place.readings() else return (0, span.size())
   uncounted = max(missing.most - missing.least, 0)
-  if safe.has(low) and safe.has(high) {
-    (uncounted, missing.least)
-  } else if high < safe.low or low > safe.high {
-    (uncounted, span.size())
-  } else if safe.has(low) or safe.has(high) {
-    (1, span.size() - 1)
-  } else {
-    (2, span.size())
+  match range.standing(safe) {
+    :all_safe => (uncounted, missing.least)
+    :all_out => (uncounted, span.size())
+    :one_end_out => (1, span.size() - 1)
+    :both_ends_out => (2, span.size())
   }
 }
 

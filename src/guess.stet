@@ -99,25 +99,33 @@ fn guesses(place: Span, range: Range?, safe: Range, missing: Minutes) -> List<Gu
   size = place.size()
   plain = Guess { out: Tally.unknown(place), missing, range, has_low: false, has_high: false }
   if missing == size { return [plain] }
-  some(Range { low, high }) = range else return []
+  known = range else return []
 
-  is_all_safe = safe.has(low) and safe.has(high)
-  is_all_out = high < safe.low or low > safe.high
   readings = size - missing
-  if is_all_safe or is_all_out {
-    out = if is_all_safe {
-      Tally { span: place, least: 0, most: missing }
-    } else {
-      Tally { span: place, least: readings, most: size }
-    }
-
-    // Reaching an end changes nothing here, so it reaches as many as it has readings for.
-    both = Guess { ..plain, out, has_low: true, has_high: true }
-    if summary.can_summarize(range, readings) { return [both] }
-    return [Guess { ..both, has_low: false }, Guess { ..both, has_high: false }]
+  out = match known.standing(safe) {
+    :all_safe => Tally { span: place, least: 0, most: missing }
+    :all_out => Tally { span: place, least: readings, most: size }
+    :one_end_out | :both_ends_out => return mixed_guesses(place, known, safe, missing)
   }
 
-  // It may reach neither end, the low one, the high one or both.
+  // Reaching an end changes nothing here, so it reaches as many as it has readings for.
+  both = Guess { ..plain, out, has_low: true, has_high: true }
+  if summary.can_summarize(range, readings) { return [both] }
+  [Guess { ..both, has_low: false }, Guess { ..both, has_high: false }]
+}
+
+// A cell that may have readings of both kinds may reach neither end, the low one, the high one or
+// both.
+fn mixed_guesses(place: Span, range: Range, safe: Range, missing: Minutes) -> List<Guess> {
+  require range.straddles(safe)
+  claim result.all(guess => guess.out.span == place)
+  claim every actual: Truth {
+    if describes(actual, place, range, safe, missing) {
+      result.any(guess => guess.is_true_of(actual))
+    }
+  }
+
+  Range { low, high } = range
   var found = List<Guess>()
   for ends in 0..4 {
     invariant found.all(guess => guess.out.span == place)
@@ -129,7 +137,7 @@ fn guesses(place: Span, range: Range?, safe: Range, missing: Minutes) -> List<Gu
     }
 
     (has_low, has_high) = (ends % 2 == 1, ends >= 2)
-    if mixed_guess(place, Range { low, high }, safe, missing, has_low, has_high) is some(guess) {
+    if mixed_guess(place, range, safe, missing, has_low, has_high) is some(guess) {
       found.push(guess)
     }
   }
@@ -137,8 +145,8 @@ fn guesses(place: Span, range: Range?, safe: Range, missing: Minutes) -> List<Gu
   found
 }
 
-// In a cell that may have readings of both kinds, each end that it reaches is one minute that's
-// known. Returns none if it has too few readings for that.
+// Each end that the cell reaches is one minute that's known. Returns none if it has too few
+// readings for that.
 fn mixed_guess(
   place: Span,
   range: Range,
@@ -147,7 +155,7 @@ fn mixed_guess(
   has_low: Bool,
   has_high: Bool,
 ) -> Guess? {
-  require range.low < range.high and not (safe.has(range.low) and safe.has(range.high))
+  require range.straddles(safe)
   claim if result is some(guess) { guess.out.span == place }
   claim every actual: Truth {
     if describes(actual, place, range, safe, missing)
@@ -193,7 +201,7 @@ pub fn any_ends(
 }
 
 pub fn Guess.is_all_out(self, safe: Range) -> Bool {
-  @range is some(Range { low, high }) and (high < safe.low or low > safe.high)
+  @range is some(range) and range.standing(safe) is :all_out
 }
 
 // Returns how few of its minutes can have been outside a range.

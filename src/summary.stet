@@ -9,9 +9,28 @@ pub data Range { low: Celsius, high: Celsius } where low <= high, "low is above 
 
 pub fn Range.has(self, degrees: Celsius) -> Bool { @low <= degrees <= @high }
 
-// Whether some of these readings are safe and others aren't, or they're out on both sides.
+// How a range of readings lies against a safe range.
+pub type Standing =
+  | all_safe
+  | all_out        // They're all too cold, or all too warm.
+  | one_end_out    // The other end is safe.
+  | both_ends_out  // The low is too cold and the high is too warm.
+
+pub fn Range.standing(self, safe: Range) -> Standing {
+  if safe.has(@low) and safe.has(@high) {
+    :all_safe
+  } else if @high < safe.low or @low > safe.high {
+    :all_out
+  } else if safe.has(@low) or safe.has(@high) {
+    :one_end_out
+  } else {
+    :both_ends_out
+  }
+}
+
+// Whether it has both temperatures that are safe and others that aren't.
 pub fn Range.straddles(self, safe: Range) -> Bool {
-  not (safe.has(@low) and safe.has(@high)) and not (@high < safe.low or @low > safe.high)
+  @standing(safe) is :one_end_out | :both_ends_out
 }
 
 // `extremes` has the lowest and the highest reading, and is none if every reading is missing.
@@ -44,7 +63,7 @@ pub fn bearing_on(window: Span, summaries: [Summary]) -> List<Summary> {
 }
 
 pub fn Summary.has_reading_outside(self, safe: Range) -> Bool {
-  @extremes is some(Range { low, high }) and not (safe.has(low) and safe.has(high))
+  @extremes is some(range) and range.standing(safe) is not :all_safe
 }
 
 // Returns the least and the most minutes that can have been outside the safe range.
@@ -58,15 +77,12 @@ pub fn Summary.minutes_out(self, safe: Range) -> Tally {
   claim result.most >= @missing
 
   size = @span.size()
-  some(Range { low, high }) = @extremes else return Tally.unknown(@span)
-  (least, most) = if safe.has(low) and safe.has(high) {
-    (0, @missing)
-  } else if high < safe.low or low > safe.high {
-    (size - @missing, size)
-  } else if safe.has(low) or safe.has(high) {
-    (1, size - 1)
-  } else {
-    (2, size)  // It was too cold and too warm, and may have jumped from one to the other.
+  range = @extremes else return Tally.unknown(@span)
+  (least, most) = match range.standing(safe) {
+    :all_safe => (0, @missing)
+    :all_out => (size - @missing, size)
+    :one_end_out => (1, size - 1)
+    :both_ends_out => (2, size)  // It may have jumped from one to the other.
   }
 
   Tally { span: @span, least, most }

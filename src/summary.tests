@@ -13,6 +13,17 @@ test "the ends of the safe range are safe" {
   expect hour(2, 8.01) == (1, 59)
 }
 
+test "a range's standing is that of the temperatures in it" {
+  (low, high) = (each(0..11), each(0..11))
+  if low > high { return }
+  is_safe = List.filled_by(high - low + 1, i => 2 <= low + i <= 8)
+  range = Range { low: Celsius.units(100 * low), high: Celsius.units(100 * high) }
+  expect (range.standing(fridge) is :all_safe) == not is_safe.has(false)
+  expect (range.standing(fridge) is :all_out) == not is_safe.has(true)
+  expect (range.standing(fridge) is :one_end_out) == (is_safe.first() != is_safe.last())
+  expect range.straddles(fridge) == (is_safe.has(true) and is_safe.has(false))
+}
+
 test "readings that are all on one side are all out" {
   expect hour(9, 12) == (60, 60)
   expect hour(-3, 1) == (60, 60)
