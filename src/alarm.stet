@@ -57,7 +57,7 @@ pub fn judge(
 
   // Doubt takes a history that fails, and one that keeps all of the limits at once.
   relevant = summary.bearing_on(window, summaries)
-  match all_exceed(relevant, own.safe, watched, parts, window, effort) {
+  match exceeds_jointly(relevant, own.safe, watched, parts, window, effort) {
     some(true) => Finding { ..finding, verdict: :exceeded }
     some(false) if parts.any(part => part.is_in_doubt()) => finding
     else => Finding { ..finding, is_too_intricate: true }
@@ -92,9 +92,9 @@ fn worst_of(parts: [Finding]) -> Verdict {
   }
 }
 
-// Whether each history breaks one of the limits, or none if it would take too long to tell. `parts`
-// has what was found for each by itself, and none of those is exceeded.
-fn all_exceed(
+// Whether limits that aren't exceeded one by one can't all be kept at once, or none if it would
+// take too long to tell. `parts` has what was found for each by itself.
+fn exceeds_jointly(
   summaries: [Summary],
   safe: Range,
   watched: [Limits],
@@ -124,7 +124,7 @@ fn all_exceed(
   }
 
   if rivals.size > 1 {
-    return joint.all_exceed(summaries, safe, rivals, window, effort)
+    return joint.none_keeps_all(summaries, safe, rivals, window, effort)
   }
 
   if can_each_pass { false } else { none }

@@ -1,4 +1,10 @@
 // The ways that one cell's readings may have gone, as far as they matter to the cells after it.
+//
+// There are two lists of guesses, because there are two searches. The one in search.stet has one
+// safe range and finds both bounds, so each of its guesses comes with the least and the most
+// minutes out. The one in joint.stet holds a guess against several ranges at once, and only needs
+// the least. So its guesses just say which ends are reached, and `Guess.minutes_out` counts for
+// each range.
 part proofs/guess
 
 import ./cell { Cell }
@@ -46,7 +52,7 @@ pub fn ways_through(place: Cell, safe: Range, owed: [Fact]) -> List<Way> {
       }
     }
 
-    ways.append(ways_of(guesses(place.span, range, safe, missing), owed))
+    ways.append(ways_of(guesses_for_one_range(place.span, range, safe, missing), owed))
   }
 
   ways
@@ -88,7 +94,7 @@ pub fn missing_allowed(place: Span, owed: [Fact]) -> (Int, Int) {
 // all that it can have read.
 pub data Guess { out: Tally, missing: Minutes, range: Range?, has_low: Bool, has_high: Bool }
 
-fn guesses(place: Span, range: Range?, safe: Range, missing: Minutes) -> List<Guess> {
+fn guesses_for_one_range(place: Span, range: Range?, safe: Range, missing: Minutes) -> List<Guess> {
   claim result.all(guess => guess.out.span == place)
   claim every actual: Truth {
     if describes(actual, place, range, safe, missing) {
@@ -172,9 +178,9 @@ fn mixed_guess(
   Guess { out, missing, range, has_low, has_high }
 }
 
-// Returns the guesses for a cell that's held against several ranges, so `out` says nothing. Unless
-// reaching an end can cost a minute, it reaches both if it has the readings for that.
-pub fn any_ends(
+// Here `out` says nothing. Unless reaching an end can cost a minute in one of the ranges, the cell
+// reaches both if it has the readings for that.
+pub fn guesses_for_several_ranges(
   place: Span,
   range: Range?,
   missing: Minutes,

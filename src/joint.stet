@@ -19,9 +19,9 @@ import ./verdict { Limits }
 // which suits every limit. Shorter cells are searched a minute at a time.
 const roomy_minutes = 5
 
-// Whether each history breaks one of the limits, or none if it would take too long to tell. The
+// Whether no history keeps all of the limits, or none if it would take too long to tell. The
 // summaries aren't known to contradict each other.
-pub fn all_exceed(
+pub fn none_keeps_all(
   summaries: [Summary],
   safe: Range,
   watched: [Limits],
@@ -41,18 +41,19 @@ pub fn all_exceed(
     and cell.divide(summaries, safe, []).all(each => each.stands_alone())
   allowed = if is_plain { Int.max_value() } else { effort }
   histories = try Search.of(summaries, safe, window, allowed, cramped_minutes(summaries, window))
-  if all_break(histories, watched) is some(answer) { return answer }
+  if leaves_no_trail(histories, watched) is some(answer) { return answer }
 
   // One history that keeps them all is enough to say no.
-  if histories.samples(summaries).any(sample => all_break(sample, watched) == false) {
+  if histories.samples(summaries).any(sample => leaves_no_trail(sample, watched) == false) {
     return false
   }
 
   none
 }
 
-// Whether each of these histories breaks one of the limits, or none if that's too much work.
-fn all_break(histories: Search, watched: [Limits]) -> Bool? {
+// Follows these histories across the window, and drops each trail where it breaks a limit. Returns
+// whether that drops them all, or none if it's too much work.
+fn leaves_no_trail(histories: Search, watched: [Limits]) -> Bool? {
   claim every actual: Truth {
     if result == true and histories.covers(actual) {
       not keeps_all(actual, watched, histories.window)
@@ -194,7 +195,7 @@ fn branch(
     }
 
     effort += owed.size
-    ways = guess.any_ends(place.span, range, missing, has_costly_ends)
+    ways = guess.guesses_for_several_ranges(place.span, range, missing, has_costly_ends)
     spec was = next
     for i, way in ways {
       invariant every actual: Truth {

@@ -8,7 +8,7 @@ fn in_a_row(watch: Watch, continuous: Minutes) -> Limits {
 
 fn breaks(summaries: [Summary], watched: [Limits], effort: Int = search.max_effort) -> Bool? {
   end = summaries.map(each => each.span.to).max() else panic("there's a summary")
-  all_exceed(summaries, fridge, watched, Span { from: 0, to: end }, effort)
+  none_keeps_all(summaries, fridge, watched, Span { from: 0, to: end }, effort)
 }
 
 test "a high that has nowhere to go breaks one limit or the other" {
@@ -50,11 +50,12 @@ fn expect_exact(summaries: [Summary], drawn: Drawn, window: Span) {
   allowed = exposures_beyond(drawn.map(each => each.0.range), summaries, window)
   watched = tight_limits(drawn, allowed)
   can_pass = allowed.any(exposures => all_kept(watched, exposures))
-  expect all_exceed(summaries, fridge, watched, window) == not can_pass
+  expect none_keeps_all(summaries, fridge, watched, window) == not can_pass
 
   cramped = cramped_minutes(summaries, window)
   histories = Search.of(summaries, fridge, window, other_spans: cramped) else panic("they're true")
-  expect can_pass or histories.samples(summaries).all(sample => all_break(sample, watched) == true)
+  expect can_pass
+    or histories.samples(summaries).all(sample => leaves_no_trail(sample, watched) == true)
 }
 
 test "the joint search finds a history that keeps every limit just when there's one" (
