@@ -135,29 +135,54 @@ fn believe(summaries: [Summary], limits: Limits, window: Span, effort: Int) -> F
   rough = exposure.measure(summaries, limits.safe, window)
   cells = cell.divide(summaries, limits.safe, [])
   if rough.is_empty() or cell.contradict(summaries, cells) { return none }
-  if cells.all(each => each.stands_alone()) {
-    return Finding { verdict: limits.verdict(rough), exposure: rough, is_contradictory: false }
-  }
+  if cells.all(each => each.stands_alone()) { return by_bounds(rough, limits) }
 
   histories = try Search.of(summaries, limits.safe, window, effort)
-  (found, is_searched) = match histories.narrow(rough) {
-    :narrowed(narrower) => (narrower, true)
-    :gave_up => (rough, false)
-    :impossible => return none
+  match histories.narrow(rough) {
+    :narrowed(found) if found.is_empty() => none
+    :narrowed(found) => by_searched_bounds(found, limits, histories, summaries)
+    :gave_up => by_rough_bounds(rough, limits, histories, summaries)
+    :impossible => none
   }
+}
 
-  if found.is_empty() { return none }
-  finding = Finding { verdict: limits.verdict(found), exposure: found, is_contradictory: false }
+fn by_bounds(found: Exposure, limits: Limits) -> Finding {
+  Finding { verdict: limits.verdict(found), exposure: found, is_contradictory: false }
+}
+
+// Doubt takes a history that fails and one that passes. Some history reaches each `most` of these
+// bounds, so if they leave the verdict unknown, all that's left to find is one that passes.
+fn by_searched_bounds(
+  found: Exposure,
+  limits: Limits,
+  histories: Search,
+  summaries: [Summary],
+) -> Finding {
+  finding = by_bounds(found, limits)
   if finding.verdict is not :unknown { return finding }
+  if histories.all_exceed(limits.total, limits.continuous) is some(all_fail) {
+    if all_fail { Finding { ..finding, verdict: :exceeded } } else { finding }
+  } else {
+    // That search gave up, but a sample may have such a history.
+    Finding { ..finding, is_too_intricate: not show_doubt(histories.samples(summaries), limits) }
+  }
+}
 
-  // Doubt takes a history that fails and one that passes. Searched bounds show the first, and where
-  // a search gives up, samples may show both.
-  if not is_searched and show_doubt(histories.samples(summaries), limits) { return finding }
-  match histories.all_exceed(limits.total, limits.continuous) {
-    some(true) => Finding { ..finding, verdict: :exceeded }
-    some(false) if is_searched => finding
-    none if is_searched and show_doubt(histories.samples(summaries), limits) => finding
-    else => Finding { ..finding, is_too_intricate: true }
+// These bounds may be wider than any history, so only samples can show a doubt. They're tried
+// first, since they're quick, and a whole search has already given up once.
+fn by_rough_bounds(
+  rough: Exposure,
+  limits: Limits,
+  histories: Search,
+  summaries: [Summary],
+) -> Finding {
+  finding = by_bounds(rough, limits)
+  if finding.verdict is not :unknown or show_doubt(histories.samples(summaries), limits) {
+    finding
+  } else if histories.all_exceed(limits.total, limits.continuous) == true {
+    Finding { ..finding, verdict: :exceeded }
+  } else {
+    Finding { ..finding, is_too_intricate: true }
   }
 }
 
