@@ -65,6 +65,18 @@ pub fn run(take all: Fleet, listed: [Terms], setup: Setup) -> Report {
   }
 }
 
+// How the poll before this one went.
+type LastPoll = none_yet | succeeded | failed
+
+// Why a poll didn't reach the end of the feed, and whether a page had said that there was more.
+data ReadFailure { cause: LogLine, is_between_pages: Bool }
+
+// Whether the fleet is known to lack some of the feed. A later poll that got no page leaves it as
+// up to date as a signal between two polls would, so its units keep their reasons in the report.
+fn ReadFailure.leaves_unread(self, last_poll: LastPoll) -> Bool {
+  @is_between_pages or last_poll is :none_yet
+}
+
 fn listen(setup: Setup, plan: Plan) {
   // The fleet receives all that's read from the feed, and nothing else.
   claim before Units.receive(heard) { last catch_up returned (got, _) and got == heard }
@@ -75,40 +87,42 @@ fn listen(setup: Setup, plan: Plan) {
   claim after Units.receive returned _ { judge_all called }
   claim before Units.line_up(_) { last judge_all returned true }
 
-  var position: Size = 0, has_read = false, is_failing = false
+  var position: Size = 0, last_poll = LastPoll.none_yet
   loop {
-    began_at = position
     (messages, failure) = catch_up(setup.gateway, plan, edit position)
     now = Clock.now()
     Units.receive(messages)
     if not judge_all(now) {
-      if failure is not none and (not has_read or position != began_at) { Units.note_unread() }
+      // A signal has come, and may be what cut the reading short.
+      if failure is some(failed) and failed.leaves_unread(last_poll) { Units.note_unread() }
       _ = tasks.uncanceled(last_judging, () => judge_all(now))
       return
     }
 
-    if failure is some(cause) {
-      if not has_read { fail NoFeed { cause } }
-      if not is_failing {
-        Log.line("can't read from the gateway, and will keep trying: {cause}")
+    if failure is some(ReadFailure { cause, .. }) {
+      match last_poll {
+        :none_yet => fail NoFeed { cause }
+        :succeeded => Log.line("can't read from the gateway, and will keep trying: {cause}")
+        :failed => {}
       }
 
       // Nobody is lined up, since what we couldn't read may settle their verdicts.
       if now >= plan.deadline { return }
+      last_poll = :failed
     } else {
       if now >= plan.deadline or Units.is_finished(now) { return }
       Units.line_up(now)
       lined_up.wake_all()
+      last_poll = :succeeded
     }
 
-    (has_read, is_failing) = (true, failure is not none)
     if tasks.sleep(min(setup.poll, plan.deadline - now)) is not :woke { return }
   }
 }
 
 // Reads to the end of the feed, so that each unit is judged once however much it has said. If that
 // fails, it returns the messages that it got, and why it stopped.
-fn catch_up(relay: Gateway, plan: Plan, edit position: Size) -> (List<Message>, LogLine?) {
+fn catch_up(relay: Gateway, plan: Plan, edit position: Size) -> (List<Message>, ReadFailure?) {
   claim result.0 == Gateway.read.calls.flat_map(call => call.result?.messages else [])
 
   claim (last Gateway.read returned page and position == page.next) or result.1 is not none
@@ -119,12 +133,16 @@ fn catch_up(relay: Gateway, plan: Plan, edit position: Size) -> (List<Message>, 
       or (not Gateway.read called and after == old position)
   }
 
-  var messages = List<Message>()
+  var messages = List<Message>(), is_between_pages = false
   loop {
-    page = relay.read(plan.window, position) catch e { return (messages, "{e}") }
+    page = relay.read(plan.window, position) catch e {
+      return (messages, ReadFailure { cause: "{e}", is_between_pages })
+    }
+
     messages.append(page.messages)
     position = page.next
     if not page.has_more { return (messages, none) }
+    is_between_pages = true
     Units.clear_line()  // What's been read so far may settle their verdicts.
   }
 }

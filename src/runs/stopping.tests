@@ -55,6 +55,22 @@ test "a signal while the feed is read keeps the verdicts so far, and the rest ar
   })
 }
 
+test "a signal in a later poll stops units early only if a page has said that there's more" {
+  pages = each(0, 1)
+  fridges = [Fridge { ..door, memory: 2000 }]
+  Scene { fridges, allowance: 0, window: (0, 2 * day) }.play(() => {
+    worker = start_command(command())
+    wait(1s)
+    Peers.page_delay_ms = 10_000
+    for _ in 0..4 { Peers.report(door, 720, day) }
+    wait(64s + 10s * pages)
+    worker.signal(:int)
+    expect worker.wait_for_exit(10s) == 130
+    expect verdicts(worker.stdout())
+      == [if pages == 1 { "stopped_early" } else { "allowance_spent" }]
+  })
+}
+
 test "a second run pays for nothing twice, and goes on if the allowance is raised" {
   Scene { fridges: [door], allowance: 8 }.play(() => {
     first = run_command(command())
