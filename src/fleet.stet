@@ -190,10 +190,10 @@ pub fn Fleet.is_needed(self, now: Moment) -> Bool {
 // Whether another request would make more than a share that it hasn't answered. One that isn't
 // overdue yet takes the place of that other, since it may still be answered or refunded.
 pub fn Fleet.is_wasteful(self, each: Unit, now: Moment) -> Bool {
-  wasted = each.silence.pieces()
+  wasted = each.unanswered.ignored_pieces()
   match each.state(now, @plan.patience) {
     :ready(next) | :delayed(_, next) => wasted + unit.pieces_for(next) > share_per_unit
-    :awaiting_reply if each.expects_reply(now, @plan.patience) => wasted > share_per_unit
+    :awaiting_reply if each.unanswered.expects_reply(now, @plan.patience) => wasted > share_per_unit
     else => wasted >= share_per_unit
   }
 }
@@ -202,11 +202,12 @@ pub fn Fleet.is_wasteful(self, each: Unit, now: Moment) -> Bool {
 // or if its next request can't be paid for.
 fn Fleet.is_under_way(self, each: Unit, state: State, now: Moment) -> Bool {
   if each.pieces_spent == 0 or each.is_oversleeping() { return false }
+  tries = each.unanswered.tries
   match state {
     :ready(next) | :delayed(_, next) if not @can_afford(next) => false
-    :ready(_) => each.unanswered == 0
-    :delayed(delay, _) => each.unanswered == 0 and delay.is_asleep and delay.until < @plan.deadline
-    :awaiting_reply => each.unanswered == 1 and each.expects_reply(now, @plan.patience)
+    :ready(_) => tries == 0
+    :delayed(delay, _) => tries == 0 and delay.is_asleep and delay.until < @plan.deadline
+    :awaiting_reply => tries == 1 and each.unanswered.expects_reply(now, @plan.patience)
     :settled | :contradictory | :collecting | :out_of_detail => false
   }
 }
@@ -283,7 +284,10 @@ pub fn Fleet.next_request(edit self, now: Moment) -> Request? {
 
     // Its request may have grown since it was lined up.
     if not @shares.allow(request.unit, request.pieces, left) { continue }
-    if @was_needed and next.silence.pieces() + request.pieces > share_per_unit { continue }
+    if @was_needed and next.unanswered.ignored_pieces() + request.pieces > share_per_unit {
+      continue
+    }
+
     next.charge(request)
     if next.is_oversleeping() { @trials.push(request) }
     @spent += request.pieces
@@ -357,7 +361,7 @@ pub fn Fleet.is_finished(self, now: Moment) -> Bool {
     :settled | :contradictory | :out_of_detail => true
     :collecting | :awaiting_reply => false
     :ready(next) | :delayed(_, next) => {
-      not @can_afford(next) and each.awaited.is_empty() and each.has_reported(now)
+      not @can_afford(next) and each.unanswered.awaited_count() == 0 and each.has_reported(now)
     }
   })
 }

@@ -58,7 +58,7 @@ fn reason(all: Fleet, each: Unit, is_held_back: Bool, now: Moment) -> Reason? {
     :awaiting_reply => if each.is_oversleeping() { :asleep } else { :no_reply }
     :collecting => :stopped_early
     :ready(_) | :delayed(_, _) if is_held_back => :no_reply
-    :ready(_) if each.unanswered > 0 and not each.is_oversleeping() => :no_reply
+    :ready(_) if each.unanswered.tries > 0 and not each.is_oversleeping() => :no_reply
     :ready(next) | :delayed(_, next) if not all.can_afford(next) => :allowance_spent
     :ready(_) => if each.is_oversleeping() { :asleep } else { :stopped_early }
     :delayed(delay, _) => if delay.is_asleep { :asleep } else { :declined }

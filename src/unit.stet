@@ -1,10 +1,10 @@
 // One refrigerator: what it has said, what follows from that, and what to ask it next.
 import ./alarm { Alarm }
 import ./doubt { Doubt, Memory }
-import ./silence { Silence }
 import ./span { Minute, Minutes, Span }
 import ./summary { Range, Summary }
 import ./truth { Truth }
+import ./unanswered { Unanswered }
 import ./verdict { Finding, Limits }
 
 // Two rounds of two pieces would cost as much as one of four, and a unit may not stay awake for
@@ -77,9 +77,7 @@ pub type Unit {
   pub readonly summaries: List<Summary> = [],
   pub readonly finding: Finding,
   pub readonly pieces_spent: Size = 0,
-  pub readonly awaited: List<Request> = [],  // those that may still get a reply, oldest first
-  pub readonly unanswered: Size = 0,         // the requests in a row that have had no reply
-  pub readonly silence: Silence = Silence.new(),
+  pub readonly unanswered: Unanswered = Unanswered.new(),
   pub readonly overslept_at: Moment? = none,  // when it was last tried, if it's oversleeping
   has_last_period: Bool = false,  // whether a routine summary has the window's last minute
   exhausted: List<Span> = [],
@@ -171,21 +169,13 @@ pub fn Unit.take_in(edit self, messages: [Message], judged: Judgment, now: Momen
 
   // The unit is evidently awake and in touch.
   @note_awake()
-  @unanswered = min(@unanswered, 1)
+  @unanswered.note_message()
   @reconsider(now)
 }
 
 fn Unit.note_reply(edit self, asked: Span, pieces: [Summary], now: Moment) {
-  @silence.note_reply(asked)
-  if @awaited.last()?.span == asked { @unanswered = 0 }
   unrefined = unrefined_parts(asked, pieces)
-  if unrefined.is_empty() {
-    @awaited.retain(request => request.span != asked)
-  } else if @awaited.find_where(request => request.span == asked) is some(index) {
-    // If the span was asked for twice, the other reply may have what this one lacks.
-    _ = @awaited.remove(index)
-  }
-
+  @unanswered.note_reply(asked, is_whole: unrefined.is_empty())
   @exhausted.append(unrefined.filter(part => not was_cut_off(part, asked, @memory(now))))
 }
 
@@ -215,16 +205,6 @@ fn Unit.reconsider(edit self, now: Moment) {
   @doubts = doubt.worth_asking(relevant, stakes, @window, @exhausted, @memory(now))
 }
 
-// A reply is overdue after `patience`. That doubles with each one that doesn't come, so a dead unit
-// costs little.
-pub fn Unit.expects_reply(self, now: Moment, patience: Duration) -> Bool {
-  if @unanswered == 0 { return false }
-  request = @awaited.last() else return false
-  var wait = patience
-  for _ in 1..@unanswered { wait = wait * 2 }
-  now < request.at + wait
-}
-
 // Whether all of its routine summaries of the window should be in. The last period may end long
 // after the window does.
 pub fn Unit.has_reported(self, now: Moment) -> Bool {
@@ -246,12 +226,12 @@ pub fn Unit.state(self, now: Moment, patience: Duration) -> State {
 
   if @finding.verdict is not :unknown { return :settled }
   if @finding.is_contradictory { return :contradictory }
-  if @expects_reply(now, patience) { return :awaiting_reply }
+  if @unanswered.expects_reply(now, patience) { return :awaiting_reply }
 
   memory = @memory(now)
   if doubt.most_pressing(@doubts, @window, memory) is some(next) {
     if @delay is some(delay) and now < delay.until { :delayed(delay, next) } else { :ready(next) }
-  } else if not @awaited.is_empty() {
+  } else if @unanswered.awaited_count() > 0 {
     :awaiting_reply
   } else if @has_reported(now) {
     :out_of_detail
@@ -273,24 +253,19 @@ pub fn Unit.next_request(edit self, now: Moment, patience: Duration) -> Request?
     span: next,
     pieces: pieces_for(next),
     at: now,
-    replies_heard: @silence.replies,
+    replies_heard: @unanswered.replies,
   }
 }
 
 pub fn Unit.charge(edit self, request: Request) {
   @pieces_spent += request.pieces
-  @unanswered += 1
-  @awaited.push(request)
-  @silence.charge(request)
+  @unanswered.charge(request)
 }
 
 // Takes back a request that was charged, but is known not to have reached the unit.
 pub fn Unit.refund(edit self, request: Request) {
   @pieces_spent -= request.pieces
-  @silence.refund(request)
-  index = @awaited.find(request) else return
-  _ = @awaited.remove(index)
-  @unanswered = max(@unanswered - 1, 0)  // Hearing from the unit may have reset it.
+  @unanswered.refund(request)
 }
 
 // A unit oversleeps if it's still asleep after a time that it was to wake, whether that's the one

@@ -79,7 +79,7 @@ test "a span that was asked for twice is still awaited only if its reply left so
   expect unit.ask(500) is not none and unit.ask(510) is not none
   is_whole = each(true, false)
   unit.reply([told(0, 100, 4, 9), told(100, 400, 4, 5)][Int(not is_whole)..], 511)
-  expect unit.awaited.size == if is_whole { 0 } else { 1 }
+  expect unit.unanswered.awaited_count() == if is_whole { 0 } else { 1 }
 }
 
 test "a sleeping unit costs nothing, and is asked when it wakes" {
