@@ -143,7 +143,7 @@ pub fn Fleet.line_up(edit self, now: Moment) {
     if @was_needed and @is_wasteful(each, now) { continue }
     state = each.state(now, @plan.patience)
     if @is_under_way(each, state, now) { @shares.keep(id, each.pieces_spent) }
-    if state is :ready(next) and @can_afford(next) {
+    if state.due() is some(next) and @can_afford(next) {
       candidate = Candidate {
         id,
         pieces: unit.pieces_for(next),
@@ -151,7 +151,7 @@ pub fn Fleet.line_up(edit self, now: Moment) {
         is_new: each.pieces_spent == 0,
       }
 
-      if each.overslept_at is some(tried) {
+      if state is :oversleeping(:due(_, tried)) {
         late.push((tried, candidate))
       } else {
         candidates.push(candidate)
@@ -191,23 +191,21 @@ pub fn Fleet.is_needed(self, now: Moment) -> Bool {
 // overdue yet takes the place of that other, since it may still be answered or refunded.
 pub fn Fleet.is_wasteful(self, each: Unit, now: Moment) -> Bool {
   wasted = each.unanswered.ignored_pieces()
-  match each.state(now, @plan.patience) {
-    :ready(next) | :delayed(_, next) => wasted + unit.pieces_for(next) > share_per_unit
-    :awaiting_reply if each.unanswered.expects_reply(now, @plan.patience) => wasted > share_per_unit
-    else => wasted >= share_per_unit
-  }
+  if each.unanswered.expects_reply(now, @plan.patience) { return wasted > share_per_unit }
+  next = each.state(now, @plan.patience).wanted() else return wasted >= share_per_unit
+  wasted + unit.pieces_for(next) > share_per_unit
 }
 
 // A unit loses its share once a reply is overdue, if it oversleeps or will sleep past the deadline,
 // or if its next request can't be paid for.
 fn Fleet.is_under_way(self, each: Unit, state: State, now: Moment) -> Bool {
-  if each.pieces_spent == 0 or each.is_oversleeping() { return false }
+  if each.pieces_spent == 0 { return false }
   tries = each.unanswered.tries
   match state {
-    :ready(next) | :delayed(_, next) if not @can_afford(next) => false
-    :ready(_) => tries == 0
-    :delayed(delay, _) => tries == 0 and delay.is_asleep and delay.until < @plan.deadline
+    :ready(next) => tries == 0 and @can_afford(next)
+    :asleep(next, until) => tries == 0 and @can_afford(next) and until < @plan.deadline
     :awaiting_reply => tries == 1 and each.unanswered.expects_reply(now, @plan.patience)
+    :declined(_) | :oversleeping(_) => false
     :settled | :contradictory | :collecting | :out_of_detail => false
   }
 }
@@ -357,11 +355,12 @@ pub fn Fleet.is_finished(self, now: Moment) -> Bool {
     }
   }
 
-  @units.all((_, each) => match each.state(now, @plan.patience) {
-    :settled | :contradictory | :out_of_detail => true
-    :collecting | :awaiting_reply => false
-    :ready(next) | :delayed(_, next) => {
+  @units.all((_, each) => {
+    state = each.state(now, @plan.patience)
+    if state.wanted() is some(next) {
       not @can_afford(next) and each.unanswered.awaited_count() == 0 and each.has_reported(now)
+    } else {
+      state is :settled | :contradictory | :out_of_detail
     }
   })
 }

@@ -79,7 +79,7 @@ test "what was kept for a unit that's declined goes at once to one that was turn
   request = fleet.next_request(at(500)) else panic("a is in doubt")
   expect request.unit == "a" and fleet.next_request(at(500)) is none
 
-  fleet.refund(request, Delay { is_asleep: false, until: at(510) })
+  fleet.refund(request, :declined(at(510)))
   expect fleet.next_request(at(500))?.unit == "b"
 }
 
@@ -151,7 +151,7 @@ test "a unit that's held back is reported as not replying, even if it's asleep t
   var fleet = fleet_of([1000, 2000], allowance: 100, earlier)
   fleet.line_up(at(500))
   request = fleet.next_request(at(500)) else panic("neither holds the other back")
-  fleet.refund(request, Delay { is_asleep: true, until: at(600) })
+  fleet.refund(request, :asleep(at(600)))
   listed = fleet.units.map((_, each) => copy each.terms)
   expect fleet.report(listed, at(501)).text().lines()[0].contains(`"reason":"asleep"`)
 
@@ -178,7 +178,7 @@ test "a sleeping unit keeps its share only if it's under way and will wake in ti
 
   fleet.line_up(at(501))
   request = fleet.next_request(at(501)) else panic("a is in doubt")
-  fleet.refund(request, Delay { is_asleep: true, until: at(wakes) })
+  fleet.refund(request, :asleep(at(wakes)))
   expect fleet.ask_all(502) == if is_under_way and wakes == 600 { "" } else { "b" }
 }
 
@@ -186,7 +186,7 @@ test "a sleeping unit keeps its share only if it's under way and will wake in ti
 fn Fleet.find_oversleeping(edit self, minute: Int) {
   @line_up(at(minute))
   request = @next_request(at(minute)) else panic("there's a unit to ask")
-  @refund(request, Delay { is_asleep: true, until: at(minute - 5) })
+  @refund(request, :asleep(at(minute - 5)))
 }
 
 test "a unit that oversleeps goes last, and has its share again once it takes a request" {
@@ -202,11 +202,11 @@ test "trying a unit that oversleeps neither takes a new one's place nor makes an
   fleet.line_up(at(500))
   for wakes in [495, 501, 501] {
     request = fleet.next_request(at(500)) else panic("each gets its turn")
-    fleet.refund(request, Delay { is_asleep: true, until: at(wakes) })
+    fleet.refund(request, :asleep(at(wakes)))
   }
 
   expect fleet.ask_all(500) == "a" and fleet.ask_all(501) == "b"
-  fleet.refund(copy fleet.trials[0], Delay { is_asleep: true, until: at(495) })
+  fleet.refund(copy fleet.trials[0], :asleep(at(495)))
   expect fleet.next_request(at(501)) is none
 }
 
@@ -300,11 +300,11 @@ test "a unit that works gets its share, whatever the others do" (
       if faults.get(number_of(request)) is some(fault) {
         match fault {
           :silent | :deaf => {}
-          :declined => fleet.refund(request, Delay { is_asleep: false, until: at(minute + 10) })
-          :oversleeping => fleet.refund(request, Delay { is_asleep: true, until: at(minute - 1) })
+          :declined => fleet.refund(request, :declined(at(minute + 10)))
+          :oversleeping => fleet.refund(request, :asleep(at(minute - 1)))
         }
       } else if minute < wakes {
-        fleet.refund(request, Delay { is_asleep: true, until: at(wakes) })
+        fleet.refund(request, :asleep(at(wakes)))
       } else {
         to = request.span.to / 2
         summaries = [told(0, to, 4, 9), told(to, request.span.to, 4, 5)]
@@ -365,7 +365,7 @@ test "no request spends what's kept for another, and what's free is used" (
     while fleet.next_request(at(minute)) is some(request) {
       i = number_of(request)
       if minute < accounts[i].wakes {
-        fleet.refund(request, Delay { is_asleep: true, until: at(accounts[i].wakes) })
+        fleet.refund(request, :asleep(at(accounts[i].wakes)))
         continue
       }
 
@@ -462,7 +462,7 @@ test "a unit is asked beyond its share just when no other could use the allowanc
           asked.push(name)
           edit model = models[Int(name)]
           if model.is_asleep {
-            fleet.refund(request, Delay { is_asleep: true, until: at(minute + 1) })
+            fleet.refund(request, :asleep(at(minute + 1)))
           } else {
             model.ignored += request.pieces
             model.owed.push(request.span)

@@ -51,17 +51,22 @@ type Reason =
 fn reason(all: Fleet, each: Unit, is_held_back: Bool, now: Moment) -> Reason? {
   if all.is_behind_on(each.terms.id) and not each.finding.is_conclusive() { return :stopped_early }
   if each.finding.is_too_intricate { return :too_intricate }
-  match each.state(now, all.plan.patience) {
+
+  state = each.state(now, all.plan.patience)
+  if state.wanted() is some(next) {
+    is_overdue = state is :ready(_) and each.unanswered.tries > 0
+    if is_held_back or is_overdue { return :no_reply }
+    if not all.can_afford(next) { return :allowance_spent }
+  }
+
+  match state {
     :settled => none
     :contradictory => :contradictory
     :out_of_detail => :no_useful_detail
-    :awaiting_reply => if each.is_oversleeping() { :asleep } else { :no_reply }
-    :collecting => :stopped_early
-    :ready(_) | :delayed(_, _) if is_held_back => :no_reply
-    :ready(_) if each.unanswered.tries > 0 and not each.is_oversleeping() => :no_reply
-    :ready(next) | :delayed(_, next) if not all.can_afford(next) => :allowance_spent
-    :ready(_) => if each.is_oversleeping() { :asleep } else { :stopped_early }
-    :delayed(delay, _) => if delay.is_asleep { :asleep } else { :declined }
+    :awaiting_reply => :no_reply
+    :asleep(_, _) | :oversleeping(_) => :asleep
+    :declined(_) => :declined
+    :collecting | :ready(_) => :stopped_early
   }
 }
 

@@ -59,17 +59,42 @@ pub fn Case.judge(self) -> Judgment {
   Judgment { case: self, finding: alarm.judge(@summaries, @terms.limits, @terms.alarms, @window) }
 }
 
-// Why a request didn't reach the unit, and when to try again.
-pub data Delay { is_asleep: Bool, until: Moment }
+// Why the latest request didn't reach the unit, and when to try again. The gateway only tells of
+// the first two, and `put_off` works out the third.
+pub type Delay =
+  | declined(until: Moment)
+  | asleep(until: Moment)
+  | oversleeping(until: Moment, last_tried: Moment)
 
+// `next` is the span to ask for.
 pub type State =
   | settled
   | contradictory
   | collecting  // Routine summaries are still to come.
   | awaiting_reply
-  | delayed(Delay, next: Span)
   | ready(next: Span)
+  | declined(next: Span)
+  | asleep(next: Span, until: Moment)
+  | oversleeping(Trial)
   | out_of_detail  // Nothing that it can still send would settle the verdict.
+
+// A request for a unit that oversleeps is a trial of whether it has woken.
+pub type Trial = due(next: Span, last_tried: Moment) | put_off(next: Span) | awaited
+
+// Returns what to ask for, now or once the unit can be reached.
+pub fn State.wanted(self) -> Span? {
+  match self {
+    :ready(next) | :declined(next) | :asleep(next, _) => next
+    :oversleeping(:due(next, _) | :put_off(next)) => next
+    :oversleeping(:awaited) | :awaiting_reply => none
+    :settled | :contradictory | :collecting | :out_of_detail => none
+  }
+}
+
+// Returns what may be asked for now.
+pub fn State.due(self) -> Span? {
+  if self is :ready(next) | :oversleeping(:due(next, _)) { next } else { none }
+}
 
 pub type Unit {
   pub readonly terms: Terms,
@@ -78,7 +103,6 @@ pub type Unit {
   pub readonly finding: Finding,
   pub readonly pieces_spent: Size = 0,
   pub readonly unanswered: Unanswered = Unanswered.new(),
-  pub readonly overslept_at: Moment? = none,  // when it was last tried, if it's oversleeping
   has_last_period: Bool = false,  // whether a routine summary has the window's last minute
   exhausted: List<Span> = [],
   doubts: List<Doubt> = [],
@@ -226,17 +250,31 @@ pub fn Unit.state(self, now: Moment, patience: Duration) -> State {
 
   if @finding.verdict is not :unknown { return :settled }
   if @finding.is_contradictory { return :contradictory }
-  if @unanswered.expects_reply(now, patience) { return :awaiting_reply }
+  if @unanswered.expects_reply(now, patience) { return @awaiting_state() }
 
-  memory = @memory(now)
-  if doubt.most_pressing(@doubts, @window, memory) is some(next) {
-    if @delay is some(delay) and now < delay.until { :delayed(delay, next) } else { :ready(next) }
+  if doubt.most_pressing(@doubts, @window, @memory(now)) is some(next) {
+    @state_wanting(next, now)
   } else if @unanswered.awaited_count() > 0 {
-    :awaiting_reply
+    @awaiting_state()
   } else if @has_reported(now) {
     :out_of_detail
   } else {
     :collecting
+  }
+}
+
+fn Unit.awaiting_state(self) -> State {
+  if @is_oversleeping() { :oversleeping(:awaited) } else { :awaiting_reply }
+}
+
+fn Unit.state_wanting(self, next: Span, now: Moment) -> State {
+  delay = @delay else return :ready(next)
+  match delay {
+    :declined(until) if now < until => :declined(next)
+    :asleep(until) if now < until => :asleep(next, until)
+    :declined(_) | :asleep(_) => :ready(next)
+    :oversleeping(until, _) if now < until => :oversleeping(:put_off(next))
+    :oversleeping(_, last_tried) => :oversleeping(:due(next, last_tried))
   }
 }
 
@@ -247,7 +285,7 @@ pub fn Unit.next_request(edit self, now: Moment, patience: Duration) -> Request?
   claim if result is some(request) { request.unit == @terms.id and @finding.is_in_doubt() }
 
   @reconsider(now)  // Some of its memory may have been overwritten since it was last heard from.
-  :ready(next) = @state(now, patience) else return none
+  next = try @state(now, patience).due()
   Request {
     unit: @terms.id,
     span: next,
@@ -271,12 +309,13 @@ pub fn Unit.refund(edit self, request: Request) {
 // A unit oversleeps if it's still asleep after a time that it was to wake, whether that's the one
 // that's given now or an earlier one.
 pub fn Unit.put_off(edit self, delay: Delay, tried_at: Moment) {
-  was_due = @delay is some(earlier) and earlier.is_asleep and earlier.until <= tried_at
-  is_late = delay.is_asleep and (delay.until <= tried_at or was_due or @is_oversleeping())
-  @overslept_at = if is_late { tried_at } else { none }
-  @delay = delay
+  was_due = @is_oversleeping() or (@delay is some(:asleep(earlier)) and earlier <= tried_at)
+  @delay = match delay {
+    :asleep(until) if was_due or until <= tried_at => Delay.oversleeping(until, tried_at)
+    else => delay
+  }
 }
 
-pub fn Unit.is_oversleeping(self) -> Bool { @overslept_at is not none }
+pub fn Unit.is_oversleeping(self) -> Bool { @delay is some(:oversleeping(_, _)) }
 
-pub fn Unit.note_awake(edit self) { (@delay, @overslept_at) = (none, none) }
+pub fn Unit.note_awake(edit self) { @delay = none }

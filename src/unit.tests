@@ -85,13 +85,13 @@ test "a span that was asked for twice is still awaited only if its reply left so
 test "a sleeping unit costs nothing, and is asked when it wakes" {
   var unit = doubtful_unit()
   unit.refund(unit.ask(500) else panic("it's in doubt"))
-  unit.put_off(Delay { is_asleep: true, until: at(560) }, at(500))
+  unit.put_off(:asleep(at(560)), at(500))
   expect unit.pieces_spent == 0 and unit.ask(559) is none and unit.ask(560) is not none
 }
 
 test "a unit that reports while it should be asleep is asked at once" {
   var unit = doubtful_unit()
-  unit.put_off(Delay { is_asleep: true, until: at(560) }, at(500))
+  unit.put_off(:asleep(at(560)), at(500))
   unit.say([told(400, 510, 4, 5)], 510)
   expect unit.ask(510) is not none
 }

@@ -222,10 +222,10 @@ fn send(request: Request, setup: Setup, plan: Plan) {
       if not tasks.is_canceled() { Units.note_sent(request) }
       return Log.line("{request.unit}: a request wasn't confirmed: {cause}")
     }
-    :asleep(until) => Delay { is_asleep: true, until }
+    :asleep(until) => Delay.asleep(until)
     :declined(cause) => {
       Log.line("{request.unit}: a request was declined: {cause}")
-      Delay { is_asleep: false, until: Clock.now() + plan.patience }
+      Delay.declined(Clock.now() + plan.patience)
     }
   }
 
