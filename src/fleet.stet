@@ -1,4 +1,5 @@
 // Shares one allowance among the units, and decides whose turn it is.
+import ./inbox { Inbox }
 import ./report
 import ./shares { Shares, share_per_unit }
 import ./span { Span }
@@ -17,9 +18,7 @@ pub type Fleet {
   pub readonly plan: Plan,
   pub readonly units: Map<Text, Unit>,
   pub readonly spent: Size = 0,
-  inbox: Map<Text, List<Message>> = Map(),  // what each unit has yet to be judged on
-  to_judge: Deque<Text> = Deque(),  // those units, in order
-  has_unread: Bool = false,  // whether the run was stopped before it had caught up with the feed
+  pub readonly inbox: Inbox = Inbox.new(),
   shares: Shares = Shares.new(),
   line: Deque<Candidate> = Deque(),  // the units that may be asked now, most urgent first
   passed_over: Deque<Candidate> = Deque(),  // the new ones that there was no room for
@@ -39,12 +38,9 @@ pub type Fleet {
   claim every id, each in @units { each.terms.id == id and each.window == @plan.window }
   claim every id, each in @units {
     every told: Summary {
-      unit.was_told(@feed, id, told)
-        == (each.summaries.has(told)
-          or (@inbox.get(id) is some(news) and unit.was_told(news, id, told)))
+      unit.was_told(@feed, id, told) == (each.summaries.has(told) or @inbox.holds(id, told))
     }
   }
-  claim every id, news in @inbox { news.all(message => message.unit == id) }
   claim every method except [receive] { @feed == old @feed }
 
   // Spending only goes up within the allowance.
@@ -79,21 +75,12 @@ fn Fleet.left_after_trials(self) -> Int {
 
 pub fn Fleet.can_afford(self, next: Span) -> Bool { unit.pieces_for(next) <= @left_after_trials() }
 
-// Keeps messages until their senders are judged, and asks nobody meanwhile. The gateway may also
-// relay for units that aren't in this job, and those are ignored.
+// Keeps messages until their senders are judged, and asks nobody meanwhile.
 pub fn Fleet.receive(edit self, messages: [Message]) {
   require @inbox.is_empty()
   claim @feed == old @feed + messages
 
   @clear_line()
-  var by_sender = messages.group_by(message => message.unit)
-  by_sender.retain((id, _) => @units.has(id))
-  prove every id, news in by_sender {
-    every told: Summary {
-      unit.was_told(news, id, told) == unit.was_told(messages, id, told)
-    }
-  }
-
   prove every id, _ in @units {
     every told: Summary {
       unit.was_told(@feed + messages, id, told)
@@ -101,8 +88,7 @@ pub fn Fleet.receive(edit self, messages: [Message]) {
     }
   }
 
-  @to_judge = Deque.of(by_sender.keys())
-  @inbox = by_sender
+  @inbox.fill(messages, @units)
   @feed = proof_only(@feed + messages)
 }
 
@@ -111,14 +97,13 @@ pub fn Fleet.next_case(self) -> Case? {
   claim (result is none) == @inbox.is_empty()
 
   if @inbox.is_empty() { return none }
-  id = @to_judge[0]
-  @units[id].case_with(@inbox[id])
+  id = @inbox.first_sender()
+  @units[id].case_with(@inbox.by_sender[id])
 }
 
 // Takes in the messages of the `next_case`. Returns the unit's finding if its verdict has changed.
 pub fn Fleet.take_in(edit self, judged: Judgment, now: Moment) -> Finding? {
-  id = @to_judge.pop_front() else panic("a case is only made of what's in the inbox")
-  news = @inbox.swap_remove(id) else panic("a case is only made of what's in the inbox")
+  (id, news) = @inbox.take_first()
   edit sender = @units.get(id) else panic("only the fleet's units have an inbox")
   was = (sender.finding.verdict, sender.finding.is_contradictory)
   sender.take_in(news, judged, now)
@@ -126,10 +111,7 @@ pub fn Fleet.take_in(edit self, judged: Judgment, now: Moment) -> Finding? {
   sender.finding
 }
 
-pub fn Fleet.note_unread(edit self) { @has_unread = true }
-
-// Whether the unit may have said something that it hasn't been judged on.
-pub fn Fleet.is_behind_on(self, id: Str) -> Bool { @has_unread or @inbox.has(id) }
+pub fn Fleet.note_unread(edit self) { @inbox.note_unread() }
 
 // Lines up the units that can be asked now, by how soon their detail will be overwritten. One that
 // has cost nothing yet has to wait while the allowance is needed by those that are under way. One
@@ -305,10 +287,10 @@ fn Fleet.turn_away(edit self, take candidate: Candidate) {
 // What it has yet to be judged on may have settled its verdict.
 pub fn Fleet.is_in_doubt(self, id: Str) -> Bool {
   claim result
-    == (@units.get(id) is some(each) and each.finding.is_in_doubt() and not @inbox.has(id))
+    == (@units.get(id) is some(each) and each.finding.is_in_doubt() and not @inbox.has_from(id))
 
   asked = @units.get(id) else panic("requests are only made of the fleet's units")
-  asked.finding.is_in_doubt() and not @inbox.has(id)
+  asked.finding.is_in_doubt() and not @inbox.has_from(id)
 }
 
 // Returns whether the request was a trial.

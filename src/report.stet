@@ -49,7 +49,10 @@ type Reason =
   | stopped_early
 
 fn reason(all: Fleet, each: Unit, is_held_back: Bool, now: Moment) -> Reason? {
-  if all.is_behind_on(each.terms.id) and not each.finding.is_conclusive() { return :stopped_early }
+  if all.inbox.is_behind_on(each.terms.id) and not each.finding.is_conclusive() {
+    return :stopped_early
+  }
+
   if each.finding.is_too_intricate { return :too_intricate }
 
   state = each.state(now, all.plan.patience)
