@@ -1,7 +1,8 @@
 // Shares one allowance among the units, and decides whose turn it is.
+import ./holdback { Holdback }
 import ./inbox { Inbox }
 import ./report
-import ./shares { Shares, share_per_unit }
+import ./shares { Shares }
 import ./span { Span }
 import ./summary { Summary }
 import ./unit { Case, Delay, Judgment, Message, Request, State, Terms, Unit }
@@ -25,7 +26,7 @@ pub type Fleet {
   turned_away: Deque<Candidate> = Deque(),  // those that couldn't be paid for when their turn came
   oversleepers: List<Candidate> = [],  // those that come after the line, the longest untried first
   trials: List<Request> = [],  // the requests for them that the gateway has yet to answer
-  was_needed: Bool = true,  // whether the allowance `is_needed`, as of when the line was made
+  holdback: Holdback,  // as of when the line was made
   pub readonly roster: ProofOnly<List<Terms>>,  // the job's units
   // every message that it has received
   pub readonly feed: ProofOnly<List<Message>> = proof_only([]),
@@ -64,7 +65,13 @@ pub fn Fleet.new(plan: Plan, terms: [Terms], earlier: [Request], now: Moment) ->
     if edit units.get(request.unit) is some(asked) { asked.charge(request) }
   }
 
-  Fleet { plan, units, roster: proof_only(terms), spent: earlier.sum(request => request.pieces) }
+  Fleet {
+    plan,
+    holdback: Holdback.new(plan.patience),
+    units,
+    roster: proof_only(terms),
+    spent: earlier.sum(request => request.pieces),
+  }
 }
 
 // A trial will most likely be refunded, and there may always be one, so units are lined up as if it
@@ -118,11 +125,11 @@ pub fn Fleet.note_unread(edit self) { @inbox.note_unread() }
 // that has wasted its share has to wait while any other could use the allowance. One that
 // oversleeps goes behind them all.
 pub fn Fleet.line_up(edit self, now: Moment) {
-  @was_needed = @is_needed(now)
+  @holdback = Holdback.among(@units, now, @plan.patience)
   @shares = Shares.new()
   var candidates = List<Candidate>(), late = List<(Moment, Candidate)>()
   for id, each in @units {
-    if @was_needed and @is_wasteful(each, now) { continue }
+    if @holdback.holds_back(each, now) { continue }
     state = each.state(now, @plan.patience)
     if @is_under_way(each, state, now) { @shares.keep(id, each.pieces_spent) }
     if state.due() is some(next) and @can_afford(next) {
@@ -163,20 +170,6 @@ pub fn Fleet.line_up(edit self, now: Moment) {
 }
 
 data Candidate { id: Text, pieces: Int, minutes_left: Int, is_new: Bool }
-
-// Whether a unit that hasn't wasted its share could use the allowance, now or later.
-pub fn Fleet.is_needed(self, now: Moment) -> Bool {
-  @units.any((_, each) => each.may_need_detail(now) and not @is_wasteful(each, now))
-}
-
-// Whether another request would make more than a share that it hasn't answered. One that isn't
-// overdue yet takes the place of that other, since it may still be answered or refunded.
-pub fn Fleet.is_wasteful(self, each: Unit, now: Moment) -> Bool {
-  wasted = each.unanswered.ignored_pieces()
-  if each.unanswered.expects_reply(now, @plan.patience) { return wasted > share_per_unit }
-  next = each.state(now, @plan.patience).wanted() else return wasted >= share_per_unit
-  wasted + unit.pieces_for(next) > share_per_unit
-}
 
 // A unit loses its share once a reply is overdue, if it oversleeps or will sleep past the deadline,
 // or if its next request can't be paid for.
@@ -264,9 +257,7 @@ pub fn Fleet.next_request(edit self, now: Moment) -> Request? {
 
     // Its request may have grown since it was lined up.
     if not @shares.allow(request.unit, request.pieces, left) { continue }
-    if @was_needed and next.unanswered.ignored_pieces() + request.pieces > share_per_unit {
-      continue
-    }
+    if @holdback.holds_back(next, now) { continue }
 
     next.charge(request)
     if next.is_oversleeping() { @trials.push(request) }

@@ -1,4 +1,5 @@
 import ./examples { at, knot, told, usual_limits, whole }
+import ./shares { share_per_unit }
 import ./summary
 
 // Returns the units whose verdicts have changed.

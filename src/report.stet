@@ -2,6 +2,7 @@
 import json { Json }
 import time
 import ./fleet { Fleet }
+import ./holdback { Holdback }
 import ./span { Bounds, Minute }
 import ./truth { Truth }
 import ./unit { Terms, Unit }
@@ -152,11 +153,11 @@ pub fn of(all: Fleet, listed: [Terms], now: Moment) -> Report {
     }
   }
 
-  is_needed = all.is_needed(now)
+  holdback = Holdback.among(all.units, now, all.plan.patience)
   Report {
     lines: listed.map(terms => {
       each = all.units.get(terms.id) else panic("the fleet has the job's units")
-      line_for(all, each, is_needed and all.is_wasteful(each, now), now)
+      line_for(all, each, holdback.holds_back(each, now), now)
     }),
   }
 }
