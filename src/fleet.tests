@@ -53,7 +53,7 @@ const still_doubtful = [told(0, 100, 4, 9), told(100, 400, 4, 5)]
 
 test "the unit whose detail will be overwritten first is asked first" {
   var fleet = fleet_of([3000, 1000, 2000], allowance: 100)
-  expect fleet.ask_all(500) == "bca" and fleet.spent == 12
+  expect fleet.ask_all(500) == "bca" and fleet.budget.spent == 12
 }
 
 test "a thin allowance finishes one unit before it starts the next" {
@@ -193,9 +193,9 @@ fn Fleet.find_oversleeping(edit self, minute: Int) {
 test "a unit that oversleeps goes last, and has its share again once it takes a request" {
   var fleet = fleet_of([1000, 2000], allowance: 100)
   fleet.find_oversleeping(500)
-  expect fleet.ask_all(501) == "ba" and fleet.shares.kept_for("a") == 0
-  fleet.note_sent(copy fleet.trials[0])
-  expect fleet.shares.kept_for("a") == 12
+  expect fleet.ask_all(501) == "ba" and fleet.budget.shares.kept_for("a") == 0
+  fleet.note_sent(copy fleet.turns.trials[0])
+  expect fleet.budget.shares.kept_for("a") == 12
 }
 
 test "trying a unit that oversleeps neither takes a new one's place nor makes another" {
@@ -207,7 +207,7 @@ test "trying a unit that oversleeps neither takes a new one's place nor makes an
   }
 
   expect fleet.ask_all(500) == "a" and fleet.ask_all(501) == "b"
-  fleet.refund(copy fleet.trials[0], :asleep(at(495)))
+  fleet.refund(copy fleet.turns.trials[0], :asleep(at(495)))
   expect fleet.next_request(at(501)) is none
 }
 
@@ -252,7 +252,7 @@ test "each unit gets its own summaries, however the feed mixes them" {
 test "earlier runs' requests count against the allowance, and are still awaited" {
   earlier = ["a", "gone"].map(id => Request { unit: id, span: whole, pieces: 4, at: at(499) })
   var fleet = fleet_of([1000], allowance: each(0, 11), earlier)
-  expect fleet.spent == 8 and fleet.ask_all(500) == "" and fleet.ask_all(600) == ""
+  expect fleet.budget.spent == 8 and fleet.ask_all(500) == "" and fleet.ask_all(600) == ""
 
   // What's been paid for may still come.
   expect not fleet.is_finished(at(600))
@@ -263,7 +263,7 @@ test "earlier runs' requests count against the allowance, and are still awaited"
 test "a request from a job for another window costs allowance, but isn't awaited" {
   earlier = [Request { unit: "a", span: Span { from: 400, to: 450 }, pieces: 4, at: at(499) }]
   var fleet = fleet_of([1000], allowance: 100, earlier)
-  expect fleet.ask_all(500) == "a" and fleet.spent == 8
+  expect fleet.ask_all(500) == "a" and fleet.budget.spent == 8
 }
 
 // ## One good unit among bad ones
@@ -379,7 +379,7 @@ test "no request spends what's kept for another, and what's free is used" (
     }
   }
 
-  expect allowance - fleet.spent < 4
+  expect allowance - fleet.budget.spent < 4
     or every i, habit in habits { habit.is_mute or accounts[i].is_settled }
 }
 

@@ -78,7 +78,8 @@ fn run(options: Options) -> u8 {
     (last job.parse returned given
         and all.plan.allowance == given.allowance
         and all.plan.window == given.window)
-      and (last ledger.open returned (_, paid) and all.spent == paid.sum(request => request.pieces))
+      and (last ledger.open returned (_, paid)
+        and all.budget.spent == paid.sum(request => request.pieces))
   }
 
   claim worker.run.calls.size <= 1
