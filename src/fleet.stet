@@ -24,7 +24,7 @@ pub type Fleet {
   pub readonly inbox: Inbox = Inbox.new(),
   pub readonly budget: Budget,
   turns: Turns = Turns.new(),
-  holdback: Holdback,                           // as of when the line was made
+  holdback: Holdback,                           // as of the last `line_up`
   pub readonly roster: ProofOnly<List<Terms>>,  // the job's units
   // every message that it has received
   pub readonly feed: ProofOnly<List<Message>> = proof_only([]),
@@ -68,9 +68,9 @@ pub fn Fleet.new(plan: Plan, terms: [Terms], earlier: [Request], now: Moment) ->
 
   Fleet {
     plan,
+    holdback: Holdback.among(units, now, plan.patience),
     units,
     budget: Budget.new(plan.allowance, earlier.sum(request => request.pieces)),
-    holdback: Holdback.new(plan.patience),
     roster: proof_only(terms),
   }
 }

@@ -7,8 +7,6 @@ import ./unit { Unit }
 // later. That takes a pass over the fleet, so it's worked out once for many questions.
 pub type Holdback { is_needed: Bool, patience: Duration }
 
-pub fn Holdback.new(patience: Duration) -> Holdback { Holdback { is_needed: true, patience } }
-
 pub fn Holdback.among(units: Map<Text, Unit>, now: Moment, patience: Duration) -> Holdback {
   is_needed = units.any((_, each) => {
     each.may_need_detail(now) and not is_wasteful(each, now, patience)
