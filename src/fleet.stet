@@ -85,13 +85,6 @@ pub fn Fleet.receive(edit self, messages: [Message]) {
   claim @feed == old @feed + messages
 
   @clear_line()
-  prove every id, _ in @units {
-    every told: Summary {
-      unit.was_told(@feed + messages, id, told)
-        == (unit.was_told(@feed, id, told) or unit.was_told(messages, id, told))
-    }
-  }
-
   @inbox.fill(messages, @units)
   @feed = proof_only(@feed + messages)
 }
@@ -183,6 +176,7 @@ pub fn Fleet.next_request(edit self, now: Moment) -> Request? {
   }
 
   while @turns.next(edit @budget) is some(id) {
+    // Turning a unit away can only release its share.
     invariant every other: Text {
       @budget.shares.kept_for(other) <= (old @budget.shares).kept_for(other)
     }

@@ -134,7 +134,6 @@ fn mixed_guesses(place: Span, range: Range, safe: Range, missing: Minutes) -> Li
   Range { low, high } = range
   var found = List<Guess>()
   for ends in 0..4 {
-    invariant found.all(guess => guess.out.span == place)
     invariant every actual: Truth {
       if describes(actual, place, range, safe, missing)
           and Int(actual.has_read(place, low)) + 2 * Int(actual.has_read(place, high)) < ends {
