@@ -91,7 +91,7 @@ pub fn Fleet.receive(edit self, messages: [Message]) {
 
 // Returns the next unit to judge, in the order that they were heard from.
 pub fn Fleet.next_case(self) -> Case? {
-  claim (result is none) == @inbox.is_empty()
+  claim (result is none) == @inbox.by_sender.is_empty()
 
   if @inbox.is_empty() { return none }
   id = @inbox.first_sender()
@@ -200,7 +200,9 @@ pub fn Fleet.next_request(edit self, now: Moment) -> Request? {
 // What it has yet to be judged on may have settled its verdict.
 pub fn Fleet.is_in_doubt(self, id: Str) -> Bool {
   claim result
-    == (@units.get(id) is some(each) and each.finding.is_in_doubt() and not @inbox.has_from(id))
+    == (@units.get(id) is some(each)
+      and each.finding.is_in_doubt()
+      and not @inbox.by_sender.has(id))
 
   asked = @units.get(id) else panic("requests are only made of the fleet's units")
   asked.finding.is_in_doubt() and not @inbox.has_from(id)
