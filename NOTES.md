@@ -1,6 +1,8 @@
 # Notes
 
 ## Rules that must always hold
+These take for granted that a unit's summaries are true, and that nothing else damages the state folder.
+
 1. A unit's true minutes out of range, in total and in a row, lie between the bounds in the report. So do its true minutes beyond each alarm's threshold. No minute is counted twice, however replies overlap, repeat or arrive out of order.
 2. A minute with no reading never counts as safe.
 3. The report says `within_limits` or `exceeded` only if it's true, of an alarm or of a unit. A unit is never passed if it broke any limit, and never condemned if it broke none.
@@ -9,7 +11,7 @@
 6. The report has a line for every unit in the job, and exit code 0 means that none of them is exceeded or unknown. These rules also hold for a report that a signal cuts short, where messages that haven't been judged count as not yet heard.
 7. No detail is requested for a verdict that is already certain, whatever the summaries are, and however many alarms the unit has.
 8. The worker never spends more than the allowance, even if it's restarted.
-9. No unit goes beyond its own share of the allowance by spending what's kept for another. One that sleeps or never answers holds up the others by no more than its share, and one that never answers takes no more than its share while another unit could use the allowance. Units that oversleep, however many, never keep an awake one from being asked, with one exception: a unit that's held back for not answering waits for one that oversleeps, as it does for any sleeper.
+9. No unit goes beyond its own share of the allowance by spending what's kept for another. One that sleeps or never answers holds up the others by no more than its share, and one that never answers takes no more than its share while another unit could use the allowance. Units that oversleep, however many, never keep an awake one from being asked. The exception is a unit that's held back for not answering, which waits for one that oversleeps, as it does for any that's asleep or declined. Units that the gateway declines can also hold up others, as README.md says under Limits.
 
 ## Other rules that a user would notice
 
@@ -50,7 +52,7 @@
 - A unit oversleeps once it's found asleep after a `wakes_at` that it was given, even if it's then given a later one. That lasts until it's heard from, or a request for it gets any other answer. It goes behind every other unit that can be asked, and such units are tried in turn, at most once a poll. If the run ends that way, its reason is `asleep`, unless it's held back or the allowance is spent.
 
 ### The feed, signals and the ledger
-- A message is ignored whole if any of it is malformed, and a byte that isn't UTF-8 is never repaired. Sound messages from units that aren't in the job are ignored without being logged.
+- A message is ignored whole if any of it is malformed or is refused for being in the future. A byte that isn't UTF-8 is never repaired. Sound messages from units that aren't in the job are ignored without being logged.
 - A page can't be read if it's over 16 MB, or isn't JSON for any other reason than such bytes in its messages' strings. If the feed can't be read at the start, the run fails. Later it keeps trying, and requests nothing meanwhile.
 - After a signal, what has been read is judged for 2 more seconds. An unknown unit with messages that weren't judged is `stopped_early`, unless it had contradicted itself. So is every such unit if the signal came before the feed's first page or between its pages.
 - Damage to the ledger anywhere but in its last line stops the run.
