@@ -33,7 +33,8 @@ pub fn Scene.play(self, steps: fn()) {
 pub fn Scene.rewrite_job(self) { write_file("job.json", @job_file([@customer("clinic")])) }
 
 pub fn Scene.job_file(self, customers: [Text]) -> Text {
-  "\{{times(@window.0, @window.1)},\"allowance\":{@allowance},\"customers\":[{customers.join(",")}]}"
+  (from, to) = @window
+  "\{{times(from, to)},\"allowance\":{@allowance},\"customers\":[{customers.join(",")}]}"
 }
 
 pub fn Scene.customer(self, name: Str) -> Text {
